@@ -1,0 +1,30 @@
+// where-you-leaned --listen HOST:PORT
+//
+// Players are goats huddling through a night on Mauritania's ore train.
+
+import cli
+import net
+import tasks
+import server/listener
+import ./talk
+import ./train { Shared }
+
+data Options is cli.Cli {
+  listen: net.Address,  // where players connect
+}
+
+// The exit code is 2 for a bad option, and 1 for any other failure.
+fn main() {
+  Options { listen: address } = cli.read<Options>("where-you-leaned")
+  with Shared = train.new() {
+    has_listened = listener.serve(
+      address.host,
+      address.port,
+      talk.options,
+      port => Console.line("listening on {address.line_with_port(port)}"),
+      connection => talk.handle_connection(edit connection),
+      talk.send_goodbye,
+    )
+    if not has_listened { tasks.quit(1) }
+  }
+}

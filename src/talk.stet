@@ -1,0 +1,56 @@
+// Handles one connection: it passes each line to the train, and sends what the train has to say.
+import net
+import shared_state
+import tasks
+import server/listener
+import ./train { RiderId, Shared }
+
+const max_line_size = 256
+
+pub const options: listener.Options = listener.Options {
+  idle_timeout: 5m,
+  shutdown_timeout: 4s,
+  files_per_connection: 0,
+  memory_per_connection: 160 << 10,  // One full outbox that's being sent, and another that waits.
+  limits: tasks.Limits { cpu: :per_slice(10s), memory: 4 << 20 },
+}
+
+// However the connection ends, even in a panic, this is dropped, and that runs the cleanup.
+unique type Connected { rider: RiderId } cleanup disconnect(rider)
+
+fn disconnect(rider: RiderId) {
+  shared_state.change(Shared, (state, _) => state.disconnect(rider))
+}
+
+pub fn handle_connection(edit connection: listener.Connection) {
+  connected = Connected {
+    rider: shared_state.change(Shared, (state, tx) => state.connect(edit tx)),
+  }
+
+  loop {
+    rider = connected.rider
+    output = shared_state.change(Shared, (state, _) => state.take_output(rider))
+    connection.send(output.text)
+    if output.is_last { return }
+
+    connection.mark_idle()
+    line = connection.read_line_or(
+      max_line_size,
+      train.output_signal(rider),
+      () => shared_state.read(Shared, state => state.has_output(rider)),
+    ) else continue
+
+    shared_state.change(Shared, (state, tx) => state.hear(edit tx, rider, line.utf8_lossy()))
+  }
+}
+
+// The listener calls this whenever a connection ends, unless handle_connection returned normally.
+pub fn send_goodbye(socket: net.Conn, reason: listener.EndReason) {
+  match reason {
+    :full => _ = Net.write(socket, "The train is full. Try again in a little while.\n")
+    :draining => _ = Net.write(socket, "The server is shutting down. Every goat is safe.\n")
+    :idle => _ = Net.write(socket, "The herder can't wait any longer.\n")
+    :too_long => _ = Net.write(socket, "That's more than a goat can say in one breath.\n")
+    :stopped(_) | :closed | :aborted => {}
+  }
+}
