@@ -38,6 +38,16 @@ pub fn Spot.steps_to(self, other: Spot) -> Int {
 
 pub fn Spot.is_beside(self, other: Spot) -> Bool { @steps_to(other) == 1 }
 
+// Returns the side on which a neighbouring spot lies.
+pub fn Spot.side_toward(self, neighbour: Spot) -> Side {
+  require @is_beside(neighbour)
+  claim @next(result) == neighbour
+
+  if neighbour.row < @row { return :front }
+  if neighbour.row > @row { return :back }
+  if neighbour.column < @column { :left } else { :right }
+}
+
 test "a step is undone by a step the other way" {
   spot = each(all_spots())
   side = each(Side.all)
