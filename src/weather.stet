@@ -1,0 +1,66 @@
+// Who is out of the wind, and how warm each goat feels. A wind is named by the side it comes from.
+import ./contact { Part, cover }
+import ./floor { Side, Spot }
+import ./herd { GoatId, Herd }
+
+// The cold is only a feeling, and shivering is the worst of it.
+pub type Warmth = shivering | chilly | warm | snug
+
+// Whether a wind reaches `to` by way of `from`.
+pub fn is_upwind(from: Spot, to: Spot, wind: Side) -> Bool {
+  match wind {
+    :front => from.column == to.column and from.row < to.row
+    :back => from.column == to.column and from.row > to.row
+    :left => from.row == to.row and from.column < to.column
+    :right => from.row == to.row and from.column > to.column
+  }
+}
+
+// Returns the goat that takes the wind for this one, or none if it's in the wind itself.
+pub fn windbreak(herd: Herd, id: GoatId, wind: Side) -> GoatId? {
+  spot = herd.goats[id].spot
+  herd.ids()
+    .filter(other => is_upwind(herd.goats[other].spot, spot, wind))
+    .max_by(other => herd.goats[other].spot.steps_to(spot))
+}
+
+pub fn is_in_wind(herd: Herd, id: GoatId, wind: Side) -> Bool { windbreak(herd, id, wind) is none }
+
+pub fn warmth(herd: Herd, id: GoatId, wind: Side) -> Warmth {
+  warmth_from(is_in_wind(herd, id, wind), Part.all.count(part => cover(herd, id, part) is not none))
+}
+
+table warmth_from(is_in_wind: Bool, parts_covered: Int) -> Warmth {
+  true  | 0 => :shivering
+  true  | 1 => :chilly
+  true  | _ => :warm
+  false | 0 => :chilly
+  false | 1 => :warm
+  false | _ => :snug
+}
+
+// Three goats abreast, with a gap before the last.
+fn abreast() -> Herd {
+  var herd = Herd()
+  for (name, column) in [("Ada", 0), ("Bo", 1), ("Cy", 3)] {
+    _ = herd.add(name, Spot { column, row: 2 })
+  }
+
+  herd
+}
+
+test "the first goat that the wind reaches takes it for all those behind" {
+  herd = abreast()
+  expect herd.ids().map(id => windbreak(herd, id, :left)) == [none, 0, 0]
+  expect herd.ids().map(id => windbreak(herd, id, :right)) == [2, 2, none]
+  expect herd.ids().all(id => is_in_wind(herd, id, :front) and is_in_wind(herd, id, :back))
+}
+
+test "shelter and contact each make a goat warmer" {
+  var herd = abreast()
+  expect herd.ids().map(id => warmth(herd, id, :left)) == [:shivering, :chilly, :chilly]
+  herd.lean(1, 0)
+  expect herd.ids().map(id => warmth(herd, id, :left)) == [:chilly, :warm, :chilly]
+  herd.lean(0, 1)
+  expect herd.ids().map(id => warmth(herd, id, :left)) == [:warm, :snug, :chilly]
+}
