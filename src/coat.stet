@@ -1,0 +1,97 @@
+// One goat's coat: the dust on each part, and who kept it off for how long.
+import ./contact { Cover, Part }
+import ./floor { Side }
+
+// How much dust settles on a bare part in a minute.
+const drifting_dust = 1
+const driven_dust = 3
+
+// The fur on one part. `covers` has the number of minutes that each cover has lain there.
+pub type Fur { pub readonly dust: Int = 0, pub readonly covers: Map<Cover, Int> = Map() }
+  claim every _, minutes in @covers { minutes > 0 }
+
+pub fn Fur.minutes_under(self, cover: Cover) -> Int { @covers.get(cover) else 0 }
+
+fn Fur.after_minute(self, cover: Cover?, is_windblown: Bool) -> Fur {
+  claim records_minute(self, result, cover)
+
+  found = cover
+    else return Fur { ..self, dust: @dust + if is_windblown { driven_dust } else { drifting_dust } }
+
+  var covers = copy @covers
+  covers[found] = @minutes_under(found) + 1
+  Fur { ..self, covers }
+}
+
+// Dust has settled if and only if the fur was bare, and only the real cover has gained a minute.
+pub spec fn records_minute(before: Fur, after: Fur, cover: Cover?) -> Bool {
+  (if cover is none { after.dust > before.dust } else { after.dust == before.dust })
+    and every each: Cover {
+      after.minutes_under(each) == before.minutes_under(each) + if cover == each { 1 } else { 0 }
+    }
+}
+
+pub type Coat { pub readonly furs: List<Fur>, pub readonly minutes_aboard: Int = 0 }
+  claim @furs.size == Part.all.size
+
+pub fn Coat.new() -> Coat { Coat { furs: List.filled(Part.all.size, Fur {}) } }
+
+pub fn Coat.fur(self, part: Part) -> read Fur { @furs[Int(part)] }
+
+// `covers` has an item for each part, and `wind` is none for a goat that's out of it.
+pub fn Coat.after_minute(self, covers: [Cover?], wind: Side?) -> Coat {
+  require covers.size == Part.all.size
+  claim every part: Part {
+    records_minute(@fur(part), result.fur(part), covers[Int(part)])
+  }
+
+  furs = List.filled_by(Part.all.size, n => {
+    @furs[n].after_minute(covers[n], wind is not none and Part.all[n].facing == wind)
+  })
+
+  Coat { furs, minutes_aboard: @minutes_aboard + 1 }
+}
+
+pub type Brightness = faint | pale | cream | white
+
+pub fn brightness(minutes: Int) -> Brightness {
+  if minutes >= 300 { return :white }
+  if minutes >= 150 { return :cream }
+  if minutes >= 45 { :pale } else { :faint }
+}
+
+pub proof fn longer_is_never_dimmer(shorter: Int, longer: Int) {
+  require shorter <= longer
+  claim Int(brightness(shorter)) <= Int(brightness(longer))
+}
+
+// A part that's cleaner than the rest. `covers` is what made it, with the longest first.
+pub data Patch { part: Part, minutes: Int, brightness: Brightness, covers: List<(Cover, Int)> }
+
+pub fn Coat.patch(self, part: Part) -> Patch? {
+  claim (result is none) == @fur(part).covers.is_empty()
+  claim if result is some(patch) {
+    patch.part == part
+      and patch.minutes == @fur(part).covers.values().sum()
+      and patch.brightness == brightness(patch.minutes)
+  }
+
+  claim if result is some(patch) {
+    every each in patch.covers { each.1 > 0 and each.1 == @fur(part).minutes_under(each.0) }
+  }
+
+  covers = @fur(part).covers
+  if covers.is_empty() { return none }
+  minutes = covers.values().sum()
+  Patch {
+    part,
+    minutes,
+    brightness: brightness(minutes),
+    covers: covers.map((cover, lasted) => (cover, lasted)).sorted_by(each => -each.1),
+  }
+}
+
+// Returns the brightest first.
+pub fn Coat.patches(self) -> List<Patch> {
+  Part.all.filter_map(part => @patch(part)).sorted_by(patch => -patch.minutes)
+}

@@ -1,0 +1,56 @@
+// The coats of one wagon's goats. `pass_minute` is the only way to change one, and `seen_by` is the
+// only way to read one.
+import ./coat { Coat, records_minute }
+import ./contact { Part, cover }
+import ./floor { Side }
+import ./herd { GoatId, Herd }
+import ./night { Minute }
+import ./weather
+
+// A goat that boarded during this minute has no item in `coats` yet.
+pub type Dust { pub readonly minute: Minute, coats: List<Coat> = [] }
+
+pub fn Dust.new(minute: Minute) -> Dust { Dust { minute } }
+
+pub fn Dust.is_morning(self) -> Bool { @minute == night.length }
+
+fn Dust.coat_of(self, id: GoatId) -> Coat {
+  // A goat boards with no dust and no patches.
+  claim if id >= @coats.size {
+    every part: Part {
+      result.fur(part).dust == 0 and result.fur(part).covers.is_empty()
+    }
+  }
+
+  if id < @coats.size { @coats[id] } else { Coat() }
+}
+
+pub fn Dust.seen_by(self, viewer: GoatId, id: GoatId) -> Coat? {
+  claim (result is none) == (viewer == id and @minute < night.length)
+  claim if result is some(seen) { identical(seen, @coat_of(id)) }
+
+  if viewer == id and not @is_morning() { none } else { @coat_of(id) }
+}
+
+pub fn Dust.pass_minute(edit self, herd: Herd, wind: Side) {
+  require not @is_morning()
+  claim @minute == old @minute + 1
+
+  // Every part of every goat, awake or asleep, records just what's covering it.
+  claim every id in 0..herd.goats.size {
+    every part: Part {
+      records_minute(
+        (old self).coat_of(id).fur(part),
+        @coat_of(id).fur(part),
+        cover(herd, id, part),
+      )
+    }
+  }
+
+  @coats = List.filled_by(herd.goats.size, id => {
+    covers = Part.all.map(part => cover(herd, id, part))
+    @coat_of(id).after_minute(covers, if weather.is_in_wind(herd, id, wind) { wind } else { none })
+  })
+
+  @minute += 1
+}
