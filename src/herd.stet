@@ -35,7 +35,7 @@ pub fn Herd.are_beside(self, a: GoatId, b: GoatId) -> Bool {
 }
 
 pub fn Herd.add(edit self, name: Str, spot: Spot) -> GoatId {
-  require @is_free(spot)
+  proved require @is_free(spot)
 
   @goats.push(Goat { name, spot })
   @goats.size - 1
@@ -43,7 +43,8 @@ pub fn Herd.add(edit self, name: Str, spot: Spot) -> GoatId {
 
 // Moves a goat, which ends any lean, its own or another's, that no longer reaches.
 pub fn Herd.move(edit self, id: GoatId, to: Spot) {
-  require id < @goats.size, @is_free(to)
+  require id < @goats.size
+  proved require @is_free(to)
 
   spots = List.filled_by(@goats.size, other => if other == id { to } else { @goats[other].spot })
   @goats = List.filled_by(@goats.size, other => Goat {

@@ -1,0 +1,62 @@
+// Chooses where a goat goes. A goat can pick its way to any free spot, so nobody gets boxed in.
+import ./floor { Side, Spot }
+import ./herd { GoatId, Herd }
+import ./weather { is_upwind }
+
+const middle = Spot { column: 1, row: 2 }
+
+fn free_spots(herd: Herd) -> List<Spot> { floor.all_spots().filter(spot => herd.is_free(spot)) }
+
+fn spots_of_others(herd: Herd, id: GoatId) -> List<Spot> {
+  herd.ids().filter(other => other != id).map(other => herd.goats[other].spot)
+}
+
+// Whether a goat would be out of the wind at `spot`.
+fn is_sheltered(herd: Herd, id: GoatId, spot: Spot, wind: Side) -> Bool {
+  spots_of_others(herd, id).any(other => is_upwind(other, spot, wind))
+}
+
+pub fn for_newcomer(herd: Herd) -> Spot {
+  free_spots(herd).min_by(spot => spot.steps_to(middle))
+    else panic("a wagon has more spots than it takes goats")
+}
+
+// Prefers to be out of the wind, and then to be shoulder to shoulder.
+pub fn beside(herd: Herd, id: GoatId, friend: GoatId, wind: Side) -> Spot? {
+  target = herd.goats[friend].spot
+  free_spots(herd)
+    .filter(spot => spot.is_beside(target))
+    .min_by(
+      spot => (
+        not is_sheltered(herd, id, spot, wind),
+        spot.row != target.row,
+        spot.steps_to(herd.goats[id].spot),
+      )
+    )
+}
+
+// Returns the nearest spot that's out of the wind.
+pub fn in_shelter(herd: Herd, id: GoatId, wind: Side) -> Spot? {
+  free_spots(herd)
+    .filter(spot => is_sheltered(herd, id, spot, wind))
+    .min_by(spot => spot.steps_to(herd.goats[id].spot))
+}
+
+// Returns the spot in the wind that shelters the most goats, close in front of them. If none
+// shelters anyone, it's at the windward wall. It may be where the goat already is.
+pub fn to_windward(herd: Herd, id: GoatId, wind: Side) -> Spot? {
+  here = herd.goats[id].spot
+  others = spots_of_others(herd, id)
+  (free_spots(herd) + [here])
+    .filter(spot => not is_sheltered(herd, id, spot, wind))
+    .min_by(spot => {
+      behind = others.filter(other => is_upwind(spot, other, wind))
+      is_placed_well = if behind.is_empty() {
+        spot.next(wind) is none
+      } else {
+        behind.any(other => other.is_beside(spot))
+      }
+
+      (-behind.size, not is_placed_well, spot.steps_to(here))
+    })
+}

@@ -1,0 +1,101 @@
+// One wagon: what its goats can do, and what happens as the night passes.
+import ./dust { Dust }
+import ./floor { Side }
+import ./herd { GoatId, Herd }
+import ./night { Minute }
+import ./spots
+import ./weather
+
+pub const max_players = 8
+
+pub type Action = shuffle(Side) | lean(GoatId) | stand | take_wind | shelter | bleat
+
+// Something that the wagon's goats would notice.
+pub type Event = boarded(GoatId) | acted(GoatId, Action) | wind_shifted
+
+pub type Refusal =
+  | wall
+  | in_the_way(GoatId)
+  | yourself
+  | already_leaning(GoatId)
+  | no_room_beside(GoatId)
+  | already_standing
+  | no_room_to_windward
+  | already_to_windward
+  | no_shelter
+  | already_sheltered
+
+pub type Wagon { pub readonly herd: Herd, pub readonly dust: Dust, pub readonly wind: Side }
+
+pub fn Wagon.new(minute: Minute, wind: Side) -> Wagon {
+  Wagon { herd: Herd(), dust: Dust(minute), wind }
+}
+
+pub fn Wagon.has_room(self) -> Bool { @herd.goats.size < max_players }
+
+pub fn Wagon.board(edit self, name: Str) -> GoatId {
+  require @has_room()
+
+  @herd.add(name, spots.for_newcomer(@herd))
+}
+
+pub fn Wagon.act(edit self, id: GoatId, action: Action) fails Refusal {
+  require id < @herd.goats.size
+
+  // Nobody is shoved.
+  claim every other, goat in (old self).herd.goats {
+    other == id or @herd.goats[other].spot == goat.spot
+  }
+
+  claim if fails { identical(self, old self) }
+
+  match action {
+    :shuffle(side) => shuffle(edit @herd, id, side)
+    :lean(friend) => lean(edit @herd, id, friend, @wind)
+    :stand => stand(edit @herd, id)
+    :take_wind => take_wind(edit @herd, id, @wind)
+    :shelter => shelter(edit @herd, id, @wind)
+    :bleat => {}
+  }
+}
+
+fn shuffle(edit herd: Herd, id: GoatId, side: Side) fails Refusal {
+  to = herd.goats[id].spot.next(side) else fail :wall
+  if herd.goat_at(to) is some(other) { fail :in_the_way(other) }
+  herd.move(id, to)
+}
+
+fn lean(edit herd: Herd, id: GoatId, friend: GoatId, wind: Side) fails Refusal {
+  if friend == id { fail :yourself }
+  if herd.goats[id].leaning_on == friend { fail :already_leaning(friend) }
+  if not herd.are_beside(id, friend) {
+    herd.move(id, spots.beside(herd, id, friend, wind) else fail :no_room_beside(friend))
+  }
+
+  herd.lean(id, friend)
+}
+
+fn stand(edit herd: Herd, id: GoatId) fails Refusal {
+  if herd.goats[id].leaning_on is none { fail :already_standing }
+  herd.stand(id)
+}
+
+fn take_wind(edit herd: Herd, id: GoatId, wind: Side) fails Refusal {
+  to = spots.to_windward(herd, id, wind) else fail :no_room_to_windward
+  if to == herd.goats[id].spot { fail :already_to_windward }
+  herd.move(id, to)
+}
+
+fn shelter(edit herd: Herd, id: GoatId, wind: Side) fails Refusal {
+  if not weather.is_in_wind(herd, id, wind) { fail :already_sheltered }
+  herd.move(id, spots.in_shelter(herd, id, wind) else fail :no_shelter)
+}
+
+// Settles a minute's dust. `wind` is how it blows from then on.
+pub fn Wagon.pass_minute(edit self, wind: Side) -> List<Event> {
+  @dust.pass_minute(@herd, @wind)
+  var events = List<Event>()
+  if wind != @wind { events.push(:wind_shifted) }
+  @wind = wind
+  events
+}

@@ -1,0 +1,58 @@
+import ./floor { Spot }
+
+const ada = 0
+const bo = 1
+
+// Puts a player at each (column, row), starting with Ada.
+fn wagon_with(wind: Side, places: [(floor.Column, floor.Row)]) -> Wagon {
+  var herd = Herd()
+  for id, (column, row) in places { _ = herd.add("goat {id}", Spot { column, row }) }
+  Wagon { herd, dust: Dust(0), wind }
+}
+
+fn Wagon.place(self, id: GoatId) -> (Int, Int) {
+  (@herd.goats[id].spot.column, @herd.goats[id].spot.row)
+}
+
+test "a goat shuffles only into a free spot" {
+  var wagon = wagon_with(:left, [(0, 0), (1, 0)])
+  expect wagon.act(ada, :shuffle(:left)) fails :wall
+  expect wagon.act(ada, :shuffle(:right)) fails :in_the_way(1)
+  wagon.act(ada, :shuffle(:back))
+  expect wagon.place(ada) == (0, 1)
+}
+
+test "a goat crosses the wagon to lean on a friend's sheltered side" {
+  var wagon = wagon_with(:left, [(0, 0), (2, 3)])
+  wagon.act(ada, :lean(bo))
+  expect wagon.place(ada) == (3, 3) and wagon.herd.goats[ada].leaning_on == bo
+  expect wagon.act(ada, :lean(bo)) fails :already_leaning(1)
+  expect wagon.act(ada, :lean(ada)) fails :yourself
+}
+
+test "nobody is pushed aside to make room for a lean" {
+  var wagon = wagon_with(:left, [(3, 3), (0, 0), (1, 0), (0, 1)])
+  expect wagon.act(ada, :lean(bo)) fails :no_room_beside(1)
+}
+
+test "a turn to windward shelters as many goats as it can" {
+  var wagon = wagon_with(:right, [(0, 0), (1, 1), (0, 3), (1, 3)])
+  wagon.act(ada, :take_wind)
+  expect wagon.place(ada) == (2, 3)
+  expect wagon.act(ada, :take_wind) fails :already_to_windward
+}
+
+test "two goats at the wall can take turns in the wind" {
+  var wagon = wagon_with(:front, [(1, 1), (1, 0)])
+  expect wagon.act(ada, :shelter) fails :already_sheltered
+  wagon.act(ada, :take_wind)
+  wagon.act(bo, :shelter)
+  expect weather.windbreak(wagon.herd, bo, :front) == ada
+}
+
+test "the windward side can be full, and a goat by itself has no shelter" {
+  var crowded = wagon_with(:front, [(0, 4), (0, 0), (1, 0), (2, 0), (3, 0)])
+  expect crowded.act(ada, :take_wind) fails :no_room_to_windward
+  var empty = wagon_with(:front, [(0, 4)])
+  expect empty.act(ada, :shelter) fails :no_shelter
+}
