@@ -9,3 +9,11 @@ pub fn paragraph(text: Str) -> Text {
 }
 
 expect paragraph("goat ".repeat(20)).lines().map(line => line.size) == [74, 24]
+
+pub fn join_and(items: [Text]) -> Text {
+  if items.size <= 2 { return items.join(" and ") }
+  "{items[..items.size - 1].join(", ")} and {items[items.size - 1]}"
+}
+
+expect join_and(["Ada"]) == "Ada"
+expect join_and(["Ada", "Bo", "Cy"]) == "Ada, Bo and Cy"

@@ -26,6 +26,10 @@ pub fn windbreak(herd: Herd, id: GoatId, wind: Side) -> GoatId? {
 
 pub fn is_in_wind(herd: Herd, id: GoatId, wind: Side) -> Bool { windbreak(herd, id, wind) is none }
 
+pub fn sheltered_by(herd: Herd, id: GoatId, wind: Side) -> List<GoatId> {
+  herd.ids().filter(other => windbreak(herd, other, wind) == id)
+}
+
 pub fn warmth(herd: Herd, id: GoatId, wind: Side) -> Warmth {
   warmth_from(is_in_wind(herd, id, wind), Part.all.count(part => cover(herd, id, part) is not none))
 }

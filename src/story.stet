@@ -1,0 +1,148 @@
+// Tells one goat what just happened in its wagon. Nothing here reads a coat.
+import ./contact { Part, cover }
+import ./floor { Side }
+import ./herd { GoatId, Herd }
+import ./prose { join_and }
+import ./wagon { Action, Event, Refusal, Wagon }
+import ./weather { Warmth }
+
+// Names goats as `listener` would hear them.
+pub data Voice { herd: read Herd, listener: GoatId }
+
+pub fn Voice.name(self, id: GoatId) -> Text {
+  if id == @listener { "you" } else { @herd.goats[id].name }
+}
+
+pub fn Voice.names(self, ids: [GoatId]) -> Text { join_and(ids.map(id => @name(id))) }
+
+pub fn Voice.whose(self, id: GoatId) -> Text {
+  if id == @listener { "your" } else { "{@herd.goats[id].name}'s" }
+}
+
+// Begins a sentence, as in "You shuffle" or "Bo shuffles".
+fn Voice.does(self, id: GoatId, verb: Str) -> Text {
+  if id == @listener { "You {verb}" } else { "{@herd.goats[id].name} {verb}s" }
+}
+
+table heading(side: Side) -> Str {
+  :front => "forward"
+  :back  => "back"
+  :left  => "to the left"
+  :right => "to the right"
+}
+
+pub table wind_source(wind: Side) -> Str {
+  :front => "from ahead"
+  :back  => "from behind"
+  :left  => "from the left"
+  :right => "from the right"
+}
+
+table bleat_sound(warmth: Warmth) -> Str {
+  :shivering => "thinly, through chattering teeth"
+  :chilly    => "hopefully"
+  :warm      => "softly"
+  :snug      => "once, low and content"
+}
+
+// Returns the events, and then what they changed for the listener. It's empty if there's no news.
+pub fn tell(before: Wagon, after: Wagon, events: [Event], listener: GoatId) -> Text {
+  voice = Voice { herd: after.herd, listener }
+  var sentences = events.map(event => event_text(after, event, voice))
+  if listener < before.herd.goats.size { sentences.append(changes(before, after, voice)) }
+  sentences.join(" ")
+}
+
+fn event_text(wagon: Wagon, event: Event, voice: Voice) -> Text {
+  match event {
+    :boarded(id) => "{voice.does(id, "scramble")} up onto the ore."
+    :acted(id, action) => action_text(wagon, id, action, voice)
+    :wind_shifted => "The wind swings round, and comes {wind_source(wagon.wind)}."
+  }
+}
+
+fn action_text(wagon: Wagon, id: GoatId, action: Action, voice: Voice) -> Text {
+  match action {
+    :shuffle(side) => "{voice.does(id, "shuffle")} {heading(side)}."
+    :lean(friend) => lean_text(id, friend, voice)
+    :stand => "{voice.does(id, "stand")} up straight."
+    :take_wind => {
+      is_wasted = weather.sheltered_by(wagon.herd, id, wagon.wind).is_empty()
+      "{voice.does(id, "take")} a turn on the windward side"
+        + if is_wasted { ", with nobody behind yet." } else { "." }
+    }
+    :shelter => "{voice.does(id, "duck")} out of the wind."
+    :bleat => "{voice.does(id, "bleat")} {bleat_sound(weather.warmth(wagon.herd, id, wagon.wind))}."
+  }
+}
+
+fn lean_text(id: GoatId, friend: GoatId, voice: Voice) -> Text {
+  chin = cover(voice.herd, id, :chin) else panic("a goat that leans has its chin on something")
+  rest = "{voice.does(id, "rest")} {if id == voice.listener { "your" } else { "a" }} chin on "
+    + "{voice.whose(friend)} {chin.against.label}"
+  is_returned = voice.herd.goats[friend].leaning_on == id
+  two = if voice.listener == id or voice.listener == friend { "you" } else { "them" }
+  if is_returned { "{rest}, and the two of {two} press close." } else { "{rest}." }
+}
+
+fn friends_touching(herd: Herd, id: GoatId) -> List<GoatId> {
+  herd.ids().filter(other => Part.all.any(part => cover(herd, id, part)?.friend == other))
+}
+
+fn shivering(wagon: Wagon) -> List<GoatId> {
+  wagon.herd.ids().filter(id => weather.warmth(wagon.herd, id, wagon.wind) == :shivering)
+}
+
+fn without(ids: [GoatId], left_out: [GoatId]) -> List<GoatId> {
+  ids.filter(id => not left_out.has(id))
+}
+
+fn changes(before: Wagon, after: Wagon, voice: Voice) -> List<Text> {
+  me = voice.listener
+  var sentences = List<Text>()
+
+  parted = without(friends_touching(before.herd, me), friends_touching(after.herd, me))
+  if not parted.is_empty() { sentences.push("You come apart from {voice.names(parted)}.") }
+
+  shelter = shelter_text(after, voice)
+  if shelter != shelter_text(before, voice) { sentences.push(shelter) }
+
+  warmth = weather.warmth(after.herd, me, after.wind)
+  if warmth != weather.warmth(before.herd, me, before.wind) {
+    sentences.push("You are {warmth.name}.")
+  }
+
+  chilled = without(shivering(after), shivering(before) + [me])
+  if not chilled.is_empty() {
+    sentences.push(
+      "{voice.names(chilled)} {if chilled.size == 1 { "is" } else { "are" }} shivering."
+    )
+  }
+
+  sentences
+}
+
+pub fn shelter_text(wagon: Wagon, voice: Voice) -> Text {
+  if weather.windbreak(wagon.herd, voice.listener, wagon.wind) is some(friend) {
+    return "{voice.name(friend)} is keeping the wind off you."
+  }
+
+  behind = weather.sheltered_by(wagon.herd, voice.listener, wagon.wind)
+  if behind.is_empty() { return "You are out in the wind." }
+  "You are keeping the wind off {voice.names(behind)}."
+}
+
+pub fn refusal_text(refusal: Refusal, voice: Voice) -> Text {
+  match refusal {
+    :wall => "Your nose meets the cold steel side of the wagon."
+    :in_the_way(id) => "{voice.name(id)} is there. You could lean instead."
+    :yourself => "You turn in a small circle. It takes two."
+    :already_leaning(id) => "You are already leaning on {voice.name(id)}."
+    :no_room_beside(id) => "There's no room beside {voice.name(id)}."
+    :already_standing => "You aren't leaning on anyone."
+    :no_room_to_windward => "There's no room left on the windward side."
+    :already_to_windward => "You are already taking the wind."
+    :no_shelter => "There's no room behind anyone."
+    :already_sheltered => "You are already out of the wind."
+  }
+}
