@@ -1,0 +1,85 @@
+// Reads what players type: their commands, and their names.
+import unicode
+import ./floor { Side }
+
+// A name in a command is a key from `unicode.name_key`. Without one, the goat chooses for itself.
+pub type Command =
+  | help
+  | quit
+  | shuffle(Side)
+  | lean(name: Text?)
+  | stand
+  | take_wind
+  | shelter
+  | bleat
+
+pub const help = """
+    left, right, forward, back   shuffle a step
+    lean NAME                    go and rest your chin on someone
+    stand                        stop leaning
+    windward                     take a turn in the wind, to shelter others
+    shelter                      get behind someone, out of the wind
+    bleat                        say how you feel
+    help, quit
+  """
+
+// These are skipped, so that "lean on Bo" and "take a turn on the windward side" both work.
+const small_words = ["a", "against", "at", "go", "in", "on", "the", "to", "up"]
+
+table side_named(word: Str) -> Side? {
+  "forward" or "forwards" or "ahead" or "front" => :front
+  "back" or "backward" or "backwards" or "behind" => :back
+  "left"  => :left
+  "right" => :right
+  else    => none
+}
+
+pub fn parse_command(line: Str) -> Command? {
+  key = unicode.name_key(line)
+  match key.trim_chars(ascii_set(".!")).words().filter(word => not small_words.has(word)) {
+    ["help"] | ["?"] => :help
+    ["quit"] | ["bye"] | ["sleep"] => :quit
+    ["lean"] => :lean(none)
+    ["lean", name] => :lean(name)
+    ["stand"] => :stand
+    ["windward"] | ["windward", "side"] | ["take", "turn" | "wind" | "windward", ..] => :take_wind
+    ["shelter"] | ["take", "shelter"] => :shelter
+    ["bleat"] | ["baa"] | ["maa"] => :bleat
+    ["shuffle" | "move" | "step", word] | [word] => :shuffle(try side_named(word))
+    else => none
+  }
+}
+
+const max_name_letters = 12
+
+// The story and the commands use these words, so they'd be confusing as names.
+const reserved_names = ["herder", "me", "myself", "you"]
+
+pub type BadName = not_one_word | reserved
+
+pub fn parse_name(line: Str) -> Text fails BadName {
+  letters = unicode.nfc(unicode.trim(line)).char_list()
+
+  // Everyone sees a name, so it mustn't be able to hide, or to control a terminal.
+  is_word = letters.all(c => unicode.is_letter(c) and not unicode.is_default_ignorable(c))
+  if not is_word or not (1 <= letters.size <= max_name_letters) { fail :not_one_word }
+
+  var name = ""
+  for at, letter in letters {
+    name.push_char(if at == 0 { unicode.title_char(letter) } else { letter })
+  }
+
+  key = unicode.name_key(name)
+  if small_words.has(key) or reserved_names.has(key) or parse_command(key) is not none {
+    fail :reserved
+  }
+
+  name
+}
+
+pub fn bad_name_text(problem: BadName) -> Text {
+  match problem {
+    :not_one_word => "A goat's name is one word, of up to {max_name_letters} letters."
+    :reserved => "That word already means something on this train."
+  }
+}

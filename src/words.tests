@@ -1,0 +1,23 @@
+test "commands can be terse or in plain English" {
+  expect parse_command(each("lean bo", "Lean on Bo.", "  lean against BO ")) == :lean("bo")
+  expect parse_command(each("windward", "take a turn on the windward side")) == :take_wind
+  expect parse_command(each("left", "shuffle left", "go to the left")) == :shuffle(:left)
+  expect parse_command("lean") == :lean(none)
+  expect parse_command(each("", "the", "butt bo", "shuffle", "lean bo cy")) is none
+}
+
+test "a name is one word in any alphabet" {
+  expect parse_name(" ada ") == "Ada"
+  expect parse_name("Ai\u{308}cha") == "Aïcha"
+  expect parse_name("مريم") == "مريم"
+  expect parse_name("a".repeat(12)).size == 12
+  expect parse_name(
+    each("", "Ada Bo", "R2", "\u{1b}[2J", "\u{3164}", "abcdefghijklm")
+  ) fails :not_one_word
+  expect parse_name(each("You", "left", "THE", "lean")) fails :reserved
+}
+
+test "any name that's accepted can be leaned on" (typed: Text) {
+  name = parse_name(typed) catch _ { return }
+  expect parse_command("lean on {name}") == :lean(unicode.name_key(name))
+}
