@@ -1,4 +1,5 @@
 // These tests run the real main on a simulated network and clock, so a night takes no time.
+import tasks
 import server/scenarios { checkpoint, send_sigterm, write_bytes }
 
 with scenarios
@@ -16,11 +17,58 @@ fn send(connection: Str, line: Str) -> Text { exchange(connection, "{line}\n") }
 
 fn receive(connection: Str) -> Text { exchange(connection, "") }
 
+// Boards a goat, on a connection that has its name.
+fn board(name: Str) -> Text {
+  _ = receive(name)
+  send(name, name)
+}
+
 test "a player is welcomed, and can leave" {
   with_server(() => {
-    expect receive("a").starts_with("WHERE YOU LEANED Zouerat, at dusk.")
+    expect receive("a").starts_with("WHERE YOU LEANED Zouerat, after sunset.")
     reply = write_bytes("a", "quit\n", 1s)
     expect reply.bytes() == "You wander off along the tracks.\n" and reply.is_closed()
+  })
+}
+
+test "a name that won't do is asked for again" {
+  with_server(() => {
+    expect board("Ada").contains("You scramble up onto the ore.")
+    expect board("ADA").starts_with("There's already a goat of that name aboard.")
+    expect send("ADA", "Ada Two").ends_with("letters. What does the herder call you?")
+    expect send("ADA", "Bo").contains("You scramble up onto the ore.")
+  })
+}
+
+test "the whole wagon sees a lean, and only the player sees a mistake" {
+  with_server(() => {
+    _ = board("Ada")
+    _ = board("Bo")
+    expect receive("Ada").starts_with("Bo scrambles up onto the ore.")
+    expect send("Bo", "lean on ada").starts_with("You rest your chin on Ada's ")
+    expect receive("Ada").starts_with("Bo rests a chin on your ")
+
+    expect send("Bo", "lean on Zed") == "There's no such goat in this wagon."
+    expect send("Bo", "lean on myself") == "You turn in a small circle. It takes two."
+    expect send("Bo", "butt Ada") == "You chew on that. Type help for what goats do."
+    expect receive("Ada") == ""
+  })
+}
+
+test "of players who ask for one name at once, just one gets it" {
+  with_server(() => {
+    replies = simulate(only: [], () => tasks.map_index(3, i => send("client-{i}", "Ada")))
+    expect replies.count(reply => reply.contains("You scramble up")) == 1
+    expect replies.count(reply => reply.contains("already a goat of that name")) == 2
+  })
+}
+
+test "the ninth player rides in the next wagon" {
+  with_server(() => {
+    for name in ["Ada", "Bo", "Cy", "Di", "Ed", "Flo", "Gus", "Hal", "Io", "Jo"] { _ = board(name) }
+    expect send("Io", "lean Ada").ends_with("There's no such goat in this wagon.")
+    expect send("Io", "lean Jo").starts_with("You rest your chin on Jo's ")
+    expect not receive("Ada").contains("Jo")
   })
 }
 

@@ -3,7 +3,8 @@ import net
 import shared_state
 import tasks
 import server/listener
-import ./train { RiderId, Shared }
+import ./riders { RiderId }
+import ./train { Shared }
 
 const max_line_size = 256
 
@@ -29,18 +30,23 @@ pub fn handle_connection(edit connection: listener.Connection) {
 
   loop {
     rider = connected.rider
-    output = shared_state.change(Shared, (state, _) => state.take_output(rider))
+    output = shared_state.change(Shared, (state, _) => state.riders.take_output(rider))
     connection.send(output.text)
     if output.is_last { return }
 
     connection.mark_idle()
     line = connection.read_line_or(
       max_line_size,
-      train.output_signal(rider),
-      () => shared_state.read(Shared, state => state.has_output(rider)),
+      riders.output_signal(rider),
+      () => shared_state.read(Shared, state => state.riders.has_output(rider)),
     ) else continue
 
     shared_state.change(Shared, (state, tx) => state.hear(edit tx, rider, line.utf8_lossy()))
+
+    // A goat may lean all night without a word. TCP keepalive drops a dead connection.
+    if shared_state.read(Shared, state => state.riders.place(rider) is :aboard(_)) {
+      connection.idle_timeout = forever
+    }
   }
 }
 

@@ -1,58 +1,83 @@
-// The state that all connections share. A change runs on a draft, so if it panics, the state stays
-// as it was and the other connections carry on.
+// The state that all connections share: the wagons, and who is playing which goat. A change runs on
+// a draft, so if it panics, the state stays as it was and the other connections carry on.
+part replies
+
 import shared_state { SharedState, Table, Tx, Visitor }
-import tasks
-import ./outbox { Outbox }
+import unicode
+import ./herd { GoatId }
 import ./prose { paragraph }
+import ./riders { RiderId, Riders, Seat }
+import ./story { Voice }
+import ./wagon { Action, Event, Wagon }
+import ./words { Command }
 
-const output_added = tasks.Notify.new()
-
-const welcome = "Zouerat, at dusk. Two kilometres of open wagons stand heaped with iron ore, "
-  + "bound for the Atlantic. The herder is lifting his goats aboard, and you are one of them, "
-  + "freshly washed and white all over."
+const max_cars = 200
 
 pub shared port Shared = SharedState<Train>
 
-// A rider is one open connection.
-pub type RiderId = distinct Int
-data Rider { outbox: Outbox = Outbox() }
+// A wagon, and the riders who are connected to its goats.
+data Car { wagon: Wagon, listeners: Map<GoatId, RiderId> = Map() }
 
-pub type Train { riders: Table<RiderId, Rider> = Table(), riders_so_far: Int = 0 }
+// Cars are numbered from 0, and `names` has the key of every player's name.
+pub type Train {
+  pub riders: Riders = Riders(),
+  cars: Table<Int, Car> = Table(),
+  names: Table<Text, Seat> = Table(),
+}
 
-fn Train.visit_tables(edit self, edit visitor: Visitor) { @riders.visit(edit visitor) }
+fn Train.visit_tables(edit self, edit visitor: Visitor) {
+  @riders.visit(edit visitor)
+  @cars.visit(edit visitor)
+  @names.visit(edit visitor)
+}
 
 pub fn new() -> SharedState<Train> { shared_state.new(Train {}, Train.visit_tables) }
 
-// Wakes a rider's task when there's something to send.
-pub fn output_signal(rider: RiderId) -> tasks.Notify { output_added.derive(Int(rider)) }
+type CantBoard = name_taken | train_full
 
-pub fn Train.has_output(self, rider: RiderId) -> Bool { @riders.at(rider).outbox.text != "" }
-
-pub fn Train.take_output(edit self, rider: RiderId) -> Outbox {
-  replace(edit @riders.at_to_edit(rider).outbox, Outbox())
+// Fills one wagon before it starts the next, so that players meet.
+fn Train.car_with_room(edit self) -> Int fails CantBoard {
+  count = @cars.size()
+  if count > 0 and @cars.at(count - 1).wagon.has_room() { return count - 1 }
+  if count == max_cars { fail :train_full }
+  @cars.put(count, Car { wagon: Wagon(0, :left) })
+  count
 }
 
-fn Train.tell(edit self, edit tx: Tx, rider: RiderId, lines: Str) {
-  @riders.at_to_edit(rider).outbox.add(lines)
-  tx.wake_all(output_signal(rider))
+fn Train.board(edit self, edit tx: Tx, rider: RiderId, name: Str) -> Seat fails CantBoard {
+  key = unicode.name_key(name)
+  if @names.has(key) { fail :name_taken }
+  number = @car_with_room()
+
+  edit car = @cars.at_to_edit(number)
+  before = copy car.wagon
+  seat = Seat { car: number, goat: car.wagon.board(name) }
+  car.listeners[seat.goat] = rider
+  @names.put(key, seat)
+  @riders.set_place(rider, :aboard(seat))
+  @announce(edit tx, number, before, [:boarded(seat.goat)])
+  seat
 }
 
-fn Train.dismiss(edit self, edit tx: Tx, rider: RiderId, goodbye: Str) {
-  @riders.at_to_edit(rider).outbox.close(goodbye)
-  tx.wake_all(output_signal(rider))
+fn Train.act(edit self, edit tx: Tx, seat: Seat, action: Action) fails wagon.Refusal {
+  before = copy @cars.at(seat.car).wagon
+  @cars.at_to_edit(seat.car).wagon.act(seat.goat, action)
+  @announce(edit tx, seat.car, before, [:acted(seat.goat, action)])
 }
 
-pub fn Train.connect(edit self, edit tx: Tx) -> RiderId {
-  rider = RiderId(@riders_so_far)
-  @riders_so_far += 1
-  @riders.put(rider, Rider {})
-  @tell(edit tx, rider, "WHERE YOU LEANED\n\n{paragraph(welcome)}\n")
-  rider
+// Tells everyone in a car what has happened since its wagon was `before`.
+fn Train.announce(edit self, edit tx: Tx, number: Int, before: Wagon, events: [Event]) {
+  car = @cars.at(number)
+  for goat, rider in car.listeners {
+    news = story.tell(before, car.wagon, events, goat)
+    if not news.is_empty() { @riders.tell(edit tx, rider, paragraph(news)) }
+  }
 }
 
-pub fn Train.disconnect(edit self, rider: RiderId) { @riders.remove(rider) }
+pub fn Train.disconnect(edit self, rider: RiderId) {
+  if @riders.place(rider) is :aboard(seat) {
+    @cars.at_to_edit(seat.car).listeners.swap_remove(seat.goat)
+  }
 
-// Acts on a line that a rider typed.
-pub fn Train.hear(edit self, edit tx: Tx, rider: RiderId, line: Str) {
-  if line.trim() == "quit" { @dismiss(edit tx, rider, "You wander off along the tracks.") }
+  @riders.remove(rider)
 }

@@ -1,0 +1,88 @@
+// Answers each line that a rider types, according to where they are.
+part of train
+
+const welcome = "Zouerat, after sunset. Two kilometres of open wagons stand heaped with iron ore, "
+  + "bound for the Atlantic. The herder is lifting his goats aboard, and you are one of them, "
+  + "freshly washed and white all over."
+
+const ask_name = "What does the herder call you?"
+
+pub fn Train.connect(edit self, edit tx: Tx) -> RiderId {
+  rider = @riders.add()
+  @riders.tell(edit tx, rider, "WHERE YOU LEANED\n\n{paragraph(welcome)}\n\n{ask_name}")
+  rider
+}
+
+pub fn Train.hear(edit self, edit tx: Tx, rider: RiderId, line: Str) {
+  if line.is_blank() { return }
+  command = words.parse_command(line)
+  match @riders.place(rider) {
+    :boarding => @hear_boarding(edit tx, rider, command, line)
+    :aboard(seat) => @hear_aboard(edit tx, rider, seat, command)
+  }
+}
+
+fn Train.say(edit self, edit tx: Tx, rider: RiderId, text: Str) {
+  @riders.tell(edit tx, rider, paragraph(text))
+}
+
+fn Train.hear_boarding(edit self, edit tx: Tx, rider: RiderId, command: Command?, line: Str) {
+  match command {
+    some(:quit) => @riders.dismiss(edit tx, rider, "You wander off along the tracks.")
+    some(:help) => @say(edit tx, rider, "Type a name for your goat, or quit. {ask_name}")
+    else => {
+      name = words.parse_name(line) catch problem {
+        return @say(edit tx, rider, "{words.bad_name_text(problem)} {ask_name}")
+      }
+
+      @climb_aboard(edit tx, rider, name)
+    }
+  }
+}
+
+table cant_board_text(reason: CantBoard) -> Str {
+  :name_taken => "There's already a goat of that name aboard."
+  :train_full => "Every wagon is full, but there's another train after dawn."
+}
+
+fn Train.climb_aboard(edit self, edit tx: Tx, rider: RiderId, name: Str) {
+  _ = @board(edit tx, rider, name) catch reason {
+    return @say(edit tx, rider, "{cant_board_text(reason)} {ask_name}")
+  }
+
+  @riders.tell(edit tx, rider, "\n{words.help}")
+}
+
+fn Train.hear_aboard(edit self, edit tx: Tx, rider: RiderId, seat: Seat, typed: Command?) {
+  command = typed else return @say(edit tx, rider, "You chew on that. Type help for what goats do.")
+  wagon = @cars.at(seat.car).wagon
+  action: Action = match command {
+    :help => return @riders.tell(edit tx, rider, words.help)
+    :quit => return @riders.dismiss(edit tx, rider, "Good night.")
+    :shuffle(side) => :shuffle(side)
+    :lean(name) =>
+      :lean(goat_meant(wagon, seat.goat, name) else return @say(edit tx, rider, nobody))
+    :stand => :stand
+    :take_wind => :take_wind
+    :shelter => :shelter
+    :bleat => :bleat
+  }
+
+  @act(edit tx, seat, action) catch refusal {
+    voice = Voice { herd: @cars.at(seat.car).wagon.herd, listener: seat.goat }
+    @say(edit tx, rider, story.refusal_text(refusal, voice))
+  }
+}
+
+const nobody = "There's no such goat in this wagon."
+
+// With no name, it's the nearest other goat.
+fn goat_meant(wagon: Wagon, me: GoatId, name: Text?) -> GoatId? {
+  goats = wagon.herd.goats
+  match name {
+    some("me" | "myself") => me
+    some(key) => goats.find_where(goat => unicode.name_key(goat.name) == key)
+    none =>
+      wagon.herd.ids().filter(id => id != me).min_by(id => goats[id].spot.steps_to(goats[me].spot))
+  }
+}

@@ -1,0 +1,57 @@
+// The open connections: where each one's player is, and what they have yet to be sent.
+import shared_state { Table, Tx, Visitor }
+import tasks
+import ./herd { GoatId }
+import ./outbox { Outbox }
+
+const output_added = tasks.Notify.new()
+
+pub type RiderId = distinct Int
+
+// Says which goat of which wagon.
+pub data Seat { car: Int, goat: GoatId }
+
+pub type Place = boarding | aboard(Seat)
+
+data Rider { place: Place = :boarding, outbox: Outbox = Outbox() }
+
+pub type Riders { by_id: Table<RiderId, Rider> = Table(), count_so_far: Int = 0 }
+
+pub fn Riders.new() -> Riders { Riders {} }
+
+pub fn Riders.visit(edit self, edit visitor: Visitor) { @by_id.visit(edit visitor) }
+
+pub fn Riders.add(edit self) -> RiderId {
+  rider = RiderId(@count_so_far)
+  @count_so_far += 1
+  @by_id.put(rider, Rider {})
+  rider
+}
+
+pub fn Riders.remove(edit self, rider: RiderId) { @by_id.remove(rider) }
+
+pub fn Riders.place(self, rider: RiderId) -> Place { @by_id.at(rider).place }
+
+pub fn Riders.set_place(edit self, rider: RiderId, take place: Place) {
+  @by_id.at_to_edit(rider).place = place
+}
+
+// Wakes a rider's task when there's something to send.
+pub fn output_signal(rider: RiderId) -> tasks.Notify { output_added.derive(Int(rider)) }
+
+pub fn Riders.has_output(self, rider: RiderId) -> Bool { @by_id.at(rider).outbox.text != "" }
+
+pub fn Riders.take_output(edit self, rider: RiderId) -> Outbox {
+  replace(edit @by_id.at_to_edit(rider).outbox, Outbox())
+}
+
+pub fn Riders.tell(edit self, edit tx: Tx, rider: RiderId, lines: Str) {
+  @by_id.at_to_edit(rider).outbox.add(lines)
+  tx.wake_all(output_signal(rider))
+}
+
+// Ends a rider's connection, once they've been sent the goodbye.
+pub fn Riders.dismiss(edit self, edit tx: Tx, rider: RiderId, goodbye: Str) {
+  @by_id.at_to_edit(rider).outbox.close(goodbye)
+  tx.wake_all(output_signal(rider))
+}
