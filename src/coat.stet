@@ -3,7 +3,7 @@ import ./contact { Cover, Part }
 import ./floor { Side }
 
 // How much dust settles on a bare part in a minute.
-const drifting_dust = 1
+pub const drifting_dust = 1
 const driven_dust = 3
 
 // The fur on one part. `covers` has the number of minutes that each cover has lain there.

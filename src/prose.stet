@@ -17,3 +17,14 @@ pub fn join_and(items: [Text]) -> Text {
 
 expect join_and(["Ada"]) == "Ada"
 expect join_and(["Ada", "Bo", "Cy"]) == "Ada, Bo and Cy"
+
+pub fn capitalized(text: Str) -> Text {
+  var result = ""
+  for c in text.chars {
+    result.push_char(if result.is_empty() { unicode.title_char(c) } else { c })
+  }
+
+  result
+}
+
+expect capitalized("émile") == "Émile"

@@ -1,6 +1,7 @@
 // Reads what players type: their commands, and their names.
 import unicode
 import ./floor { Side }
+import ./prose
 
 // A name in a command is a key from `unicode.name_key`. Without one, the goat chooses for itself.
 pub type Command =
@@ -58,16 +59,12 @@ const reserved_names = ["herder", "me", "myself", "you"]
 pub type BadName = not_one_word | reserved
 
 pub fn parse_name(line: Str) -> Text fails BadName {
-  letters = unicode.nfc(unicode.trim(line)).char_list()
+  name = prose.capitalized(unicode.nfc(unicode.trim(line)))
+  letters = name.char_list()
 
   // Everyone sees a name, so it mustn't be able to hide, or to control a terminal.
   is_word = letters.all(c => unicode.is_letter(c) and not unicode.is_default_ignorable(c))
   if not is_word or not (1 <= letters.size <= max_name_letters) { fail :not_one_word }
-
-  var name = ""
-  for at, letter in letters {
-    name.push_char(if at == 0 { unicode.title_char(letter) } else { letter })
-  }
 
   key = unicode.name_key(name)
   if small_words.has(key) or reserved_names.has(key) or parse_command(key) is not none {

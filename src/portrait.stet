@@ -1,0 +1,86 @@
+// Puts a coat into words.
+import ./coat { Coat, Patch, drifting_dust }
+import ./contact { Cover, Part }
+import ./floor { Side }
+import ./herd { GoatId }
+import ./night
+import ./prose { capitalized, join_and }
+import ./story { Voice }
+
+// A patch's longest contacts are told in full, and the other friends are just named.
+const covers_told = 3
+
+fn shade(coat: Coat) -> Str {
+  if coat.minutes_aboard == 0 { return "still white" }
+  if coat.minutes_aboard < 60 { return "lightly dusted" }
+  if coat.minutes_aboard < 240 { "dusty pink" } else { "grey-red" }
+}
+
+// Returns a few words, as in "grey-red, with a white left shoulder".
+pub fn glance(coat: Coat) -> Text {
+  patches = coat.patches().map(patch => "a {patch.brightness.name} {patch.part.label}")
+  if patches.is_empty() {
+    "{shade(coat)} all over"
+  } else {
+    "{shade(coat)}, with {join_and(patches)}"
+  }
+}
+
+// Returns a sentence or two for each patch, starting with the brightest.
+pub fn describe(coat: Coat, owner: GoatId, voice: Voice) -> List<Text> {
+  opening = "{capitalized(voice.whose(owner))} coat is {shade(coat)} all over"
+  var lines = List<Text>()
+  for patch in coat.patches() {
+    lead = if lines.is_empty() { "{opening}, except for" } else { "There is" }
+    lines.push("{lead} {patch_text(patch, voice)}")
+  }
+
+  if lines.is_empty() { lines.push("{opening}.") }
+  if windblown_side(coat) is some(side) {
+    lines.push("The dust lies thickest {where_on_goat(side)}, which took the wind.")
+  }
+
+  lines
+}
+
+fn patch_text(patch: Patch, voice: Voice) -> Text {
+  told = patch.covers.first_items(covers_told)
+  causes = told.map(((cover, minutes)) => {
+    "{cover_text(patch.part, cover, voice)} {night.how_long(minutes)}"
+  })
+
+  var others = List<GoatId>()
+  for (cover, _) in patch.covers[told.size..] {
+    if told.all(each => each.0.friend != cover.friend) { others.push_unique(cover.friend) }
+  }
+
+  text = "a {patch.brightness.name} patch on the {patch.part.label}, where {join_and(causes)}."
+  if others.is_empty() {
+    text
+  } else {
+    "{text} There's a little of {voice.names(others)} in it too."
+  }
+}
+
+fn cover_text(part: Part, cover: Cover, voice: Voice) -> Text {
+  theirs = "{voice.whose(cover.friend)} {cover.against.label}"
+  match part {
+    :chin => "it rested on {theirs}"
+    :neck | :hips | :left_shoulder | :right_shoulder => "{theirs} rested"
+    :chest | :rump | :left_flank | :right_flank | :back | :belly => "{theirs} pressed"
+  }
+}
+
+// Returns the dustiest side, if the wind has made it a quarter darker than still air would.
+fn windblown_side(coat: Coat) -> Side? {
+  darkest = try Part.all.max_by(part => coat.fur(part).dust)
+  still_air = coat.minutes_aboard * drifting_dust
+  if coat.fur(darkest).dust * 4 > still_air * 5 { darkest.facing } else { none }
+}
+
+table where_on_goat(side: Side) -> Str {
+  :front => "on the face"
+  :back  => "around the tail"
+  :left  => "down the left side"
+  :right => "down the right side"
+}
