@@ -30,6 +30,10 @@ pub fn Herd.goat_at(self, spot: Spot) -> GoatId? { @goats.find_where(goat => goa
 
 pub fn Herd.is_free(self, spot: Spot) -> Bool { @goats.all(goat => goat.spot != spot) }
 
+pub fn Herd.steps_between(self, a: GoatId, b: GoatId) -> Int {
+  @goats[a].spot.steps_to(@goats[b].spot)
+}
+
 pub fn Herd.are_beside(self, a: GoatId, b: GoatId) -> Bool {
   @goats[a].spot.is_beside(@goats[b].spot)
 }

@@ -55,6 +55,17 @@ test "the whole wagon sees a lean, and only the player sees a mistake" {
   })
 }
 
+test "a player can look at any coat but their own" {
+  with_server(() => {
+    _ = board("Ada")
+    expect board("Bo").contains("- Ada is ")
+    expect send("Bo", "look at Ada").starts_with("Ada's coat is ")
+    for line in ["look me", "look at Bo", "coat", "look at my coat"] {
+      expect send("Bo", line).ends_with("your own coat will have to wait for morning.")
+    }
+  })
+}
+
 test "of players who ask for one name at once, just one gets it" {
   with_server(() => {
     replies = simulate(only: [], () => tasks.map_index(3, i => send("client-{i}", "Ada")))

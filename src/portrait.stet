@@ -16,14 +16,17 @@ fn shade(coat: Coat) -> Str {
   if coat.minutes_aboard < 240 { "dusty pink" } else { "grey-red" }
 }
 
-// Returns a few words, as in "grey-red, with a white left shoulder".
+// Returns a few words, as in "grey-red, white on the left shoulder".
 pub fn glance(coat: Coat) -> Text {
-  patches = coat.patches().map(patch => "a {patch.brightness.name} {patch.part.label}")
-  if patches.is_empty() {
-    "{shade(coat)} all over"
-  } else {
-    "{shade(coat)}, with {join_and(patches)}"
+  patches = coat.patches()
+  if patches.is_empty() { return "{shade(coat)} all over" }
+  var text: Text = shade(coat)
+  for alike in patches.chunks_by(patch => patch.brightness) {
+    parts = join_and(alike.map(patch => "{patch.part.label}"))
+    text.add(", {alike[0].brightness.name} on the {parts}")
   }
+
+  text
 }
 
 // Returns a sentence or two for each patch, starting with the brightest.

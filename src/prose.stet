@@ -2,11 +2,15 @@
 import unicode
 import unicode/wrapping
 
-const line_width = 78.0
+const line_width = 78
 
-pub fn paragraph(text: Str) -> Text {
-  wrapping.at_spaces(text, line_width, word => F64(unicode.display_width(word))).join("\n")
+fn wrap(text: Str, width: Int) -> List<Text> {
+  wrapping.at_spaces(text, F64(width), word => F64(unicode.display_width(word)))
 }
+
+pub fn paragraph(text: Str) -> Text { wrap(text, line_width).join("\n") }
+
+pub fn bullet(text: Str) -> Text { "- " + wrap(text, line_width - 2).join("\n  ") }
 
 expect paragraph("goat ".repeat(20)).lines().map(line => line.size) == [74, 24]
 

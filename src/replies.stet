@@ -46,43 +46,36 @@ table cant_board_text(reason: CantBoard) -> Str {
 }
 
 fn Train.climb_aboard(edit self, edit tx: Tx, rider: RiderId, name: Str) {
-  _ = @board(edit tx, rider, name) catch reason {
+  seat = @board(edit tx, rider, name) catch reason {
     return @say(edit tx, rider, "{cant_board_text(reason)} {ask_name}")
   }
 
+  @riders.tell(edit tx, rider, "\n{view.around(@cars.at(seat.car).wagon, seat.goat)}")
   @riders.tell(edit tx, rider, "\n{words.help}")
 }
 
 fn Train.hear_aboard(edit self, edit tx: Tx, rider: RiderId, seat: Seat, typed: Command?) {
   command = typed else return @say(edit tx, rider, "You chew on that. Type help for what goats do.")
-  wagon = @cars.at(seat.car).wagon
-  action: Action = match command {
-    :help => return @riders.tell(edit tx, rider, words.help)
-    :quit => return @riders.dismiss(edit tx, rider, "Good night.")
-    :shuffle(side) => :shuffle(side)
-    :lean(name) =>
-      :lean(goat_meant(wagon, seat.goat, name) else return @say(edit tx, rider, nobody))
-    :stand => :stand
-    :take_wind => :take_wind
-    :shelter => :shelter
-    :bleat => :bleat
-  }
-
-  @act(edit tx, seat, action) catch refusal {
+  @obey(edit tx, rider, seat, command) catch refusal {
     voice = Voice { herd: @cars.at(seat.car).wagon.herd, listener: seat.goat }
     @say(edit tx, rider, story.refusal_text(refusal, voice))
   }
 }
 
-const nobody = "There's no such goat in this wagon."
-
-// With no name, it's the nearest other goat.
-fn goat_meant(wagon: Wagon, me: GoatId, name: Text?) -> GoatId? {
-  goats = wagon.herd.goats
-  match name {
-    some("me" | "myself") => me
-    some(key) => goats.find_where(goat => unicode.name_key(goat.name) == key)
-    none =>
-      wagon.herd.ids().filter(id => id != me).min_by(id => goats[id].spot.steps_to(goats[me].spot))
+fn Train.obey(edit self, edit tx: Tx, rider: RiderId, seat: Seat, command: Command) {
+  wagon = @cars.at(seat.car).wagon
+  me = seat.goat
+  match command {
+    :help => @riders.tell(edit tx, rider, words.help)
+    :quit => @riders.dismiss(edit tx, rider, "Good night.")
+    :look(none) => @riders.tell(edit tx, rider, view.around(wagon, me))
+    :look(some(name)) => @riders.tell(edit tx, rider, view.coat(wagon, me, wagon.named(me, name)))
+    :shuffle(side) => @act(edit tx, seat, :shuffle(side))
+    :lean(none) => @act(edit tx, seat, :lean(wagon.nearest(me)))
+    :lean(some(name)) => @act(edit tx, seat, :lean(wagon.named(me, name)))
+    :stand => @act(edit tx, seat, :stand)
+    :take_wind => @act(edit tx, seat, :take_wind)
+    :shelter => @act(edit tx, seat, :shelter)
+    :bleat => @act(edit tx, seat, :bleat)
   }
 }

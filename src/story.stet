@@ -134,6 +134,8 @@ pub fn shelter_text(wagon: Wagon, voice: Voice) -> Text {
 
 pub fn refusal_text(refusal: Refusal, voice: Voice) -> Text {
   match refusal {
+    :no_such_goat => "There's no such goat in this wagon."
+    :herder_asleep => "The herder is a long shape under a blanket, snoring. You let him sleep."
     :wall => "Your nose meets the cold steel side of the wagon."
     :in_the_way(id) => "{voice.name(id)} is there. You could lean instead."
     :yourself => "You turn in a small circle. It takes two."

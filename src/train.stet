@@ -8,6 +8,7 @@ import ./herd { GoatId }
 import ./prose { paragraph }
 import ./riders { RiderId, Riders, Seat }
 import ./story { Voice }
+import ./view
 import ./wagon { Action, Event, Wagon }
 import ./words { Command }
 

@@ -1,4 +1,5 @@
 // One wagon: what its goats can do, and what happens as the night passes.
+import unicode
 import ./dust { Dust }
 import ./floor { Side }
 import ./herd { GoatId, Herd }
@@ -14,6 +15,8 @@ pub type Action = shuffle(Side) | lean(GoatId) | stand | take_wind | shelter | b
 pub type Event = boarded(GoatId) | acted(GoatId, Action) | wind_shifted
 
 pub type Refusal =
+  | no_such_goat
+  | herder_asleep
   | wall
   | in_the_way(GoatId)
   | yourself
@@ -32,6 +35,18 @@ pub fn Wagon.new(minute: Minute, wind: Side) -> Wagon {
 }
 
 pub fn Wagon.has_room(self) -> Bool { @herd.goats.size < max_players }
+
+// Returns the goat that `me` means by this key from `unicode.name_key`.
+pub fn Wagon.named(self, me: GoatId, key: Str) -> GoatId fails Refusal {
+  if key is "me" | "myself" { return me }
+  if key == "herder" { fail :herder_asleep }
+  @herd.goats.find_where(goat => unicode.name_key(goat.name) == key) else fail :no_such_goat
+}
+
+pub fn Wagon.nearest(self, me: GoatId) -> GoatId fails Refusal {
+  @herd.ids().filter(id => id != me).min_by(id => @herd.steps_between(me, id))
+    else fail :no_such_goat
+}
 
 pub fn Wagon.board(edit self, name: Str) -> GoatId {
   require @has_room()

@@ -3,10 +3,11 @@ import unicode
 import ./floor { Side }
 import ./prose
 
-// A name in a command is a key from `unicode.name_key`. Without one, the goat chooses for itself.
+// A name in a command is a key from `unicode.name_key`.
 pub type Command =
   | help
   | quit
+  | look(name: Text?)
   | shuffle(Side)
   | lean(name: Text?)
   | stand
@@ -15,6 +16,7 @@ pub type Command =
   | bleat
 
 pub const help = """
+    look, look NAME              see the wagon, or someone's coat
     left, right, forward, back   shuffle a step
     lean NAME                    go and rest your chin on someone
     stand                        stop leaning
@@ -40,6 +42,9 @@ pub fn parse_command(line: Str) -> Command? {
   match key.trim_chars(ascii_set(".!")).words().filter(word => not small_words.has(word)) {
     ["help"] | ["?"] => :help
     ["quit"] | ["bye"] | ["sleep"] => :quit
+    ["look"] | ["look", "around"] | ["l"] => :look(none)
+    ["coat"] | ["look", "my", "coat"] => :look("me")
+    ["look" | "l", name] => :look(name)
     ["lean"] => :lean(none)
     ["lean", name] => :lean(name)
     ["stand"] => :stand
