@@ -7,8 +7,11 @@ import ./herd { GoatId, Herd }
 import ./night { Minute }
 import ./weather
 
-// A goat that boarded during this minute has no item in `coats` yet.
-pub type Dust { pub readonly minute: Minute, coats: List<Coat> = [] }
+pub type Dust {
+  pub readonly minute: Minute,
+  coats: List<Coat> = [],  // A goat that boarded during this minute has no item yet.
+  shelters: Map<(GoatId, GoatId), Int> = Map(),  // Minutes that the first took the second's wind.
+}
 
 pub fn Dust.new(minute: Minute) -> Dust { Dust { minute } }
 
@@ -32,6 +35,10 @@ pub fn Dust.seen_by(self, viewer: GoatId, id: GoatId) -> Coat? {
   if viewer == id and not @is_morning() { none } else { @coat_of(id) }
 }
 
+pub fn Dust.minutes_sheltering(self, windbreak: GoatId, sheltered: GoatId) -> Int {
+  @shelters.get((windbreak, sheltered)) else 0
+}
+
 pub fn Dust.pass_minute(edit self, herd: Herd, wind: Side) {
   require not @is_morning()
   claim @minute == old @minute + 1
@@ -51,6 +58,10 @@ pub fn Dust.pass_minute(edit self, herd: Herd, wind: Side) {
     covers = Part.all.map(part => cover(herd, id, part))
     @coat_of(id).after_minute(covers, if weather.is_in_wind(herd, id, wind) { wind } else { none })
   })
+
+  for id in herd.ids() {
+    if weather.windbreak(herd, id, wind) is some(friend) { @shelters.increment((friend, id)) }
+  }
 
   @minute += 1
 }

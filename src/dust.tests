@@ -58,6 +58,7 @@ test "dust is thickest on a side that takes the wind" {
   expect dust.coat_of(bo).fur(:left_flank).dust == 30
   expect dust.coat_of(bo).fur(:right_flank).dust == 10
   expect dust.coat_of(ada).furs.all(fur => fur.dust == 10)
+  expect dust.minutes_sheltering(bo, ada) == 10 and dust.minutes_sheltering(ada, bo) == 0
 }
 
 test "a goat sees its own coat only in the morning" {

@@ -1,6 +1,6 @@
 // These tests run the real main on a simulated network and clock, so a night takes no time.
 import tasks
-import server/scenarios { checkpoint, send_sigterm, write_bytes }
+import server/scenarios { checkpoint, send_sigterm, wait, write_bytes }
 
 with scenarios
 
@@ -80,6 +80,56 @@ test "the ninth player rides in the next wagon" {
     expect send("Io", "lean Ada").ends_with("There's no such goat in this wagon.")
     expect send("Io", "lean Jo").starts_with("You rest your chin on Jo's ")
     expect not receive("Ada").contains("Jo")
+  })
+}
+
+test "at dawn each goat is told its coat, and who made each patch" {
+  with_server(() => {
+    _ = board("Ada")
+    _ = board("Bo")
+    _ = send("Bo", "left")
+    _ = send("Bo", "back")
+    wait(1m)
+    _ = send("Bo", "lean on Ada")
+    wait(8m)
+    night_so_far = receive("Ada")
+    expect night_so_far.contains("The wind swings round") and not night_so_far.contains("Your coat")
+
+    wait(1m)
+    expect receive("Ada").contains(
+      "Your coat is grey-red all over, except for a white patch on the "
+        + "left shoulder, where Bo's chin rested for most of the night."
+    )
+    expect receive("Bo").contains(
+      "except for a white patch on the chin, where it rested on Ada's "
+        + "left shoulder for most of the night."
+    )
+    expect send("Ada", "look").contains("- Bo is grey-red, white on the chin.")
+    expect send("Ada", "lean on Bo").starts_with("The night is over.")
+  })
+}
+
+test "the next night waits for its first goat, who starts clean" {
+  with_server(() => {
+    _ = board("Ada")
+    _ = board("Bo")
+    wait(10m)
+    wait(2m)
+    _ = receive("Ada")
+    expect send("Ada", "again").contains("It's 8:00 pm")
+    expect send("Bo", "again").contains("You scramble up")
+    wait(2s)
+    expect send("Bo", "look Ada").starts_with("Ada's coat is lightly dusted all over")
+  })
+}
+
+test "a player whose name was taken after dawn is asked for another" {
+  with_server(() => {
+    _ = board("Ada")
+    wait(10m)
+    expect board("ada").contains("You scramble up")
+    expect send("Ada", "again").ends_with("name aboard. What does the herder call you?")
+    expect send("Ada", "Bo").contains("You scramble up")
   })
 }
 

@@ -6,6 +6,7 @@ const welcome = "Zouerat, after sunset. Two kilometres of open wagons stand heap
   + "freshly washed and white all over."
 
 const ask_name = "What does the herder call you?"
+const ask_again = "Type again to ride another night, or quit."
 
 pub fn Train.connect(edit self, edit tx: Tx) -> RiderId {
   rider = @riders.add()
@@ -19,6 +20,7 @@ pub fn Train.hear(edit self, edit tx: Tx, rider: RiderId, line: Str) {
   match @riders.place(rider) {
     :boarding => @hear_boarding(edit tx, rider, command, line)
     :aboard(seat) => @hear_aboard(edit tx, rider, seat, command)
+    :arrived(morning) => @hear_arrived(edit tx, rider, morning, command)
   }
 }
 
@@ -47,6 +49,7 @@ table cant_board_text(reason: CantBoard) -> Str {
 
 fn Train.climb_aboard(edit self, edit tx: Tx, rider: RiderId, name: Str) {
   seat = @board(edit tx, rider, name) catch reason {
+    @riders.set_place(rider, :boarding)
     return @say(edit tx, rider, "{cant_board_text(reason)} {ask_name}")
   }
 
@@ -68,6 +71,7 @@ fn Train.obey(edit self, edit tx: Tx, rider: RiderId, seat: Seat, command: Comma
   match command {
     :help => @riders.tell(edit tx, rider, words.help)
     :quit => @riders.dismiss(edit tx, rider, "Good night.")
+    :again => @say(edit tx, rider, "This night isn't over yet.")
     :look(none) => @riders.tell(edit tx, rider, view.around(wagon, me))
     :look(some(name)) => @riders.tell(edit tx, rider, view.coat(wagon, me, wagon.named(me, name)))
     :shuffle(side) => @act(edit tx, seat, :shuffle(side))
@@ -77,5 +81,16 @@ fn Train.obey(edit self, edit tx: Tx, rider: RiderId, seat: Seat, command: Comma
     :take_wind => @act(edit tx, seat, :take_wind)
     :shelter => @act(edit tx, seat, :shelter)
     :bleat => @act(edit tx, seat, :bleat)
+  }
+}
+
+fn morning_text(morning: Morning) -> Text { "\n{morning.report}\n\n{ask_again}" }
+
+fn Train.hear_arrived(edit self, edit tx: Tx, rider: RiderId, morning: Morning, command: Command?) {
+  match command {
+    some(:again) => @climb_aboard(edit tx, rider, morning.name)
+    some(:look(_)) => @riders.tell(edit tx, rider, morning_text(morning))
+    some(:quit) => @riders.dismiss(edit tx, rider, "You trot off toward the sea.")
+    else => @say(edit tx, rider, "The night is over. {ask_again}")
   }
 }

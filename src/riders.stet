@@ -11,7 +11,10 @@ pub type RiderId = distinct Int
 // Says which goat of which wagon.
 pub data Seat { car: Int, goat: GoatId }
 
-pub type Place = boarding | aboard(Seat)
+// How a night ended for one goat.
+pub data Morning { name: Text, report: Text }
+
+pub type Place = boarding | aboard(Seat) | arrived(Morning)
 
 data Rider { place: Place = :boarding, outbox: Outbox = Outbox() }
 

@@ -2,11 +2,14 @@
 // a draft, so if it panics, the state stays as it was and the other connections carry on.
 part replies
 
+import random { Rng }
 import shared_state { SharedState, Table, Tx, Visitor }
 import unicode
+import ./dawn
 import ./herd { GoatId }
+import ./journey { Journey }
 import ./prose { paragraph }
-import ./riders { RiderId, Riders, Seat }
+import ./riders { Morning, RiderId, Riders, Seat }
 import ./story { Voice }
 import ./view
 import ./wagon { Action, Event, Wagon }
@@ -24,6 +27,8 @@ pub type Train {
   pub riders: Riders = Riders(),
   cars: Table<Int, Car> = Table(),
   names: Table<Text, Seat> = Table(),
+  journey: Journey,
+  rng: Rng,
 }
 
 fn Train.visit_tables(edit self, edit visitor: Visitor) {
@@ -32,7 +37,11 @@ fn Train.visit_tables(edit self, edit visitor: Visitor) {
   @names.visit(edit visitor)
 }
 
-pub fn new() -> SharedState<Train> { shared_state.new(Train {}, Train.visit_tables) }
+pub fn new(seed: u64) -> SharedState<Train> {
+  var rng = random.new(seed)
+  journey = Journey(edit rng)
+  shared_state.new(Train { journey, rng }, Train.visit_tables)
+}
 
 type CantBoard = name_taken | train_full
 
@@ -41,7 +50,7 @@ fn Train.car_with_room(edit self) -> Int fails CantBoard {
   count = @cars.size()
   if count > 0 and @cars.at(count - 1).wagon.has_room() { return count - 1 }
   if count == max_cars { fail :train_full }
-  @cars.put(count, Car { wagon: Wagon(0, :left) })
+  @cars.put(count, Car { wagon: Wagon(@journey.minute, @journey.wind) })
   count
 }
 
@@ -64,6 +73,39 @@ fn Train.act(edit self, edit tx: Tx, seat: Seat, action: Action) fails wagon.Ref
   before = copy @cars.at(seat.car).wagon
   @cars.at_to_edit(seat.car).wagon.act(seat.goat, action)
   @announce(edit tx, seat.car, before, [:acted(seat.goat, action)])
+}
+
+// An empty train waits, so a night begins when its first goat boards.
+pub fn Train.pass_minute(edit self, edit tx: Tx) {
+  if @cars.is_empty() { return }
+  @journey.pass_minute(edit @rng)
+  for number in 0..@cars.size() {
+    before = copy @cars.at(number).wagon
+    events = @cars.at_to_edit(number).wagon.pass_minute(@journey.wind)
+    if not events.is_empty() { @announce(edit tx, number, before, events) }
+  }
+
+  if @journey.is_over() { @arrive(edit tx) }
+}
+
+// Tells each goat about its coat, and leaves an empty train for the next night.
+fn Train.arrive(edit self, edit tx: Tx) {
+  for number in 0..@cars.size() {
+    car = @cars.at(number)
+    for goat, rider in car.listeners {
+      morning = Morning {
+        name: car.wagon.herd.goats[goat].name,
+        report: dawn.report(car.wagon, goat),
+      }
+
+      @riders.tell(edit tx, rider, morning_text(morning))
+      @riders.set_place(rider, :arrived(morning))
+    }
+  }
+
+  @cars.retain((_, _) => false)
+  @names.retain((_, _) => false)
+  @journey = Journey(edit @rng)
 }
 
 // Tells everyone in a car what has happened since its wagon was `before`.

@@ -7,6 +7,7 @@ import ./prose
 pub type Command =
   | help
   | quit
+  | again
   | look(name: Text?)
   | shuffle(Side)
   | lean(name: Text?)
@@ -42,6 +43,7 @@ pub fn parse_command(line: Str) -> Command? {
   match key.trim_chars(ascii_set(".!")).words().filter(word => not small_words.has(word)) {
     ["help"] | ["?"] => :help
     ["quit"] | ["bye"] | ["sleep"] => :quit
+    ["again"] | ["ride", "again"] => :again
     ["look"] | ["look", "around"] | ["l"] => :look(none)
     ["coat"] | ["look", "my", "coat"] => :look("me")
     ["look" | "l", name] => :look(name)
