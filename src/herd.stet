@@ -5,7 +5,9 @@ import ./floor { Spot }
 // A goat's position in its herd, which never changes.
 pub type GoatId = Size
 
-pub data Goat { name: Text, spot: Spot, leaning_on: GoatId? = none }
+pub type Role = awake | asleep
+
+pub data Goat { name: Text, role: Role = :awake, spot: Spot, leaning_on: GoatId? = none }
 
 pub type Herd { pub readonly goats: List<Goat> = [] }
   // Nobody is stood on.
@@ -16,6 +18,19 @@ pub type Herd { pub readonly goats: List<Goat> = [] }
   claim every goat in @goats { is_in_reach(@goats, goat.spot, goat.leaning_on) }
   // Nobody is put off the wagon.
   claim every method { @goats.size >= (old self).goats.size }
+  claim every method { lets_sleepers_lie((old self).goats, @goats) }
+
+// A sleeper stays where it is, and keeps leaning on a friend until that friend moves.
+spec fn lets_sleepers_lie(before: [Goat], after: [Goat]) -> Bool {
+  before.size <= after.size and every id, goat in before {
+    if goat.role == :asleep {
+      after[id].spot == goat.spot
+        and if goat.leaning_on is some(friend) and friend < before.size {
+          after[id].leaning_on == friend or after[friend].spot != before[friend].spot
+        }
+    }
+  }
+}
 
 spec fn is_in_reach(goats: [Goat], from: Spot, held: GoatId?) -> Bool {
   id = held else return true
@@ -47,7 +62,7 @@ pub fn Herd.add(edit self, name: Str, spot: Spot) -> GoatId {
 
 // Moves a goat, which ends any lean, its own or another's, that no longer reaches.
 pub fn Herd.move(edit self, id: GoatId, to: Spot) {
-  require id < @goats.size
+  require id < @goats.size, @goats[id].role != :asleep
   proved require @is_free(to)
 
   spots = List.filled_by(@goats.size, other => if other == id { to } else { @goats[other].spot })
@@ -65,12 +80,19 @@ fn if_in_reach(spots: [Spot], from: Spot, held: GoatId?) -> GoatId? {
 
 pub fn Herd.lean(edit self, id: GoatId, friend: GoatId) {
   require id < @goats.size, friend < @goats.size, @are_beside(id, friend)
+  require @goats[id].role != :asleep
 
   @goats[id].leaning_on = friend
 }
 
 pub fn Herd.stand(edit self, id: GoatId) {
-  require id < @goats.size
+  require id < @goats.size, @goats[id].role != :asleep
 
   @goats[id].leaning_on = none
+}
+
+pub fn Herd.set_asleep(edit self, id: GoatId, is_asleep: Bool) {
+  require id < @goats.size
+
+  @goats[id].role = if is_asleep { :asleep } else { :awake }
 }

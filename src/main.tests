@@ -1,6 +1,6 @@
 // These tests run the real main on a simulated network and clock, so a night takes no time.
 import tasks
-import server/scenarios { checkpoint, send_sigterm, wait, write_bytes }
+import server/scenarios { checkpoint, close, send_sigterm, wait, write_bytes }
 
 with scenarios
 
@@ -21,6 +21,11 @@ fn receive(connection: Str) -> Text { exchange(connection, "") }
 fn board(name: Str) -> Text {
   _ = receive(name)
   send(name, name)
+}
+
+// Boards a goat, and returns the line that wakes it.
+fn board_for_tag(name: Str) -> Text {
+  board(name).cut_text("connect and type: ").1 else panic("no tag was given")
 }
 
 test "a player is welcomed, and can leave" {
@@ -128,8 +133,53 @@ test "a player whose name was taken after dawn is asked for another" {
     _ = board("Ada")
     wait(10m)
     expect board("ada").contains("You scramble up")
-    expect send("Ada", "again").ends_with("name aboard. What does the herder call you?")
+    expect send("Ada", "again").ends_with("wake and your tag. What does the herder call you?")
     expect send("Ada", "Bo").contains("You scramble up")
+  })
+}
+
+test "a player who disconnects sleeps on, and can come back for their coat" {
+  with_server(() => {
+    _ = board("Ada")
+    wake_bo = board_for_tag("Bo")
+    _ = send("Bo", "lean on Ada")
+    close("Bo")
+    expect receive("Ada").contains("Bo falls asleep on the spot")
+    expect send("Ada", "look").contains(", asleep and leaning on you.")
+
+    wait(10m)
+    expect receive("Ada").contains("where Bo's chin rested all night.")
+    expect send("Bo", wake_bo).contains("a white patch on the chin, where it rested on Ada's ")
+  })
+}
+
+test "only its tag wakes a goat" {
+  with_server(() => {
+    wake_ada = board_for_tag("Ada")
+    expect send("Ada", "quit") == "You fall asleep where you are. Good night."
+    expect board("ada").contains("already a goat of that name")
+    guess = write_bytes("ada", "wake Ada\nBo\n", 1s)
+    expect guess.bytes() == "The herder has no goat with that tag.\n" and guess.is_closed()
+
+    expect send("Ada", wake_ada).contains("You wake up, blinking dust.")
+    expect send("Ada", "left").contains("You shuffle to the left.")
+    expect send("Ada", "coat").ends_with("will have to wait for morning.")
+  })
+}
+
+test "of connections that wake one goat at once, just one keeps it, and it stays awake" {
+  with_server(() => {
+    wake_ada = board_for_tag("Ada")
+    _ = board("Bo")
+    seen = simulate(only: [], () => tasks.map_index(3, i => {
+      first = send("client-{i}", wake_ada)
+      wait(1s)
+      first + receive("client-{i}")
+    }))
+
+    expect seen.count(text => text.contains("woken from another connection")) == 2
+    expect receive("Ada").ends_with("woken from another connection.")
+    expect not send("Bo", "look").contains("asleep")
   })
 }
 

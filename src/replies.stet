@@ -21,6 +21,7 @@ pub fn Train.hear(edit self, edit tx: Tx, rider: RiderId, line: Str) {
     :boarding => @hear_boarding(edit tx, rider, command, line)
     :aboard(seat) => @hear_aboard(edit tx, rider, seat, command)
     :arrived(morning) => @hear_arrived(edit tx, rider, morning, command)
+    :left => {}
   }
 }
 
@@ -31,7 +32,8 @@ fn Train.say(edit self, edit tx: Tx, rider: RiderId, text: Str) {
 fn Train.hear_boarding(edit self, edit tx: Tx, rider: RiderId, command: Command?, line: Str) {
   match command {
     some(:quit) => @riders.dismiss(edit tx, rider, "You wander off along the tracks.")
-    some(:help) => @say(edit tx, rider, "Type a name for your goat, or quit. {ask_name}")
+    some(:help) => @say(edit tx, rider, "Type a name for your goat, wake TAG, or quit. {ask_name}")
+    some(:wake(tag)) => @come_back(edit tx, rider, tag)
     else => {
       name = words.parse_name(line) catch problem {
         return @say(edit tx, rider, "{words.bad_name_text(problem)} {ask_name}")
@@ -43,7 +45,7 @@ fn Train.hear_boarding(edit self, edit tx: Tx, rider: RiderId, command: Command?
 }
 
 table cant_board_text(reason: CantBoard) -> Str {
-  :name_taken => "There's already a goat of that name aboard."
+  :name_taken => "There's already a goat of that name aboard. If it's you, type wake and your tag."
   :train_full => "Every wagon is full, but there's another train after dawn."
 }
 
@@ -54,7 +56,22 @@ fn Train.climb_aboard(edit self, edit tx: Tx, rider: RiderId, name: Str) {
   }
 
   @riders.tell(edit tx, rider, "\n{view.around(@cars.at(seat.car).wagon, seat.goat)}")
-  @riders.tell(edit tx, rider, "\n{words.help}")
+  @riders.tell(edit tx, rider, "\n{words.help}\n")
+  tag = @issue_tag(seat)
+  @say(edit tx, rider, "Your ear tag reads {tag}. If you leave, you sleep where you are.")
+  @say(edit tx, rider, "To come back, connect and type: wake {tag}")
+}
+
+fn Train.come_back(edit self, edit tx: Tx, rider: RiderId, tag: Str) {
+  if @tags.get(tag) is some(seat) {
+    @wake(edit tx, rider, seat)
+    @riders.tell(edit tx, rider, "\n{view.around(@cars.at(seat.car).wagon, seat.goat)}")
+  } else if @mornings.get(tag) is some(morning) {
+    @riders.set_place(rider, :arrived(morning))
+    @riders.tell(edit tx, rider, morning_text(morning))
+  } else {
+    @riders.dismiss(edit tx, rider, "The herder has no goat with that tag.")
+  }
 }
 
 fn Train.hear_aboard(edit self, edit tx: Tx, rider: RiderId, seat: Seat, typed: Command?) {
@@ -70,8 +87,9 @@ fn Train.obey(edit self, edit tx: Tx, rider: RiderId, seat: Seat, command: Comma
   me = seat.goat
   match command {
     :help => @riders.tell(edit tx, rider, words.help)
-    :quit => @riders.dismiss(edit tx, rider, "Good night.")
+    :quit => @riders.dismiss(edit tx, rider, "You fall asleep where you are. Good night.")
     :again => @say(edit tx, rider, "This night isn't over yet.")
+    :wake(_) => @say(edit tx, rider, "You are wide awake, and the others may sleep if they like.")
     :look(none) => @riders.tell(edit tx, rider, view.around(wagon, me))
     :look(some(name)) => @riders.tell(edit tx, rider, view.coat(wagon, me, wagon.named(me, name)))
     :shuffle(side) => @act(edit tx, seat, :shuffle(side))

@@ -14,7 +14,8 @@ pub data Seat { car: Int, goat: GoatId }
 // How a night ended for one goat.
 pub data Morning { name: Text, report: Text }
 
-pub type Place = boarding | aboard(Seat) | arrived(Morning)
+// A rider has `left` once their goat has been woken from another connection.
+pub type Place = boarding | aboard(Seat) | arrived(Morning) | left
 
 data Rider { place: Place = :boarding, outbox: Outbox = Outbox() }
 
@@ -32,6 +33,8 @@ pub fn Riders.add(edit self) -> RiderId {
 }
 
 pub fn Riders.remove(edit self, rider: RiderId) { @by_id.remove(rider) }
+
+pub fn Riders.has(self, rider: RiderId) -> Bool { @by_id.has(rider) }
 
 pub fn Riders.place(self, rider: RiderId) -> Place { @by_id.at(rider).place }
 

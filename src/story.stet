@@ -56,6 +56,8 @@ pub fn tell(before: Wagon, after: Wagon, events: [Event], listener: GoatId) -> T
 fn event_text(wagon: Wagon, event: Event, voice: Voice) -> Text {
   match event {
     :boarded(id) => "{voice.does(id, "scramble")} up onto the ore."
+    :fell_asleep(id) => "{voice.does(id, "fall")} asleep on the spot, as warm to lean on as ever."
+    :woke(id) => "{voice.does(id, "wake")} up, blinking dust."
     :acted(id, action) => action_text(wagon, id, action, voice)
     :wind_shifted => "The wind swings round, and comes {wind_source(wagon.wind)}."
   }

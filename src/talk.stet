@@ -20,7 +20,7 @@ pub const options: listener.Options = listener.Options {
 unique type Connected { rider: RiderId } cleanup disconnect(rider)
 
 fn disconnect(rider: RiderId) {
-  shared_state.change(Shared, (state, _) => state.disconnect(rider))
+  shared_state.change(Shared, (state, tx) => state.disconnect(edit tx, rider))
 }
 
 pub fn handle_connection(edit connection: listener.Connection) {
@@ -44,7 +44,7 @@ pub fn handle_connection(edit connection: listener.Connection) {
     shared_state.change(Shared, (state, tx) => state.hear(edit tx, rider, line.utf8_lossy()))
 
     // A goat may lean all night without a word. TCP keepalive drops a dead connection.
-    if shared_state.read(Shared, state => state.riders.place(rider) is :aboard(_)) {
+    if shared_state.read(Shared, state => state.riders.place(rider) is not :boarding) {
       connection.idle_timeout = forever
     }
   }

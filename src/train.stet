@@ -2,6 +2,7 @@
 // a draft, so if it panics, the state stays as it was and the other connections carry on.
 part replies
 
+import codec
 import random { Rng }
 import shared_state { SharedState, Table, Tx, Visitor }
 import unicode
@@ -17,16 +18,20 @@ import ./words { Command }
 
 const max_cars = 200
 
+// A tag is short enough to type. It's only good for a night, and each guess costs a connection.
+const tag_bytes = 6
+
 pub shared port Shared = SharedState<Train>
 
-// A wagon, and the riders who are connected to its goats.
+// A wagon, and the riders who are connected to its goats. A player with no listener is asleep.
 data Car { wagon: Wagon, listeners: Map<GoatId, RiderId> = Map() }
 
-// Cars are numbered from 0, and `names` has the key of every player's name.
 pub type Train {
   pub riders: Riders = Riders(),
-  cars: Table<Int, Car> = Table(),
-  names: Table<Text, Seat> = Table(),
+  cars: Table<Int, Car> = Table(),     // Numbered from 0.
+  names: Table<Text, Seat> = Table(),  // By `unicode.name_key`.
+  tags: Table<Text, Seat> = Table(),
+  mornings: Table<Text, Morning> = Table(),  // How last night ended, by tag.
   journey: Journey,
   rng: Rng,
 }
@@ -35,6 +40,8 @@ fn Train.visit_tables(edit self, edit visitor: Visitor) {
   @riders.visit(edit visitor)
   @cars.visit(edit visitor)
   @names.visit(edit visitor)
+  @tags.visit(edit visitor)
+  @mornings.visit(edit visitor)
 }
 
 pub fn new(seed: u64) -> SharedState<Train> {
@@ -69,6 +76,31 @@ fn Train.board(edit self, edit tx: Tx, rider: RiderId, name: Str) -> Seat fails 
   seat
 }
 
+// Returns a secret with which a player can come back to their goat.
+fn Train.issue_tag(edit self, seat: Seat) -> Text {
+  loop {
+    tag = codec.hex(Random.bytes(tag_bytes))
+    if @tags.has(tag) or @mornings.has(tag) { continue }
+    @tags.put(tag, seat)
+    return tag
+  }
+}
+
+// Connects a rider to a goat. Its old connection may not have been seen to drop, so that's ended.
+fn Train.wake(edit self, edit tx: Tx, rider: RiderId, seat: Seat) {
+  edit car = @cars.at_to_edit(seat.car)
+  if car.listeners.get(seat.goat) is some(earlier) {
+    @riders.set_place(earlier, :left)
+    @riders.dismiss(edit tx, earlier, "Your goat has been woken from another connection.")
+  }
+
+  before = copy car.wagon
+  car.wagon.wake(seat.goat)
+  car.listeners[seat.goat] = rider
+  @riders.set_place(rider, :aboard(seat))
+  @announce(edit tx, seat.car, before, [:woke(seat.goat)])
+}
+
 fn Train.act(edit self, edit tx: Tx, seat: Seat, action: Action) fails wagon.Refusal {
   before = copy @cars.at(seat.car).wagon
   @cars.at_to_edit(seat.car).wagon.act(seat.goat, action)
@@ -90,21 +122,23 @@ pub fn Train.pass_minute(edit self, edit tx: Tx) {
 
 // Tells each goat about its coat, and leaves an empty train for the next night.
 fn Train.arrive(edit self, edit tx: Tx) {
-  for number in 0..@cars.size() {
-    car = @cars.at(number)
-    for goat, rider in car.listeners {
-      morning = Morning {
-        name: car.wagon.herd.goats[goat].name,
-        report: dawn.report(car.wagon, goat),
-      }
-
-      @riders.tell(edit tx, rider, morning_text(morning))
+  @mornings.retain((_, _) => false)
+  for tag in @tags.keys() {
+    seat = @tags.at(tag)
+    car = @cars.at(seat.car)
+    name = car.wagon.herd.goats[seat.goat].name
+    morning = Morning { name, report: dawn.report(car.wagon, seat.goat) }
+    if car.listeners.get(seat.goat) is some(rider) {
       @riders.set_place(rider, :arrived(morning))
+      @riders.tell(edit tx, rider, morning_text(morning))
     }
+
+    @mornings.put(tag, morning)
   }
 
   @cars.retain((_, _) => false)
   @names.retain((_, _) => false)
+  @tags.retain((_, _) => false)
   @journey = Journey(edit @rng)
 }
 
@@ -117,9 +151,14 @@ fn Train.announce(edit self, edit tx: Tx, number: Int, before: Wagon, events: [E
   }
 }
 
-pub fn Train.disconnect(edit self, rider: RiderId) {
+pub fn Train.disconnect(edit self, edit tx: Tx, rider: RiderId) {
+  if not @riders.has(rider) { return }  // This is a cleanup, which runs again if it's interrupted.
   if @riders.place(rider) is :aboard(seat) {
-    @cars.at_to_edit(seat.car).listeners.swap_remove(seat.goat)
+    edit car = @cars.at_to_edit(seat.car)
+    before = copy car.wagon
+    car.wagon.fall_asleep(seat.goat)
+    car.listeners.swap_remove(seat.goat)
+    @announce(edit tx, seat.car, before, [:fell_asleep(seat.goat)])
   }
 
   @riders.remove(rider)

@@ -34,6 +34,7 @@ pub fn coat(wagon: Wagon, me: GoatId, id: GoatId) -> Text {
 
 fn posture(wagon: Wagon, id: GoatId, voice: Voice) -> Text {
   var states: List<Text> = [weather.warmth(wagon.herd, id, wagon.wind).name]
+  if wagon.herd.goats[id].role == :asleep { states.push("asleep") }
   if wagon.herd.goats[id].leaning_on is some(friend) {
     states.push("leaning on {voice.name(friend)}")
   }

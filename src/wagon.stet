@@ -2,7 +2,7 @@
 import unicode
 import ./dust { Dust }
 import ./floor { Side }
-import ./herd { GoatId, Herd }
+import ./herd { Goat, GoatId, Herd }
 import ./night { Minute }
 import ./spots
 import ./weather
@@ -12,7 +12,12 @@ pub const max_players = 8
 pub type Action = shuffle(Side) | lean(GoatId) | stand | take_wind | shelter | bleat
 
 // Something that the wagon's goats would notice.
-pub type Event = boarded(GoatId) | acted(GoatId, Action) | wind_shifted
+pub type Event =
+  | boarded(GoatId)
+  | fell_asleep(GoatId)
+  | woke(GoatId)
+  | acted(GoatId, Action)
+  | wind_shifted
 
 pub type Refusal =
   | no_such_goat
@@ -54,8 +59,21 @@ pub fn Wagon.board(edit self, name: Str) -> GoatId {
   @herd.add(name, spots.for_newcomer(@herd))
 }
 
-pub fn Wagon.act(edit self, id: GoatId, action: Action) fails Refusal {
+pub fn Wagon.fall_asleep(edit self, id: GoatId) {
   require id < @herd.goats.size
+
+  // Falling asleep moves nobody, and ends no lean.
+  claim every other, goat in (old self).herd.goats {
+    @herd.goats[other] == if other == id { Goat { ..goat, role: :asleep } } else { goat }
+  }
+
+  @herd.set_asleep(id, true)
+}
+
+pub fn Wagon.wake(edit self, id: GoatId) { @herd.set_asleep(id, false) }
+
+pub fn Wagon.act(edit self, id: GoatId, action: Action) fails Refusal {
+  require id < @herd.goats.size, @herd.goats[id].role == :awake
 
   // Nobody is shoved.
   claim every other, goat in (old self).herd.goats {

@@ -8,6 +8,7 @@ pub type Command =
   | help
   | quit
   | again
+  | wake(tag: Text)
   | look(name: Text?)
   | shuffle(Side)
   | lean(name: Text?)
@@ -44,6 +45,7 @@ pub fn parse_command(line: Str) -> Command? {
     ["help"] | ["?"] => :help
     ["quit"] | ["bye"] | ["sleep"] => :quit
     ["again"] | ["ride", "again"] => :again
+    ["wake", tag] => :wake(tag)
     ["look"] | ["look", "around"] | ["l"] => :look(none)
     ["coat"] | ["look", "my", "coat"] => :look("me")
     ["look" | "l", name] => :look(name)
