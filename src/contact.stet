@@ -48,21 +48,26 @@ pub fn cover(herd: Herd, id: GoatId, part: Part) -> Cover? {
       and (holds(herd, id, found.friend) or holds(herd, found.friend, id))
   }
 
-  // A lean always counts.
+  // A lean always counts, and so does a tuck.
   claim if part == :chin and herd.goats[id].leaning_on is some(friend) {
     result is some(found) and found.friend == friend
+  }
+
+  claim if part == :belly and herd.goats[id].tucking is some(kid) {
+    result is some(found) and found.friend == kid
   }
 
   match part {
     :chin => under_chin(herd, id)
     :neck | :hips | :left_shoulder | :right_shoulder => chin_from(herd, id, try part.facing)
     :chest | :rump | :left_flank | :right_flank => body_from(herd, id, try part.facing)
-    :back | :belly => none
+    :belly => Cover { friend: try herd.goats[id].tucking, against: :back }
+    :back => Cover { friend: try herd.keeper_of(id), against: :belly }
   }
 }
 
 spec fn holds(herd: Herd, id: GoatId, friend: GoatId) -> Bool {
-  herd.goats.get(id) is some(goat) and goat.leaning_on == friend
+  herd.goats.get(id) is some(goat) and (goat.leaning_on == friend or goat.tucking == friend)
 }
 
 // Contact goes both ways: the part of a friend that covers me is covered by that part of me.

@@ -4,8 +4,8 @@ import ./floor { Spot }
 fn pair(side: Side) -> Herd {
   var herd = Herd()
   middle = Spot { column: 1, row: 2 }
-  _ = herd.add("Ada", middle)
-  _ = herd.add("Bo", middle.next(side) else panic("the middle is by a wall"))
+  _ = herd.add("Ada", :awake, middle)
+  _ = herd.add("Bo", :awake, middle.next(side) else panic("the middle is by a wall"))
   herd
 }
 

@@ -7,8 +7,8 @@ const bo = 1
 // Bo stands on Ada's left.
 fn pair() -> Herd {
   var herd = Herd()
-  _ = herd.add("Ada", Spot { column: 2, row: 2 })
-  _ = herd.add("Bo", Spot { column: 1, row: 2 })
+  _ = herd.add("Ada", :awake, Spot { column: 2, row: 2 })
+  _ = herd.add("Bo", :awake, Spot { column: 1, row: 2 })
   herd
 }
 
@@ -43,7 +43,7 @@ test "friends who take turns share a patch, and the longer stay comes first" {
   herd.lean(bo, ada)
   dust.pass(100, herd, :left)
   herd.move(bo, Spot { column: 0, row: 0 })
-  cy = herd.add("Cy", Spot { column: 1, row: 2 })
+  cy = herd.add("Cy", :awake, Spot { column: 1, row: 2 })
   herd.lean(cy, ada)
   dust.pass(200, herd, :left)
 

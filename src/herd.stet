@@ -1,30 +1,48 @@
-// Where the goats of one wagon are, and who is leaning on whom. Only this module changes that, so
-// the claims here hold whatever players type.
+// Where the goats of one wagon are, and who is holding on to whom. Only this module changes that,
+// so the claims here hold whatever players type.
 import ./floor { Spot }
 
 // A goat's position in its herd, which never changes.
 pub type GoatId = Size
 
-pub type Role = awake | asleep
+// A player is awake or asleep, and nobody plays a kid.
+pub type Role = awake | asleep | kid
 
-pub data Goat { name: Text, role: Role = :awake, spot: Spot, leaning_on: GoatId? = none }
+pub data Goat {
+  name: Text,
+  role: Role,
+  spot: Spot,
+  leaning_on: GoatId? = none,
+  tucking: GoatId? = none,
+}
 
 pub type Herd { pub readonly goats: List<Goat> = [] }
   // Nobody is stood on.
   claim every a in 0..@goats.size {
     every b in 0..@goats.size { a == b or @goats[a].spot != @goats[b].spot }
   }
-  // A goat only leans on a neighbour.
-  claim every goat in @goats { is_in_reach(@goats, goat.spot, goat.leaning_on) }
+  // A goat only leans on a neighbour, or tucks one in.
+  claim every goat in @goats {
+    is_in_reach(@goats, goat.spot, goat.leaning_on) and is_in_reach(@goats, goat.spot, goat.tucking)
+  }
+  // Only a kid is tucked in, and only by one goat at a time.
+  claim every a, goat in @goats {
+    if goat.tucking is some(kid) {
+      kid < @goats.size
+        and @goats[kid].role == :kid
+        and every b, other in @goats { a == b or other.tucking != kid }
+    }
+  }
   // Nobody is put off the wagon.
   claim every method { @goats.size >= (old self).goats.size }
   claim every method { lets_sleepers_lie((old self).goats, @goats) }
 
-// A sleeper stays where it is, and keeps leaning on a friend until that friend moves.
+// A sleeper stays where it is, keeps its kid, and leans on a friend until that friend moves.
 spec fn lets_sleepers_lie(before: [Goat], after: [Goat]) -> Bool {
   before.size <= after.size and every id, goat in before {
     if goat.role == :asleep {
       after[id].spot == goat.spot
+        and after[id].tucking == goat.tucking
         and if goat.leaning_on is some(friend) and friend < before.size {
           after[id].leaning_on == friend or after[friend].spot != before[friend].spot
         }
@@ -53,23 +71,33 @@ pub fn Herd.are_beside(self, a: GoatId, b: GoatId) -> Bool {
   @goats[a].spot.is_beside(@goats[b].spot)
 }
 
-pub fn Herd.add(edit self, name: Str, spot: Spot) -> GoatId {
+// Returns the goat that has this kid tucked in.
+pub fn Herd.keeper_of(self, kid: GoatId) -> GoatId? {
+  @goats.find_where(goat => goat.tucking == kid)
+}
+
+pub fn Herd.is_with_sleeper(self, kid: GoatId) -> Bool {
+  @goats.any(goat => goat.role == :asleep and goat.tucking == kid)
+}
+
+pub fn Herd.add(edit self, name: Str, role: Role, spot: Spot) -> GoatId {
   proved require @is_free(spot)
 
-  @goats.push(Goat { name, spot })
+  @goats.push(Goat { name, role, spot })
   @goats.size - 1
 }
 
-// Moves a goat, which ends any lean, its own or another's, that no longer reaches.
+// Moves a goat, which ends any hold, its own or another's, that no longer reaches.
 pub fn Herd.move(edit self, id: GoatId, to: Spot) {
   require id < @goats.size, @goats[id].role != :asleep
-  proved require @is_free(to)
+  proved require @is_free(to), not @is_with_sleeper(id)
 
   spots = List.filled_by(@goats.size, other => if other == id { to } else { @goats[other].spot })
   @goats = List.filled_by(@goats.size, other => Goat {
     ..@goats[other],
     spot: spots[other],
     leaning_on: if_in_reach(spots, spots[other], @goats[other].leaning_on),
+    tucking: if_in_reach(spots, spots[other], @goats[other].tucking),
   })
 }
 
@@ -85,6 +113,21 @@ pub fn Herd.lean(edit self, id: GoatId, friend: GoatId) {
   @goats[id].leaning_on = friend
 }
 
+// A goat has room for one kid, so this lets go of any other.
+pub fn Herd.tuck(edit self, id: GoatId, kid: GoatId) {
+  require id < @goats.size, kid < @goats.size, @are_beside(id, kid)
+  require @goats[id].role == :awake, @goats[kid].role == :kid
+  proved require @keeper_of(kid) is none
+
+  @goats[id].tucking = kid
+}
+
+pub fn Herd.untuck(edit self, id: GoatId) {
+  require id < @goats.size, @goats[id].role != :asleep
+
+  @goats[id].tucking = none
+}
+
 pub fn Herd.stand(edit self, id: GoatId) {
   require id < @goats.size, @goats[id].role != :asleep
 
@@ -92,7 +135,7 @@ pub fn Herd.stand(edit self, id: GoatId) {
 }
 
 pub fn Herd.set_asleep(edit self, id: GoatId, is_asleep: Bool) {
-  require id < @goats.size
+  require id < @goats.size, @goats[id].role != :kid
 
   @goats[id].role = if is_asleep { :asleep } else { :awake }
 }

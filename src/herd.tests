@@ -3,8 +3,8 @@ fn at(column: floor.Column, row: floor.Row) -> Spot { Spot { column, row } }
 // Ada is goat 0, and Bo is goat 1, on her left.
 fn pair() -> Herd {
   var herd = Herd()
-  _ = herd.add("Ada", at(2, 2))
-  _ = herd.add("Bo", at(1, 2))
+  _ = herd.add("Ada", :awake, at(2, 2))
+  _ = herd.add("Bo", :awake, at(1, 2))
   herd
 }
 

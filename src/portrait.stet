@@ -70,7 +70,9 @@ fn cover_text(part: Part, cover: Cover, voice: Voice) -> Text {
   match part {
     :chin => "it rested on {theirs}"
     :neck | :hips | :left_shoulder | :right_shoulder => "{theirs} rested"
-    :chest | :rump | :left_flank | :right_flank | :back | :belly => "{theirs} pressed"
+    :chest | :rump | :left_flank | :right_flank => "{theirs} pressed"
+    :belly => "{voice.name(cover.friend)} lay tucked in"
+    :back => "{theirs} kept it warm"
   }
 }
 

@@ -67,6 +67,7 @@ fn action_text(wagon: Wagon, id: GoatId, action: Action, voice: Voice) -> Text {
   match action {
     :shuffle(side) => "{voice.does(id, "shuffle")} {heading(side)}."
     :lean(friend) => lean_text(id, friend, voice)
+    :tuck(kid) => "{voice.does(id, "tuck")} {voice.name(kid)} in, until only two ears show."
     :stand => "{voice.does(id, "stand")} up straight."
     :take_wind => {
       is_wasted = weather.sheltered_by(wagon.herd, id, wagon.wind).is_empty()
@@ -143,6 +144,10 @@ pub fn refusal_text(refusal: Refusal, voice: Voice) -> Text {
     :yourself => "You turn in a small circle. It takes two."
     :already_leaning(id) => "You are already leaning on {voice.name(id)}."
     :no_room_beside(id) => "There's no room beside {voice.name(id)}."
+    :not_a_kid(id) => "{voice.name(id)} is much too big to tuck in. You could lean instead."
+    :already_tucked(kid, keeper) => {
+      "{voice.name(kid)} is already tucked in with {voice.name(keeper)}."
+    }
     :already_standing => "You aren't leaning on anyone."
     :no_room_to_windward => "There's no room left on the windward side."
     :already_to_windward => "You are already taking the wind."

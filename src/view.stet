@@ -39,6 +39,8 @@ fn posture(wagon: Wagon, id: GoatId, voice: Voice) -> Text {
     states.push("leaning on {voice.name(friend)}")
   }
 
+  if wagon.herd.goats[id].tucking is some(kid) { states.push("curled round {voice.name(kid)}") }
+
   join_and(states)
 }
 

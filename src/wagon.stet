@@ -9,7 +9,7 @@ import ./weather
 
 pub const max_players = 8
 
-pub type Action = shuffle(Side) | lean(GoatId) | stand | take_wind | shelter | bleat
+pub type Action = shuffle(Side) | lean(GoatId) | tuck(GoatId) | stand | take_wind | shelter | bleat
 
 // Something that the wagon's goats would notice.
 pub type Event =
@@ -27,6 +27,8 @@ pub type Refusal =
   | yourself
   | already_leaning(GoatId)
   | no_room_beside(GoatId)
+  | not_a_kid(GoatId)
+  | already_tucked(kid: GoatId, keeper: GoatId)
   | already_standing
   | no_room_to_windward
   | already_to_windward
@@ -56,7 +58,7 @@ pub fn Wagon.nearest(self, me: GoatId) -> GoatId fails Refusal {
 pub fn Wagon.board(edit self, name: Str) -> GoatId {
   require @has_room()
 
-  @herd.add(name, spots.for_newcomer(@herd))
+  @herd.add(name, :awake, spots.for_newcomer(@herd))
 }
 
 pub fn Wagon.fall_asleep(edit self, id: GoatId) {
@@ -75,9 +77,11 @@ pub fn Wagon.wake(edit self, id: GoatId) { @herd.set_asleep(id, false) }
 pub fn Wagon.act(edit self, id: GoatId, action: Action) fails Refusal {
   require id < @herd.goats.size, @herd.goats[id].role == :awake
 
-  // Nobody is shoved.
+  // Nobody is shoved. The only other goat that may move is a kid that's called to be tucked in.
   claim every other, goat in (old self).herd.goats {
-    other == id or @herd.goats[other].spot == goat.spot
+    other == id
+      or @herd.goats[other].spot == goat.spot
+      or (goat.role == :kid and action == :tuck(other))
   }
 
   claim if fails { identical(self, old self) }
@@ -85,6 +89,7 @@ pub fn Wagon.act(edit self, id: GoatId, action: Action) fails Refusal {
   match action {
     :shuffle(side) => shuffle(edit @herd, id, side)
     :lean(friend) => lean(edit @herd, id, friend, @wind)
+    :tuck(kid) => tuck(edit @herd, id, kid, @wind)
     :stand => stand(edit @herd, id)
     :take_wind => take_wind(edit @herd, id, @wind)
     :shelter => shelter(edit @herd, id, @wind)
@@ -93,12 +98,16 @@ pub fn Wagon.act(edit self, id: GoatId, action: Action) fails Refusal {
 }
 
 fn shuffle(edit herd: Herd, id: GoatId, side: Side) fails Refusal {
+  require herd.goats[id].role == :awake
+
   to = herd.goats[id].spot.next(side) else fail :wall
   if herd.goat_at(to) is some(other) { fail :in_the_way(other) }
   herd.move(id, to)
 }
 
 fn lean(edit herd: Herd, id: GoatId, friend: GoatId, wind: Side) fails Refusal {
+  require herd.goats[id].role == :awake
+
   if friend == id { fail :yourself }
   if herd.goats[id].leaning_on == friend { fail :already_leaning(friend) }
   if not herd.are_beside(id, friend) {
@@ -108,18 +117,44 @@ fn lean(edit herd: Herd, id: GoatId, friend: GoatId, wind: Side) fails Refusal {
   herd.lean(id, friend)
 }
 
+// The kid comes to the goat if it can, so that the goat keeps its place.
+fn tuck(edit herd: Herd, id: GoatId, kid: GoatId, wind: Side) fails Refusal {
+  require herd.goats[id].role == :awake
+
+  if kid == id { fail :yourself }
+  if herd.goats[kid].role != :kid { fail :not_a_kid(kid) }
+  if herd.keeper_of(kid) is some(keeper) { fail :already_tucked(kid, keeper) }
+  if not herd.are_beside(id, kid) {
+    is_leaned_on = herd.goats.any(goat => goat.leaning_on == kid)
+    if not is_leaned_on and spots.beside(herd, kid, id, wind) is some(spot) {
+      herd.move(kid, spot)
+    } else {
+      herd.move(id, spots.beside(herd, id, kid, wind) else fail :no_room_beside(kid))
+    }
+  }
+
+  herd.tuck(id, kid)
+}
+
 fn stand(edit herd: Herd, id: GoatId) fails Refusal {
-  if herd.goats[id].leaning_on is none { fail :already_standing }
+  require herd.goats[id].role == :awake
+
+  if herd.goats[id].leaning_on is none and herd.goats[id].tucking is none { fail :already_standing }
   herd.stand(id)
+  herd.untuck(id)
 }
 
 fn take_wind(edit herd: Herd, id: GoatId, wind: Side) fails Refusal {
+  require herd.goats[id].role == :awake
+
   to = spots.to_windward(herd, id, wind) else fail :no_room_to_windward
   if to == herd.goats[id].spot { fail :already_to_windward }
   herd.move(id, to)
 }
 
 fn shelter(edit herd: Herd, id: GoatId, wind: Side) fails Refusal {
+  require herd.goats[id].role == :awake
+
   if not weather.is_in_wind(herd, id, wind) { fail :already_sheltered }
   herd.move(id, spots.in_shelter(herd, id, wind) else fail :no_shelter)
 }

@@ -6,7 +6,7 @@ const bo = 1
 // Puts a player at each (column, row), starting with Ada.
 fn wagon_with(wind: Side, places: [(floor.Column, floor.Row)]) -> Wagon {
   var herd = Herd()
-  for id, (column, row) in places { _ = herd.add("goat {id}", Spot { column, row }) }
+  for id, (column, row) in places { _ = herd.add("goat {id}", :awake, Spot { column, row }) }
   Wagon { herd, dust: Dust(0), wind }
 }
 
@@ -55,4 +55,35 @@ test "the windward side can be full, and a goat by itself has no shelter" {
   expect crowded.act(ada, :take_wind) fails :no_room_to_windward
   var empty = wagon_with(:front, [(0, 4)])
   expect empty.act(ada, :shelter) fails :no_shelter
+}
+
+fn Wagon.with_kid(self, column: floor.Column, row: floor.Row) -> Wagon {
+  var herd = copy @herd
+  spot = Spot { column, row }
+  if not herd.is_free(spot) { panic("the kid's spot is taken") }
+  _ = herd.add("Fig", :kid, spot)
+  Wagon { ..self, herd }
+}
+
+test "a shivering kid comes to be tucked in, and stays until its keeper stands" {
+  fig = 2
+  var wagon = wagon_with(:left, [(1, 1), (0, 4)]).with_kid(3, 3)
+  expect weather.warmth(wagon.herd, fig, :left) == :shivering
+  wagon.act(ada, :tuck(fig))
+  expect wagon.place(ada) == (1, 1) and wagon.place(fig) == (2, 1)
+  expect weather.warmth(wagon.herd, fig, :left) == :snug
+  expect wagon.act(bo, :tuck(fig)) fails :already_tucked(2, 0)
+  expect wagon.act(bo, :tuck(ada)) fails :not_a_kid(0)
+
+  wagon.act(ada, :stand)
+  wagon.act(bo, :tuck(fig))
+  expect wagon.herd.keeper_of(fig) == bo
+}
+
+test "a kid isn't called away from under someone's chin" {
+  fig = 2
+  var wagon = wagon_with(:left, [(0, 0), (2, 3)]).with_kid(3, 3)
+  wagon.act(bo, :lean(fig))
+  wagon.act(ada, :tuck(fig))
+  expect wagon.place(fig) == (3, 3) and wagon.herd.goats[bo].leaning_on == fig
 }

@@ -31,10 +31,19 @@ pub fn sheltered_by(herd: Herd, id: GoatId, wind: Side) -> List<GoatId> {
 }
 
 pub fn warmth(herd: Herd, id: GoatId, wind: Side) -> Warmth {
-  warmth_from(is_in_wind(herd, id, wind), Part.all.count(part => cover(herd, id, part) is not none))
+  covered = Part.all.count(part => cover(herd, id, part) is not none)
+  comfort = if herd.goats[id].role != :kid {
+    covered
+  } else if herd.keeper_of(id) is not none {
+    covered + 1
+  } else {
+    0  // A kid is too small to be warmed by leaning alone.
+  }
+
+  warmth_from(is_in_wind(herd, id, wind), comfort)
 }
 
-table warmth_from(is_in_wind: Bool, parts_covered: Int) -> Warmth {
+table warmth_from(is_in_wind: Bool, comfort: Int) -> Warmth {
   true  | 0 => :shivering
   true  | 1 => :chilly
   true  | _ => :warm

@@ -2,7 +2,7 @@
 fn abreast() -> Herd {
   var herd = Herd()
   for (name, column) in [("Ada", 0), ("Bo", 1), ("Cy", 3)] {
-    _ = herd.add(name, Spot { column, row: 2 })
+    _ = herd.add(name, :awake, Spot { column, row: 2 })
   }
 
   herd
