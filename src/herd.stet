@@ -59,6 +59,10 @@ pub fn Herd.new() -> Herd { Herd {} }
 
 pub fn Herd.ids(self) -> List<GoatId> { List.filled_by(@goats.size, id => id) }
 
+pub fn Herd.kids(self) -> List<GoatId> { @ids().filter(id => @goats[id].role == :kid) }
+
+pub fn Herd.player_count(self) -> Int { @goats.count(goat => goat.role != :kid) }
+
 pub fn Herd.goat_at(self, spot: Spot) -> GoatId? { @goats.find_where(goat => goat.spot == spot) }
 
 pub fn Herd.is_free(self, spot: Spot) -> Bool { @goats.all(goat => goat.spot != spot) }

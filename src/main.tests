@@ -92,8 +92,7 @@ test "at dawn each goat is told its coat, and who made each patch" {
   with_server(() => {
     _ = board("Ada")
     _ = board("Bo")
-    _ = send("Bo", "left")
-    _ = send("Bo", "back")
+    _ = send("Bo", "tuck in the kid")
     wait(1m)
     _ = send("Bo", "lean on Ada")
     wait(8m)
@@ -106,10 +105,11 @@ test "at dawn each goat is told its coat, and who made each patch" {
         + "left shoulder, where Bo's chin rested for most of the night."
     )
     expect receive("Bo").contains(
-      "except for a white patch on the chin, where it rested on Ada's "
+      "except for a white patch on the belly, where Fig lay tucked in all night. "
+        + "There is a white patch on the chin, where it rested on Ada's "
         + "left shoulder for most of the night."
     )
-    expect send("Ada", "look").contains("- Bo is grey-red, white on the chin.")
+    expect send("Ada", "look").contains("- Bo is grey-red, white on the belly and chin.")
     expect send("Ada", "lean on Bo").starts_with("The night is over.")
   })
 }
@@ -150,6 +150,15 @@ test "a player who disconnects sleeps on, and can come back for their coat" {
     wait(10m)
     expect receive("Ada").contains("where Bo's chin rested all night.")
     expect send("Bo", wake_bo).contains("a white patch on the chin, where it rested on Ada's ")
+  })
+}
+
+test "a lone player who does nothing is still leaned on by a kid" {
+  with_server(() => {
+    expect board("Ada").contains("A stray kid called Fig")
+    wait(10m)
+    expect receive("Ada")
+      .contains("white patch on the neck, where Fig's chin rested nearly all night.")
   })
 }
 

@@ -93,8 +93,10 @@ fn Train.obey(edit self, edit tx: Tx, rider: RiderId, seat: Seat, command: Comma
     :look(none) => @riders.tell(edit tx, rider, view.around(wagon, me))
     :look(some(name)) => @riders.tell(edit tx, rider, view.coat(wagon, me, wagon.named(me, name)))
     :shuffle(side) => @act(edit tx, seat, :shuffle(side))
-    :lean(none) => @act(edit tx, seat, :lean(wagon.nearest(me)))
+    :lean(none) => @act(edit tx, seat, :lean(wagon.nearest_friend(me)))
     :lean(some(name)) => @act(edit tx, seat, :lean(wagon.named(me, name)))
+    :tuck(none) => @act(edit tx, seat, :tuck(wagon.nearest_kid(me)))
+    :tuck(some(name)) => @act(edit tx, seat, :tuck(wagon.named(me, name)))
     :stand => @act(edit tx, seat, :stand)
     :take_wind => @act(edit tx, seat, :take_wind)
     :shelter => @act(edit tx, seat, :shelter)

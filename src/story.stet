@@ -49,6 +49,10 @@ table bleat_sound(warmth: Warmth) -> Str {
 pub fn tell(before: Wagon, after: Wagon, events: [Event], listener: GoatId) -> Text {
   voice = Voice { herd: after.herd, listener }
   var sentences = events.map(event => event_text(after, event, voice))
+  for kid in after.herd.kids().filter(id => id >= before.herd.goats.size) {
+    sentences.push("A stray kid called {voice.name(kid)} comes tumbling in from the dark.")
+  }
+
   if listener < before.herd.goats.size { sentences.append(changes(before, after, voice)) }
   sentences.join(" ")
 }

@@ -1,38 +1,38 @@
 const ada = 0
-const bo = 1
-const cy = 2
+const fig = 1
+const bo = 2
 
-// The wind is from the left. Bo stands in front of Ada, and Cy on her left.
+// The wind is from the left. The kid Fig stands in front of Ada, and Bo on her left.
 fn trio() -> Wagon {
   var wagon = Wagon(0, :left)
-  for name in ["Ada", "Bo", "Cy"] { _ = wagon.board(name) }
+  for name in ["Ada", "Bo"] { _ = wagon.board(name) }
   wagon
 }
 
-// Returns what Ada, Bo and Cy are each told.
+// Returns what Ada, Fig and Bo are each told.
 fn told(edit wagon: Wagon, id: GoatId, action: Action) -> List<Text> {
   before = copy wagon
   wagon.act(id, action)
-  [ada, bo, cy].map(listener => tell(before, wagon, [:acted(id, action)], listener))
+  [ada, fig, bo].map(listener => tell(before, wagon, [:acted(id, action)], listener))
 }
 
 test "a lean is told from each goat's point of view" {
   var wagon = trio()
-  expect told(edit wagon, cy, :lean(ada)) == [
-    "Cy rests a chin on your left shoulder. You are warm.",
-    "Cy rests a chin on Ada's left shoulder.",
+  expect told(edit wagon, bo, :lean(ada)) == [
+    "Bo rests a chin on your left shoulder. You are warm.",
+    "Bo rests a chin on Ada's left shoulder.",
     "You rest your chin on Ada's left shoulder. You are chilly.",
   ]
-  expect told(edit wagon, ada, :lean(cy))[bo]
-    == "Ada rests a chin on Cy's right shoulder, and the two of them press close."
+  expect told(edit wagon, ada, :lean(bo))[fig]
+    == "Ada rests a chin on Bo's right shoulder, and the two of them press close."
 }
 
 test "a goat is told what another's move has cost it" {
   var wagon = trio()
-  wagon.act(cy, :lean(ada))
-  expect told(edit wagon, cy, :shuffle(:back))[ada]
-    == "Cy shuffles back. You come apart from Cy. "
-      + "You are out in the wind. You are shivering. Cy is shivering."
+  wagon.act(bo, :lean(ada))
+  expect told(edit wagon, bo, :shuffle(:back))[ada]
+    == "Bo shuffles back. You come apart from Bo. "
+      + "You are out in the wind. You are shivering. Bo is shivering."
 }
 
 test "a quiet minute is no news, and a shift of the wind is" {
@@ -41,7 +41,15 @@ test "a quiet minute is no news, and a shift of the wind is" {
   quiet = wagon.pass_minute(:left)
   expect tell(before, wagon, quiet, ada) == ""
   shift = wagon.pass_minute(:back)
-  expect tell(before, wagon, shift, bo)
+  expect tell(before, wagon, shift, fig)
     == "The wind swings round, and comes from behind. "
       + "Ada is keeping the wind off you. You are chilly. Ada is shivering."
+}
+
+test "the first player aboard is joined by a stray kid" {
+  empty = Wagon(0, :left)
+  var wagon = copy empty
+  id = wagon.board("Ada")
+  expect tell(empty, wagon, [:boarded(id)], id)
+    == "You scramble up onto the ore. A stray kid called Fig comes tumbling in from the dark."
 }

@@ -19,7 +19,13 @@ pub fn around(wagon: Wagon, me: GoatId) -> Text {
   myself = paragraph("You are {posture(wagon, me, voice)}. {story.shelter_text(wagon, voice)}")
   others = wagon.herd.ids().filter(id => id != me).map(id => {
     seen = wagon.dust.seen_by(me, id) else panic("another goat's coat can always be seen")
-    bullet("{voice.name(id)} is {posture(wagon, id, voice)}. Coat: {portrait.glance(seen)}.")
+    who = if wagon.herd.goats[id].role == :kid {
+      "{voice.name(id)}, a kid,"
+    } else {
+      voice.name(id)
+    }
+
+    bullet("{who} is {posture(wagon, id, voice)}. Coat: {portrait.glance(seen)}.")
   })
 
   ([heading] + map(wagon, me) + [myself] + others).join("\n")

@@ -5,9 +5,11 @@ import ./floor { Side }
 import ./herd { Goat, GoatId, Herd }
 import ./night { Minute }
 import ./spots
+import ./strays
 import ./weather
 
 pub const max_players = 8
+const kid_patience = 20  // How many minutes apart a kid on its own looks for company.
 
 pub type Action = shuffle(Side) | lean(GoatId) | tuck(GoatId) | stand | take_wind | shelter | bleat
 
@@ -36,43 +38,60 @@ pub type Refusal =
   | already_sheltered
 
 pub type Wagon { pub readonly herd: Herd, pub readonly dust: Dust, pub readonly wind: Side }
+  claim strays.has_company(@herd)
 
 pub fn Wagon.new(minute: Minute, wind: Side) -> Wagon {
   Wagon { herd: Herd(), dust: Dust(minute), wind }
 }
 
-pub fn Wagon.has_room(self) -> Bool { @herd.goats.size < max_players }
+pub fn Wagon.has_room(self) -> Bool { @herd.player_count() < max_players }
 
 // Returns the goat that `me` means by this key from `unicode.name_key`.
 pub fn Wagon.named(self, me: GoatId, key: Str) -> GoatId fails Refusal {
   if key is "me" | "myself" { return me }
+  if key == "kid" { return @nearest_kid(me) }
   if key == "herder" { fail :herder_asleep }
   @herd.goats.find_where(goat => unicode.name_key(goat.name) == key) else fail :no_such_goat
 }
 
-pub fn Wagon.nearest(self, me: GoatId) -> GoatId fails Refusal {
-  @herd.ids().filter(id => id != me).min_by(id => @herd.steps_between(me, id))
-    else fail :no_such_goat
+// Returns whom `me` leans on if they don't say: the nearest player, or else a kid.
+pub fn Wagon.nearest_friend(self, me: GoatId) -> GoatId {
+  @herd.ids()
+      .filter(id => id != me)
+      .min_by(id => (@herd.goats[id].role == :kid, @herd.steps_between(me, id)))
+    else panic("a player always has a kid for company")
+}
+
+// Returns the nearest kid that isn't tucked in, or if they all are, the nearest.
+pub fn Wagon.nearest_kid(self, me: GoatId) -> GoatId {
+  @herd.kids().min_by(id => (@herd.keeper_of(id) is not none, @herd.steps_between(me, id)))
+    else panic("a player always has a kid for company")
 }
 
 pub fn Wagon.board(edit self, name: Str) -> GoatId {
   require @has_room()
 
-  @herd.add(name, :awake, spots.for_newcomer(@herd))
+  id = @herd.add(name, :awake, spots.for_newcomer(@herd))
+  strays.arrive_if_needed(edit @herd)
+  id
 }
 
 pub fn Wagon.fall_asleep(edit self, id: GoatId) {
   require id < @herd.goats.size
 
-  // Falling asleep moves nobody, and ends no lean.
+  // Falling asleep moves nobody, and ends no lean or tuck.
   claim every other, goat in (old self).herd.goats {
     @herd.goats[other] == if other == id { Goat { ..goat, role: :asleep } } else { goat }
   }
 
   @herd.set_asleep(id, true)
+  strays.arrive_if_needed(edit @herd)
 }
 
-pub fn Wagon.wake(edit self, id: GoatId) { @herd.set_asleep(id, false) }
+pub fn Wagon.wake(edit self, id: GoatId) {
+  @herd.set_asleep(id, false)
+  strays.arrive_if_needed(edit @herd)
+}
 
 pub fn Wagon.act(edit self, id: GoatId, action: Action) fails Refusal {
   require id < @herd.goats.size, @herd.goats[id].role == :awake
@@ -165,5 +184,13 @@ pub fn Wagon.pass_minute(edit self, wind: Side) -> List<Event> {
   var events = List<Event>()
   if wind != @wind { events.push(:wind_shifted) }
   @wind = wind
+  if @dust.minute % kid_patience == 0 {
+    for kid in @herd.kids() {
+      if strays.seek_company(edit @herd, kid, wind) is some(friend) {
+        events.push(:acted(kid, :lean(friend)))
+      }
+    }
+  }
+
   events
 }

@@ -87,3 +87,28 @@ test "a kid isn't called away from under someone's chin" {
   wagon.act(ada, :tuck(fig))
   expect wagon.place(fig) == (3, 3) and wagon.herd.goats[bo].leaning_on == fig
 }
+
+test "a sleeper keeps its kid, and another turns up for whoever is left alone" {
+  var wagon = Wagon(0, :left)
+  sleeper = wagon.board("Ada")
+  loner = wagon.board("Bo")
+  fig = wagon.nearest_kid(sleeper)
+  wagon.act(sleeper, :tuck(fig))
+  wagon.fall_asleep(sleeper)
+  for _ in 0..kid_patience { _ = wagon.pass_minute(:left) }
+
+  [_, pebble] = wagon.herd.kids() else panic("there should be two kids")
+  expect wagon.herd.keeper_of(fig) == sleeper
+  expect wagon.herd.goats[pebble].leaning_on == loner
+}
+
+test "a wagon has room and names for a kid with every player" {
+  var wagon = Wagon(0, :left)
+  while wagon.has_room() {
+    id = wagon.board("Ada")
+    wagon.act(id, :tuck(wagon.nearest_kid(id)))
+    wagon.fall_asleep(id)
+  }
+
+  expect wagon.herd.kids().size == max_players
+}

@@ -2,6 +2,7 @@
 import unicode
 import ./floor { Side }
 import ./prose
+import ./strays
 
 // A name in a command is a key from `unicode.name_key`.
 pub type Command =
@@ -12,6 +13,7 @@ pub type Command =
   | look(name: Text?)
   | shuffle(Side)
   | lean(name: Text?)
+  | tuck(name: Text?)
   | stand
   | take_wind
   | shelter
@@ -21,7 +23,8 @@ pub const help = """
     look, look NAME              see the wagon, or someone's coat
     left, right, forward, back   shuffle a step
     lean NAME                    go and rest your chin on someone
-    stand                        stop leaning
+    tuck, tuck NAME              tuck in a shivering kid
+    stand                        let go of everyone
     windward                     take a turn in the wind, to shelter others
     shelter                      get behind someone, out of the wind
     bleat                        say how you feel
@@ -51,6 +54,8 @@ pub fn parse_command(line: Str) -> Command? {
     ["look" | "l", name] => :look(name)
     ["lean"] => :lean(none)
     ["lean", name] => :lean(name)
+    ["tuck"] | ["tuck", "shivering", "kid"] => :tuck(none)
+    ["tuck", name] => :tuck(name)
     ["stand"] => :stand
     ["windward"] | ["windward", "side"] | ["take", "turn" | "wind" | "windward", ..] => :take_wind
     ["shelter"] | ["take", "shelter"] => :shelter
@@ -63,9 +68,9 @@ pub fn parse_command(line: Str) -> Command? {
 const max_name_letters = 12
 
 // The story and the commands use these words, so they'd be confusing as names.
-const reserved_names = ["herder", "me", "myself", "you"]
+const reserved_names = ["around", "herder", "kid", "me", "myself", "you"]
 
-pub type BadName = not_one_word | reserved
+pub type BadName = not_one_word | reserved | kids_name
 
 pub fn parse_name(line: Str) -> Text fails BadName {
   name = prose.capitalized(unicode.nfc(unicode.trim(line)))
@@ -80,6 +85,7 @@ pub fn parse_name(line: Str) -> Text fails BadName {
     fail :reserved
   }
 
+  if strays.names.any(kid => unicode.name_key(kid) == key) { fail :kids_name }
   name
 }
 
@@ -87,5 +93,6 @@ pub fn bad_name_text(problem: BadName) -> Text {
   match problem {
     :not_one_word => "A goat's name is one word, of up to {max_name_letters} letters."
     :reserved => "That word already means something on this train."
+    :kids_name => "One of the stray kids already answers to that."
   }
 }

@@ -2,6 +2,8 @@ test "commands can be terse or in plain English" {
   expect parse_command(each("lean bo", "Lean on Bo.", "  lean against BO ")) == :lean("bo")
   expect parse_command(each("windward", "take a turn on the windward side")) == :take_wind
   expect parse_command(each("left", "shuffle left", "go to the left")) == :shuffle(:left)
+  expect parse_command(each("tuck in Fig", "tuck fig in")) == :tuck("fig")
+  expect parse_command(each("tuck", "tuck in a shivering kid")) == :tuck(none)
   expect parse_command("lean") == :lean(none)
   expect parse_command(each("", "the", "butt bo", "shuffle", "lean bo cy")) is none
 }
@@ -15,6 +17,7 @@ test "a name is one word in any alphabet" {
     each("", "Ada Bo", "R2", "\u{1b}[2J", "\u{3164}", "abcdefghijklm")
   ) fails :not_one_word
   expect parse_name(each("You", "left", "THE", "lean")) fails :reserved
+  expect parse_name("FIG") fails :kids_name
 }
 
 test "any name that's accepted can be leaned on" (typed: Text) {

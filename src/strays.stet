@@ -1,0 +1,60 @@
+// The stray kids, which nobody plays: when one turns up, and whom it goes to.
+import ./floor { Side }
+import ./herd { GoatId, Herd }
+import ./spots
+import ./weather
+
+// A wagon never needs more kids than it has players.
+pub const names = ["Fig", "Pebble", "Mint", "Rivet", "Millet", "Thimble", "Zrig", "Biscuit"]
+
+const players_per_kid = 3
+
+// If anyone is awake, there's a kid that no sleeper has tucked in.
+pub spec fn has_company(herd: Herd) -> Bool {
+  if herd.goats.any(goat => goat.role == :awake) {
+    any kid in 0..herd.goats.size {
+      herd.goats[kid].role == :kid and not herd.is_with_sleeper(kid)
+    }
+  }
+}
+
+// A kid is never taken from a sleeper, so another turns up for whoever is still awake.
+pub fn arrive_if_needed(edit herd: Herd) {
+  claim has_company(herd)
+
+  if herd.goats.all(goat => goat.role != :awake) { return }
+  kids = herd.kids()
+  is_one_free = kids.any(kid => not herd.is_with_sleeper(kid))
+  if is_one_free and kids.size * players_per_kid >= herd.player_count() { return }
+  _ = herd.add(names[kids.size], :kid, spots.for_newcomer(herd))
+}
+
+// Has a kid that's on its own go and lean on someone, and returns whom.
+pub fn seek_company(edit herd: Herd, kid: GoatId, wind: Side) -> GoatId? {
+  require kid < herd.goats.size, herd.goats[kid].role == :kid
+
+  if herd.keeper_of(kid) is not none { return none }
+  friend = try choose_friend(herd, kid, wind)
+  if herd.goats[kid].leaning_on is some(current) {
+    if herd.goats[current].role == :awake or herd.goats[friend].role == :asleep { return none }
+  }
+
+  if not herd.are_beside(kid, friend) { herd.move(kid, try spots.beside(herd, kid, friend, wind)) }
+  herd.lean(kid, friend)
+  friend
+}
+
+// Prefers a player who is awake, then one who is leaning on the kid, and then the coldest.
+fn choose_friend(herd: Herd, kid: GoatId, wind: Side) -> GoatId? {
+  herd.ids()
+    .filter(id => herd.goats[id].role != :kid)
+    .filter(id => herd.are_beside(kid, id) or spots.beside(herd, kid, id, wind) is not none)
+    .min_by(
+      id => (
+        herd.goats[id].role != :awake,
+        herd.goats[id].leaning_on != kid,
+        Int(weather.warmth(herd, id, wind)),
+        herd.steps_between(kid, id),
+      )
+    )
+}
