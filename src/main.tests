@@ -104,12 +104,16 @@ test "at dawn each goat is told its coat, and who made each patch" {
       "Your coat is grey-red all over, except for a white patch on the "
         + "left shoulder, where Bo's chin rested for most of the night."
     )
-    expect receive("Bo").contains(
-      "except for a white patch on the belly, where Fig lay tucked in all night. "
-        + "There is a white patch on the chin, where it rested on Ada's "
+    bos_night = receive("Bo")
+    expect bos_night.contains("Fig wriggles out to look")
+    expect bos_night.contains(
+      "except for a white patch on the chin, where it rested on Ada's "
         + "left shoulder for most of the night."
     )
-    expect send("Ada", "look").contains("- Bo is grey-red, white on the belly and chin.")
+    expect bos_night.contains(
+      "pale patch on the belly, where Fig lay tucked in for about two hours."
+    )
+    expect send("Ada", "look").contains("- Bo is grey-red, white on the chin")
     expect send("Ada", "lean on Bo").starts_with("The night is over.")
   })
 }

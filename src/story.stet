@@ -63,6 +63,8 @@ fn event_text(wagon: Wagon, event: Event, voice: Voice) -> Text {
     :fell_asleep(id) => "{voice.does(id, "fall")} asleep on the spot, as warm to lean on as ever."
     :woke(id) => "{voice.does(id, "wake")} up, blinking dust."
     :acted(id, action) => action_text(wagon, id, action, voice)
+    :passed(sight) => sight.text
+    :wriggled_out(kid) => "{voice.name(kid)} wriggles out to look, and will need tucking in again."
     :wind_shifted => "The wind swings round, and comes {wind_source(wagon.wind)}."
   }
 }

@@ -32,6 +32,7 @@ pub fn arrive_if_needed(edit herd: Herd) {
 // Has a kid that's on its own go and lean on someone, and returns whom.
 pub fn seek_company(edit herd: Herd, kid: GoatId, wind: Side) -> GoatId? {
   require kid < herd.goats.size, herd.goats[kid].role == :kid
+  claim if has_company(old herd) { has_company(herd) }
 
   if herd.keeper_of(kid) is not none { return none }
   friend = try choose_friend(herd, kid, wind)

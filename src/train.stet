@@ -7,6 +7,7 @@ import random { Rng }
 import shared_state { SharedState, Table, Tx, Visitor }
 import unicode
 import ./dawn
+import ./desert
 import ./herd { GoatId }
 import ./journey { Journey }
 import ./prose { paragraph }
@@ -111,9 +112,10 @@ fn Train.act(edit self, edit tx: Tx, seat: Seat, action: Action) fails wagon.Ref
 pub fn Train.pass_minute(edit self, edit tx: Tx) {
   if @cars.is_empty() { return }
   @journey.pass_minute(edit @rng)
+  sight = desert.sight_at(@journey.minute, edit @rng)
   for number in 0..@cars.size() {
     before = copy @cars.at(number).wagon
-    events = @cars.at_to_edit(number).wagon.pass_minute(@journey.wind)
+    events = @cars.at_to_edit(number).wagon.pass_minute(@journey.wind, sight)
     if not events.is_empty() { @announce(edit tx, number, before, events) }
   }
 

@@ -1,5 +1,6 @@
 // One wagon: what its goats can do, and what happens as the night passes.
 import unicode
+import ./desert { Sight }
 import ./dust { Dust }
 import ./floor { Side }
 import ./herd { Goat, GoatId, Herd }
@@ -20,6 +21,8 @@ pub type Event =
   | woke(GoatId)
   | acted(GoatId, Action)
   | wind_shifted
+  | passed(Sight)
+  | wriggled_out(GoatId)
 
 pub type Refusal =
   | no_such_goat
@@ -179,16 +182,43 @@ fn shelter(edit herd: Herd, id: GoatId, wind: Side) fails Refusal {
 }
 
 // Settles a minute's dust. `wind` is how it blows from then on.
-pub fn Wagon.pass_minute(edit self, wind: Side) -> List<Event> {
+pub fn Wagon.pass_minute(edit self, wind: Side, sight: Sight? = none) -> List<Event> {
   @dust.pass_minute(@herd, @wind)
   var events = List<Event>()
   if wind != @wind { events.push(:wind_shifted) }
   @wind = wind
-  if @dust.minute % kid_patience == 0 {
-    for kid in @herd.kids() {
-      if strays.seek_company(edit @herd, kid, wind) is some(friend) {
-        events.push(:acted(kid, :lean(friend)))
-      }
+  if sight is some(seen) {
+    events.push(:passed(seen))
+    if seen.is_exciting { events.append(let_kids_look(edit @herd)) }
+  } else if @dust.minute % kid_patience == 0 {
+    events.append(let_kids_wander(edit @herd, wind))
+  }
+
+  events
+}
+
+// A kid that's with a sleeper sleeps through it.
+fn let_kids_look(edit herd: Herd) -> List<Event> {
+  var events = List<Event>()
+  for id in herd.ids() {
+    if herd.goats[id].role == :awake and herd.goats[id].tucking is some(kid) {
+      herd.untuck(id)
+      events.push(:wriggled_out(kid))
+    }
+  }
+
+  events
+}
+
+fn let_kids_wander(edit herd: Herd, wind: Side) -> List<Event> {
+  claim if strays.has_company(old herd) { strays.has_company(herd) }
+
+  var events = List<Event>()
+  for kid in herd.kids() {
+    invariant if strays.has_company(old herd) { strays.has_company(herd) }
+
+    if strays.seek_company(edit herd, kid, wind) is some(friend) {
+      events.push(:acted(kid, :lean(friend)))
     }
   }
 

@@ -112,3 +112,12 @@ test "a wagon has room and names for a kid with every player" {
 
   expect wagon.herd.kids().size == max_players
 }
+
+test "a kid wriggles out to see something exciting, unless it's with a sleeper" {
+  (is_exciting, is_asleep) = (each(false, true), each(false, true))
+  var wagon = wagon_with(:left, [(1, 1)]).with_kid(2, 1)
+  wagon.act(ada, :tuck(1))
+  if is_asleep { wagon.fall_asleep(ada) }
+  _ = wagon.pass_minute(:left, Sight { text: "Camels!", is_exciting })
+  expect (wagon.herd.keeper_of(1) is none) == (is_exciting and not is_asleep)
+}
