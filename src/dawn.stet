@@ -3,6 +3,7 @@ import ./herd { GoatId }
 import ./night
 import ./portrait
 import ./prose { bullet, join_and, paragraph }
+import ./reflection
 import ./story { Voice }
 import ./wagon { Wagon }
 
@@ -18,6 +19,7 @@ pub fn report(wagon: Wagon, me: GoatId) -> Text {
   mine = wagon.dust.seen_by(me, me) else panic("every coat can be seen in the morning")
   sections = [
     paragraph(arrival),
+    reflection.draw(mine),
     portrait.describe(mine, me, voice).map(line => paragraph(line)).join("\n"),
     paragraph(shelter_given_and_had(wagon, voice)),
     others(wagon, voice),
