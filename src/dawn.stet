@@ -20,7 +20,7 @@ pub fn report(wagon: Wagon, me: GoatId) -> Text {
   sections = [
     paragraph(arrival),
     reflection.draw(mine),
-    portrait.describe(mine, me, voice).map(line => paragraph(line)).join("\n"),
+    portrait.describe(mine, me, voice),
     paragraph(shelter_given_and_had(wagon, voice)),
     others(wagon, voice),
   ]

@@ -4,7 +4,7 @@ import ./contact { Cover, Part }
 import ./floor { Side }
 import ./herd { GoatId }
 import ./night
-import ./prose { capitalized, join_and }
+import ./prose { bullet, capitalized, join_and, paragraph }
 import ./story { Voice }
 
 // A patch's longest contacts are told in full, and the other friends are just named.
@@ -29,13 +29,18 @@ pub fn glance(coat: Coat) -> Text {
   text
 }
 
+pub fn describe(coat: Coat, owner: GoatId, voice: Voice) -> Text {
+  lines = details(coat, owner, voice)
+  ([paragraph(lines[0])] + lines[1..].map(line => bullet(line))).join("\n")
+}
+
 // Returns a sentence or two for each patch, starting with the brightest.
-pub fn describe(coat: Coat, owner: GoatId, voice: Voice) -> List<Text> {
+fn details(coat: Coat, owner: GoatId, voice: Voice) -> List<Text> {
   opening = "{capitalized(voice.whose(owner))} coat is {shade(coat)} all over"
   var lines = List<Text>()
   for patch in coat.patches() {
-    lead = if lines.is_empty() { "{opening}, except for" } else { "There is" }
-    lines.push("{lead} {patch_text(patch, voice)}")
+    text = patch_text(patch, voice)
+    lines.push(if lines.is_empty() { "{opening}, except for {text}" } else { capitalized(text) })
   }
 
   if lines.is_empty() { lines.push("{opening}.") }
@@ -57,7 +62,8 @@ fn patch_text(patch: Patch, voice: Voice) -> Text {
     if told.all(each => each.0.friend != cover.friend) { others.push_unique(cover.friend) }
   }
 
-  text = "a {patch.brightness.name} patch on the {patch.part.label}, where {join_and(causes)}."
+  link = if patch.part == :chin { "where it rested" } else { "where" }
+  text = "a {patch.brightness.name} patch on the {patch.part.label}, {link} {join_and(causes)}."
   if others.is_empty() {
     text
   } else {
@@ -68,7 +74,7 @@ fn patch_text(patch: Patch, voice: Voice) -> Text {
 fn cover_text(part: Part, cover: Cover, voice: Voice) -> Text {
   theirs = "{voice.whose(cover.friend)} {cover.against.label}"
   match part {
-    :chin => "it rested on {theirs}"
+    :chin => "on {theirs}"
     :neck | :hips | :left_shoulder | :right_shoulder => "{theirs} rested"
     :chest | :rump | :left_flank | :right_flank => "{theirs} pressed"
     :belly => "{voice.name(cover.friend)} lay tucked in"

@@ -14,7 +14,7 @@ fn after_chins(stays: [(GoatId?, Int)], wind: Side?) -> List<Text> {
     for _ in 0..minutes { worn = worn.after_minute(covers, wind) }
   }
 
-  describe(worn, 0, Voice { herd, listener: 0 })
+  details(worn, 0, Voice { herd, listener: 0 })
 }
 
 test "the coat in the brief" {

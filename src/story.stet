@@ -53,7 +53,7 @@ pub fn tell(before: Wagon, after: Wagon, events: [Event], listener: GoatId) -> T
     sentences.push("A stray kid called {voice.name(kid)} comes tumbling in from the dark.")
   }
 
-  if listener < before.herd.goats.size { sentences.append(changes(before, after, voice)) }
+  if listener < before.herd.goats.size { sentences.append(changes(before, after, events, voice)) }
   sentences.join(" ")
 }
 
@@ -106,11 +106,12 @@ fn without(ids: [GoatId], left_out: [GoatId]) -> List<GoatId> {
   ids.filter(id => not left_out.has(id))
 }
 
-fn changes(before: Wagon, after: Wagon, voice: Voice) -> List<Text> {
+fn changes(before: Wagon, after: Wagon, events: [Event], voice: Voice) -> List<Text> {
   me = voice.listener
   var sentences = List<Text>()
 
   parted = without(friends_touching(before.herd, me), friends_touching(after.herd, me))
+    .filter(id => not events.has(:wriggled_out(id)))
   if not parted.is_empty() { sentences.push("You come apart from {voice.names(parted)}.") }
 
   shelter = shelter_text(after, voice)

@@ -147,9 +147,10 @@ fn Train.arrive(edit self, edit tx: Tx) {
 // Tells everyone in a car what has happened since its wagon was `before`.
 fn Train.announce(edit self, edit tx: Tx, number: Int, before: Wagon, events: [Event]) {
   car = @cars.at(number)
+  gap = if events.any(event => event is :passed(_) | :wind_shifted) { "\n" } else { "" }
   for goat, rider in car.listeners {
     news = story.tell(before, car.wagon, events, goat)
-    if not news.is_empty() { @riders.tell(edit tx, rider, paragraph(news)) }
+    if not news.is_empty() { @riders.tell(edit tx, rider, "{gap}{paragraph(news)}") }
   }
 }
 

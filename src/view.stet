@@ -35,7 +35,7 @@ pub fn coat(wagon: Wagon, me: GoatId, id: GoatId) -> Text {
   seen = wagon.dust.seen_by(me, id)
     else return "You crane your neck, but your own coat will have to wait for morning."
   voice = Voice { herd: wagon.herd, listener: me }
-  portrait.describe(seen, id, voice).map(line => paragraph(line)).join("\n")
+  portrait.describe(seen, id, voice)
 }
 
 fn posture(wagon: Wagon, id: GoatId, voice: Voice) -> Text {
