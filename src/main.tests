@@ -196,6 +196,41 @@ test "of connections that wake one goat at once, just one keeps it, and it stays
   })
 }
 
+test "a player who floods the wagon is slowed, and no line is lost" {
+  with_server(() => {
+    _ = board("Ada")
+    _ = board("Bo")
+    _ = exchange("Bo", "bleat\n".repeat(100))
+    at_first = receive("Ada").count("Bo bleats")
+    expect 19 <= at_first <= 25
+    wait(25s)
+    expect at_first + receive("Ada").count("Bo bleats") == 100
+  })
+}
+
+test "a line that's too long ends the connection, and the goat sleeps" {
+  with_server(() => {
+    _ = board("Ada")
+    _ = board("Bo")
+    expect send("Bo", "a".repeat(256)).starts_with("You chew on that.")
+    expect send("Bo", "a".repeat(257)) == "That's more than a goat can say in one breath."
+    expect receive("Ada").contains("Bo falls asleep")
+  })
+}
+
+test "one address can't fill the train with sleepers" {
+  with_server(() => {
+    for n in 0..200 {
+      name = "Z{Char(u8('a') + u8(n / 26))}{Char(u8('a') + u8(n % 26))}"
+      expect exchange("client", "{name}\nquit\n").contains("You scramble up")
+    }
+
+    expect board("Ada").contains("No more goats can board from your address")
+    wait(10m)
+    expect board("Bo").contains("You scramble up")
+  })
+}
+
 test "a shutdown says goodbye, and doesn't wait for an idle player" {
   with_server(() => {
     _ = receive("a")

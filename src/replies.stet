@@ -8,8 +8,8 @@ const welcome = "Zouerat, after sunset. Two kilometres of open wagons stand heap
 const ask_name = "What does the herder call you?"
 const ask_again = "Type again to ride another night, or quit."
 
-pub fn Train.connect(edit self, edit tx: Tx) -> RiderId {
-  rider = @riders.add()
+pub fn Train.connect(edit self, edit tx: Tx, source: u64) -> RiderId {
+  rider = @riders.add(source)
   @riders.tell(edit tx, rider, "WHERE YOU LEANED\n\n{paragraph(welcome)}\n\n{ask_name}")
   rider
 }
@@ -45,8 +45,9 @@ fn Train.hear_boarding(edit self, edit tx: Tx, rider: RiderId, command: Command?
 }
 
 table cant_board_text(reason: CantBoard) -> Str {
-  :name_taken => "There's already a goat of that name aboard. If it's you, type wake and your tag."
-  :train_full => "Every wagon is full, but there's another train after dawn."
+  :name_taken            => "There's already a goat of that name aboard. If it's you, type wake and your tag."
+  :train_full            => "Every wagon is full, but there's another train after dawn."
+  :too_many_from_address => "No more goats can board from your address until after dawn."
 }
 
 fn Train.climb_aboard(edit self, edit tx: Tx, rider: RiderId, name: Str) {

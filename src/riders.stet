@@ -17,7 +17,8 @@ pub data Morning { name: Text, report: Text }
 // A rider has `left` once their goat has been woken from another connection.
 pub type Place = boarding | aboard(Seat) | arrived(Morning) | left
 
-data Rider { place: Place = :boarding, outbox: Outbox = Outbox() }
+// `source` stands for the address that the rider connects from.
+data Rider { source: u64, place: Place = :boarding, outbox: Outbox = Outbox() }
 
 pub type Riders { by_id: Table<RiderId, Rider> = Table(), count_so_far: Int = 0 }
 
@@ -25,16 +26,18 @@ pub fn Riders.new() -> Riders { Riders {} }
 
 pub fn Riders.visit(edit self, edit visitor: Visitor) { @by_id.visit(edit visitor) }
 
-pub fn Riders.add(edit self) -> RiderId {
+pub fn Riders.add(edit self, source: u64) -> RiderId {
   rider = RiderId(@count_so_far)
   @count_so_far += 1
-  @by_id.put(rider, Rider {})
+  @by_id.put(rider, Rider { source })
   rider
 }
 
 pub fn Riders.remove(edit self, rider: RiderId) { @by_id.remove(rider) }
 
 pub fn Riders.has(self, rider: RiderId) -> Bool { @by_id.has(rider) }
+
+pub fn Riders.source(self, rider: RiderId) -> u64 { @by_id.at(rider).source }
 
 pub fn Riders.place(self, rider: RiderId) -> Place { @by_id.at(rider).place }
 

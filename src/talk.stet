@@ -1,5 +1,6 @@
 // Handles one connection: it passes each line to the train, and sends what the train has to say.
 import net
+import rate_limit { Bucket, BucketLimit }
 import shared_state
 import tasks
 import server/listener
@@ -7,6 +8,9 @@ import ./riders { RiderId }
 import ./train { Shared }
 
 const max_line_size = 256
+
+// Lines that come faster than this wait their turn, so one player can't drown out the wagon.
+const pace = BucketLimit { n: 4, per: 1s, burst: 20 }
 
 pub const options: listener.Options = listener.Options {
   idle_timeout: 5m,
@@ -24,8 +28,10 @@ fn disconnect(rider: RiderId) {
 }
 
 pub fn handle_connection(edit connection: listener.Connection) {
+  source = connection.source()
+  var allowance = Bucket.full(pace, Clock.monotonic())
   connected = Connected {
-    rider: shared_state.change(Shared, (state, tx) => state.connect(edit tx)),
+    rider: shared_state.change(Shared, (state, tx) => state.connect(edit tx, source)),
   }
 
   loop {
@@ -40,6 +46,11 @@ pub fn handle_connection(edit connection: listener.Connection) {
       riders.output_signal(rider),
       () => shared_state.read(Shared, state => state.riders.has_output(rider)),
     ) else continue
+
+    while allowance.try_take(pace, Clock.monotonic()) is :wait(delay) {
+      connection.flush()
+      if tasks.sleep(delay) is not :woke { return }
+    }
 
     shared_state.change(Shared, (state, tx) => state.hear(edit tx, rider, line.utf8_lossy()))
 

@@ -19,6 +19,9 @@ import ./words { Command }
 
 const max_cars = 200
 
+// A sleeper keeps its place, so without this one client could fill the train by reconnecting.
+const max_goats_per_address = 200
+
 // A tag is short enough to type. It's only good for a night, and each guess costs a connection.
 const tag_bytes = 6
 
@@ -31,6 +34,7 @@ pub type Train {
   pub riders: Riders = Riders(),
   cars: Table<Int, Car> = Table(),     // Numbered from 0.
   names: Table<Text, Seat> = Table(),  // By `unicode.name_key`.
+  goats_by_source: Table<u64, Int> = Table(),
   tags: Table<Text, Seat> = Table(),
   mornings: Table<Text, Morning> = Table(),  // How last night ended, by tag.
   journey: Journey,
@@ -41,6 +45,7 @@ fn Train.visit_tables(edit self, edit visitor: Visitor) {
   @riders.visit(edit visitor)
   @cars.visit(edit visitor)
   @names.visit(edit visitor)
+  @goats_by_source.visit(edit visitor)
   @tags.visit(edit visitor)
   @mornings.visit(edit visitor)
 }
@@ -51,7 +56,7 @@ pub fn new(seed: u64) -> SharedState<Train> {
   shared_state.new(Train { journey, rng }, Train.visit_tables)
 }
 
-type CantBoard = name_taken | train_full
+type CantBoard = name_taken | train_full | too_many_from_address
 
 // Fills one wagon before it starts the next, so that players meet.
 fn Train.car_with_room(edit self) -> Int fails CantBoard {
@@ -65,10 +70,16 @@ fn Train.car_with_room(edit self) -> Int fails CantBoard {
 fn Train.board(edit self, edit tx: Tx, rider: RiderId, name: Str) -> Seat fails CantBoard {
   key = unicode.name_key(name)
   if @names.has(key) { fail :name_taken }
+  source = @riders.source(rider)
+  boarded = @goats_by_source.get(source) else 0
+  if boarded == max_goats_per_address { fail :too_many_from_address }
   number = @car_with_room()
+  @goats_by_source.put(source, boarded + 1)
 
   edit car = @cars.at_to_edit(number)
   before = copy car.wagon
+
+  // allow(slow-guard): it counts one wagon's goats, of which there are at most 16.
   seat = Seat { car: number, goat: car.wagon.board(name) }
   car.listeners[seat.goat] = rider
   @names.put(key, seat)
@@ -140,6 +151,7 @@ fn Train.arrive(edit self, edit tx: Tx) {
 
   @cars.retain((_, _) => false)
   @names.retain((_, _) => false)
+  @goats_by_source.retain((_, _) => false)
   @tags.retain((_, _) => false)
   @journey = Journey(edit @rng)
 }
