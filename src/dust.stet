@@ -39,20 +39,24 @@ pub fn Dust.minutes_sheltering(self, windbreak: GoatId, sheltered: GoatId) -> In
   @shelters.get((windbreak, sheltered)) else 0
 }
 
-pub fn Dust.pass_minute(edit self, herd: Herd, wind: Side) {
-  require not @is_morning()
-  claim @minute == old @minute + 1
-
-  // Every part of every goat, awake or asleep, records just what's covering it.
-  claim every id in 0..herd.goats.size {
+// Every part of every goat, awake or asleep, has recorded just what's covering it.
+pub spec fn records_herd(before: Dust, after: Dust, herd: Herd) -> Bool {
+  every id in 0..herd.goats.size {
     every part: Part {
       records_minute(
-        (old self).coat_of(id).fur(part),
-        @coat_of(id).fur(part),
+        before.coat_of(id).fur(part),
+        after.coat_of(id).fur(part),
         cover(herd, id, part),
       )
     }
   }
+}
+
+pub fn Dust.pass_minute(edit self, herd: Herd, wind: Side) {
+  require not @is_morning()
+  claim @minute == old @minute + 1
+
+  claim records_herd(old self, self, herd)
 
   @coats = List.filled_by(herd.goats.size, id => {
     covers = Part.all.map(part => cover(herd, id, part))

@@ -1,7 +1,7 @@
 // One wagon: what its goats can do, and what happens as the night passes.
 import unicode
 import ./desert { Sight }
-import ./dust { Dust }
+import ./dust { Dust, records_herd }
 import ./floor { Side }
 import ./herd { Goat, GoatId, Herd }
 import ./night { Minute }
@@ -42,6 +42,8 @@ pub type Refusal =
 
 pub type Wagon { pub readonly herd: Herd, pub readonly dust: Dust, pub readonly wind: Side }
   claim strays.has_company(@herd)
+  // Only time changes a coat.
+  claim every method except [pass_minute] { identical(@dust, (old self).dust) }
 
 pub fn Wagon.new(minute: Minute, wind: Side) -> Wagon {
   Wagon { herd: Herd(), dust: Dust(minute), wind }
@@ -183,6 +185,8 @@ fn shelter(edit herd: Herd, id: GoatId, wind: Side) fails Refusal {
 
 // Settles a minute's dust. `wind` is how it blows from then on.
 pub fn Wagon.pass_minute(edit self, wind: Side, sight: Sight? = none) -> List<Event> {
+  claim records_herd((old self).dust, @dust, (old self).herd)
+
   @dust.pass_minute(@herd, @wind)
   var events = List<Event>()
   if wind != @wind { events.push(:wind_shifted) }
