@@ -1,0 +1,86 @@
+#!/usr/bin/env python3
+"""Fills the built server's train over real sockets, and rides it to dawn.
+
+It's in Python because a full train takes clients on several loopback addresses.
+"""
+import asyncio
+import os
+import resource
+import subprocess
+
+GOATS = 1600
+GOATS_PER_ADDRESS = 200
+PORT = int(os.environ["PORT"])
+
+
+def name_of(number):
+    return "Z" + "".join(chr(ord("a") + number // 26**place % 26) for place in range(3))
+
+
+async def read_until(reader, ending):
+    return " ".join((await reader.readuntil(ending.encode())).decode().split())
+
+
+async def connect(number):
+    address = f"127.0.0.{1 + number // GOATS_PER_ADDRESS}"
+    reader, writer = await asyncio.open_connection("127.0.0.1", PORT, local_addr=(address, 0))
+    await read_until(reader, "call you?\n")
+    return reader, writer
+
+
+async def board(number, reader, writer):
+    writer.write(f"{name_of(number)}\r\n".encode())
+    await read_until(reader, "connect and type: ")
+    return await reader.readline()
+
+
+async def ride(number, reader, writer, wake_line):
+    writer.write(b"tuck\nwindward\nlook\nlean\n")
+    if number % 4 == 0:
+        writer.write(b"quit\n")
+        assert b"Good night." in await reader.read()
+        writer.close()
+        reader, writer = await connect(number)
+        writer.write(wake_line)
+
+    night = await read_until(reader, "or quit.\n")
+    assert night.count("Your coat is") == 1, night
+    assert night.index("Nouadhibou") < night.index("Your coat is"), night
+    writer.close()
+    return night
+
+
+async def play():
+    clients = [await connect(number) for number in range(GOATS + 1)]
+    late_reader, late_writer = clients.pop()
+    wake_lines = await asyncio.gather(*(board(n, *client) for n, client in enumerate(clients)))
+    assert len(set(wake_lines)) == GOATS
+
+    late_writer.write(b"Latecomer\n")
+    assert "Every wagon is full" in await read_until(late_reader, "you?\n")
+
+    nights = await asyncio.gather(
+        *(ride(n, *client, wake_lines[n]) for n, client in enumerate(clients)))
+
+    # In a crowd, a goat's nearest friend may have no room beside it, or may walk away.
+    assert sum("patch on the" in night for night in nights) > GOATS // 2
+
+    late_writer.write(b"Latecomer\n")
+    assert "It's 8:0" in await read_until(late_reader, "connect and type: ")
+
+
+def main():
+    _, most_files = resource.getrlimit(resource.RLIMIT_NOFILE)
+    resource.setrlimit(resource.RLIMIT_NOFILE, (most_files, most_files))
+    command = [os.environ["PROGRAM"], "--listen", f"127.0.0.1:{PORT}", "--night", "20s"]
+    with subprocess.Popen(command, stdout=subprocess.PIPE) as server:
+        try:
+            assert server.stdout.readline().startswith(b"listening on")
+            asyncio.run(asyncio.wait_for(play(), 90))
+        finally:
+            server.terminate()
+
+    assert server.returncode == 0
+
+
+main()
