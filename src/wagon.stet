@@ -189,6 +189,9 @@ pub fn Wagon.pass_minute(edit self, wind: Side, sight: Sight? = none) -> List<Ev
 
   @dust.pass_minute(@herd, @wind)
   var events = List<Event>()
+
+  // A lean that began now would be told, but leave no mark.
+  if @dust.is_morning() { return events }
   if wind != @wind { events.push(:wind_shifted) }
   @wind = wind
   if sight is some(seen) {

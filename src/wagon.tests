@@ -121,3 +121,9 @@ test "a kid wriggles out to see something exciting, unless it's with a sleeper" 
   _ = wagon.pass_minute(:left, Sight { text: "Camels!", is_exciting })
   expect (wagon.herd.keeper_of(1) is none) == (is_exciting and not is_asleep)
 }
+
+test "nothing new begins as the train arrives" {
+  var wagon = Wagon(night.length - 1, :left)
+  _ = wagon.board("Ada")
+  expect wagon.pass_minute(:right).is_empty()
+}
