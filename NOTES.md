@@ -16,3 +16,29 @@
 4. If I disconnect, my goat sleeps where it is and goes on sheltering the others.
 5. No goat is ever harmed: nobody is shoved, stood on or put off the wagon.
 6. If I'm the only one awake, there's a stray kid for company.
+
+## Other rules
+- A night is 600 of the train's minutes, from 8 pm to 6 am. Contact is counted as each one ends, so
+  a touch that's over sooner may leave no mark.
+- A patch is faint under 45 minutes, pale under 150, cream under 300, and white from then on.
+  Friends who cover the same part add up, and all are named.
+- A chin lands on the shoulder from the side, the neck from in front, and the hips from behind.
+  Goats that lean on each other also touch flank to flank, or chest to rump. A tuck covers the
+  goat's belly and the kid's back.
+- A goat leans on one friend and tucks in one kid at most. Moving out of reach ends either.
+- The wind shifts every 40 to 80 minutes. The first goat that it reaches in a row or column takes it
+  for all behind, and gets three times the dust on that side.
+- Warmth is only a feeling, from shivering to snug. A kid needs tucking in to be warm.
+- A wagon has a kid for every three players, and another turns up if sleepers have them all.
+- A kid on its own goes to lean on someone about every 20 minutes, and prefers a player who's awake.
+  Three sights a night make kids wriggle out, unless they're with a sleeper.
+- A wagon takes 8 players, asleep or awake, and then the next one fills. Wagons share the clock, the
+  wind and the sights, but can't see each other.
+- The train takes 1,600 players a night, and 200 from one address.
+- A name is up to 12 letters, and is unique on the train for the night, whatever its case. Commands
+  and the kids' names can't be used.
+- Each night has a new tag, which fetches that night's coat until the next train arrives. A wrong
+  tag ends the connection. A right one ends any other connection to that goat in mid-ride.
+- There's no chat, so nobody can tell you about your coat.
+- After a burst of 20 lines, a player's are read at four a second. A connection is ended for a line
+  over 256 bytes, for falling 64 KB behind, or for five silent minutes before it first boards.
