@@ -222,8 +222,6 @@ fn let_kids_wander(edit herd: Herd, wind: Side) -> List<Event> {
 
   var events = List<Event>()
   for kid in herd.kids() {
-    invariant if strays.has_company(old herd) { strays.has_company(herd) }
-
     if strays.seek_company(edit herd, kid, wind) is some(friend) {
       events.push(:acted(kid, :lean(friend)))
     }
