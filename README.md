@@ -42,19 +42,19 @@ Plain English works too, as in `lean on Bo`, `tuck in the kid` or `take a turn o
   only on the minutes, and longer is never dimmer.
 - **Your coat is hidden until morning.** The one function that gives out a coat refuses it to its
   own goat before dawn, and never refuses otherwise.
-- **Sleepers stay.** Falling asleep moves nobody and ends no contact. No change to the herd moves a
-  sleeper or takes its kid, and its lean ends only if its friend moves.
+- **Sleepers stay.** Falling asleep moves nobody and ends no lean or tuck. No change to the herd
+  moves a sleeper or takes its kid, and its lean ends only if its friend moves.
 - **No goat is harmed.** No two share a spot, none is taken out of the herd, and no command moves
   another player.
 - **There's always a kid.** While anyone in a wagon is awake, it has a kid that no sleeper has
   tucked in.
 
-The proofs are about calls that return. That only a waking player acts is checked on every call.
+The proofs are about calls that return. That a sleeper never acts is checked on every call.
 
 ## What's only tested
 
-- Which part a contact lands on, and the words and the picture that describe a coat. Random nights
-  are compared with a plain diary of who touched whom.
+- Which part a contact lands on, how many minutes each brightness takes, and the words and the
+  picture that describe a coat. Random nights are compared with a plain diary of who touched whom.
 - The wind, shelter and warmth, the choice of spots, and that a kid comes over to a lone player.
 - All of the server: that each player is shown things as their own goat and is told their coat at
   dawn, that a dropped line puts the goat to sleep, and names, tags and limits. These run on a
