@@ -14,6 +14,9 @@ pub fn Fur.minutes_under(self, cover: Cover) -> Int { @covers.get(cover) else 0 
 
 fn Fur.after_minute(self, cover: Cover?, is_windblown: Bool) -> Fur {
   claim records_minute(self, result, cover)
+  claim if cover is none {
+    result.dust == @dust + if is_windblown { 3 } else { 1 }
+  }
 
   found = cover
     else return Fur { ..self, dust: @dust + if is_windblown { driven_dust } else { drifting_dust } }
@@ -43,6 +46,13 @@ pub fn Coat.after_minute(self, covers: [Cover?], wind: Side?) -> Coat {
   require covers.size == Part.all.size
   claim every part: Part {
     records_minute(@fur(part), result.fur(part), covers[Int(part)])
+  }
+
+  claim every part: Part {
+    if covers[Int(part)] is none {
+      result.fur(part).dust
+        == @fur(part).dust + if wind is not none and part.facing == wind { 3 } else { 1 }
+    }
   }
 
   furs = List.filled_by(Part.all.size, n => {

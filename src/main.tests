@@ -157,6 +157,19 @@ test "a player who disconnects sleeps on, and can come back for their coat" {
   })
 }
 
+test "a player who disconnects goes on keeping the wind off the others" {
+  with_server(() => {
+    _ = board("Ada")
+    _ = board("Bo")
+    _ = send("Bo", "windward")
+    _ = send("Ada", "shelter")
+    expect send("Ada", "look").contains("Bo is keeping the wind off you.")
+    close("Bo")
+    expect receive("Ada") == "Bo falls asleep on the spot, as warm to lean on as ever."
+    expect send("Ada", "look").contains("Bo is keeping the wind off you.")
+  })
+}
+
 test "a lone player who does nothing is still leaned on by a kid" {
   with_server(() => {
     expect board("Ada").contains("A stray kid called Fig")

@@ -1,7 +1,7 @@
 // One wagon: what its goats can do, and what happens as the night passes.
 import unicode
 import ./desert { Sight }
-import ./dust { Dust, records_herd }
+import ./dust { Dust, records_herd, records_shelter, records_wind }
 import ./floor { Side }
 import ./herd { Goat, GoatId, Herd }
 import ./night { Minute }
@@ -87,6 +87,15 @@ pub fn Wagon.fall_asleep(edit self, id: GoatId) {
   // Falling asleep moves nobody, and ends no lean or tuck.
   claim every other, goat in (old self).herd.goats {
     @herd.goats[other] == if other == id { Goat { ..goat, role: :asleep } } else { goat }
+  }
+
+  // Nobody loses their shelter by it, whichever way the wind turns.
+  claim every goat in (old self).herd.goats {
+    every wind: Side {
+      if weather.is_exposed(@herd, goat.spot, wind) {
+        weather.is_exposed((old self).herd, goat.spot, wind)
+      }
+    }
   }
 
   @herd.set_asleep(id, true)
@@ -186,6 +195,8 @@ fn shelter(edit herd: Herd, id: GoatId, wind: Side) fails Refusal {
 // Settles a minute's dust. `wind` is how it blows from then on.
 pub fn Wagon.pass_minute(edit self, wind: Side, sight: Sight? = none) -> List<Event> {
   claim records_herd((old self).dust, @dust, (old self).herd)
+  claim records_shelter((old self).dust, @dust, (old self).herd, (old self).wind)
+  claim records_wind((old self).dust, @dust, (old self).herd, (old self).wind)
 
   @dust.pass_minute(@herd, @wind)
   var events = List<Event>()

@@ -16,8 +16,34 @@ pub fn is_upwind(from: Spot, to: Spot, wind: Side) -> Bool {
   }
 }
 
+// Walking straight into the wind from `spot` leads to `ahead`.
+spec fn lies_to_windward(ahead: Spot, spot: Spot, wind: Side) -> Bool {
+  steps = spot.steps_to(ahead)
+  steps > 0
+    and ahead.column == spot.column + steps * wind.across
+    and ahead.row == spot.row + steps * wind.along
+}
+
+// No goat stands between this spot and the wind. A sleeper or a kid counts like any other.
+pub spec fn is_exposed(herd: Herd, spot: Spot, wind: Side) -> Bool {
+  every goat in herd.goats { not lies_to_windward(goat.spot, spot, wind) }
+}
+
+// Goat `first` is the first that the wind reaches on its way to goat `id`.
+pub spec fn takes_wind_for(herd: Herd, first: GoatId, id: GoatId, wind: Side) -> Bool {
+  first < herd.goats.size
+    and id < herd.goats.size
+    and lies_to_windward(herd.goats[first].spot, herd.goats[id].spot, wind)
+    and is_exposed(herd, herd.goats[first].spot, wind)
+}
+
 // Returns the goat that takes the wind for this one, or none if it's in the wind itself.
 pub fn windbreak(herd: Herd, id: GoatId, wind: Side) -> GoatId? {
+  require id < herd.goats.size
+
+  claim (result is none) == is_exposed(herd, herd.goats[id].spot, wind)
+  claim every first: GoatId { (result == first) == takes_wind_for(herd, first, id, wind) }
+
   spot = herd.goats[id].spot
   herd.ids()
     .filter(other => is_upwind(herd.goats[other].spot, spot, wind))

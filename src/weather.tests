@@ -23,3 +23,13 @@ test "shelter and contact each make a goat warmer" {
   herd.lean(0, 1)
   expect herd.ids().map(id => warmth(herd, id, :left)) == [:warm, :snug, :chilly]
 }
+
+test "a sleeper shelters the others just as it did awake" {
+  awake = abreast()
+  var herd = copy awake
+  herd.set_asleep(each(0..3), true)
+  (id, wind) = (each(0..3), each(Side.all))
+  expect windbreak(herd, id, wind) == windbreak(awake, id, wind)
+  expect sheltered_by(herd, id, wind) == sheltered_by(awake, id, wind)
+  expect warmth(herd, id, wind) == warmth(awake, id, wind)
+}
