@@ -7,9 +7,13 @@ import net
 import shared_state
 import tasks
 import server/listener
+import ./dust { Dust }
 import ./night
 import ./talk
-import ./train { Shared }
+import ./train { Shared, Train }
+
+// Until the train arrives, no reply or piece of news gets at a coat, except by a rider's own look.
+claim never uses Dust.seen_by except [Train.show, Train.arrive]
 
 type NightLength = Duration where it >= 1s, "must be at least 1s"
 

@@ -71,6 +71,31 @@ test "a player can look at any coat but their own" {
   })
 }
 
+test "no reply in mid-ride describes the player's own coat" {
+  with_server(() => {
+    wake_ada = board_for_tag("Ada")
+    _ = board("Bo")
+    _ = send("Bo", "lean on Ada")
+    wait(6m)
+    expect send("Bo", "look Ada").contains("white patch on the left shoulder")
+
+    var seen = ""
+    for line in ["help", "again", wake_ada, "look", "look Bo", "look kid", "coat", "look herder"] {
+      seen += send("Ada", line)
+    }
+
+    for line in ["lean", "tuck", "tuck Bo", "stand", "back", "windward", "shelter", "baa", "quit"] {
+      seen += send("Ada", line)
+    }
+
+    seen += send("Ada again", wake_ada)
+    expect seen.contains("Bo's coat is") and seen.contains("You wake up")
+    for giveaway in ["Your coat", "Ada's coat", "white patch on the left", "white on the left"] {
+      expect not seen.contains(giveaway)
+    }
+  })
+}
+
 test "of players who ask for one name at once, just one gets it" {
   with_server(() => {
     replies = simulate(only: [], () => tasks.map_index(3, i => send("client-{i}", "Ada")))

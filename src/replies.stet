@@ -29,6 +29,24 @@ fn Train.say(edit self, edit tx: Tx, rider: RiderId, text: Str) {
   @riders.tell(edit tx, rider, paragraph(text))
 }
 
+// Shows a rider one goat's coat, or with none, the whole wagon. Before dawn this is the only way to
+// a coat (main.stet claims that), so it takes no viewer that a caller could get wrong.
+fn Train.show(edit self, edit tx: Tx, rider: RiderId, subject: GoatId?) {
+  // Coats are only seen through the eyes of the rider's own goat, and nobody else is told.
+  claim before Dust.seen_by(_, viewer, _) {
+    (old self).riders.place(rider) is :aboard(own) and viewer == own.goat
+  }
+
+  claim before Riders.tell(_, _, listener, _) { listener == rider }
+
+  :aboard(seat) = @riders.place(rider) else panic("only a rider who is aboard can look")
+  wagon = @cars.at(seat.car).wagon
+  @riders.tell(edit tx, rider, match subject {
+    none => view.around(wagon, seat.goat)
+    some(id) => view.coat(wagon, seat.goat, id)
+  })
+}
+
 fn Train.hear_boarding(edit self, edit tx: Tx, rider: RiderId, command: Command?, line: Str) {
   match command {
     some(:quit) => @riders.dismiss(edit tx, rider, "You wander off along the tracks.")
@@ -56,7 +74,8 @@ fn Train.climb_aboard(edit self, edit tx: Tx, rider: RiderId, name: Str) {
     return @say(edit tx, rider, "{cant_board_text(reason)} {ask_name}")
   }
 
-  @riders.tell(edit tx, rider, "\n{view.around(@cars.at(seat.car).wagon, seat.goat)}")
+  @riders.tell(edit tx, rider, "")
+  @show(edit tx, rider, none)
   @riders.tell(edit tx, rider, "\n{words.help}\n")
   tag = @issue_tag(seat)
   @say(edit tx, rider, "Your ear tag reads {tag}. If you leave, you sleep where you are.")
@@ -66,7 +85,8 @@ fn Train.climb_aboard(edit self, edit tx: Tx, rider: RiderId, name: Str) {
 fn Train.come_back(edit self, edit tx: Tx, rider: RiderId, tag: Str) {
   if @tags.get(tag) is some(seat) {
     @wake(edit tx, rider, seat)
-    @riders.tell(edit tx, rider, "\n{view.around(@cars.at(seat.car).wagon, seat.goat)}")
+    @riders.tell(edit tx, rider, "")
+    @show(edit tx, rider, none)
   } else if @mornings.get(tag) is some(morning) {
     @riders.set_place(rider, :arrived(morning))
     @riders.tell(edit tx, rider, morning_text(morning))
@@ -91,8 +111,8 @@ fn Train.obey(edit self, edit tx: Tx, rider: RiderId, seat: Seat, command: Comma
     :quit => @riders.dismiss(edit tx, rider, "You fall asleep where you are. Good night.")
     :again => @say(edit tx, rider, "This night isn't over yet.")
     :wake(_) => @say(edit tx, rider, "You are wide awake, and the others may sleep if they like.")
-    :look(none) => @riders.tell(edit tx, rider, view.around(wagon, me))
-    :look(some(name)) => @riders.tell(edit tx, rider, view.coat(wagon, me, wagon.named(me, name)))
+    :look(none) => @show(edit tx, rider, none)
+    :look(some(name)) => @show(edit tx, rider, wagon.named(me, name))
     :shuffle(side) => @act(edit tx, seat, :shuffle(side))
     :lean(none) => @act(edit tx, seat, :lean(wagon.nearest_friend(me)))
     :lean(some(name)) => @act(edit tx, seat, :lean(wagon.named(me, name)))

@@ -114,8 +114,8 @@ fn changes(before: Wagon, after: Wagon, events: [Event], voice: Voice) -> List<T
     .filter(id => not events.has(:wriggled_out(id)))
   if not parted.is_empty() { sentences.push("You come apart from {voice.names(parted)}.") }
 
-  shelter = shelter_text(after, voice)
-  if shelter != shelter_text(before, voice) { sentences.push(shelter) }
+  shelter = shelter_text(after.herd, after.wind, voice)
+  if shelter != shelter_text(before.herd, before.wind, voice) { sentences.push(shelter) }
 
   warmth = weather.warmth(after.herd, me, after.wind)
   if warmth != weather.warmth(before.herd, me, before.wind) {
@@ -132,12 +132,12 @@ fn changes(before: Wagon, after: Wagon, events: [Event], voice: Voice) -> List<T
   sentences
 }
 
-pub fn shelter_text(wagon: Wagon, voice: Voice) -> Text {
-  if weather.windbreak(wagon.herd, voice.listener, wagon.wind) is some(friend) {
+pub fn shelter_text(herd: Herd, wind: Side, voice: Voice) -> Text {
+  if weather.windbreak(herd, voice.listener, wind) is some(friend) {
     return "{voice.name(friend)} is keeping the wind off you."
   }
 
-  behind = weather.sheltered_by(wagon.herd, voice.listener, wagon.wind)
+  behind = weather.sheltered_by(herd, voice.listener, wind)
   if behind.is_empty() { return "You are out in the wind." }
   "You are keeping the wind off {voice.names(behind)}."
 }

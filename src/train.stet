@@ -8,6 +8,7 @@ import shared_state { SharedState, Table, Tx, Visitor }
 import unicode
 import ./dawn
 import ./desert
+import ./dust { Dust }
 import ./herd { GoatId }
 import ./journey { Journey }
 import ./prose { paragraph }
@@ -135,6 +136,8 @@ pub fn Train.pass_minute(edit self, edit tx: Tx) {
 
 // Tells each goat about its coat, and leaves an empty train for the next night.
 fn Train.arrive(edit self, edit tx: Tx) {
+  proved require @journey.is_over()
+
   @mornings.retain((_, _) => false)
   for tag in @tags.keys() {
     seat = @tags.at(tag)
