@@ -1,4 +1,5 @@
 // What each goat is told when the train reaches Nouadhibou.
+import ./coat { Coat }
 import ./herd { GoatId }
 import ./night
 import ./portrait
@@ -15,6 +16,11 @@ const arrival = "Dawn. The couplings slam shut one after another, and the train 
 pub fn report(wagon: Wagon, me: GoatId) -> Text {
   require wagon.dust.is_morning()
 
+  // The picture and the words are both made from this goat's own coat.
+  claim reflection.draw called and portrait.describe called
+  claim before reflection.draw(drawn) { is_coat_of(drawn, wagon, me) }
+  claim before portrait.describe(told, owner, _) { owner == me and is_coat_of(told, wagon, me) }
+
   voice = Voice { herd: wagon.herd, listener: me }
   mine = wagon.dust.seen_by(me, me) else panic("every coat can be seen in the morning")
   sections = [
@@ -25,6 +31,10 @@ pub fn report(wagon: Wagon, me: GoatId) -> Text {
     others(wagon, voice),
   ]
   sections.filter(section => not section.is_empty()).join("\n\n")
+}
+
+spec fn is_coat_of(coat: Coat, wagon: Wagon, id: GoatId) -> Bool {
+  wagon.dust.seen_by(id, id) is some(own) and identical(coat, own)
 }
 
 fn shelter_given_and_had(wagon: Wagon, voice: Voice) -> Text {
