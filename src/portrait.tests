@@ -31,6 +31,17 @@ test "a goat that nobody touched has no patch" {
   ]
 }
 
+test "the dust is told as thickest on the side that took the wind" {
+  (wind, place) = each(
+    (Side.front, "on the face"),
+    (Side.back, "around the tail"),
+    (Side.left, "down the left side"),
+    (Side.right, "down the right side"),
+  )
+  expect after_chins([(none, 600)], wind)[1]
+    == "The dust lies thickest {place}, which took the wind."
+}
+
 test "every friend in a patch is named" {
   expect after_chins([(1, 1), (2, 20), (3, 130), (4, 55)], none) == [
     "Your coat is dusty pink all over, except for a cream patch on the left shoulder, "

@@ -1,15 +1,18 @@
-// Plays whole nights at random, and compares each coat with a plain diary of who was touching whom.
-// The diary is written from the rules, and calls none of the code that finds or records contact.
+// Plays whole nights in one wagon at random, and compares what dawn tells with a plain diary.
 import ./dawn
 import ./desert { Sight }
+import ./diary { Diary, Mark, length_in_words }
 import ./floor { Side }
-import ./herd { Goat, GoatId }
+import ./herd { GoatId }
 import ./night
 import ./story { Voice }
 import ./view
 import ./wagon { Action, Event, Wagon }
 
+const names = ["Ada", "Bo", "Cy", "Di", "Ed", "Flo", "Gus", "Hal"]
+
 type Pick = Int where 0 <= it < 16
+type Hours = Int where 1 <= it <= 4
 type Pause = Int where 1 <= it <= 40
 
 type Move =
@@ -22,38 +25,13 @@ type Move =
   | shelter
   | bleat
 
-type Step = board | drop_or_return(Pick) | act(Pick, Move) | wait(Pause, Side) | camels
-
-// A part of one goat's coat, and the friend who covered it.
-type Mark = (GoatId, Text, GoatId)
-
-// Where `other` is, as `goat` sees it: the part that it rests its chin on, and the part it presses.
-fn parts_toward(goat: Goat, other: Goat) -> (Text, Text) {
-  match (other.spot.column - goat.spot.column, other.spot.row - goat.spot.row) {
-    (-1, 0) => ("left shoulder", "left flank")
-    (1, 0) => ("right shoulder", "right flank")
-    (0, -1) => ("neck", "chest")
-    (0, 1) => ("hips", "rump")
-    else => panic("{goat.name} and {other.name} are touching from a distance")
-  }
-}
-
-fn note_minute(edit diary: Map<Mark, Int>, goats: [Goat]) {
-  for id, goat in goats {
-    if goat.leaning_on is some(friend) {
-      (rested_on, pressed) = parts_toward(goats[friend], goat)
-      diary.increment((id, "chin", friend))
-      diary.increment((friend, rested_on, id))
-      if goats[friend].leaning_on == id { diary.increment((friend, pressed, id)) }
-    }
-
-    if goat.tucking is some(kid) {
-      _ = parts_toward(goat, goats[kid])
-      diary.increment((id, "belly", kid))
-      diary.increment((kid, "back", id))
-    }
-  }
-}
+type Step =
+  | board
+  | drop_or_return(Pick)
+  | act(Pick, Move)
+  | wait(Pause, Side)
+  | doze(Hours)
+  | camels
 
 fn marks_on_coats(wagon: Wagon) -> Map<Mark, Int> {
   var marks = Map<Mark, Int>()
@@ -61,7 +39,8 @@ fn marks_on_coats(wagon: Wagon) -> Map<Mark, Int> {
     coat = wagon.dust.seen_by(id, id) else panic("it isn't morning")
     for patch in coat.patches() {
       for (cover, minutes) in patch.covers {
-        marks.get_or_insert((id, patch.part.label, cover.friend), 0) += minutes
+        (part, against) = (patch.part.label, cover.against.label)
+        marks[Mark { goat: id, part, friend: cover.friend, against }] = minutes
       }
     }
   }
@@ -108,20 +87,20 @@ fn check_change(before: Wagon, after: Wagon, events: [Event], mover: GoatId?) {
   }
 }
 
-fn pass_minute(edit wagon: Wagon, edit diary: Map<Mark, Int>, wind: Side, sight: Sight?) {
+fn pass_minute(edit wagon: Wagon, edit diary: Diary, wind: Side, sight: Sight?) {
   if wagon.dust.is_morning() { return }
-  note_minute(edit diary, wagon.herd.goats)
+  diary.note_minute(wagon.herd.goats, wagon.wind)
   before = copy wagon
   events = wagon.pass_minute(wind, sight)
   check_change(before, wagon, events, none)
 }
 
-fn take_step(edit wagon: Wagon, edit diary: Map<Mark, Int>, step: Step) {
+fn take_step(edit wagon: Wagon, edit diary: Diary, step: Step) {
   before = copy wagon
   match step {
     :board => {
       if not wagon.has_room() { return }
-      id = wagon.board("Goat{wagon.herd.goats.size}")
+      id = wagon.board(names[wagon.herd.player_count()])
       check_change(before, wagon, [:boarded(id)], none)
     }
     :drop_or_return(choice) => {
@@ -138,6 +117,7 @@ fn take_step(edit wagon: Wagon, edit diary: Map<Mark, Int>, step: Step) {
       expect view.around(wagon, id).count("Coat:") == wagon.herd.goats.size - 1
     }
     :wait(minutes, wind) => for _ in 0..minutes { pass_minute(edit wagon, edit diary, wind, none) }
+    :doze(hours) => for _ in 0..hours * 60 { pass_minute(edit wagon, edit diary, wagon.wind, none) }
     :camels => {
       pass_minute(edit wagon, edit diary, wagon.wind, Sight { text: "Camels!", is_exciting: true })
     }
@@ -146,26 +126,22 @@ fn take_step(edit wagon: Wagon, edit diary: Map<Mark, Int>, step: Step) {
 
 type Crowd = Int where 1 <= it <= 8
 
-test "every coat agrees with the diary, and names everyone in it" (
+test "every coat, and all that dawn tells of it, agrees with the diary" (
   crowd: Crowd,
   steps: List<Step>,
 ) {
   set_time_limit(120s)
-  var wagon = Wagon(night.length - 300, :left), diary = Map<Mark, Int>()
+  var wagon = Wagon(0, :left), diary = Diary {}
   for _ in 0..crowd { take_step(edit wagon, edit diary, :board) }
   for step in steps { take_step(edit wagon, edit diary, step) }
   while not wagon.dust.is_morning() { pass_minute(edit wagon, edit diary, wagon.wind, none) }
 
-  expect marks_on_coats(wagon) == diary
+  expect marks_on_coats(wagon) == diary.marks
   for id in players(wagon) {
-    report = dawn.report(wagon, id).words().list().join(" ")
-    own_coat = report.cut_text("Beside you at the trough").0
-    marks = diary.keys().filter(mark => mark.0 == id)
-    expect own_coat.count(" patch on the ") == Set.of(marks.map(mark => mark.1)).size
-    for (_, part, friend) in marks {
-      about_patch =
-        own_coat.cut_text(" patch on the {part},").1 else panic("no patch on the {part}")
-      expect about_patch.cut_text(" patch on the ").0.contains(wagon.herd.goats[friend].name)
-    }
+    diary.check_report(dawn.report(wagon, id), wagon.herd.goats, id)
   }
+}
+
+test "every length of time is told as the diary would tell it" {
+  for minutes in 1..=600 { expect night.how_long(minutes) == length_in_words(minutes) }
 }
