@@ -1,0 +1,130 @@
+// Plays whole nights on the train at random, by typed lines, and checks what each player is sent.
+import ./diary { Diary }
+import ./herd { Goat }
+
+// They board in this order, so the last three ride in a second wagon.
+const names = ["Ada", "Bo", "Cy", "Di", "Ed", "Flo", "Gus", "Hal", "Io", "Jo", "Kit"]
+
+type Crowd = Int where 1 <= it <= 11
+type Pick = Int where 0 <= it < 11
+type Pause = Int where 1 <= it <= 200
+
+type Verb = look | lean | tuck | stand | left | back | windward | shelter | bleat | help | again
+
+type Step =
+  | board
+  | drop(Pick)
+  | wake(Pick)
+  | say(Pick, Verb)
+  | say_name(Pick, Verb, Pick)
+  | wait(Pause)
+
+// `rider` is none while the player is disconnected.
+data Player { name: Text, car: Int, tag: Text, rider: RiderId? }
+
+// There's a diary for each wagon, and `goats` has its goats as they were last seen.
+type Ride {
+  train: Train,
+  tx: Tx = Tx.for_test(),
+  players: List<Player> = [],
+  diaries: List<Diary> = [Diary {}, Diary {}],
+  goats: List<List<Goat>> = [[], []],
+  minute: Int = 0,
+}
+
+fn Ride.new(seed: u64) -> Ride {
+  var rng = random.new(seed)
+  journey = Journey(edit rng)
+  Ride { train: Train { journey, rng } }
+}
+
+fn Ride.connect_and_type(edit self, line: Str) -> RiderId {
+  rider = @train.connect(edit @tx, 0)
+  @train.hear(edit @tx, rider, line)
+  rider
+}
+
+// Returns what a player has been sent, which mustn't describe their own coat.
+fn Ride.receive_in_the_dark(edit self, rider: RiderId, name: Str) -> Text {
+  text = @train.riders.take_output(rider).text.words().list().join(" ")
+  for giveaway in ["Your coat", "{name}'s coat", "- {name} is", "- you is"] {
+    expect not text.contains(giveaway)
+  }
+
+  text
+}
+
+fn Ride.board(edit self) {
+  name = names.get(@players.size) else return
+  rider = @connect_and_type(name)
+  tag = @receive_in_the_dark(rider, name).cut_text("and type: wake ").1 else panic("no tag")
+  @players.push(Player { name, car: @players.size / 8, tag, rider })
+}
+
+fn Ride.drop(edit self, number: Int) {
+  if @players[number].rider.take() is some(rider) { @train.disconnect(edit @tx, rider) }
+}
+
+// As on the server, a connection that this replaces ends only afterward.
+fn Ride.wake(edit self, number: Int) {
+  rider = @connect_and_type("wake {@players[number].tag}")
+  @drop(number)
+  @players[number].rider = rider
+}
+
+fn Ride.say(edit self, number: Int, line: Str) {
+  if @players[number].rider is some(rider) { @train.hear(edit @tx, rider, line) }
+}
+
+fn Ride.pass_minute(edit self) {
+  for number in 0..@train.cars.size() {
+    @goats[number] = @train.cars.at(number).wagon.herd.goats
+    @diaries[number].note_minute(@goats[number], @train.journey.wind)
+  }
+
+  @train.pass_minute(edit @tx)
+  @minute += 1
+}
+
+fn Ride.take_step(edit self, step: Step) {
+  count = @players.size
+  match step {
+    :board => @board()
+    :drop(who) => @drop(who % count)
+    :wake(who) => @wake(who % count)
+    :say(who, verb) => @say(who % count, verb.name)
+    :say_name(who, verb, whom) => @say(who % count, "{verb.name} {names[whom % count]}")
+    :wait(minutes) => for _ in 0..min(minutes, 599 - @minute) { @pass_minute() }
+  }
+
+  for player in copy @players {
+    goats = @train.cars.at(player.car).wagon.herd.goats
+    is_asleep = goats[id_of(player, goats)].role == :asleep
+    expect is_asleep == (player.rider is none)
+    if player.rider is some(rider) { _ = @receive_in_the_dark(rider, player.name) }
+  }
+}
+
+fn id_of(player: Player, goats: [Goat]) -> GoatId {
+  goats.find_where(goat => goat.name == player.name) else panic("{player.name} isn't aboard")
+}
+
+test "each player is told their own night at dawn, and not before, however they come and go" (
+  seed: u64,
+  crowd: Crowd,
+  steps: List<Step>,
+) {
+  set_time_limit(120s)
+  var ride = Ride(seed)
+  for _ in 0..crowd { ride.take_step(:board) }
+  for step in steps { ride.take_step(step) }
+  while ride.minute < 599 { ride.take_step(:wait(200)) }
+  ride.pass_minute()
+
+  for player in copy ride.players {
+    rider = player.rider else ride.connect_and_type("wake {player.tag}")
+    report = ride.train.riders.take_output(rider).text
+    goats = ride.goats[player.car]
+    ride.diaries[player.car].check_report(report, goats, id_of(player, goats))
+  }
+}
