@@ -35,6 +35,7 @@ pub type Herd { pub readonly goats: List<Goat> = [] }
   }
   // Nobody is put off the wagon.
   claim every method { @goats.size >= (old self).goats.size }
+  claim every method except [add, set_asleep] { @roles() == (old self).roles() }
   claim every method { lets_sleepers_lie((old self).goats, @goats) }
 
 // A sleeper stays where it is, keeps its kid, and leans on a friend until that friend moves.
@@ -59,9 +60,19 @@ pub fn Herd.new() -> Herd { Herd {} }
 
 pub fn Herd.ids(self) -> List<GoatId> { List.filled_by(@goats.size, id => id) }
 
-pub fn Herd.kids(self) -> List<GoatId> { @ids().filter(id => @goats[id].role == :kid) }
+pub spec fn Herd.roles(self) -> [Role] { @goats.map(goat => goat.role) }
 
-pub fn Herd.player_count(self) -> Int { @goats.count(goat => goat.role != :kid) }
+pub fn Herd.kids(self) -> List<GoatId> {
+  claim result.size == @roles().count(role => role == :kid)
+
+  @ids().filter(id => @goats[id].role == :kid)
+}
+
+pub fn Herd.player_count(self) -> Int {
+  claim result == @roles().count(role => role != :kid)
+
+  @goats.count(goat => goat.role != :kid)
+}
 
 pub fn Herd.goat_at(self, spot: Spot) -> GoatId? { @goats.find_where(goat => goat.spot == spot) }
 

@@ -17,6 +17,16 @@ fn is_sheltered(herd: Herd, id: GoatId, spot: Spot, wind: Side) -> Bool {
 }
 
 pub fn for_newcomer(herd: Herd) -> Spot {
+  require herd.goats.size < floor.width * floor.length
+  claim herd.is_free(result)
+  claim never panics
+
+  prove any spot in floor.all_spots() { herd.is_free(spot) } by {
+    if every spot in floor.all_spots() { not herd.is_free(spot) } {
+      pigeonhole(floor.all_spots(), spot => spot, herd.goats.map(goat => goat.spot))
+    }
+  }
+
   free_spots(herd).min_by(spot => spot.steps_to(middle))
     else panic("a wagon has more spots than it takes goats")
 }

@@ -18,20 +18,43 @@ pub spec fn has_company(herd: Herd) -> Bool {
   }
 }
 
+// There's a name for every kid that the players could need, and so there's room on the floor too.
+pub spec fn is_within_limits(herd: Herd) -> Bool {
+  roles = herd.roles()
+  roles.count(role => role == :kid) <= roles.count(role => role != :kid) <= names.size
+}
+
 // A kid is never taken from a sleeper, so another turns up for whoever is still awake.
 pub fn arrive_if_needed(edit herd: Herd) {
-  claim has_company(herd)
+  proved require is_within_limits(herd)
+  claim has_company(herd) and is_within_limits(herd)
+  claim never panics
 
   if herd.goats.all(goat => goat.role != :awake) { return }
   kids = herd.kids()
   is_one_free = kids.any(kid => not herd.is_with_sleeper(kid))
   if is_one_free and kids.size * players_per_kid >= herd.player_count() { return }
+  if not is_one_free {
+    proof sleepers_have_a_kid_each(herd)
+  }
+
   _ = herd.add(names[kids.size], :kid, spots.for_newcomer(herd))
+}
+
+// A sleeper holds one kid at most, so if sleepers have them all, there are no more kids than
+// sleepers.
+proof fn sleepers_have_a_kid_each(herd: Herd) {
+  require every kid in herd.kids() { herd.is_with_sleeper(kid) }
+  claim herd.kids().size <= herd.goats.count(goat => goat.role == :asleep)
+
+  sleepers = herd.goats.filter(goat => goat.role == :asleep)
+  pigeonhole(herd.kids(), kid => some(kid), sleepers.map(goat => goat.tucking))
 }
 
 // Has a kid that's on its own go and lean on someone, and returns whom.
 pub fn seek_company(edit herd: Herd, kid: GoatId, wind: Side) -> GoatId? {
   require kid < herd.goats.size, herd.goats[kid].role == :kid
+  claim herd.roles() == (old herd).roles()
   claim if has_company(old herd) { has_company(herd) }
 
   if herd.keeper_of(kid) is not none { return none }

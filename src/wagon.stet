@@ -42,6 +42,7 @@ pub type Refusal =
 
 pub type Wagon { pub readonly herd: Herd, pub readonly dust: Dust, pub readonly wind: Side }
   claim strays.has_company(@herd)
+  claim strays.is_within_limits(@herd)
   // Only time changes a coat.
   claim every method except [pass_minute] { identical(@dust, (old self).dust) }
 
@@ -75,6 +76,7 @@ pub fn Wagon.nearest_kid(self, me: GoatId) -> GoatId {
 
 pub fn Wagon.board(edit self, name: Str) -> GoatId {
   require @has_room()
+  claim never panics
 
   id = @herd.add(name, :awake, spots.for_newcomer(@herd))
   strays.arrive_if_needed(edit @herd)
@@ -82,7 +84,8 @@ pub fn Wagon.board(edit self, name: Str) -> GoatId {
 }
 
 pub fn Wagon.fall_asleep(edit self, id: GoatId) {
-  require id < @herd.goats.size
+  require id < @herd.goats.size, @herd.goats[id].role != :kid
+  claim never panics
 
   // Falling asleep moves nobody, and ends no lean or tuck.
   claim every other, goat in (old self).herd.goats {
@@ -103,6 +106,9 @@ pub fn Wagon.fall_asleep(edit self, id: GoatId) {
 }
 
 pub fn Wagon.wake(edit self, id: GoatId) {
+  require id < @herd.goats.size, @herd.goats[id].role != :kid
+  claim never panics
+
   @herd.set_asleep(id, false)
   strays.arrive_if_needed(edit @herd)
 }
@@ -117,6 +123,7 @@ pub fn Wagon.act(edit self, id: GoatId, action: Action) fails Refusal {
       or (goat.role == :kid and action == :tuck(other))
   }
 
+  claim @herd.roles() == (old self).herd.roles()
   claim if fails { identical(self, old self) }
 
   match action {
@@ -229,6 +236,7 @@ fn let_kids_look(edit herd: Herd) -> List<Event> {
 }
 
 fn let_kids_wander(edit herd: Herd, wind: Side) -> List<Event> {
+  claim herd.roles() == (old herd).roles()
   claim if strays.has_company(old herd) { strays.has_company(herd) }
 
   var events = List<Event>()
