@@ -40,6 +40,7 @@ table pressed(side: Side) -> Part {
 // Returns what's covering this part of a goat, or none if it's bare.
 pub fn cover(herd: Herd, id: GoatId, part: Part) -> Cover? {
   require id < herd.goats.size
+  claim never panics
 
   // Contact is real: it's with a neighbour, and one of the two chose it.
   claim if result is some(found) {

@@ -24,6 +24,8 @@ pub type Row = Int where 0 <= it < length
 pub data Spot { column: Column, row: Row }
 
 pub fn all_spots() -> List<Spot> {
+  claim every spot: Spot { result.get(spot.row * width + spot.column) == spot }
+
   List.filled_by(width * length, n => Spot { column: n % width, row: n / width })
 }
 

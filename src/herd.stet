@@ -25,6 +25,8 @@ pub type Herd { pub readonly goats: List<Goat> = [] }
   claim every goat in @goats {
     is_in_reach(@goats, goat.spot, goat.leaning_on) and is_in_reach(@goats, goat.spot, goat.tucking)
   }
+  // A kid tucks nobody in.
+  claim every goat in @goats { goat.role != :kid or goat.tucking is none }
   // Only a kid is tucked in, and only by one goat at a time.
   claim every a, goat in @goats {
     if goat.tucking is some(kid) {
@@ -74,6 +76,11 @@ pub fn Herd.player_count(self) -> Int {
   @goats.count(goat => goat.role != :kid)
 }
 
+// Whether this is the only goat that's awake.
+pub spec fn Herd.is_alone(self, id: GoatId) -> Bool {
+  id < @goats.size and every other, goat in @goats { (goat.role == :awake) == (other == id) }
+}
+
 pub fn Herd.goat_at(self, spot: Spot) -> GoatId? { @goats.find_where(goat => goat.spot == spot) }
 
 pub fn Herd.is_free(self, spot: Spot) -> Bool { @goats.all(goat => goat.spot != spot) }
@@ -97,6 +104,7 @@ pub fn Herd.is_with_sleeper(self, kid: GoatId) -> Bool {
 
 pub fn Herd.add(edit self, name: Str, role: Role, spot: Spot) -> GoatId {
   proved require @is_free(spot)
+  claim @roles() == (old self).roles() + [role]
 
   @goats.push(Goat { name, role, spot })
   @goats.size - 1

@@ -5,7 +5,16 @@ import ./weather { is_upwind }
 
 const middle = Spot { column: 1, row: 2 }
 
-fn free_spots(herd: Herd) -> List<Spot> { floor.all_spots().filter(spot => herd.is_free(spot)) }
+fn free_spots(herd: Herd) -> List<Spot> {
+  claim every spot: Spot { result.has(spot) == herd.is_free(spot) }
+
+  floor.all_spots().filter(spot => herd.is_free(spot))
+}
+
+pub spec fn has_room_beside(herd: Herd, id: GoatId) -> Bool {
+  id < herd.goats.size
+    and any spot: Spot { herd.is_free(spot) and spot.is_beside(herd.goats[id].spot) }
+}
 
 fn spots_of_others(herd: Herd, id: GoatId) -> List<Spot> {
   herd.ids().filter(other => other != id).map(other => herd.goats[other].spot)
@@ -33,6 +42,13 @@ pub fn for_newcomer(herd: Herd) -> Spot {
 
 // Prefers to be out of the wind, and then to be shoulder to shoulder.
 pub fn beside(herd: Herd, id: GoatId, friend: GoatId, wind: Side) -> Spot? {
+  require id < herd.goats.size, friend < herd.goats.size
+  claim never panics
+  claim (result is not none) == has_room_beside(herd, friend)
+  claim if result is some(spot) {
+    herd.is_free(spot) and spot.is_beside(herd.goats[friend].spot)
+  }
+
   target = herd.goats[friend].spot
   free_spots(herd)
     .filter(spot => spot.is_beside(target))

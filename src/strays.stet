@@ -18,6 +18,34 @@ pub spec fn has_company(herd: Herd) -> Bool {
   }
 }
 
+// The kid isn't tucked in, and is beside the goat or has a free spot there to go to.
+pub spec fn can_come_over(herd: Herd, kid: GoatId, id: GoatId) -> Bool {
+  kid < herd.goats.size
+    and id < herd.goats.size
+    and herd.goats[kid].role == :kid
+    and herd.keeper_of(kid) is none
+    and (herd.are_beside(kid, id) or spots.has_room_beside(herd, id))
+}
+
+// A kid is leaning on the goat, or is tucked in with it.
+pub spec fn has_kid_close(herd: Herd, id: GoatId) -> Bool {
+  (herd.goats.get(id) is some(goat) and goat.tucking is not none)
+    or any kid in herd.goats { kid.role == :kid and kid.leaning_on == id }
+}
+
+// So only other goats, on every side of a lone player, can keep a kid from coming over.
+pub proof fn room_is_all_it_takes(herd: Herd, id: GoatId) {
+  require has_company(herd), herd.is_alone(id), spots.has_room_beside(herd, id)
+  claim has_kid_close(herd, id) or any kid in 0..herd.goats.size { can_come_over(herd, kid, id) }
+
+  prove herd.goats[id].role == :awake
+  prove every kid in 0..herd.goats.size {
+    if herd.goats[kid].role == :kid and not herd.is_with_sleeper(kid) {
+      herd.goats[id].tucking == kid or can_come_over(herd, kid, id)
+    }
+  }
+}
+
 // There's a name for every kid that the players could need, and so there's room on the floor too.
 pub spec fn is_within_limits(herd: Herd) -> Bool {
   roles = herd.roles()
@@ -38,6 +66,8 @@ pub fn arrive_if_needed(edit herd: Herd) {
     proof sleepers_have_a_kid_each(herd)
   }
 
+  // So there's a player to spare, and this kid has a name.
+  prove kids.size < herd.player_count()
   _ = herd.add(names[kids.size], :kid, spots.for_newcomer(herd))
 }
 
@@ -54,8 +84,24 @@ proof fn sleepers_have_a_kid_each(herd: Herd) {
 // Has a kid that's on its own go and lean on someone, and returns whom.
 pub fn seek_company(edit herd: Herd, kid: GoatId, wind: Side) -> GoatId? {
   require kid < herd.goats.size, herd.goats[kid].role == :kid
+  claim never panics
   claim herd.roles() == (old herd).roles()
   claim if has_company(old herd) { has_company(herd) }
+
+  // It goes to a lone player if it can, and it disturbs neither that player nor the other kids.
+  claim every id in 0..herd.goats.size {
+    if (old herd).is_alone(id) {
+      (if can_come_over(old herd, kid, id) or has_kid_close(old herd, id) {
+        has_kid_close(herd, id)
+      })
+        and herd.is_alone(id)
+        and every other in 0..herd.goats.size {
+          if can_come_over(old herd, other, id) {
+            can_come_over(herd, other, id) or has_kid_close(herd, id)
+          }
+        }
+    }
+  }
 
   if herd.keeper_of(kid) is not none { return none }
   friend = try choose_friend(herd, kid, wind)
@@ -70,6 +116,13 @@ pub fn seek_company(edit herd: Herd, kid: GoatId, wind: Side) -> GoatId? {
 
 // Prefers a player who is awake, then one who is leaning on the kid, and then the coldest.
 fn choose_friend(herd: Herd, kid: GoatId, wind: Side) -> GoatId? {
+  require kid < herd.goats.size
+  claim never panics
+  claim if result is some(id) { id < herd.goats.size and herd.goats[id].role != :kid }
+  claim every id in 0..herd.goats.size {
+    if herd.is_alone(id) and can_come_over(herd, kid, id) { result == id }
+  }
+
   herd.ids()
     .filter(id => herd.goats[id].role != :kid)
     .filter(id => herd.are_beside(kid, id) or spots.beside(herd, kid, id, wind) is not none)

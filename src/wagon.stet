@@ -205,6 +205,11 @@ pub fn Wagon.pass_minute(edit self, wind: Side, sight: Sight? = none) -> List<Ev
   claim records_shelter((old self).dust, @dust, (old self).herd, (old self).wind)
   claim records_wind((old self).dust, @dust, (old self).herd, (old self).wind)
 
+  // Every 20 minutes, unless a sight is passing, a kid that can come over to a lone player does.
+  claim if @dust.minute % 20 == 0 and @dust.minute < night.length and sight is none {
+    reaches_lone_player((old self).herd, @herd)
+  }
+
   @dust.pass_minute(@herd, @wind)
   var events = List<Event>()
 
@@ -220,6 +225,16 @@ pub fn Wagon.pass_minute(edit self, wind: Side, sight: Sight? = none) -> List<Ev
   }
 
   events
+}
+
+spec fn reaches_lone_player(before: Herd, after: Herd) -> Bool {
+  every id in 0..before.goats.size {
+    every kid in 0..before.goats.size {
+      if before.is_alone(id) and strays.can_come_over(before, kid, id) {
+        strays.has_kid_close(after, id)
+      }
+    }
+  }
 }
 
 // A kid that's with a sleeper sleeps through it.
@@ -238,9 +253,22 @@ fn let_kids_look(edit herd: Herd) -> List<Event> {
 fn let_kids_wander(edit herd: Herd, wind: Side) -> List<Event> {
   claim herd.roles() == (old herd).roles()
   claim if strays.has_company(old herd) { strays.has_company(herd) }
+  claim reaches_lone_player(old herd, herd)
+  claim never panics
 
   var events = List<Event>()
-  for kid in herd.kids() {
+  for kid in 0..herd.goats.size {
+    invariant herd.roles() == (old herd).roles()
+    invariant every id in 0..herd.goats.size { herd.is_alone(id) == (old herd).is_alone(id) }
+    invariant every id in 0..herd.goats.size {
+      every other in 0..herd.goats.size {
+        if (old herd).is_alone(id) and strays.can_come_over(old herd, other, id) {
+          strays.has_kid_close(herd, id) or (other >= kid and strays.can_come_over(herd, other, id))
+        }
+      }
+    }
+
+    if herd.goats[kid].role != :kid { continue }
     if strays.seek_company(edit herd, kid, wind) is some(friend) {
       events.push(:acted(kid, :lean(friend)))
     }

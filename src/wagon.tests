@@ -1,3 +1,4 @@
+import random
 import ./floor { Spot }
 
 const ada = 0
@@ -100,6 +101,16 @@ test "a sleeper keeps its kid, and another turns up for whoever is left alone" {
   [_, pebble] = wagon.herd.kids() else panic("there should be two kids")
   expect wagon.herd.keeper_of(fig) == sleeper
   expect wagon.herd.goats[pebble].leaning_on == loner
+}
+
+test "whenever a lone player boards, the sights hold up its kid for 40 minutes at most" {
+  var wagon = Wagon(each(0..=night.length - 41), :left), rng = random.new(0)
+  loner = wagon.board("Ada")
+  for _ in 0..40 {
+    _ = wagon.pass_minute(:left, desert.sight_at(wagon.dust.minute + 1, edit rng))
+  }
+
+  expect wagon.herd.goats[wagon.nearest_kid(loner)].leaning_on == loner
 }
 
 test "a wagon has room and names for a kid with every player" {

@@ -57,6 +57,9 @@ pub fn sheltered_by(herd: Herd, id: GoatId, wind: Side) -> List<GoatId> {
 }
 
 pub fn warmth(herd: Herd, id: GoatId, wind: Side) -> Warmth {
+  require id < herd.goats.size
+  claim never panics
+
   covered = Part.all.count(part => cover(herd, id, part) is not none)
   comfort = if herd.goats[id].role != :kid {
     covered
