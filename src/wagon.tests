@@ -4,11 +4,21 @@ import ./floor { Spot }
 const ada = 0
 const bo = 1
 
-// Puts a player at each (column, row), starting with Ada.
-fn wagon_with(wind: Side, places: [(floor.Column, floor.Row)]) -> Wagon {
+type Place = (floor.Column, floor.Row)
+
+// Puts a player at each place, starting with Ada, and then the kid Fig.
+fn wagon_with(wind: Side, places: [Place], kid: Place = (3, 4)) -> Wagon {
+  require 1 <= places.size <= max_players
+
   var herd = Herd()
-  for id, (column, row) in places { _ = herd.add("goat {id}", :awake, Spot { column, row }) }
+  for id, place in places { _ = herd.add("goat {id}", :awake, free_spot(herd, place)) }
+  _ = herd.add("Fig", :kid, free_spot(herd, kid))
   Wagon { herd, dust: Dust(0), wind }
+}
+
+fn free_spot(herd: Herd, place: Place) -> Spot {
+  spot = Spot { column: place.0, row: place.1 }
+  if herd.is_free(spot) { spot } else { panic("the spot is taken") }
 }
 
 fn Wagon.place(self, id: GoatId) -> (Int, Int) {
@@ -44,7 +54,7 @@ test "a turn to windward shelters as many goats as it can" {
 }
 
 test "two goats at the wall can take turns in the wind" {
-  var wagon = wagon_with(:front, [(1, 1), (1, 0)])
+  var wagon = wagon_with(:front, [(1, 1), (1, 0)], kid: (3, 0))
   expect wagon.act(ada, :shelter) fails :already_sheltered
   wagon.act(ada, :take_wind)
   wagon.act(bo, :shelter)
@@ -58,17 +68,9 @@ test "the windward side can be full, and a goat by itself has no shelter" {
   expect empty.act(ada, :shelter) fails :no_shelter
 }
 
-fn Wagon.with_kid(self, column: floor.Column, row: floor.Row) -> Wagon {
-  var herd = copy @herd
-  spot = Spot { column, row }
-  if not herd.is_free(spot) { panic("the kid's spot is taken") }
-  _ = herd.add("Fig", :kid, spot)
-  Wagon { ..self, herd }
-}
-
 test "a shivering kid comes to be tucked in, and stays until its keeper stands" {
   fig = 2
-  var wagon = wagon_with(:left, [(1, 1), (0, 4)]).with_kid(3, 3)
+  var wagon = wagon_with(:left, [(1, 1), (0, 4)], kid: (3, 3))
   expect weather.warmth(wagon.herd, fig, :left) == :shivering
   wagon.act(ada, :tuck(fig))
   expect wagon.place(ada) == (1, 1) and wagon.place(fig) == (2, 1)
@@ -83,7 +85,7 @@ test "a shivering kid comes to be tucked in, and stays until its keeper stands" 
 
 test "a kid isn't called away from under someone's chin" {
   fig = 2
-  var wagon = wagon_with(:left, [(0, 0), (2, 3)]).with_kid(3, 3)
+  var wagon = wagon_with(:left, [(0, 0), (2, 3)], kid: (3, 3))
   wagon.act(bo, :lean(fig))
   wagon.act(ada, :tuck(fig))
   expect wagon.place(fig) == (3, 3) and wagon.herd.goats[bo].leaning_on == fig
@@ -126,7 +128,7 @@ test "a wagon has room and names for a kid with every player" {
 
 test "a kid wriggles out to see something exciting, unless it's with a sleeper" {
   (is_exciting, is_asleep) = (each(false, true), each(false, true))
-  var wagon = wagon_with(:left, [(1, 1)]).with_kid(2, 1)
+  var wagon = wagon_with(:left, [(1, 1)], kid: (2, 1))
   wagon.act(ada, :tuck(1))
   if is_asleep { wagon.fall_asleep(ada) }
   _ = wagon.pass_minute(:left, Sight { text: "Camels!", is_exciting })
