@@ -98,6 +98,11 @@ pub fn Herd.keeper_of(self, kid: GoatId) -> GoatId? {
   @goats.find_where(goat => goat.tucking == kid)
 }
 
+// Whether this is a kid that nobody has tucked in.
+pub spec fn Herd.is_loose_kid(self, id: GoatId) -> Bool {
+  id < @goats.size and @goats[id].role == :kid and @keeper_of(id) is none
+}
+
 pub fn Herd.is_with_sleeper(self, kid: GoatId) -> Bool {
   @goats.any(goat => goat.role == :asleep and goat.tucking == kid)
 }

@@ -16,6 +16,17 @@ pub spec fn has_room_beside(herd: Herd, id: GoatId) -> Bool {
     and any spot: Spot { herd.is_free(spot) and spot.is_beside(herd.goats[id].spot) }
 }
 
+// Somewhere there are two spots side by side that no goat is on, apart from these two.
+pub spec fn has_room_for_two(herd: Herd, id: GoatId, kid: GoatId) -> Bool {
+  any a: Spot {
+    any b: Spot {
+      a.is_beside(b) and every other, goat in herd.goats {
+        other == id or other == kid or (goat.spot != a and goat.spot != b)
+      }
+    }
+  }
+}
+
 fn spots_of_others(herd: Herd, id: GoatId) -> List<Spot> {
   herd.ids().filter(other => other != id).map(other => herd.goats[other].spot)
 }
@@ -59,6 +70,29 @@ pub fn beside(herd: Herd, id: GoatId, friend: GoatId, wind: Side) -> Spot? {
         spot.steps_to(herd.goats[id].spot),
       )
     )
+}
+
+// Returns the nearest spot that has a free one beside it, and then that one. The first may be where
+// the goat already is.
+pub fn for_two(herd: Herd, id: GoatId) -> (Spot, Spot)? {
+  require id < herd.goats.size
+
+  claim (result is not none) == any a: Spot {
+    any b: Spot {
+      a.is_beside(b) and (herd.is_free(a) or a == herd.goats[id].spot) and herd.is_free(b)
+    }
+  }
+
+  claim if result is some((a, b)) {
+    a.is_beside(b) and (herd.is_free(a) or a == herd.goats[id].spot) and herd.is_free(b)
+  }
+
+  here = herd.goats[id].spot
+  free = free_spots(herd)
+  mine = try ([here] + free)
+    .filter(spot => free.any(other => other.is_beside(spot)))
+    .min_by(spot => spot.steps_to(here))
+  (mine, try free.first_where(other => other.is_beside(mine)))
 }
 
 // Returns the nearest spot that's out of the wind.

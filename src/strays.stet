@@ -20,10 +20,8 @@ pub spec fn has_company(herd: Herd) -> Bool {
 
 // The kid isn't tucked in, and is beside the goat or has a free spot there to go to.
 pub spec fn can_come_over(herd: Herd, kid: GoatId, id: GoatId) -> Bool {
-  kid < herd.goats.size
+  herd.is_loose_kid(kid)
     and id < herd.goats.size
-    and herd.goats[kid].role == :kid
-    and herd.keeper_of(kid) is none
     and (herd.are_beside(kid, id) or spots.has_room_beside(herd, id))
 }
 

@@ -70,6 +70,8 @@ pub fn Wagon.nearest_friend(self, me: GoatId) -> GoatId {
 
 // Returns the nearest kid that isn't tucked in, or if they all are, the nearest.
 pub fn Wagon.nearest_kid(self, me: GoatId) -> GoatId {
+  claim if @herd.is_alone(me) and @herd.goats[me].tucking is none { @herd.is_loose_kid(result) }
+
   @herd.kids().min_by(id => (@herd.keeper_of(id) is not none, @herd.steps_between(me, id)))
     else panic("a player always has a kid for company")
 }
@@ -123,6 +125,11 @@ pub fn Wagon.act(edit self, id: GoatId, action: Action) fails Refusal {
       or (goat.role == :kid and action == :tuck(other))
   }
 
+  // A lone player can tuck in any kid that's on its own, if the floor has room for the two of them.
+  claim if action is :tuck(kid) and is_owed_tuck((old self).herd, id, kid) {
+    succeeds and @herd.goats[id].tucking == kid
+  }
+
   claim @herd.roles() == (old self).herd.roles()
   claim if fails { identical(self, old self) }
 
@@ -135,6 +142,10 @@ pub fn Wagon.act(edit self, id: GoatId, action: Action) fails Refusal {
     :shelter => shelter(edit @herd, id, @wind)
     :bleat => {}
   }
+}
+
+spec fn is_owed_tuck(herd: Herd, id: GoatId, kid: GoatId) -> Bool {
+  herd.is_alone(id) and herd.is_loose_kid(kid) and spots.has_room_for_two(herd, id, kid)
 }
 
 fn shuffle(edit herd: Herd, id: GoatId, side: Side) fails Refusal {
@@ -161,6 +172,8 @@ fn lean(edit herd: Herd, id: GoatId, friend: GoatId, wind: Side) fails Refusal {
 fn tuck(edit herd: Herd, id: GoatId, kid: GoatId, wind: Side) fails Refusal {
   require herd.goats[id].role == :awake
 
+  claim if is_owed_tuck(old herd, id, kid) { succeeds and herd.goats[id].tucking == kid }
+
   if kid == id { fail :yourself }
   if herd.goats[kid].role != :kid { fail :not_a_kid(kid) }
   if herd.keeper_of(kid) is some(keeper) { fail :already_tucked(kid, keeper) }
@@ -169,11 +182,29 @@ fn tuck(edit herd: Herd, id: GoatId, kid: GoatId, wind: Side) fails Refusal {
     if not is_leaned_on and spots.beside(herd, kid, id, wind) is some(spot) {
       herd.move(kid, spot)
     } else {
-      herd.move(id, spots.beside(herd, id, kid, wind) else fail :no_room_beside(kid))
+      go_to_kid(edit herd, id, kid, wind)
     }
   }
 
   herd.tuck(id, kid)
+}
+
+// Sleepers never make way, so a lone player and a boxed-in kid meet wherever there's room for two.
+fn go_to_kid(edit herd: Herd, id: GoatId, kid: GoatId, wind: Side) fails Refusal {
+  require id < herd.goats.size, kid < herd.goats.size
+  require herd.goats[id].role == :awake, herd.goats[kid].role == :kid
+  proved require herd.keeper_of(kid) is none, not herd.are_beside(id, kid)
+  claim if is_owed_tuck(old herd, id, kid) { succeeds }
+  claim if succeeds { herd.are_beside(id, kid) }
+
+  if spots.beside(herd, id, kid, wind) is some(spot) { return herd.move(id, spot) }
+  if herd.ids().any(other => other != id and herd.goats[other].role == :awake) {
+    fail :no_room_beside(kid)
+  }
+
+  (mine, kids) = spots.for_two(herd, id) else fail :no_room_beside(kid)
+  herd.move(kid, kids)
+  if mine != herd.goats[id].spot { herd.move(id, mine) }
 }
 
 fn stand(edit herd: Herd, id: GoatId) fails Refusal {

@@ -105,6 +105,33 @@ test "a sleeper keeps its kid, and another turns up for whoever is left alone" {
   expect wagon.herd.goats[pebble].leaning_on == loner
 }
 
+// Ada has one corner and Fig another, and each has a goat on both sides.
+fn boxed_in() -> Wagon {
+  wagon_with(:left, [(0, 0), (1, 0), (0, 1), (2, 4), (3, 3)], kid: (3, 4))
+}
+
+test "a lone player can tuck in a kid, even if sleepers have boxed in both" {
+  fig = 5
+  var wagon = boxed_in()
+  if each(false, true) { wagon.act(3, :lean(fig)) }
+  for id in 1..=4 { wagon.fall_asleep(id) }
+  wagon.act(ada, :tuck(fig))
+  expect wagon.herd.keeper_of(fig) == ada
+}
+
+test "whoever is left awake in a full wagon can tuck in a kid" {
+  var wagon = Wagon(0, :left)
+  players = List.filled_by(max_players, _ => wagon.board("Ada"))
+  loner = players[each(0..max_players)]
+  for id in players.filter(id => id != loner) { wagon.fall_asleep(id) }
+  expect wagon.act(loner, :tuck(wagon.nearest_kid(loner))) succeeds
+}
+
+test "a player who isn't alone has to wait for room beside a kid" {
+  var wagon = boxed_in()
+  expect wagon.act(ada, :tuck(5)) fails :no_room_beside(5)
+}
+
 test "whenever a lone player boards, the sights hold up its kid for 40 minutes at most" {
   var wagon = Wagon(each(0..=night.length - 41), :left), rng = random.new(0)
   loner = wagon.board("Ada")

@@ -95,6 +95,19 @@ fn pass_minute(edit wagon: Wagon, edit diary: Diary, wind: Side, sight: Sight?) 
   check_change(before, wagon, events, none)
 }
 
+// A lone player is one word away from a kid, if the others leave any two spots side by side.
+fn check_company(wagon: Wagon) {
+  [id] = players(wagon).filter(id => wagon.herd.goats[id].role == :awake) else return
+  if wagon.herd.goats[id].tucking is not none { return }
+  kid = wagon.nearest_kid(id)
+  open = floor.all_spots().filter(spot => {
+    wagon.herd.goat_at(spot) is not some(other) or other == id or other == kid
+  })
+
+  var trial = copy wagon
+  if open.any(a => open.any(b => a.is_beside(b))) { expect trial.act(id, :tuck(kid)) succeeds }
+}
+
 fn take_step(edit wagon: Wagon, edit diary: Diary, step: Step) {
   before = copy wagon
   match step {
@@ -133,7 +146,11 @@ test "every coat, and all that dawn tells of it, agrees with the diary" (
   set_time_limit(120s)
   var wagon = Wagon(0, :left), diary = Diary {}
   for _ in 0..crowd { take_step(edit wagon, edit diary, :board) }
-  for step in steps { take_step(edit wagon, edit diary, step) }
+  for step in steps {
+    take_step(edit wagon, edit diary, step)
+    check_company(wagon)
+  }
+
   while not wagon.dust.is_morning() { pass_minute(edit wagon, edit diary, wagon.wind, none) }
 
   expect marks_on_coats(wagon) == diary.marks
