@@ -27,6 +27,30 @@ pub spec fn has_room_for_two(herd: Herd, id: GoatId, kid: GoatId) -> Bool {
   }
 }
 
+// The floor splits into ten pairs of spots, so it takes ten other goats to spoil them all. A wagon
+// only has that many once sleepers' kids have been replaced.
+pub proof fn eleven_leave_room_for_two(herd: Herd, id: GoatId, kid: GoatId) {
+  require id < herd.goats.size, kid < herd.goats.size, id != kid, herd.goats.size <= 11
+  claim has_room_for_two(herd, id, kid)
+
+  others = herd.goats.without(max(id, kid)).without(min(id, kid))
+  spoiled = others.map(goat => goat.spot.row * 2 + goat.spot.column / 2)
+  if range_list(0, 10).first_where(pair => not spoiled.has(pair)) is some(pair) {
+    a = Spot { column: pair % 2 * 2, row: pair / 2 }
+    b = Spot { column: pair % 2 * 2 + 1, row: pair / 2 }
+    prove every other, goat in herd.goats {
+      at = other - (if other > id { 1 } else { 0 }) - (if other > kid { 1 } else { 0 })
+      other == id or other == kid or spoiled.get(at) == goat.spot.row * 2 + goat.spot.column / 2
+    }
+
+    prove a.is_beside(b) and every other, goat in herd.goats {
+      other == id or other == kid or (goat.spot != a and goat.spot != b)
+    }
+  } else {
+    pigeonhole(range_list(0, 10), pair => pair, spoiled)
+  }
+}
+
 fn spots_of_others(herd: Herd, id: GoatId) -> List<Spot> {
   herd.ids().filter(other => other != id).map(other => herd.goats[other].spot)
 }

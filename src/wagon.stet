@@ -45,6 +45,20 @@ pub type Wagon { pub readonly herd: Herd, pub readonly dust: Dust, pub readonly 
   claim strays.is_within_limits(@herd)
   // Only time changes a coat.
   claim every method except [pass_minute] { identical(@dust, (old self).dust) }
+  // Only a command moves a player, or has one take hold of anybody.
+  claim every method except [act] { leaves_players_be((old self).herd, @herd) }
+
+spec fn leaves_players_be(before: Herd, after: Herd) -> Bool {
+  before.goats.size <= after.goats.size and every id, goat in before.goats {
+    goat.role == :kid
+      or (after.goats[id].spot == goat.spot and starts_no_hold(goat, after.goats[id]))
+  }
+}
+
+spec fn starts_no_hold(before: Goat, after: Goat) -> Bool {
+  (after.leaning_on is none or after.leaning_on == before.leaning_on)
+    and (after.tucking is none or after.tucking == before.tucking)
+}
 
 pub fn Wagon.new(minute: Minute, wind: Side) -> Wagon {
   Wagon { herd: Herd(), dust: Dust(minute), wind }
@@ -117,6 +131,11 @@ pub fn Wagon.wake(edit self, id: GoatId) {
 
 pub fn Wagon.act(edit self, id: GoatId, action: Action) fails Refusal {
   require id < @herd.goats.size, @herd.goats[id].role == :awake
+
+  // Nobody is made to lean, or to tuck in a kid.
+  claim every other in 0..@herd.goats.size {
+    other == id or starts_no_hold((old self).herd.goats[other], @herd.goats[other])
+  }
 
   // Nobody is shoved. The only other goat that may move is a kid that's called to be tucked in.
   claim every other, goat in (old self).herd.goats {
@@ -285,11 +304,13 @@ fn let_kids_wander(edit herd: Herd, wind: Side) -> List<Event> {
   claim herd.roles() == (old herd).roles()
   claim if strays.has_company(old herd) { strays.has_company(herd) }
   claim reaches_lone_player(old herd, herd)
+  claim leaves_players_be(old herd, herd)
   claim never panics
 
   var events = List<Event>()
   for kid in 0..herd.goats.size {
     invariant herd.roles() == (old herd).roles()
+    invariant leaves_players_be(old herd, herd)
     invariant every id in 0..herd.goats.size { herd.is_alone(id) == (old herd).is_alone(id) }
     invariant every id in 0..herd.goats.size {
       every other in 0..herd.goats.size {

@@ -127,6 +127,23 @@ test "whoever is left awake in a full wagon can tuck in a kid" {
   expect wagon.act(loner, :tuck(wagon.nearest_kid(loner))) succeeds
 }
 
+// NOTES.md asks whether this will do.
+test "sleepers who leave no room for two aren't disturbed, and their kids can be leaned on" {
+  sleepers: List<Place> = [(2, 0), (1, 1), (3, 1), (1, 2), (0, 3), (3, 3), (1, 4)]
+  their_kids: List<Place> = [(1, 0), (0, 1), (3, 2), (2, 2), (1, 3), (3, 4), (2, 4)]
+  fig = 8
+  var herd = wagon_with(:left, [(0, 0)] + sleepers, kid: (3, 0)).herd
+  for n, place in their_kids {
+    kid = herd.add("kid {n}", :kid, free_spot(herd, place))
+    herd.tuck(n + 1, kid)
+    herd.set_asleep(n + 1, true)
+  }
+
+  var wagon = Wagon { herd, dust: Dust(0), wind: :left }
+  expect wagon.act(ada, :tuck(fig)) fails :no_room_beside(8)
+  expect wagon.act(ada, :lean(fig + 1)) succeeds
+}
+
 test "a player who isn't alone has to wait for room beside a kid" {
   var wagon = boxed_in()
   expect wagon.act(ada, :tuck(5)) fails :no_room_beside(5)
