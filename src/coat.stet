@@ -1,6 +1,7 @@
 // One goat's coat: the dust on each part, and who kept it off for how long.
 import ./contact { Cover, Part }
 import ./floor { Side }
+import ./night
 
 // How much dust settles on a bare part in a minute.
 pub const drifting_dust = 1
@@ -36,6 +37,14 @@ pub spec fn records_minute(before: Fur, after: Fur, cover: Cover?) -> Bool {
 
 pub type Coat { pub readonly furs: List<Fur>, pub readonly minutes_aboard: Int = 0 }
   claim @furs.size == Part.all.size
+  claim 0 <= @minutes_aboard <= night.length
+  claim every fur in @furs { fits_in(fur, @minutes_aboard) }
+
+// No contact is longer than the time aboard, and no dust is thicker than the wind could drive it.
+spec fn fits_in(fur: Fur, minutes_aboard: Int) -> Bool {
+  0 <= fur.dust <= 3 * minutes_aboard
+    and every _, minutes in fur.covers { minutes <= minutes_aboard }
+}
 
 pub fn Coat.new() -> Coat { Coat { furs: List.filled(Part.all.size, Fur {}) } }
 
@@ -43,7 +52,9 @@ pub fn Coat.fur(self, part: Part) -> read Fur { @furs[Int(part)] }
 
 // `covers` has an item for each part, and `wind` is none for a goat that's out of it.
 pub fn Coat.after_minute(self, covers: [Cover?], wind: Side?) -> Coat {
-  require covers.size == Part.all.size
+  require covers.size == Part.all.size, @minutes_aboard < night.length
+  claim never panics
+  claim result.minutes_aboard == @minutes_aboard + 1
   claim every part: Part {
     records_minute(@fur(part), result.fur(part), covers[Int(part)])
   }
@@ -103,5 +114,10 @@ pub fn Coat.patch(self, part: Part) -> Patch? {
 
 // Returns the brightest first.
 pub fn Coat.patches(self) -> List<Patch> {
+  claim every patch in result { @patch(patch.part) == patch }
+  claim every part: Part {
+    @fur(part).covers.is_empty() or any patch in result { patch.part == part }
+  }
+
   Part.all.filter_map(part => @patch(part)).sorted_by(patch => -patch.minutes)
 }

@@ -12,6 +12,7 @@ pub type Dust {
   coats: List<Coat> = [],  // A goat that boarded during this minute has no item yet.
   shelters: Map<(GoatId, GoatId), Int> = Map(),  // Minutes that the first took the second's wind.
 }
+  claim every coat in @coats { coat.minutes_aboard <= @minute }
   claim every _, minutes in @shelters { 0 < minutes <= @minute }
 
 pub fn Dust.new(minute: Minute) -> Dust { Dust { minute } }
@@ -79,6 +80,7 @@ pub spec fn records_wind(before: Dust, after: Dust, herd: Herd, wind: Side) -> B
 
 pub fn Dust.pass_minute(edit self, herd: Herd, wind: Side) {
   require not @is_morning()
+  claim never panics
   claim @minute == old @minute + 1
 
   claim records_herd(old self, self, herd)

@@ -251,6 +251,11 @@ fn shelter(edit herd: Herd, id: GoatId, wind: Side) fails Refusal {
 
 // Settles a minute's dust. `wind` is how it blows from then on.
 pub fn Wagon.pass_minute(edit self, wind: Side, sight: Sight? = none) -> List<Event> {
+  require not @dust.is_morning()
+
+  // This runs in the clock's task, where a panic would end the server.
+  claim never panics
+
   claim records_herd((old self).dust, @dust, (old self).herd)
   claim records_shelter((old self).dust, @dust, (old self).herd, (old self).wind)
   claim records_wind((old self).dust, @dust, (old self).herd, (old self).wind)
