@@ -17,6 +17,7 @@ type Step =
   | wake(Pick)
   | say(Pick, Verb)
   | say_name(Pick, Verb, Pick)
+  | impersonate(Pick)
   | wait(Pause)
 
 // `rider` is none while the player is disconnected.
@@ -44,13 +45,14 @@ fn Ride.connect_and_type(edit self, line: Str) -> RiderId {
   rider
 }
 
-// Returns what a player has been sent, which mustn't describe their own coat.
+// Returns what a player has been sent, which mustn't describe their own coat or have another's tag.
 fn Ride.receive_in_the_dark(edit self, rider: RiderId, name: Str) -> Text {
   text = @train.riders.take_output(rider).text.words().list().join(" ")
   for giveaway in ["Your coat", "{name}'s coat", "- {name} is", "- you is"] {
     expect not text.contains(giveaway)
   }
 
+  expect @players.all(other => other.name == name or not text.contains(other.tag))
   text
 }
 
@@ -70,6 +72,17 @@ fn Ride.wake(edit self, number: Int) {
   rider = @connect_and_type("wake {@players[number].tag}")
   @drop(number)
   @players[number].rider = rider
+}
+
+// A stranger tries a player's name, and then a guess at their tag.
+fn Ride.impersonate(edit self, number: Int) {
+  rider = @connect_and_type(@players[number].name)
+  for line in ["help", "look", "wake {@players[number].tag[..11]}"] {
+    @train.hear(edit @tx, rider, line)
+  }
+
+  expect @receive_in_the_dark(rider, "Stranger").ends_with("no goat with that tag.")
+  @train.disconnect(edit @tx, rider)
 }
 
 fn Ride.say(edit self, number: Int, line: Str) {
@@ -94,6 +107,7 @@ fn Ride.take_step(edit self, step: Step) {
     :wake(who) => @wake(who % count)
     :say(who, verb) => @say(who % count, verb.name)
     :say_name(who, verb, whom) => @say(who % count, "{verb.name} {names[whom % count]}")
+    :impersonate(whom) => @impersonate(whom % count)
     :wait(minutes) => for _ in 0..min(minutes, 599 - @minute) { @pass_minute() }
   }
 
@@ -124,6 +138,7 @@ test "each player is told their own night at dawn, and not before, however they 
   for player in copy ride.players {
     rider = player.rider else ride.connect_and_type("wake {player.tag}")
     report = ride.train.riders.take_output(rider).text
+    expect ride.players.all(other => not report.contains(other.tag))
     goats = ride.goats[player.car]
     ride.diaries[player.car].check_report(report, goats, id_of(player, goats))
   }

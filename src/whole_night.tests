@@ -154,7 +154,7 @@ test "every coat, and all that dawn tells of it, agrees with the diary" (
   while not wagon.dust.is_morning() { pass_minute(edit wagon, edit diary, wagon.wind, none) }
 
   expect marks_on_coats(wagon) == diary.marks
-  for id in players(wagon) {
+  for id in wagon.herd.ids() {
     diary.check_report(dawn.report(wagon, id), wagon.herd.goats, id)
   }
 }
