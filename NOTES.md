@@ -1,6 +1,13 @@
 # Notes
 
 ## Open questions
+- **May another goat's coat give mine away?** We say yes. Contact marks both goats, and the brief
+  lets me see theirs, so `look Bo` says where I touched Bo and for how long. Leaving out those words
+  would only slow the guess, since the place and brightness of Bo's patch tell me as much.
+- **Which gives way if sleepers leave no room for a lone player and a kid?** The kid's company does,
+  since a sleeper is never moved. A kid can't come to a player who has goats on every side, so they
+  have to type `tuck`. That's refused too if the other goats, ten or more, leave no two spots side
+  by side.
 - **Is standing next to a goat contact?** We say no. It can keep the wind off, but only leaning and
   tucking touch, so every patch was somebody's choice.
 - **Is brightness measured against the whole night, or a goat's own time aboard?** The whole night,
@@ -22,6 +29,8 @@
   a touch that's over sooner may leave no mark.
 - A patch is faint under 45 minutes, pale under 150, cream under 300, and white from then on.
   Friends who cover the same part add up, and all are named.
+- Dawn and `look` tell a time to the minute under 50, and then to the nearest hour. Over five hours
+  is "most of the night", from nine and a half it's "nearly all night", and ten is "all night".
 - A chin lands on the shoulder from the side, the neck from in front, and the hips from behind.
   Goats that lean on each other also touch flank to flank, or chest to rump. A tuck covers the
   goat's belly and the kid's back.
@@ -32,6 +41,8 @@
 - A wagon has a kid for every three players, and another turns up if sleepers have them all.
 - A kid on its own goes to lean on someone about every 20 minutes, and prefers a player who's awake.
   Three sights a night make kids wriggle out, unless they're with a sleeper.
+- If a lone player tucks in a kid that has no room beside it and can't come to them, both move to
+  the nearest two spots that are side by side. With others awake, that tuck is refused.
 - A wagon takes 8 players, asleep or awake, and then the next one fills. Wagons share the clock, the
   wind and the sights, but can't see each other.
 - The train takes 1,600 players a night, and 200 from one address.

@@ -37,28 +37,53 @@ Plain English works too, as in `lean on Bo`, `tuck in the kid` or `take a turn o
 - **Patches come from real contact.** A part is covered only by a neighbour, where one of the two is
   leaning on the other or tucking it in. Every lean and tuck counts, for both goats. Each minute, a
   bare part gains dust, and a covered one gains a minute for just the friend who covers it. Nothing
-  else that a wagon does changes a coat.
-- **Brightness comes from time.** A part has a patch only if it was covered, its brightness depends
-  only on the minutes, and longer is never dimmer.
-- **Your coat is hidden until morning.** The one function that gives out a coat refuses it to its
-  own goat before dawn, and never refuses otherwise.
-- **Sleepers stay.** Falling asleep moves nobody and ends no lean or tuck. No change to the herd
-  moves a sleeper or takes its kid, and its lean ends only if its friend moves.
-- **No goat is harmed.** No two share a spot, none is taken out of the herd, and no command moves
-  another player.
-- **There's always a kid.** While anyone in a wagon is awake, it has a kid that no sleeper has
-  tucked in.
+  else that a wagon does changes a coat. Which part a contact lands on is only tested.
+- **Brightness comes from time.** A part has a patch just when it was covered, its brightness
+  depends only on the minutes, and longer is never dimmer. The minutes that each brightness takes
+  are only tested.
+- **Your coat is hidden until morning.** Until the train arrives, one function gets at coats, and no
+  other reply, refusal or news does. It looks only as the player's own goat, and tells only that
+  player. What the views show is the same whatever is on your own coat, and another goat's coat is
+  never refused. That a connection has the right goat is only tested.
+  - This doesn't stop you working your coat out. Contact marks both goats, so `look Bo` may say
+    "where your left flank pressed for about an hour", which tells you of a patch on that flank.
+  - Nor does it stop you boarding a second goat, and looking at your first.
+- **Dawn's picture and description are made from your own coat.** What they then say, and that
+  they're sent to you, is only tested.
+- **Sleepers stay, and go on sheltering.** Falling asleep moves nobody, ends no lean or tuck, and
+  costs nobody their shelter. No change to the herd moves a sleeper or takes its kid, and its lean
+  ends only if its friend moves. The first goat that the wind reaches takes it for those behind,
+  asleep or awake. It alone is credited with the minute, and they get no extra dust.
+- **No goat is harmed.** No two share a spot, and none is taken out of the herd. In a wagon, only
+  your own command moves you, or has you lean or tuck.
+- **A lone player has a kid.** While anyone in a wagon is awake, it has a kid that no sleeper has
+  tucked in, and there's always a name and a spot for one. If you're the only one awake:
+  - On every 20th minute before dawn that has no sight, a kid is with you or comes to lean on you,
+    provided that a spot beside you is free. None can come if other goats are on all your sides.
+  - Even then, `tuck` finds a kid that's on its own and succeeds, provided that the other goats
+    leave two spots side by side. They always do in a wagon of up to 11 goats. In a fuller one they
+    may not, and NOTES.md asks about that.
 
-The proofs are about calls that return. That a sleeper never acts is checked on every call.
+In a wagon, boarding, falling asleep, waking and the passing of a minute are proved not to panic.
+The other proofs are about calls that return.
+
+## What's checked as it runs
+
+That a sleeper never acts, that nobody boards a full wagon, and that a wagon's minutes stop at dawn
+and its reports wait for it. If a check like these failed during a command, that would be undone and
+its connection ended. In the train's clock, which also words the news and the dawn reports, it would
+end the server.
 
 ## What's only tested
 
-- Which part a contact lands on, how many minutes each brightness takes, and the words and the
-  picture that describe a coat. Random nights are compared with a plain diary of who touched whom.
-- The wind, shelter and warmth, the choice of spots, and that a kid comes over to a lone player.
-- All of the server: that each player is shown things as their own goat and is told their coat at
-  dawn, that a dropped line puts the goat to sleep, and names, tags and limits. These run on a
-  simulated network, and test/full_train.py takes 1,600 real connections through a night.
+- All that dawn tells: each patch's place, brightness, friends and lengths of time, the reflection,
+  who kept the wind off whom, and the others' coats. Whole nights are played at random, in one wagon
+  and by typed lines on the train, and compared with a plain diary.
+- The rest of the wording, the wind's shifts, warmth, the choice of spots, and that the sights hold
+  up a lone player's kid for no more than 40 minutes.
+- The rest of the server: that a dropped line puts the goat to sleep, that nobody is sent another's
+  tag, and names and limits. These run on a simulated network or on the train's state, and
+  test/full_train.py takes 1,600 real connections through a night.
 
 ## The code
 
