@@ -35,13 +35,6 @@ pub spec fn has_kid_close(herd: Herd, id: GoatId) -> Bool {
 pub proof fn room_is_all_it_takes(herd: Herd, id: GoatId) {
   require has_company(herd), herd.is_alone(id), spots.has_room_beside(herd, id)
   claim has_kid_close(herd, id) or any kid in 0..herd.goats.size { can_come_over(herd, kid, id) }
-
-  prove herd.goats[id].role == :awake
-  prove every kid in 0..herd.goats.size {
-    if herd.goats[kid].role == :kid and not herd.is_with_sleeper(kid) {
-      herd.goats[id].tucking == kid or can_come_over(herd, kid, id)
-    }
-  }
 }
 
 // There's a name for every kid that the players could need, and so there's room on the floor too.
