@@ -43,8 +43,8 @@ Plain English works too, as in `lean on Bo`, `tuck in the kid` or `take a turn o
   are only tested.
 - **Your coat is hidden until morning.** Until the train arrives, one function gets at coats, and no
   other reply, refusal or news does. It looks only as the player's own goat, and tells only that
-  player. What the views show is the same whatever is on your own coat, and another goat's coat is
-  never refused. That a connection has the right goat is only tested.
+  player. What the views show is the same whatever is on your own coat. That they do show the
+  others' coats, and that a connection has the right goat, is only tested.
   - This doesn't stop you working your coat out. Contact marks both goats, so `look Bo` may say
     "where your left flank pressed for about an hour", which tells you of a patch on that flank.
   - Nor does it stop you boarding a second goat, and looking at your first.
@@ -60,9 +60,9 @@ Plain English works too, as in `lean on Bo`, `tuck in the kid` or `take a turn o
   tucked in, and there's always a name and a spot for one. If you're the only one awake:
   - On every 20th minute before dawn that has no sight, a kid is with you or comes to lean on you,
     provided that a spot beside you is free. None can come if other goats are on all your sides.
-  - Even then, `tuck` finds a kid that's on its own and succeeds, provided that the other goats
-    leave two spots side by side. They always do in a wagon of up to 11 goats. In a fuller one they
-    may not, and NOTES.md asks about that.
+  - Even then, if you have no kid tucked in, one is found and you can tuck it in, provided that the
+    other goats leave two spots side by side. They always do in a wagon of up to 11 goats. In a
+    fuller one they may not, and NOTES.md asks about that.
 
 In a wagon, boarding, falling asleep, waking and the passing of a minute are proved not to panic.
 The other proofs are about calls that return.
@@ -81,9 +81,10 @@ end the server.
   and by typed lines on the train, and compared with a plain diary.
 - The rest of the wording, the wind's shifts, warmth, the choice of spots, and that the sights hold
   up a lone player's kid for no more than 40 minutes.
-- The rest of the server: that a dropped line puts the goat to sleep, that nobody is sent another's
-  tag, and names and limits. These run on a simulated network or on the train's state, and
-  test/full_train.py takes 1,600 real connections through a night.
+- The rest of the server: that a typed line becomes the right action, that a dropped line puts the
+  goat to sleep, that nobody is sent another's tag, and names and limits. These run on a simulated
+  network or on the train's state, and test/full_train.py takes 1,600 real connections through a
+  night.
 
 ## The code
 
