@@ -246,6 +246,21 @@ test "a player who floods the wagon is slowed, and no line is lost" {
   })
 }
 
+test "a player who reconnects doesn't get a new burst" {
+  with_server(() => {
+    _ = board("Ada")
+    wake_bo = board_for_tag("Bo")
+    since = checkpoint()
+    for n in 0..5 {
+      _ = exchange("client-{n}", "{wake_bo}\n" + "bleat\n".repeat(19))
+    }
+
+    heard = receive("Ada").count("Bo bleats")
+    elapsed_ms = checkpoint().at - since.at
+    expect 19 <= heard <= 20 + elapsed_ms / 250
+  })
+}
+
 test "a line that's too long ends the connection, and the goat sleeps" {
   with_server(() => {
     _ = board("Ada")
