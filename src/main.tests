@@ -261,6 +261,45 @@ test "a player who reconnects doesn't get a new burst" {
   })
 }
 
+type Bleats = Int where 0 <= it <= 30
+type Ending = stay | quit | drop
+
+// One connection wakes a goat and bleats.
+data Visit { bleats: Bleats, ending: Ending, is_followed_by_pause: Bool }
+
+test "however a goat's player comes and goes, the wagon hears it at one player's pace" (
+  visits: List<Visit>,
+) {
+  set_time_limit(120s)
+  with_server(() => {
+    _ = board("Ada")
+    wake_bo = board_for_tag("Bo")
+    since = checkpoint()
+    var heard = 0
+    for n, visit in visits {
+      last_line = if visit.ending == :quit { "quit\n" } else { "" }
+      _ = exchange("client-{n}", "{wake_bo}\n{"bleat\n".repeat(visit.bleats)}{last_line}")
+      if visit.ending == :drop { close("client-{n}") }
+      if visit.is_followed_by_pause { wait(1s) }
+
+      news = receive("Ada")
+      heard += news.count("Bo bleats") + news.count("Bo wakes")
+      elapsed_ms = checkpoint().at - since.at
+      expect heard <= 20 + elapsed_ms / 250
+    }
+  })
+}
+
+test "a player's backlog of lines doesn't keep them from waking their goat elsewhere" {
+  with_server(() => {
+    wake_bo = board_for_tag("Bo")
+    _ = exchange("Bo", "bleat\n".repeat(1000))
+    at_once = send("Bo again", wake_bo)
+    wait(1s)
+    expect (at_once + receive("Bo again")).contains("You wake up")
+  })
+}
+
 test "a line that's too long ends the connection, and the goat sleeps" {
   with_server(() => {
     _ = board("Ada")
