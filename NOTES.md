@@ -51,5 +51,7 @@
 - Each night has a new tag, which fetches that night's coat until the next train arrives. A wrong
   tag ends the connection. A right one ends any other connection to that goat in mid-ride.
 - There's no chat, so nobody can tell you about your coat.
-- After a burst of 20 lines, a player's are read at four a second. A connection is ended for a line
-  over 256 bytes, for falling 64 KB behind, or for five silent minutes before it first boards.
+- After a burst of 20 lines, a player's are read at four a second. That's counted for the goat, over
+  all its connections, and `wake TAG` counts as a line.
+- A connection is ended for a line over 256 bytes, for falling 64 KB behind, or for five silent
+  minutes before it first boards.

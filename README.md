@@ -90,4 +90,5 @@ end the server.
 
 In src/, `herd`, `contact`, `coat` and `dust` hold the rules about touch and dust, and `wagon` and
 `strays` say what goats do. `story`, `view`, `portrait`, `reflection`, `dawn` and `desert` are the
-words. `train` is the shared state, `replies` answers a line, and `talk` runs a connection.
+words. `train` is the shared state, `replies` answers a line, `pace` says when, and `talk` runs a
+connection.

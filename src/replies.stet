@@ -14,6 +14,22 @@ pub fn Train.connect(edit self, edit tx: Tx, source: u64) -> RiderId {
   rider
 }
 
+// Returns how long a line has to wait before it's heard. A goat has one pace for the whole night,
+// whichever connection plays it, so that coming back brings no new burst.
+pub fn Train.book_turn(edit self, rider: RiderId, line: Str, now: MonotonicTime) -> Duration {
+  seat = @goat_meant_by(rider, line) else return @riders.book_turn(rider, now)
+  @paces.at_to_edit(seat).book_turn(now)
+}
+
+// Returns the goat that the rider is playing, or that this line would wake.
+fn Train.goat_meant_by(self, rider: RiderId, line: Str) -> Seat? {
+  match @riders.place(rider) {
+    :aboard(seat) => seat
+    :boarding => if words.parse_command(line) is some(:wake(tag)) { @tags.get(tag) } else { none }
+    :arrived(_) | :left => none
+  }
+}
+
 pub fn Train.hear(edit self, edit tx: Tx, rider: RiderId, line: Str) {
   if line.is_blank() { return }
   command = words.parse_command(line)

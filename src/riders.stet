@@ -3,6 +3,7 @@ import shared_state { Table, Tx, Visitor }
 import tasks
 import ./herd { GoatId }
 import ./outbox { Outbox }
+import ./pace { Pace }
 
 const output_added = tasks.Notify.new()
 
@@ -18,7 +19,7 @@ pub data Morning { name: Text, report: Text }
 pub type Place = boarding | aboard(Seat) | arrived(Morning) | left
 
 // `source` stands for the address that the rider connects from.
-data Rider { source: u64, place: Place = :boarding, outbox: Outbox = Outbox() }
+data Rider { source: u64, place: Place = :boarding, outbox: Outbox = Outbox(), pace: Pace = Pace() }
 
 pub type Riders { by_id: Table<RiderId, Rider> = Table(), count_so_far: Int = 0 }
 
@@ -43,6 +44,10 @@ pub fn Riders.place(self, rider: RiderId) -> Place { @by_id.at(rider).place }
 
 pub fn Riders.set_place(edit self, rider: RiderId, take place: Place) {
   @by_id.at_to_edit(rider).place = place
+}
+
+pub fn Riders.book_turn(edit self, rider: RiderId, now: MonotonicTime) -> Duration {
+  @by_id.at_to_edit(rider).pace.book_turn(now)
 }
 
 // Wakes a rider's task when there's something to send.

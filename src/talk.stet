@@ -1,6 +1,5 @@
 // Handles one connection: it passes each line to the train, and sends what the train has to say.
 import net
-import rate_limit { Bucket, BucketLimit }
 import shared_state
 import tasks
 import server/listener
@@ -8,9 +7,6 @@ import ./riders { RiderId }
 import ./train { Shared }
 
 const max_line_size = 256
-
-// Lines that come faster than this wait their turn, so one player can't drown out the wagon.
-const pace = BucketLimit { n: 4, per: 1s, burst: 20 }
 
 pub const options: listener.Options = listener.Options {
   idle_timeout: 5m,
@@ -29,7 +25,6 @@ fn disconnect(rider: RiderId) {
 
 pub fn handle_connection(edit connection: listener.Connection) {
   source = connection.source()
-  var allowance = Bucket.full(pace, Clock.monotonic())
   connected = Connected {
     rider: shared_state.change(Shared, (state, tx) => state.connect(edit tx, source)),
   }
@@ -41,18 +36,21 @@ pub fn handle_connection(edit connection: listener.Connection) {
     if output.is_last { return }
 
     connection.mark_idle()
-    line = connection.read_line_or(
+    bytes = connection.read_line_or(
       max_line_size,
       riders.output_signal(rider),
       () => shared_state.read(Shared, state => state.riders.has_output(rider)),
     ) else continue
 
-    while allowance.try_take(pace, Clock.monotonic()) is :wait(delay) {
+    line = bytes.utf8_lossy()
+    now = Clock.monotonic()
+    delay = shared_state.change(Shared, (state, _) => state.book_turn(rider, line, now))
+    if delay > 0s {
       connection.flush()
       if tasks.sleep(delay) is not :woke { return }
     }
 
-    shared_state.change(Shared, (state, tx) => state.hear(edit tx, rider, line.utf8_lossy()))
+    shared_state.change(Shared, (state, tx) => state.hear(edit tx, rider, line))
 
     // A goat may lean all night without a word. TCP keepalive drops a dead connection.
     if shared_state.read(Shared, state => state.riders.place(rider) is not :boarding) {

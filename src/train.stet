@@ -11,6 +11,7 @@ import ./desert
 import ./dust { Dust }
 import ./herd { GoatId }
 import ./journey { Journey }
+import ./pace { Pace }
 import ./prose { paragraph }
 import ./riders { Morning, RiderId, Riders, Seat }
 import ./story { Voice }
@@ -37,6 +38,7 @@ pub type Train {
   names: Table<Text, Seat> = Table(),  // By `unicode.name_key`.
   goats_by_source: Table<u64, Int> = Table(),
   tags: Table<Text, Seat> = Table(),
+  paces: Table<Seat, Pace> = Table(),
   mornings: Table<Text, Morning> = Table(),  // How last night ended, by tag.
   journey: Journey,
   rng: Rng,
@@ -48,6 +50,7 @@ fn Train.visit_tables(edit self, edit visitor: Visitor) {
   @names.visit(edit visitor)
   @goats_by_source.visit(edit visitor)
   @tags.visit(edit visitor)
+  @paces.visit(edit visitor)
   @mornings.visit(edit visitor)
 }
 
@@ -84,6 +87,7 @@ fn Train.board(edit self, edit tx: Tx, rider: RiderId, name: Str) -> Seat fails 
   seat = Seat { car: number, goat: car.wagon.board(name) }
   car.listeners[seat.goat] = rider
   @names.put(key, seat)
+  @paces.put(seat, Pace())
   @riders.set_place(rider, :aboard(seat))
   @announce(edit tx, number, before, [:boarded(seat.goat)])
   seat
@@ -156,6 +160,7 @@ fn Train.arrive(edit self, edit tx: Tx) {
   @names.retain((_, _) => false)
   @goats_by_source.retain((_, _) => false)
   @tags.retain((_, _) => false)
+  @paces.retain((_, _) => false)
   @journey = Journey(edit @rng)
 }
 
