@@ -204,6 +204,16 @@ test "a lone player who does nothing is still leaned on by a kid" {
   })
 }
 
+test "a player who types wake without their tag can still come back" {
+  with_server(() => {
+    wake_ada = board_for_tag("Ada")
+    close("Ada")
+    _ = receive("Ada")
+    expect not send("Ada", "wake").contains("You scramble up")
+    expect send("Ada", wake_ada).contains("You wake up")
+  })
+}
+
 test "only its tag wakes a goat" {
   with_server(() => {
     wake_ada = board_for_tag("Ada")
