@@ -1,6 +1,7 @@
 // These tests run the real main on a simulated network and clock, so a night takes no time.
 import tasks
 import server/scenarios { checkpoint, close, send_sigterm, wait, write_bytes }
+import ./words
 
 with scenarios
 
@@ -42,6 +43,31 @@ test "a name that won't do is asked for again" {
     expect board("ADA").starts_with("There's already a goat of that name aboard.")
     expect send("ADA", "Ada Two").ends_with("letters. What does the herder call you?")
     expect send("ADA", "Bo").contains("You scramble up onto the ore.")
+  })
+}
+
+test "no command that the server mentions is taken for a name" {
+  with_server(() => {
+    _ = receive("Ada")
+    before_boarding = send("Ada", "help")
+    on_boarding = send("Ada", "Ada")
+    wait(10m)
+    told = [before_boarding, on_boarding, receive("Ada")].join(" ").lower_ascii().words().list()
+
+    var commands = words.help.lines()
+      .flat_map(line => line.trim().cut_text("   ").0.split(',').list())
+      .map(usage => "{usage.trim().cut(' ').0}")
+    for n, word in told {
+      if word is "type" | "type:" and told[n + 1] != "a" { commands.push(told[n + 1]) }
+    }
+
+    expect ["lean", "quit", "wake", "again"].all(command => commands.has(command))
+    var taken_for_names = List<Text>()
+    for n, command in commands {
+      if send("client-{n}", command).contains("You scramble up") { taken_for_names.push(command) }
+    }
+
+    expect taken_for_names == []
   })
 }
 
