@@ -235,7 +235,7 @@ test "a player who types wake without their tag can still come back" {
     wake_ada = board_for_tag("Ada")
     close("Ada")
     _ = receive("Ada")
-    expect not send("Ada", "wake").contains("You scramble up")
+    expect send("Ada", "wake") == "Type wake and your ear tag, on one line."
     expect send("Ada", wake_ada).contains("You wake up")
   })
 }

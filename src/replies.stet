@@ -25,7 +25,10 @@ pub fn Train.book_turn(edit self, rider: RiderId, line: Str, now: MonotonicTime)
 fn Train.goat_meant_by(self, rider: RiderId, line: Str) -> Seat? {
   match @riders.place(rider) {
     :aboard(seat) => seat
-    :boarding => if words.parse_command(line) is some(:wake(tag)) { @tags.get(tag) } else { none }
+    :boarding => {
+      some(:wake(some(tag))) = words.parse_command(line) else return none
+      @tags.get(tag)
+    }
     :arrived(_) | :left => none
   }
 }
@@ -67,7 +70,8 @@ fn Train.hear_boarding(edit self, edit tx: Tx, rider: RiderId, command: Command?
   match command {
     some(:quit) => @riders.dismiss(edit tx, rider, "You wander off along the tracks.")
     some(:help) => @say(edit tx, rider, "Type a name for your goat, wake TAG, or quit. {ask_name}")
-    some(:wake(tag)) => @come_back(edit tx, rider, tag)
+    some(:wake(none)) => @say(edit tx, rider, "Type wake and your ear tag, on one line.")
+    some(:wake(some(tag))) => @come_back(edit tx, rider, tag)
     else => {
       name = words.parse_name(line) catch problem {
         return @say(edit tx, rider, "{words.bad_name_text(problem)} {ask_name}")

@@ -9,7 +9,7 @@ pub type Command =
   | help
   | quit
   | again
-  | wake(tag: Text)
+  | wake(tag: Text?)
   | look(name: Text?)
   | shuffle(Side)
   | lean(name: Text?)
@@ -48,6 +48,7 @@ pub fn parse_command(line: Str) -> Command? {
     ["help"] | ["?"] => :help
     ["quit"] | ["bye"] | ["sleep"] => :quit
     ["again"] | ["ride", "again"] => :again
+    ["wake"] => :wake(none)
     ["wake", tag] => :wake(tag)
     ["look"] | ["look", "around"] | ["l"] => :look(none)
     ["coat"] | ["look", "my", "coat"] => :look("me")
