@@ -8,6 +8,10 @@ test "commands can be terse or in plain English" {
   expect parse_command(each("", "the", "butt bo", "shuffle", "lean bo cy")) is none
 }
 
+test "a turn out of the wind isn't a turn in it" {
+  expect parse_command("take a turn out of the wind") != :take_wind
+}
+
 test "a name is one word in any alphabet" {
   expect parse_name(" ada ") == "Ada"
   expect parse_name("Ai\u{308}cha") == "Aïcha"
