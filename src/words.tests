@@ -12,6 +12,23 @@ test "a turn out of the wind isn't a turn in it" {
   expect parse_command("take a turn out of the wind") != :take_wind
 }
 
+test "a goat is sent to the place that its player named, or else nowhere" {
+  verb = each("", "go", "move", "shuffle", "take", "take a step", "take a turn")
+  (place, meant) = each(
+    ("to windward", Command.take_wind),
+    ("on the windward side", Command.take_wind),
+    ("in the wind", Command.take_wind),
+    ("in the shelter", Command.shelter),
+    ("out of the wind", Command.shelter),
+    ("on the leeward side", Command.shelter),
+    ("to the left", Command.shuffle(:left)),
+    ("to the right", Command.shuffle(:right)),
+    ("at the front", Command.shuffle(:front)),
+    ("at the back", Command.shuffle(:back)),
+  )
+  if parse_command("{verb} {place}") is some(command) { expect command == meant }
+}
+
 test "a name is one word in any alphabet" {
   expect parse_name(" ada ") == "Ada"
   expect parse_name("Ai\u{308}cha") == "Aïcha"
