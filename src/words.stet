@@ -58,7 +58,8 @@ pub fn parse_command(line: Str) -> Command? {
     ["tuck"] | ["tuck", "shivering", "kid"] => :tuck(none)
     ["tuck", name] => :tuck(name)
     ["stand"] => :stand
-    ["windward"] | ["windward", "side"] | ["take", "turn" | "wind" | "windward", ..] => :take_wind
+    ["windward"] | ["windward", "side"] | ["take", "wind" | "windward", ..] => :take_wind
+    ["take", "turn"] | ["take", "turn", "wind" | "windward", ..] => :take_wind
     ["shelter"] | ["take", "shelter"] => :shelter
     ["bleat"] | ["baa"] | ["maa"] => :bleat
     ["shuffle" | "move" | "step", word] | [word] => :shuffle(try side_named(word))

@@ -1,6 +1,8 @@
 test "commands can be terse or in plain English" {
   expect parse_command(each("lean bo", "Lean on Bo.", "  lean against BO ")) == :lean("bo")
   expect parse_command(each("windward", "take a turn on the windward side")) == :take_wind
+  expect parse_command(each("take a turn", "take a turn in the wind", "take the wind"))
+    == :take_wind
   expect parse_command(each("left", "shuffle left", "go to the left")) == :shuffle(:left)
   expect parse_command(each("tuck in Fig", "tuck fig in")) == :tuck("fig")
   expect parse_command(each("tuck", "tuck in a shivering kid")) == :tuck(none)
