@@ -43,6 +43,11 @@ test "a name is one word in any alphabet" {
   expect parse_name("FIG") fails :kids_name
 }
 
+test "a name can't be invisible, or end in a letter that is" {
+  expect parse_name(each("\u{1161}", "Ada\u{1161}")) fails :not_one_word
+  expect parse_name("\u{1112}\u{1161}\u{11ab}") == "한"  // Here it's part of a syllable.
+}
+
 test "any name that's accepted can be leaned on" (typed: Text) {
   name = parse_name(typed) catch _ { return }
   expect parse_command("lean on {name}") == :lean(unicode.name_key(name))
