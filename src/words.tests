@@ -48,6 +48,20 @@ test "a name can't be invisible, or end in a letter that is" {
   expect parse_name("\u{1112}\u{1161}\u{11ab}") == "한"  // Here it's part of a syllable.
 }
 
+test "of all characters, none can be added to a name without showing" {
+  var hidden = List<Int>()
+  for code in 0..0x11_0000 {
+    c = Char.of(u32(code)) else continue
+    if unicode.display_width("Ada{c}") > 3 { continue }
+    name = parse_name("Ada{c}") catch _ { continue }
+
+    // A space is trimmed, and an accent joins the last letter.
+    if name.starts_with("Ada") and name != "Ada" { hidden.push(code) }
+  }
+
+  expect hidden.size == 0
+}
+
 test "any name that's accepted can be leaned on" (typed: Text) {
   name = parse_name(typed) catch _ { return }
   expect parse_command("lean on {name}") == :lean(unicode.name_key(name))
