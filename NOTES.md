@@ -46,8 +46,8 @@
 - A wagon takes 8 players, asleep or awake, and then the next one fills. Wagons share the clock, the
   wind and the sights, but can't see each other.
 - The train takes 1,600 players a night, and 200 from one address.
-- A name is up to 12 letters, and is unique on the train for the night, whatever its case. Commands
-  and the kids' names can't be used.
+- A name is up to 12 visible letters, and is unique on the train for the night, whatever its case.
+  Commands and the kids' names can't be used.
 - Each night has a new tag, which fetches that night's coat until the next train arrives. A wrong
   tag ends the connection. A right one ends any other connection to that goat in mid-ride.
 - There's no chat, so nobody can tell you about your coat.

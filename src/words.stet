@@ -79,7 +79,7 @@ pub fn parse_name(line: Str) -> Text fails BadName {
   letters = name.char_list()
 
   // Everyone sees a name, so it mustn't be able to hide, or to control a terminal.
-  is_word = letters.all(c => unicode.is_letter(c) and not unicode.is_default_ignorable(c))
+  is_word = letters.all(c => unicode.is_letter(c) and is_visible(c))
   if not is_word or not (1 <= letters.size <= max_name_letters) { fail :not_one_word }
 
   key = unicode.name_key(name)
@@ -89,6 +89,10 @@ pub fn parse_name(line: Str) -> Text fails BadName {
 
   if strays.names.any(kid => unicode.name_key(kid) == key) { fail :kids_name }
   name
+}
+
+fn is_visible(c: Char) -> Bool {
+  unicode.char_width(c) > 0 and not unicode.is_default_ignorable(c)
 }
 
 pub fn bad_name_text(problem: BadName) -> Text {
