@@ -38,6 +38,9 @@ Plain English works too, as in `lean on Bo`, `tuck in the kid` or `take a turn o
   leaning on the other or tucking it in. Every lean and tuck counts, for both goats. Each minute, a
   bare part gains dust, and a covered one gains a minute for just the friend who covers it. Nothing
   else that a wagon does changes a coat. Which part a contact lands on is only tested.
+- **A command does what it says.** In a wagon, a lean, tuck, stand or shuffle that isn't refused has
+  happened, `windward` leaves you in the wind, and `shelter` out of it. You can always begin to lean
+  on another goat, asleep or awake, that's next to you or has a free spot beside it.
 - **Brightness comes from time.** A part has a patch just when it was covered, its brightness
   depends only on the minutes, and longer is never dimmer. The minutes that each brightness takes
   are only tested.

@@ -132,6 +132,12 @@ pub fn Wagon.wake(edit self, id: GoatId) {
 pub fn Wagon.act(edit self, id: GoatId, action: Action) fails Refusal {
   require id < @herd.goats.size, @herd.goats[id].role == :awake
 
+  // A command that isn't refused does what it says.
+  claim if succeeds { has_done((old self).herd, @herd, id, action, @wind) }
+
+  // Any goat can be leaned on, asleep or awake, if it's in reach or has room beside it.
+  claim if action is :lean(friend) and can_lean((old self).herd, id, friend) { succeeds }
+
   // Nobody is made to lean, or to tuck in a kid.
   claim every other in 0..@herd.goats.size {
     other == id or starts_no_hold((old self).herd.goats[other], @herd.goats[other])
@@ -161,6 +167,26 @@ pub fn Wagon.act(edit self, id: GoatId, action: Action) fails Refusal {
     :shelter => shelter(edit @herd, id, @wind)
     :bleat => {}
   }
+}
+
+spec fn has_done(before: Herd, after: Herd, id: GoatId, action: Action, wind: Side) -> Bool {
+  id < before.goats.size and id < after.goats.size and match action {
+    :shuffle(side) => before.goats[id].spot.next(side) == after.goats[id].spot
+    :lean(friend) => after.goats[id].leaning_on == friend
+    :tuck(kid) => after.goats[id].tucking == kid
+    :stand => after.goats[id].leaning_on is none and after.goats[id].tucking is none
+    :take_wind => weather.is_exposed(after, after.goats[id].spot, wind)
+    :shelter => not weather.is_exposed(after, after.goats[id].spot, wind)
+    :bleat => true
+  }
+}
+
+spec fn can_lean(herd: Herd, id: GoatId, friend: GoatId) -> Bool {
+  id < herd.goats.size
+    and friend < herd.goats.size
+    and friend != id
+    and herd.goats[id].leaning_on != friend
+    and (herd.are_beside(id, friend) or spots.has_room_beside(herd, friend))
 }
 
 spec fn is_owed_tuck(herd: Herd, id: GoatId, kid: GoatId) -> Bool {
