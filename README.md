@@ -41,6 +41,9 @@ Plain English works too, as in `lean on Bo`, `tuck in the kid` or `take a turn o
 - **A command does what it says.** In a wagon, a lean, tuck, stand or shuffle that isn't refused has
   happened, `windward` leaves you in the wind, and `shelter` out of it. You can always begin to lean
   on another goat, asleep or awake, that's next to you or has a free spot beside it.
+- **A lean lasts.** No other goat's command, boarding, sleeping or waking ends your lean or tuck,
+  unless your friend moves. Nor does time end your lean, unless it's on a kid that walks off. That
+  time ends a tuck only at an exciting sight is only tested.
 - **Brightness comes from time.** A part has a patch just when it was covered, its brightness
   depends only on the minutes, and longer is never dimmer. The minutes that each brightness takes
   are only tested.

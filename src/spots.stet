@@ -57,6 +57,8 @@ fn spots_of_others(herd: Herd, id: GoatId) -> List<Spot> {
 
 // Whether a goat would be out of the wind at `spot`.
 fn is_sheltered(herd: Herd, id: GoatId, spot: Spot, wind: Side) -> Bool {
+  claim result == any other, goat in herd.goats { other != id and is_upwind(goat.spot, spot, wind) }
+
   spots_of_others(herd, id).any(other => is_upwind(other, spot, wind))
 }
 

@@ -60,6 +60,24 @@ spec fn starts_no_hold(before: Goat, after: Goat) -> Bool {
     and (after.tucking is none or after.tucking == before.tucking)
 }
 
+// The goat still leans on its friend, if neither has moved.
+spec fn keeps_lean(before: Herd, after: Herd, id: GoatId) -> Bool {
+  if stays_put(before, after, id) and before.goats[id].leaning_on is some(friend) {
+    after.goats[id].leaning_on == friend or not stays_put(before, after, friend)
+  }
+}
+
+// The goat still has its kid tucked in. That kid never moves for anybody else.
+spec fn keeps_kid(before: Herd, after: Herd, id: GoatId) -> Bool {
+  if stays_put(before, after, id) and before.goats[id].tucking is some(kid) {
+    after.goats[id].tucking == kid
+  }
+}
+
+spec fn stays_put(before: Herd, after: Herd, id: GoatId) -> Bool {
+  id < before.goats.size and id < after.goats.size and after.goats[id].spot == before.goats[id].spot
+}
+
 pub fn Wagon.new(minute: Minute, wind: Side) -> Wagon {
   Wagon { herd: Herd(), dust: Dust(minute), wind }
 }
@@ -94,6 +112,9 @@ pub fn Wagon.board(edit self, name: Str) -> GoatId {
   require @has_room()
   claim never panics
 
+  // Boarding disturbs nobody.
+  claim every other, goat in (old self).herd.goats { @herd.goats[other] == goat }
+
   id = @herd.add(name, :awake, spots.for_newcomer(@herd))
   strays.arrive_if_needed(edit @herd)
   id
@@ -125,6 +146,11 @@ pub fn Wagon.wake(edit self, id: GoatId) {
   require id < @herd.goats.size, @herd.goats[id].role != :kid
   claim never panics
 
+  // Waking moves nobody, and ends no lean or tuck.
+  claim every other, goat in (old self).herd.goats {
+    @herd.goats[other] == if other == id { Goat { ..goat, role: :awake } } else { goat }
+  }
+
   @herd.set_asleep(id, false)
   strays.arrive_if_needed(edit @herd)
 }
@@ -141,6 +167,12 @@ pub fn Wagon.act(edit self, id: GoatId, action: Action) fails Refusal {
   // Nobody is made to lean, or to tuck in a kid.
   claim every other in 0..@herd.goats.size {
     other == id or starts_no_hold((old self).herd.goats[other], @herd.goats[other])
+  }
+
+  // Nobody is made to let go, unless one of the two has moved.
+  claim every other in 0..@herd.goats.size {
+    other == id
+      or (keeps_lean((old self).herd, @herd, other) and keeps_kid((old self).herd, @herd, other))
   }
 
   // Nobody is shoved. The only other goat that may move is a kid that's called to be tucked in.
@@ -218,6 +250,9 @@ fn tuck(edit herd: Herd, id: GoatId, kid: GoatId, wind: Side) fails Refusal {
   require herd.goats[id].role == :awake
 
   claim if is_owed_tuck(old herd, id, kid) { succeeds and herd.goats[id].tucking == kid }
+  claim every other in 0..herd.goats.size {
+    other == id or starts_no_hold((old herd).goats[other], herd.goats[other])
+  }
 
   if kid == id { fail :yourself }
   if herd.goats[kid].role != :kid { fail :not_a_kid(kid) }
@@ -262,6 +297,7 @@ fn stand(edit herd: Herd, id: GoatId) fails Refusal {
 
 fn take_wind(edit herd: Herd, id: GoatId, wind: Side) fails Refusal {
   require herd.goats[id].role == :awake
+  claim if succeeds { weather.is_exposed(herd, herd.goats[id].spot, wind) }
 
   to = spots.to_windward(herd, id, wind) else fail :no_room_to_windward
   if to == herd.goats[id].spot { fail :already_to_windward }
@@ -270,6 +306,7 @@ fn take_wind(edit herd: Herd, id: GoatId, wind: Side) fails Refusal {
 
 fn shelter(edit herd: Herd, id: GoatId, wind: Side) fails Refusal {
   require herd.goats[id].role == :awake
+  claim if succeeds { not weather.is_exposed(herd, herd.goats[id].spot, wind) }
 
   if not weather.is_in_wind(herd, id, wind) { fail :already_sheltered }
   herd.move(id, spots.in_shelter(herd, id, wind) else fail :no_shelter)
@@ -285,6 +322,10 @@ pub fn Wagon.pass_minute(edit self, wind: Side, sight: Sight? = none) -> List<Ev
   claim records_herd((old self).dust, @dust, (old self).herd)
   claim records_shelter((old self).dust, @dust, (old self).herd, (old self).wind)
   claim records_wind((old self).dust, @dust, (old self).herd, (old self).wind)
+
+  // Time wakes nobody, and ends no player's lean unless a kid walks out from under it.
+  claim @herd.roles() == (old self).herd.roles()
+  claim players_keep_leans((old self).herd, @herd)
 
   // Every 20 minutes, unless a sight is passing, a kid that can come over to a lone player does.
   claim if @dust.minute % 20 == 0 and @dust.minute < night.length and sight is none {
@@ -306,6 +347,10 @@ pub fn Wagon.pass_minute(edit self, wind: Side, sight: Sight? = none) -> List<Ev
   }
 
   events
+}
+
+spec fn players_keep_leans(before: Herd, after: Herd) -> Bool {
+  every id, goat in before.goats { goat.role == :kid or keeps_lean(before, after, id) }
 }
 
 spec fn reaches_lone_player(before: Herd, after: Herd) -> Bool {
@@ -336,12 +381,15 @@ fn let_kids_wander(edit herd: Herd, wind: Side) -> List<Event> {
   claim if strays.has_company(old herd) { strays.has_company(herd) }
   claim reaches_lone_player(old herd, herd)
   claim leaves_players_be(old herd, herd)
+  claim players_keep_leans(old herd, herd)
   claim never panics
 
   var events = List<Event>()
   for kid in 0..herd.goats.size {
     invariant herd.roles() == (old herd).roles()
     invariant leaves_players_be(old herd, herd)
+    invariant players_keep_leans(old herd, herd)
+    invariant every other in kid..herd.goats.size { stays_put(old herd, herd, other) }
     invariant every id in 0..herd.goats.size { herd.is_alone(id) == (old herd).is_alone(id) }
     invariant every id in 0..herd.goats.size {
       every other in 0..herd.goats.size {
