@@ -136,6 +136,10 @@ test "the ninth player rides in the next wagon" {
     expect send("Io", "lean Ada").ends_with("There's no such goat in this wagon.")
     expect send("Io", "lean Jo").starts_with("You rest your chin on Jo's ")
     expect not receive("Ada").contains("Jo")
+
+    seen = send("Io", "look")
+    expect seen.contains("- Jo is ") and not seen.contains("Ada") and not seen.contains("Bo ")
+    expect send("Io", "look Jo").starts_with("Jo's coat is ")
   })
 }
 
@@ -205,6 +209,19 @@ test "a player who disconnects sleeps on, and can come back for their coat" {
     wait(10m)
     expect receive("Ada").contains("where Bo's chin rested all night.")
     expect send("Bo", wake_bo).contains("a white patch on the chin, where it rested on Ada's ")
+  })
+}
+
+test "a tag fetches its coat until the next train arrives, and no longer" {
+  with_server(() => {
+    wake_ada = board_for_tag("Ada")
+    close("Ada")
+    wait(10m)
+    _ = board("Bo")
+    wait(9m)
+    expect send("in time", wake_ada).contains("Your coat is")
+    wait(1m)
+    expect send("too late", wake_ada).ends_with("The herder has no goat with that tag.")
   })
 }
 
