@@ -6,8 +6,13 @@
   would only slow the guess, since the place and brightness of Bo's patch tell me as much.
 - **Which gives way if sleepers leave no room for a lone player and a kid?** The kid's company does,
   since a sleeper is never moved. A kid can't come to a player who has goats on every side, so they
-  have to type `tuck`. That's refused too if the other goats, ten or more, leave no two spots side
-  by side.
+  have to type `tuck`. That befalls the third of eight to board, if nobody moves. `tuck` is refused
+  too if the other goats, ten or more, leave no two spots side by side, which takes sleepers who
+  stood just so. We could instead move the player unasked in the first case. A floor of 30 spots,
+  where there are now 20, would rule out the second.
+- **Which names may a goat have?** We say letters alone. That refuses a name with a separate vowel
+  sign or tone mark, such as राम or น้ำ, and allows lookalikes, such as Ada with a Cyrillic А. We
+  could instead allow marks, and keep each name to one alphabet.
 - **Is standing next to a goat contact?** We say no. It can keep the wind off, but only leaning and
   tucking touch, so every patch was somebody's choice.
 - **Is brightness measured against the whole night, or a goat's own time aboard?** The whole night,

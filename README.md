@@ -42,8 +42,8 @@ Plain English works too, as in `lean on Bo`, `tuck in the kid` or `take a turn o
   happened, `windward` leaves you in the wind, and `shelter` out of it. You can always begin to lean
   on another goat, asleep or awake, that's next to you or has a free spot beside it.
 - **A lean lasts.** No other goat's command, boarding, sleeping or waking ends your lean or tuck,
-  unless your friend moves. Nor does time end your lean, unless it's on a kid that walks off. That
-  time ends a tuck only at an exciting sight is only tested.
+  unless your friend moves. Nor does time end your lean, unless it's on a kid that walks off. When a
+  kid wriggles out of a tuck is only tested.
 - **Brightness comes from time.** A part has a patch just when it was covered, its brightness
   depends only on the minutes, and longer is never dimmer. The minutes that each brightness takes
   are only tested.
