@@ -254,6 +254,10 @@ fn tuck(edit herd: Herd, id: GoatId, kid: GoatId, wind: Side) fails Refusal {
     other == id or starts_no_hold((old herd).goats[other], herd.goats[other])
   }
 
+  claim every other in 0..herd.goats.size {
+    other == id or (keeps_lean(old herd, herd, other) and keeps_kid(old herd, herd, other))
+  }
+
   if kid == id { fail :yourself }
   if herd.goats[kid].role != :kid { fail :not_a_kid(kid) }
   if herd.keeper_of(kid) is some(keeper) { fail :already_tucked(kid, keeper) }
