@@ -97,6 +97,18 @@ test "a player can look at any coat but their own" {
   })
 }
 
+test "a kid's coat doesn't give its keeper's away" {
+  with_server(() => {
+    _ = board("Ada")
+    _ = send("Ada", "tuck")
+    wait(1m)
+    _ = receive("Ada")
+    seen = send("Ada", "look Fig")
+    expect seen.contains("a pale patch on the back, thanks to you.")
+    expect ["belly", "hour", "minute"].all(giveaway => not seen.contains(giveaway))
+  })
+}
+
 test "no reply in mid-ride describes the player's own coat" {
   with_server(() => {
     wake_ada = board_for_tag("Ada")
