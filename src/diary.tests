@@ -1,5 +1,6 @@
-// A plain diary of one wagon's night, and what it says that each goat must be told at dawn. It's
-// written from the rules, and calls none of the code that finds, records or describes anything.
+// A plain diary of one wagon's night, and what it says that each goat must be told of the coats.
+// It's written from the rules, and calls none of the code that finds, records or describes
+// anything.
 import ./floor { Side, Spot }
 import ./herd { Goat, GoatId }
 
@@ -108,29 +109,42 @@ pub fn Diary.check_report(self, report: Str, goats: [Goat], me: GoatId) {
   for (part, row, columns) in in_picture {
     ink = brightness_and_ink(@minutes_covered(me, part)).1
     expect columns.all(column => picture.lines()[row][column] == ink)
-    @check_patch(unwrapped(coat), goats, me, part)
+    @check_patch(unwrapped(coat), goats, me, me, part)
   }
 
   @check_shelter(unwrapped(report), goats, me)
   @check_others(unwrapped(report), goats, me)
 }
 
-fn Diary.check_patch(self, coat: Str, goats: [Goat], me: GoatId, part: Str) {
-  marks = @marks_on(me, part)
-  expect coat.count(" patch on the {part},") == min(marks.size, 1)
-  if marks.is_empty() { return }
+// Checks what `me` is shown of another goat's coat before dawn.
+pub fn Diary.check_look(self, look: Str, goats: [Goat], me: GoatId, owner: GoatId) {
+  expect look.starts_with("{goats[owner].name}'s coat is ") and not look.contains("your")
+  for (part, _, _) in in_picture { @check_patch(unwrapped(look), goats, me, owner, part) }
+}
 
-  brightness = brightness_and_ink(@minutes_covered(me, part)).0
+fn Diary.check_patch(self, coat: Str, goats: [Goat], me: GoatId, owner: GoatId, part: Str) {
+  all_marks = @marks_on(owner, part)
+  expect coat.count(" patch on the {part},") == min(all_marks.size, 1)
+  if all_marks.is_empty() { return }
+
+  brightness = brightness_and_ink(@minutes_covered(owner, part)).0
   rest = coat.cut_text(" {brightness} patch on the {part},").1
     else panic("the {part} should be {brightness}: {coat}")
-  patch = rest.cut_text(" patch on the ").0
+  patch = rest.cut_text(" - ").0
+
+  // My own contacts are thanked, and never told.
+  marks = all_marks.filter(each => each.0.friend != me)
+  expect (patch == " thanks to you.") == marks.is_empty()
+  expect patch.ends_with(". Some of it is thanks to you.") == (0 < marks.size < all_marks.size)
   for id, goat in goats {
     expect patch.contains(" {goat.name}") == marks.any(each => each.0.friend == id)
   }
 
-  // The three longest contacts are told in full. Of those that tie, any will do.
+  // The three longest contacts are told in full, and no other time is. Of those that tie, any will
+  // do.
   told = marks.filter(((mark, minutes)) => patch.contains(contact_text(mark, minutes, goats)))
   expect told.map(each => each.1) == marks.first_items(3).map(each => each.1)
+  expect patch.count(" for ") + patch.count(" all night") == told.size
 }
 
 fn contact_text(mark: Mark, minutes: Int, goats: [Goat]) -> Text {

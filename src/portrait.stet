@@ -71,6 +71,17 @@ fn patch_text(patch: Patch, voice: Voice) -> Text {
   }
 }
 
+// A patch is told just the same, whichever of the listener's parts lay there, and for however long.
+pub proof fn own_contact_never_shows(a: Patch, b: Patch, voice: Voice) {
+  require a.part == b.part, a.brightness == b.brightness
+  require a.covers.filter(each => each.0.friend != voice.listener)
+    == b.covers.filter(each => each.0.friend != voice.listener)
+  require a.covers.any(each => each.0.friend == voice.listener)
+    == b.covers.any(each => each.0.friend == voice.listener)
+
+  claim patch_text(a, voice) == patch_text(b, voice)
+}
+
 fn cover_text(part: Part, cover: Cover, voice: Voice) -> Text {
   theirs = "{voice.whose(cover.friend)} {cover.against.label}"
   match part {

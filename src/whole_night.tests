@@ -1,4 +1,5 @@
-// Plays whole nights in one wagon at random, and compares what dawn tells with a plain diary.
+// Plays whole nights in one wagon at random, and compares what's told of the coats with a plain
+// diary.
 import ./dawn
 import ./desert { Sight }
 import ./diary { Diary, Mark, length_in_words }
@@ -108,6 +109,14 @@ fn check_company(wagon: Wagon) {
   if open.any(a => open.any(b => a.is_beside(b))) { expect trial.act(id, :tuck(kid)) succeeds }
 }
 
+fn check_looks(wagon: Wagon, diary: Diary) {
+  for me in players(wagon) {
+    for owner in wagon.herd.ids().filter(id => id != me) {
+      diary.check_look(view.coat(wagon, me, owner), wagon.herd.goats, me, owner)
+    }
+  }
+}
+
 fn take_step(edit wagon: Wagon, edit diary: Diary, step: Step) {
   before = copy wagon
   match step {
@@ -156,6 +165,21 @@ test "every coat, and all that dawn tells of it, agrees with the diary" (
   expect marks_on_coats(wagon) == diary.marks
   for id in wagon.herd.ids() {
     diary.check_report(dawn.report(wagon, id), wagon.herd.goats, id)
+  }
+}
+
+test "before dawn, a look shows every patch, and nothing of where or how long I touched" (
+  crowd: Crowd,
+  steps: List<Step>,
+) {
+  set_time_limit(120s)
+  var wagon = Wagon(0, :left), diary = Diary {}
+  for _ in 0..crowd { take_step(edit wagon, edit diary, :board) }
+  for step in steps {
+    take_step(edit wagon, edit diary, step)
+    pass_minute(edit wagon, edit diary, wagon.wind, none)
+    if wagon.dust.is_morning() { return }
+    check_looks(wagon, diary)
   }
 }
 
