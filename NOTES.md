@@ -1,9 +1,6 @@
 # Notes
 
 ## Open questions
-- **May another goat's coat give mine away?** We say yes. Contact marks both goats, and the brief
-  lets me see theirs, so `look Bo` says where I touched Bo and for how long. Leaving out those words
-  would only slow the guess, since the place and brightness of Bo's patch tell me as much.
 - **Which gives way if sleepers leave no room for a lone player and a kid?** The kid's company does,
   since a sleeper is never moved. A kid can't come to a player who has goats on every side, so they
   have to type `tuck`. That befalls the third of eight to board, if nobody moves. `tuck` is refused
@@ -24,7 +21,9 @@
 1. Every clean patch on my coat is where the goat that it names really touched me, and dust settles
    on every part of me that nobody is covering.
 2. A patch's brightness comes only from how long the contact lasted. Longer is never dimmer.
-3. I can see everyone else's coat, but never my own until morning, when I'm told it.
+3. I can see every patch on every other coat, at its true brightness, but never my own coat until
+   morning, when I'm told it. Until then, no coat that I'm shown names a part of me, or how long I
+   touched anyone.
 4. If I disconnect, my goat sleeps where it is and goes on sheltering the others.
 5. No goat is ever harmed: nobody is shoved, stood on or put off the wagon.
 6. If I'm the only one awake, there's a stray kid for company.
@@ -34,6 +33,9 @@
   a touch that's over sooner may leave no mark.
 - A patch is faint under 45 minutes, pale under 150, cream under 300, and white from then on.
   Friends who cover the same part add up, and all are named.
+- In `look NAME`, for a kid too, a patch that I alone made is "thanks to you". One that I share is
+  told from the others' contacts alone, and ends "Some of it is thanks to you." My share still counts
+  toward its brightness. The news of a lean does say where a chin lands.
 - Dawn and `look` tell a time to the minute under 50, and then to the nearest hour. Over five hours
   is "most of the night", from nine and a half it's "nearly all night", and ten is "all night".
 - A chin lands on the shoulder from the side, the neck from in front, and the hips from behind.

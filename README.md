@@ -32,6 +32,12 @@ Nothing is saved to disk.
 
 Plain English works too, as in `lean on Bo`, `tuck in the kid` or `take a turn on the windward side`.
 
+## Limits
+
+- You can still guess at your coat from a friend's. Contact marks both goats, so a pale patch on Bo's
+  right flank that's "thanks to you" hints at one on your left.
+- You can board a second goat, and look at your first.
+
 ## What's proved
 
 - **Patches come from real contact.** A part is covered only by a neighbour, where one of the two is
@@ -51,9 +57,9 @@ Plain English works too, as in `lean on Bo`, `tuck in the kid` or `take a turn o
   other reply, refusal or news does. It looks only as the player's own goat, and tells only that
   player. What the views show is the same whatever is on your own coat. That they do show the
   others' coats, and that a connection has the right goat, is only tested.
-  - This doesn't stop you working your coat out. Contact marks both goats, so `look Bo` may say
-    "where your left flank pressed for about an hour", which tells you of a patch on that flank.
-  - Nor does it stop you boarding a second goat, and looking at your first.
+- **A friend's patch doesn't say where or how long you touched.** Given its place, its brightness
+  and the other goats' contacts, it's worded the same whichever part of you lay there, and for however
+  long. That `look Bo` is made of those words, and shows every patch, is only tested.
 - **Dawn's picture and description are made from your own coat.** What they then say, and that
   they're sent to you, is only tested.
 - **Sleepers stay, and go on sheltering.** Falling asleep moves nobody, ends no lean or tuck, and
@@ -84,7 +90,8 @@ end the server.
 
 - All that dawn tells: each patch's place, brightness, friends and lengths of time, the reflection,
   who kept the wind off whom, and the others' coats. Whole nights are played at random, in one wagon
-  and by typed lines on the train, and compared with a plain diary.
+  and by typed lines on the train, and compared with a plain diary. So is each player's look at each
+  other goat, in one wagon.
 - The rest of the wording, the wind's shifts, warmth, the choice of spots, and that the sights hold
   up a lone player's kid for no more than 40 minutes.
 - The rest of the server: that a typed line becomes the right action, that a dropped line puts the

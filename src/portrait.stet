@@ -51,24 +51,15 @@ fn details(coat: Coat, owner: GoatId, voice: Voice) -> List<Text> {
   lines
 }
 
+// Contact marks both goats, so the listener's own would give their coat away. It's only thanked.
 fn patch_text(patch: Patch, voice: Voice) -> Text {
-  told = patch.covers.first_items(covers_told)
-  causes = told.map(((cover, minutes)) => {
-    "{cover_text(patch.part, cover, voice)} {night.how_long(minutes)}"
-  })
+  place = "a {patch.brightness.name} patch on the {patch.part.label}"
+  theirs = patch.covers.filter(each => each.0.friend != voice.listener)
+  if theirs.is_empty() { return "{place}, thanks to you." }
 
-  var others = List<GoatId>()
-  for (cover, _) in patch.covers[told.size..] {
-    if told.all(each => each.0.friend != cover.friend) { others.push_unique(cover.friend) }
-  }
-
-  link = if patch.part == :chin { "where it rested" } else { "where" }
-  text = "a {patch.brightness.name} patch on the {patch.part.label}, {link} {join_and(causes)}."
-  if others.is_empty() {
-    text
-  } else {
-    "{text} There's a little of {voice.names(others)} in it too."
-  }
+  text = "{place}, {causes_text(patch.part, theirs, voice)}"
+  is_shared = patch.covers.any(each => each.0.friend == voice.listener)
+  if is_shared { "{text} Some of it is thanks to you." } else { text }
 }
 
 // A patch is told just the same, whichever of the listener's parts lay there, and for however long.
@@ -80,6 +71,25 @@ pub proof fn own_contact_never_shows(a: Patch, b: Patch, voice: Voice) {
     == b.covers.any(each => each.0.friend == voice.listener)
 
   claim patch_text(a, voice) == patch_text(b, voice)
+}
+
+fn causes_text(part: Part, covers: [(Cover, Int)], voice: Voice) -> Text {
+  told = covers.first_items(covers_told)
+  causes =
+    told.map(((cover, minutes)) => { "{cover_text(part, cover, voice)} {night.how_long(minutes)}" })
+
+  var others = List<GoatId>()
+  for (cover, _) in covers[told.size..] {
+    if told.all(each => each.0.friend != cover.friend) { others.push_unique(cover.friend) }
+  }
+
+  link = if part == :chin { "where it rested" } else { "where" }
+  text = "{link} {join_and(causes)}."
+  if others.is_empty() {
+    text
+  } else {
+    "{text} There's a little of {voice.names(others)} in it too."
+  }
 }
 
 fn cover_text(part: Part, cover: Cover, voice: Voice) -> Text {

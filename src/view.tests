@@ -38,7 +38,7 @@ test "a closer look says who made a patch" {
     .replace("\n", " ")
     .starts_with(
       "Bartholomew's coat is dusty pink all over, except for a pale patch on the right shoulder, "
-        + "where your chin rested for about an hour."
+        + "thanks to you."
     )
   expect coat(after_an_hour(), ada, ada).ends_with("your own coat will have to wait for morning.")
 }
