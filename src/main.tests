@@ -254,8 +254,65 @@ test "a lone player who does nothing is still leaned on by a kid" {
   with_server(() => {
     expect board("Ada").contains("A stray kid called Fig")
     wait(10m)
-    expect receive("Ada")
-      .contains("white patch on the neck, where Fig's chin rested nearly all night.")
+    night = receive("Ada")
+    expect night.contains("white patch on the neck, where Fig's chin rested nearly all night.")
+    expect not night.contains("get through")
+  })
+}
+
+const full_wagon = ["Ada", "Bo", "Cy", "Di", "Ed", "Flo", "Gus", "Hal"]
+const advice = " can't get through to you. Type tuck, and you'll find room together."
+
+// Cy boards third, which leaves a player on each side.
+fn fill_wagon(staying_awake: [Str]) {
+  for name in full_wagon { _ = board(name) }
+  for name in full_wagon.filter(name => not staying_awake.has(name)) { close(name) }
+}
+
+// Looks around, and returns the name on each spot of the floor.
+fn floor_seen_by(name: Str) -> List<Text> {
+  rows = send(name, "look").split('|').list()
+  [1, 3, 5, 7, 9].flat_map(n => rows[n].words().map(cell => "{cell}"))
+}
+
+test "a lone player whom no kid can reach is told to tuck, once, and isn't moved" {
+  with_server(() => {
+    fill_wagon(["Cy"])
+    spot = floor_seen_by("Cy").find("(you)")
+    wait(10s)
+    expect not receive("Cy").contains(advice)
+    wait(10s)
+    expect receive("Cy").count(advice) == 1
+    expect floor_seen_by("Cy").find("(you)") == spot
+
+    wait(10m)
+    rest_of_night = receive("Cy")
+    expect rest_of_night.contains("Your coat is") and not rest_of_night.contains(advice)
+  })
+}
+
+test "a player who is told to tuck gets the kid that was named, and no sleeper moves" {
+  with_server(() => {
+    fill_wagon(["Cy"])
+    wait(20s)
+    (before_advice, after_advice) = receive("Cy").cut_text(advice)
+    expect after_advice is not none
+    kid = before_advice.words().last() else panic("no kid was named")
+
+    before = floor_seen_by("Cy")
+    expect send("Cy", "tuck").starts_with("You tuck {kid} in")
+    after = floor_seen_by("Cy")
+    for sleeper in full_wagon.filter(name => name != "Cy") {
+      expect before.has(sleeper) and after.find(sleeper) == before.find(sleeper)
+    }
+  })
+}
+
+test "nobody is told to tuck while another player is awake" {
+  with_server(() => {
+    fill_wagon(["Ada", "Cy"])
+    wait(10m)
+    expect not (receive("Ada") + receive("Cy")).contains("get through")
   })
 }
 
