@@ -1,12 +1,6 @@
 # Notes
 
 ## Open questions
-- **Which gives way if sleepers leave no room for a lone player and a kid?** The kid's company does,
-  since a sleeper is never moved. A kid can't come to a player who has goats on every side, so they
-  have to type `tuck`. That befalls the third of eight to board, if nobody moves. `tuck` is refused
-  too if the other goats, ten or more, leave no two spots side by side, which takes sleepers who
-  stood just so. We could instead move the player unasked in the first case. A floor of 30 spots,
-  where there are now 20, would rule out the second.
 - **Which names may a goat have?** We say letters alone. That refuses a name with a separate vowel
   sign or tone mark, such as राम or น้ำ, and allows lookalikes, such as Ada with a Cyrillic А. We
   could instead allow marks, and keep each name to one alphabet.
@@ -25,7 +19,8 @@
    morning, when I'm told it. Until then, no coat that I'm shown names a part of me, or how long I
    touched anyone.
 4. If I disconnect, my goat sleeps where it is and goes on sheltering the others.
-5. No goat is ever harmed: nobody is shoved, stood on or put off the wagon.
+5. No goat is ever harmed: nobody is shoved, stood on or put off the wagon. Only my own command
+   moves me, and nobody moves a sleeper.
 6. If I'm the only one awake, there's a stray kid for company.
 
 ## Other rules
@@ -50,6 +45,13 @@
   Three sights a night make kids wriggle out, unless they're with a sleeper.
 - If a lone player tucks in a kid that has no room beside it and can't come to them, both move to
   the nearest two spots that are side by side. With others awake, that tuck is refused.
+- If kids look for company and none can get to a lone player, that player is told to type `tuck`,
+  with the name of the kid that it would take, unless it would be refused. It's said again only
+  after a kid has leaned on them or been tucked in, another player in the wagon has been awake, or
+  they've slept and woken, however briefly. Taking over a goat that's awake with `wake TAG` isn't a
+  sleep.
+- The floor has 20 spots, so ten or more other goats who stand just so can leave a lone player no
+  room to tuck. The sleepers still aren't moved.
 - A wagon takes 8 players, asleep or awake, and then the next one fills. Wagons share the clock, the
   wind and the sights, but can't see each other.
 - The train takes 1,600 players a night, and 200 from one address.

@@ -36,6 +36,8 @@ Plain English works too, as in `lean on Bo`, `tuck in the kid` or `take a turn o
 
 - You can still guess at your coat from a friend's. Contact marks both goats, so a pale patch on Bo's
   right flank that's "thanks to you" hints at one on your left.
+- The floor has 20 spots, so sleepers who stand just so can leave a lone player no room to tuck in a
+  kid.
 - You can board a second goat, and look at your first.
 
 ## What's proved
@@ -74,7 +76,11 @@ Plain English works too, as in `lean on Bo`, `tuck in the kid` or `take a turn o
     provided that a spot beside you is free. None can come if other goats are on all your sides.
   - Even then, if you have no kid tucked in, one is found and you can tuck it in, provided that the
     other goats leave two spots side by side. They always do in a wagon of up to 11 goats. In a
-    fuller one they may not, and NOTES.md asks about that.
+    fuller one they may not.
+  - If such a minute ends with no kid with you, and there are two such spots, the wagon's news tells
+    you to tuck, and names the kid that `tuck` would take. That `tuck` wouldn't be refused. The news
+    never has that at any other time, and doesn't repeat it while you stay alone, awake and without
+    a kid. Its wording, and that it's sent to you, is only tested.
 
 In a wagon, boarding, falling asleep, waking and the passing of a minute are proved not to panic.
 The other proofs are about calls that return.

@@ -27,6 +27,15 @@ pub spec fn has_room_for_two(herd: Herd, id: GoatId, kid: GoatId) -> Bool {
   }
 }
 
+pub fn can_meet(herd: Herd, id: GoatId, kid: GoatId) -> Bool {
+  require id < herd.goats.size, kid < herd.goats.size
+  claim never panics
+  claim result == has_room_for_two(herd, id, kid)
+
+  open = free_spots(herd) + [herd.goats[id].spot, herd.goats[kid].spot]
+  open.any(a => open.any(b => a.is_beside(b)))
+}
+
 // The floor splits into ten pairs of spots, so it takes ten other goats to spoil them all. A wagon
 // only has that many once sleepers' kids have been replaced.
 pub proof fn eleven_leave_room_for_two(herd: Herd, id: GoatId, kid: GoatId) {

@@ -65,6 +65,11 @@ fn event_text(wagon: Wagon, event: Event, voice: Voice) -> Text {
     :acted(id, action) => action_text(wagon, id, action, voice)
     :passed(sight) => sight.text
     :wriggled_out(kid) => "{voice.name(kid)} wriggles out to look, and will need tucking in again."
+    // Nobody else is awake to hear this.
+    :cant_get_through(kid, id) => {
+      "{voice.name(kid)} can't get through to {voice.name(id)}. "
+        + "Type tuck, and you'll find room together."
+    }
     :wind_shifted => "The wind swings round, and comes {wind_source(wagon.wind)}."
   }
 }

@@ -31,6 +31,22 @@ pub spec fn has_kid_close(herd: Herd, id: GoatId) -> Bool {
     or any kid in herd.goats { kid.role == :kid and kid.leaning_on == id }
 }
 
+// The goat is the only one awake, and no kid is with it.
+pub spec fn is_left_out(herd: Herd, id: GoatId) -> Bool {
+  herd.is_alone(id) and not has_kid_close(herd, id)
+}
+
+pub fn left_out(herd: Herd) -> GoatId? {
+  claim never panics
+  claim every id: GoatId { (result == id) == is_left_out(herd, id) }
+
+  id = try herd.goats.find_where(goat => goat.role == :awake)
+  if herd.ids().any(other => other != id and herd.goats[other].role == :awake) { return none }
+  has_kid = herd.goats[id].tucking is not none
+    or herd.goats.any(goat => goat.role == :kid and goat.leaning_on == id)
+  if has_kid { none } else { id }
+}
+
 // So only other goats, on every side of a lone player, can keep a kid from coming over.
 pub proof fn room_is_all_it_takes(herd: Herd, id: GoatId) {
   require has_company(herd), herd.is_alone(id), spots.has_room_beside(herd, id)

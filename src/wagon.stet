@@ -23,6 +23,7 @@ pub type Event =
   | wind_shifted
   | passed(Sight)
   | wriggled_out(GoatId)
+  | cant_get_through(kid: GoatId, player: GoatId)
 
 pub type Refusal =
   | no_such_goat
@@ -40,13 +41,27 @@ pub type Refusal =
   | no_shelter
   | already_sheltered
 
-pub type Wagon { pub readonly herd: Herd, pub readonly dust: Dust, pub readonly wind: Side }
+pub type Wagon {
+  pub readonly herd: Herd,
+  pub readonly dust: Dust,
+  pub readonly wind: Side,
+  // A lone player who has been told, and has been left out ever since.
+  told_to_tuck: GoatId? = none,
+}
   claim strays.has_company(@herd)
   claim strays.is_within_limits(@herd)
   // Only time changes a coat.
   claim every method except [pass_minute] { identical(@dust, (old self).dust) }
   // Only a command moves a player, or has one take hold of anybody.
   claim every method except [act] { leaves_players_be((old self).herd, @herd) }
+  // Advice to tuck is remembered for just as long as its player is left out.
+  claim if @told_to_tuck is some(id) { strays.is_left_out(@herd, id) }
+  claim every method {
+    if (old self).told_to_tuck is some(id) and strays.is_left_out(@herd, id) { @told_to_tuck == id }
+  }
+  claim every method except [pass_minute] {
+    @told_to_tuck is none or @told_to_tuck == (old self).told_to_tuck
+  }
 
 spec fn leaves_players_be(before: Herd, after: Herd) -> Bool {
   before.goats.size <= after.goats.size and every id, goat in before.goats {
@@ -78,6 +93,13 @@ spec fn stays_put(before: Herd, after: Herd, id: GoatId) -> Bool {
   id < before.goats.size and id < after.goats.size and after.goats[id].spot == before.goats[id].spot
 }
 
+fn if_left_out(herd: Herd, id: GoatId?) -> GoatId? {
+  claim never panics
+  claim result == if id is some(player) and strays.is_left_out(herd, player) { id } else { none }
+
+  if strays.left_out(herd) == id { id } else { none }
+}
+
 pub fn Wagon.new(minute: Minute, wind: Side) -> Wagon {
   Wagon { herd: Herd(), dust: Dust(minute), wind }
 }
@@ -102,6 +124,8 @@ pub fn Wagon.nearest_friend(self, me: GoatId) -> GoatId {
 
 // Returns the nearest kid that isn't tucked in, or if they all are, the nearest.
 pub fn Wagon.nearest_kid(self, me: GoatId) -> GoatId {
+  require me < @herd.goats.size, @herd.goats[me].role == :awake
+  claim never panics
   claim if @herd.is_alone(me) and @herd.goats[me].tucking is none { @herd.is_loose_kid(result) }
 
   @herd.kids().min_by(id => (@herd.keeper_of(id) is not none, @herd.steps_between(me, id)))
@@ -117,6 +141,7 @@ pub fn Wagon.board(edit self, name: Str) -> GoatId {
 
   id = @herd.add(name, :awake, spots.for_newcomer(@herd))
   strays.arrive_if_needed(edit @herd)
+  @told_to_tuck = if_left_out(@herd, @told_to_tuck)
   id
 }
 
@@ -140,6 +165,7 @@ pub fn Wagon.fall_asleep(edit self, id: GoatId) {
 
   @herd.set_asleep(id, true)
   strays.arrive_if_needed(edit @herd)
+  @told_to_tuck = if_left_out(@herd, @told_to_tuck)
 }
 
 pub fn Wagon.wake(edit self, id: GoatId) {
@@ -153,6 +179,7 @@ pub fn Wagon.wake(edit self, id: GoatId) {
 
   @herd.set_asleep(id, false)
   strays.arrive_if_needed(edit @herd)
+  @told_to_tuck = if_left_out(@herd, @told_to_tuck)
 }
 
 pub fn Wagon.act(edit self, id: GoatId, action: Action) fails Refusal {
@@ -199,6 +226,8 @@ pub fn Wagon.act(edit self, id: GoatId, action: Action) fails Refusal {
     :shelter => shelter(edit @herd, id, @wind)
     :bleat => {}
   }
+
+  @told_to_tuck = if_left_out(@herd, @told_to_tuck)
 }
 
 spec fn has_done(before: Herd, after: Herd, id: GoatId, action: Action, wind: Side) -> Bool {
@@ -225,8 +254,14 @@ spec fn is_owed_tuck(herd: Herd, id: GoatId, kid: GoatId) -> Bool {
   herd.is_alone(id) and herd.is_loose_kid(kid) and spots.has_room_for_two(herd, id, kid)
 }
 
+spec fn moves_no_other(before: Herd, after: Herd, id: GoatId) -> Bool {
+  after.roles() == before.roles()
+    and every other in 0..before.goats.size { other == id or stays_put(before, after, other) }
+}
+
 fn shuffle(edit herd: Herd, id: GoatId, side: Side) fails Refusal {
   require herd.goats[id].role == :awake
+  claim moves_no_other(old herd, herd, id)
 
   to = herd.goats[id].spot.next(side) else fail :wall
   if herd.goat_at(to) is some(other) { fail :in_the_way(other) }
@@ -235,6 +270,7 @@ fn shuffle(edit herd: Herd, id: GoatId, side: Side) fails Refusal {
 
 fn lean(edit herd: Herd, id: GoatId, friend: GoatId, wind: Side) fails Refusal {
   require herd.goats[id].role == :awake
+  claim moves_no_other(old herd, herd, id)
 
   if friend == id { fail :yourself }
   if herd.goats[id].leaning_on == friend { fail :already_leaning(friend) }
@@ -250,6 +286,11 @@ fn tuck(edit herd: Herd, id: GoatId, kid: GoatId, wind: Side) fails Refusal {
   require herd.goats[id].role == :awake
 
   claim if is_owed_tuck(old herd, id, kid) { succeeds and herd.goats[id].tucking == kid }
+  claim herd.roles() == (old herd).roles()
+  claim every other, goat in (old herd).goats {
+    other == id or stays_put(old herd, herd, other) or (goat.role == :kid and other == kid)
+  }
+
   claim every other in 0..herd.goats.size {
     other == id or starts_no_hold((old herd).goats[other], herd.goats[other])
   }
@@ -293,6 +334,7 @@ fn go_to_kid(edit herd: Herd, id: GoatId, kid: GoatId, wind: Side) fails Refusal
 
 fn stand(edit herd: Herd, id: GoatId) fails Refusal {
   require herd.goats[id].role == :awake
+  claim moves_no_other(old herd, herd, id)
 
   if herd.goats[id].leaning_on is none and herd.goats[id].tucking is none { fail :already_standing }
   herd.stand(id)
@@ -301,6 +343,7 @@ fn stand(edit herd: Herd, id: GoatId) fails Refusal {
 
 fn take_wind(edit herd: Herd, id: GoatId, wind: Side) fails Refusal {
   require herd.goats[id].role == :awake
+  claim moves_no_other(old herd, herd, id)
   claim if succeeds { weather.is_exposed(herd, herd.goats[id].spot, wind) }
 
   to = spots.to_windward(herd, id, wind) else fail :no_room_to_windward
@@ -310,6 +353,7 @@ fn take_wind(edit herd: Herd, id: GoatId, wind: Side) fails Refusal {
 
 fn shelter(edit herd: Herd, id: GoatId, wind: Side) fails Refusal {
   require herd.goats[id].role == :awake
+  claim moves_no_other(old herd, herd, id)
   claim if succeeds { not weather.is_exposed(herd, herd.goats[id].spot, wind) }
 
   if not weather.is_in_wind(herd, id, wind) { fail :already_sheltered }
@@ -332,8 +376,25 @@ pub fn Wagon.pass_minute(edit self, wind: Side, sight: Sight? = none) -> List<Ev
   claim players_keep_leans((old self).herd, @herd)
 
   // Every 20 minutes, unless a sight is passing, a kid that can come over to a lone player does.
-  claim if @dust.minute % 20 == 0 and @dust.minute < night.length and sight is none {
-    reaches_lone_player((old self).herd, @herd)
+  claim if do_kids_seek_company(@dust.minute, sight) { reaches_lone_player((old self).herd, @herd) }
+
+  // If none has, the player is told of the kid that `tuck` would get, unless they've been told.
+  claim every id: GoatId {
+    every kid: GoatId {
+      result.has(:cant_get_through(kid, id))
+        == (do_kids_seek_company(@dust.minute, sight)
+          and (old self).told_to_tuck != id
+          and strays.is_left_out(@herd, id)
+          and kid == @nearest_kid(id)
+          and is_owed_tuck(@herd, id, kid))
+    }
+  }
+
+  // A player counts as told if and only if they really have been.
+  claim every id: GoatId {
+    if (old self).told_to_tuck != id {
+      (@told_to_tuck == id) == any kid: GoatId { result.has(:cant_get_through(kid, id)) }
+    }
   }
 
   @dust.pass_minute(@herd, @wind)
@@ -348,9 +409,38 @@ pub fn Wagon.pass_minute(edit self, wind: Side, sight: Sight? = none) -> List<Ev
     if seen.is_exciting { events.append(let_kids_look(edit @herd)) }
   } else if @dust.minute % kid_patience == 0 {
     events.append(let_kids_wander(edit @herd, wind))
+    @told_to_tuck = if_left_out(@herd, @told_to_tuck)
+    if @tuck_to_suggest() is some((id, kid)) {
+      events.push(:cant_get_through(kid, id))
+      @told_to_tuck = id
+    }
   }
 
   events
+}
+
+// Returns a player who is left out and hasn't been told so, and the kid that their `tuck` would
+// get.
+fn Wagon.tuck_to_suggest(self) -> (GoatId, GoatId)? {
+  claim never panics
+  claim every id: GoatId {
+    every kid: GoatId {
+      (result == (id, kid))
+        == (@told_to_tuck != id
+          and strays.is_left_out(@herd, id)
+          and kid == @nearest_kid(id)
+          and is_owed_tuck(@herd, id, kid))
+    }
+  }
+
+  id = try strays.left_out(@herd)
+  if @told_to_tuck == id { return none }
+  kid = @nearest_kid(id)
+  if spots.can_meet(@herd, id, kid) { (id, kid) } else { none }
+}
+
+spec fn do_kids_seek_company(minute: Minute, sight: Sight?) -> Bool {
+  minute % 20 == 0 and minute < night.length and sight is none
 }
 
 spec fn players_keep_leans(before: Herd, after: Herd) -> Bool {
@@ -369,6 +459,8 @@ spec fn reaches_lone_player(before: Herd, after: Herd) -> Bool {
 
 // A kid that's with a sleeper sleeps through it.
 fn let_kids_look(edit herd: Herd) -> List<Event> {
+  claim every event in result { event is :wriggled_out(_) }
+
   var events = List<Event>()
   for id in herd.ids() {
     if herd.goats[id].role == :awake and herd.goats[id].tucking is some(kid) {
@@ -386,6 +478,7 @@ fn let_kids_wander(edit herd: Herd, wind: Side) -> List<Event> {
   claim reaches_lone_player(old herd, herd)
   claim leaves_players_be(old herd, herd)
   claim players_keep_leans(old herd, herd)
+  claim every event in result { event is :acted(_, _) }
   claim never panics
 
   var events = List<Event>()

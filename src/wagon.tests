@@ -127,11 +127,10 @@ test "whoever is left awake in a full wagon can tuck in a kid" {
   expect wagon.act(loner, :tuck(wagon.nearest_kid(loner))) succeeds
 }
 
-// NOTES.md asks whether this will do.
-test "sleepers who leave no room for two aren't disturbed, and their kids can be leaned on" {
+// Ada is alone in a corner. Fig is goat 8, and seven sleepers each have a kid tucked in.
+fn no_room_for_two() -> Wagon {
   sleepers: List<Place> = [(2, 0), (1, 1), (3, 1), (1, 2), (0, 3), (3, 3), (1, 4)]
   their_kids: List<Place> = [(1, 0), (0, 1), (3, 2), (2, 2), (1, 3), (3, 4), (2, 4)]
-  fig = 8
   var herd = wagon_with(:left, [(0, 0)] + sleepers, kid: (3, 0)).herd
   for n, place in their_kids {
     kid = herd.add("kid {n}", :kid, free_spot(herd, place))
@@ -139,9 +138,24 @@ test "sleepers who leave no room for two aren't disturbed, and their kids can be
     herd.set_asleep(n + 1, true)
   }
 
-  var wagon = Wagon { herd, dust: Dust(0), wind: :left }
+  Wagon { herd, dust: Dust(0), wind: :left }
+}
+
+test "sleepers who leave no room for two aren't disturbed, and their kids can be leaned on" {
+  fig = 8
+  var wagon = no_room_for_two()
   expect wagon.act(ada, :tuck(fig)) fails :no_room_beside(8)
   expect wagon.act(ada, :lean(fig + 1)) succeeds
+}
+
+test "a lone player isn't told to tuck if that would be refused" {
+  var wagon = no_room_for_two()
+  for _ in 0..2 * kid_patience {
+    expect not wagon.pass_minute(:left).any(event => event is :cant_get_through(_, _))
+  }
+
+  expect strays.left_out(wagon.herd) == ada
+  expect wagon.act(ada, :tuck(wagon.nearest_kid(ada))) fails :no_room_beside(8)
 }
 
 test "a player who isn't alone has to wait for room beside a kid" {
