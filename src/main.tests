@@ -86,12 +86,56 @@ test "the whole wagon sees a lean, and only the player sees a mistake" {
   })
 }
 
+test "a player can lean on a neighbour, and let go" {
+  with_server(() => {
+    _ = board("Ada")
+    _ = board("Bo")
+    _ = receive("Ada")
+    expect send("Ada", "lean on a neighbour").starts_with("You rest your chin on Bo's ")
+    expect send("Ada", "lean on my neighbor") == "You are already leaning on Bo."
+    expect send("Ada", "let go").starts_with("You stand up straight. You come apart from Bo.")
+  })
+}
+
+test "a shuffle with no direction asks for one, and the wagon hears nothing" {
+  with_server(() => {
+    _ = board("Ada")
+    _ = board("Bo")
+    _ = receive("Ada")
+    floor = floor_seen_by("Ada")
+    for line in ["shuffle", "shuffle about"] {
+      expect send("Ada", line) == "Which way? Type left, right, forward or back."
+    }
+
+    expect receive("Bo") == "" and floor_seen_by("Ada") == floor
+  })
+}
+
+test "a player can get out of the wind, but not take a turn out of it" {
+  with_server(() => {
+    _ = board("Ada")
+    _ = board("Bo")
+    _ = send("Ada", "windward")
+    expect send("Ada", "take a turn out of the wind").starts_with("You chew on that.")
+    expect send("Ada", "get out of the wind").starts_with("You duck out of the wind.")
+    expect send("Ada", "get out of the wind") == "You are already out of the wind."
+  })
+}
+
+test "no goat can be called Neighbour or Shuffle" {
+  with_server(() => {
+    for name in ["Neighbour", "Neighbor", "Shuffle"] {
+      expect board(name).starts_with("That word already means something on this train.")
+    }
+  })
+}
+
 test "a player can look at any coat but their own" {
   with_server(() => {
     _ = board("Ada")
     expect board("Bo").contains("- Ada is ")
     expect send("Bo", "look at Ada").starts_with("Ada's coat is ")
-    for line in ["look me", "look at Bo", "coat", "look at my coat"] {
+    for line in ["look me", "look at Bo", "coat", "look at my coat", "look at Bo's coat"] {
       expect send("Bo", line).ends_with("your own coat will have to wait for morning.")
     }
   })
@@ -106,6 +150,7 @@ test "a kid's coat doesn't give its keeper's away" {
     seen = send("Ada", "look Fig")
     expect seen.contains("a pale patch on the back, thanks to you.")
     expect ["belly", "hour", "minute"].all(giveaway => not seen.contains(giveaway))
+    for line in ["look at Fig's coat", "look at Fig’s coat"] { expect send("Ada", line) == seen }
   })
 }
 
