@@ -71,6 +71,51 @@ test "no command that the server mentions is taken for a name" {
   })
 }
 
+const readme: [u8] = embed "../README.md"
+
+const in_the_brief: List<Text> = [
+  "shuffle about",
+  "lean on a neighbour",
+  "tuck in a shivering kid",
+  "take a turn on the windward side",
+]
+
+fn between(text: Str, start: Str, end: Str) -> Str {
+  (text.cut_text(start).1 else panic("README.md no longer has {start}")).cut_text(end).0
+}
+
+// What README.md's second sentence invites a player to do, and all that it tells them to type.
+fn phrases_in_readme() -> List<Text> {
+  text = readme.utf8_lossy().words().list().join(" ")
+  var phrases = between(text, "by night. ", ".").split(',').map(phrase => "{phrase}")
+  for n, piece in between(text, "| Type | To |", "##").split('`').list() {
+    if n % 2 == 1 { phrases.push(piece) }
+  }
+
+  phrases
+}
+
+test "whatever the brief or README.md invites a player to type is understood" {
+  phrases = in_the_brief + phrases_in_readme()
+  expect phrases.has("Lean on a neighbour") and phrases.has("tuck in the kid")
+  with_server(() => {
+    wake_ada = board_for_tag("Ada")
+    _ = board("Bo")
+    var misunderstood = List<Text>()
+    for n, phrase in phrases {
+      expect send("client-{n}", wake_ada).contains("You wake up")
+      reply = send("client-{n}", phrase)
+      if reply == "" or reply.contains("You chew on that") or reply.contains("no such goat") {
+        misunderstood.push(phrase)
+      }
+
+      wait(1s)
+    }
+
+    expect misunderstood == []
+  })
+}
+
 test "the whole wagon sees a lean, and only the player sees a mistake" {
   with_server(() => {
     _ = board("Ada")

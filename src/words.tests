@@ -62,7 +62,10 @@ test "of all characters, none can be added to a name without showing" {
   expect hidden.size == 0
 }
 
-test "any name that's accepted can be leaned on" (typed: Text) {
+test "any name that's accepted can be leaned on, and looked at" (typed: Text) {
   name = parse_name(typed) catch _ { return }
   expect parse_command("lean on {name}") == :lean(unicode.name_key(name))
+  for line in ["look {name}", "look at {name}'s coat", "look at {name}’s coat"] {
+    expect parse_command(line) == :look(unicode.name_key(name))
+  }
 }
