@@ -36,6 +36,10 @@
 - A chin lands on the shoulder from the side, the neck from in front, and the hips from behind.
   Goats that lean on each other also touch flank to flank, or chest to rump. A tuck covers the
   goat's belly and the kid's back.
+- `lean on a neighbour`, or `my neighbour`, in either spelling, is plain `lean`, which picks the
+  nearest player, or else a kid. `let go` is `stand`, and `get out of the wind` is `shelter`.
+  `look at Bo's coat` is `look Bo`, with a straight or a curly apostrophe.
+- `shuffle` and `shuffle about` move nobody, and ask which way.
 - A goat leans on one friend and tucks in one kid at most. Moving out of reach ends either.
 - The wind shifts every 40 to 80 minutes. The first goat that it reaches in a row or column takes it
   for all behind, and gets three times the dust on that side.
@@ -56,7 +60,7 @@
   wind and the sights, but can't see each other.
 - The train takes 1,600 players a night, and 200 from one address.
 - A name is up to 12 visible letters, and is unique on the train for the night, whatever its case.
-  Commands and the kids' names can't be used.
+  Commands, the kids' names, and words such as Herder, Neighbour and Neighbor can't be used.
 - Each night has a new tag, which fetches that night's coat until the next train arrives. A wrong
   tag ends the connection. A right one ends any other connection to that goat in mid-ride.
 - There's no chat, so nobody can tell you about your coat.

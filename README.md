@@ -30,7 +30,8 @@ Nothing is saved to disk.
 | `wake TAG` | in place of a name, come back to the goat with this ear tag, even after dawn |
 | `again` | after dawn, ride another night |
 
-Plain English works too, as in `lean on Bo`, `tuck in the kid` or `take a turn on the windward side`.
+Plain English works too, as in `lean on Bo`, `look at Bo's coat`, `tuck in the kid`, `let go`,
+`get out of the wind` or `take a turn on the windward side`.
 
 ## Limits
 

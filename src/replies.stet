@@ -133,7 +133,8 @@ fn Train.obey(edit self, edit tx: Tx, rider: RiderId, seat: Seat, command: Comma
     :wake(_) => @say(edit tx, rider, "You are wide awake, and the others may sleep if they like.")
     :look(none) => @show(edit tx, rider, none)
     :look(some(name)) => @show(edit tx, rider, wagon.named(me, name))
-    :shuffle(side) => @act(edit tx, seat, :shuffle(side))
+    :shuffle(none) => @say(edit tx, rider, "Which way? Type left, right, forward or back.")
+    :shuffle(some(side)) => @act(edit tx, seat, :shuffle(side))
     :lean(none) => @act(edit tx, seat, :lean(wagon.nearest_friend(me)))
     :lean(some(name)) => @act(edit tx, seat, :lean(wagon.named(me, name)))
     :tuck(none) => @act(edit tx, seat, :tuck(wagon.nearest_kid(me)))

@@ -11,7 +11,7 @@ pub type Command =
   | again
   | wake(tag: Text?)
   | look(name: Text?)
-  | shuffle(Side)
+  | shuffle(side: Side?)
   | lean(name: Text?)
   | tuck(name: Text?)
   | stand
@@ -42,9 +42,15 @@ table side_named(word: Str) -> Side? {
   else    => none
 }
 
+fn owner_named(whose: Str) -> Str? { whose.strip_suffix("'s") else whose.strip_suffix("’s") }
+
 pub fn parse_command(line: Str) -> Command? {
   key = unicode.name_key(line)
-  match key.trim_chars(ascii_set(".!")).words().filter(word => not small_words.has(word)) {
+  typed = key.trim_chars(ascii_set(".!")).words().list()
+
+  // "Go" is a small word, and "let" without it is a name.
+  if typed is ["let", "go"] { return :stand }
+  match typed.filter(word => not small_words.has(word)) {
     ["help"] | ["?"] => :help
     ["quit"] | ["bye"] | ["sleep"] => :quit
     ["again"] | ["ride", "again"] => :again
@@ -53,15 +59,18 @@ pub fn parse_command(line: Str) -> Command? {
     ["look"] | ["look", "around"] | ["l"] => :look(none)
     ["coat"] | ["look", "my", "coat"] => :look("me")
     ["look" | "l", name] => :look(name)
-    ["lean"] => :lean(none)
+    ["look" | "l", whose, "coat"] => :look(try owner_named(whose))
+    ["lean"] | ["lean", "neighbour" | "neighbor"] => :lean(none)
+    ["lean", "my", "neighbour" | "neighbor"] => :lean(none)
     ["lean", name] => :lean(name)
     ["tuck"] | ["tuck", "shivering", "kid"] => :tuck(none)
     ["tuck", name] => :tuck(name)
     ["stand"] => :stand
     ["windward"] | ["windward", "side"] | ["take", "wind" | "windward", ..] => :take_wind
     ["take", "turn"] | ["take", "turn", "wind" | "windward", ..] => :take_wind
-    ["shelter"] | ["take", "shelter"] => :shelter
+    ["shelter"] | ["take", "shelter"] | ["get", "out", "of", "wind"] => :shelter
     ["bleat"] | ["baa"] | ["maa"] => :bleat
+    ["shuffle"] | ["shuffle", "about"] => :shuffle(none)
     ["shuffle" | "move" | "step", word] | [word] => :shuffle(try side_named(word))
     else => none
   }
@@ -70,7 +79,7 @@ pub fn parse_command(line: Str) -> Command? {
 const max_name_letters = 12
 
 // The story and the commands use these words, so they'd be confusing as names.
-const reserved_names = ["around", "herder", "kid", "me", "myself", "you"]
+const reserved_names = ["around", "herder", "kid", "me", "myself", "neighbor", "neighbour", "you"]
 
 pub type BadName = not_one_word | reserved | kids_name
 

@@ -7,7 +7,20 @@ test "commands can be terse or in plain English" {
   expect parse_command(each("tuck in Fig", "tuck fig in")) == :tuck("fig")
   expect parse_command(each("tuck", "tuck in a shivering kid")) == :tuck(none)
   expect parse_command("lean") == :lean(none)
-  expect parse_command(each("", "the", "butt bo", "shuffle", "lean bo cy")) is none
+  expect parse_command(each("", "the", "butt bo", "lean bo cy")) is none
+}
+
+test "the game's own phrases are commands" {
+  expect parse_command("Lean on {each("a", "my")} {each("neighbour", "neighbor")}.") == :lean(none)
+  expect parse_command(each("shuffle", "shuffle about")) == :shuffle(none)
+  expect parse_command(each("let go", "Let go!")) == :stand
+  expect parse_command("get out of the wind") == :shelter
+}
+
+test "a word that's only part of a phrase is no command, and can be a name" {
+  word = each("Let", "Get", "My", "About", "Out", "Of")
+  expect parse_command(word) is none and parse_name(word) == word
+  expect parse_command("lean on {word}") == :lean(word.lower_ascii())
 }
 
 test "a turn out of the wind isn't a turn in it" {
