@@ -46,6 +46,21 @@ test "a name that won't do is asked for again" {
   })
 }
 
+test "goats with vowel signs and tone marks in their names can be leaned on and looked at" {
+  with_server(() => {
+    names = ["राम", "சீதா", "น้ำ", "Ọ̀ṣun"]
+    for n, name in names { expect send("client-{n}", name).contains("You scramble up") }
+    expect send("second", "राम").contains("There's already a goat of that name aboard.")
+
+    for n, name in names {
+      friend = "client-{(n + 1) % names.size}"
+      _ = receive(friend)
+      expect send(friend, "lean on {name}").starts_with("You rest your chin on {name}'s ")
+      expect send(friend, "look {name}").starts_with("{name}'s coat is ")
+    }
+  })
+}
+
 test "no command that the server mentions is taken for a name" {
   with_server(() => {
     _ = receive("Ada")

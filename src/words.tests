@@ -82,3 +82,27 @@ test "any name that's accepted can be leaned on, and looked at" (typed: Text) {
     expect parse_command(line) == :look(unicode.name_key(name))
   }
 }
+
+test "a name's letters can carry vowel signs and tone marks" {
+  for name in ["राम", "சீதா", "น้ำ", "Ọ̀ṣun", "रा".repeat(12), "Q" + "\u{301}".repeat(4)] {
+    expect parse_name(name) == name
+  }
+
+  // The first accent joins the A, which leaves four.
+  expect parse_name("A" + "\u{301}".repeat(5)) == "Á" + "\u{301}".repeat(4)
+}
+
+test "a name can't have too many marks, begin with one, or have one that's invisible or encloses" {
+  expect parse_name(
+    each(
+      "रा".repeat(13),
+      "Q" + "\u{301}".repeat(5),
+      "\u{93e}",
+      "\u{345}da",  // This mark's capital is a letter.
+      "Ada\u{fe0f}",
+      "Ada\u{34f}",
+      "Ada\u{20dd}",
+      "\u{3164}",
+    )
+  ) fails :not_one_word
+}
