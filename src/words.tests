@@ -106,3 +106,42 @@ test "a name can't have too many marks, begin with one, or have one that's invis
     )
   ) fails :not_one_word
 }
+
+fn is_name(typed: Str) -> Bool {
+  _ = parse_name(typed) catch _ { return false }
+  true
+}
+
+test "of all marks, a letter can carry just those that show and don't enclose, and none comes first" {
+  var misjudged = List<Int>()
+  for code in 0..0x11_0000 {
+    c = Char.of(u32(code)) else continue
+    kind = unicode.category(c).label
+    if not kind.starts_with("M") { continue }
+    is_allowed = kind != "Me" and not unicode.is_default_ignorable(c)
+    if is_name("Q{c}") != is_allowed or is_name("{c}") or is_name("{c}q") { misjudged.push(code) }
+    if is_allowed {
+      expect parse_command("look at Q{c}'s coat") == :look(unicode.name_key("Q{c}"))
+    }
+  }
+
+  expect misjudged.size == 0
+}
+
+// None of these marks joins any of these letters, so a name of them is in composed form.
+const sample_letters = ["Q", "र", "น", "山", "𑀓"]
+const sample_marks = ["\u{301}", "\u{93e}", "\u{e49}", "\u{bc0}", "\u{11038}"]
+
+type Sample = Int where 0 <= it < 5
+type MarkCount = Int where 0 <= it <= 5
+
+data Syllable { letter: Sample, mark: Sample, mark_count: MarkCount }
+
+test "a name is up to twelve letters, with up to four marks on each" (syllables: List<Syllable>) {
+  typed = syllables.map(each => {
+    "{sample_letters[each.letter]}{sample_marks[each.mark].repeat(each.mark_count)}"
+  })
+
+  expect is_name(typed.join(""))
+    == (1 <= syllables.size <= 12 and syllables.all(each => each.mark_count <= 4))
+}
