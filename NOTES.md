@@ -1,9 +1,6 @@
 # Notes
 
 ## Open questions
-- **Which names may a goat have?** We say letters alone. That refuses a name with a separate vowel
-  sign or tone mark, such as राम or น้ำ, and allows lookalikes, such as Ada with a Cyrillic А. We
-  could instead allow marks, and keep each name to one alphabet.
 - **Is standing next to a goat contact?** We say no. It can keep the wind off, but only leaning and
   tucking touch, so every patch was somebody's choice.
 - **Is brightness measured against the whole night, or a goat's own time aboard?** The whole night,
@@ -61,6 +58,9 @@
 - The train takes 1,600 players a night, and 200 from one address.
 - A name is up to 12 visible letters, and is unique on the train for the night, whatever its case.
   Commands, the kids' names, and words such as Herder, Neighbour and Neighbor can't be used.
+- Each letter of a name can carry up to four combining marks, counted in composed form, and they
+  don't count toward the 12. A name can't begin with a mark, or have one that encloses or is
+  invisible, which we take to mean one that Unicode calls default ignorable.
 - Each night has a new tag, which fetches that night's coat until the next train arrives. A wrong
   tag ends the connection. A right one ends any other connection to that goat in mid-ride.
 - There's no chat, so nobody can tell you about your coat.

@@ -53,7 +53,7 @@ test "goats with vowel signs and tone marks in their names can be leaned on and 
     expect send("second", "राम").contains("There's already a goat of that name aboard.")
 
     for n, name in names {
-      friend = "client-{(n + 1) % names.size}"
+      friend = if n == 0 { "client-1" } else { "client-0" }
       _ = receive(friend)
       expect send(friend, "lean on {name}").starts_with("You rest your chin on {name}'s ")
       expect send(friend, "look {name}").starts_with("{name}'s coat is ")

@@ -77,6 +77,7 @@ pub fn parse_command(line: Str) -> Command? {
 }
 
 const max_name_letters = 12
+const max_marks_per_letter = 4
 
 // The story and the commands use these words, so they'd be confusing as names.
 const reserved_names = ["around", "herder", "kid", "me", "myself", "neighbor", "neighbour", "you"]
@@ -84,13 +85,11 @@ const reserved_names = ["around", "herder", "kid", "me", "myself", "neighbor", "
 pub type BadName = not_one_word | reserved | kids_name
 
 pub fn parse_name(line: Str) -> Text fails BadName {
-  name = prose.capitalized(unicode.nfc(unicode.trim(line)))
-  letters = name.char_list()
+  // This is checked before it's capitalized, which would turn one mark into a letter.
+  composed = unicode.nfc(unicode.trim(line))
+  if not is_one_word(composed) { fail :not_one_word }
 
-  // Everyone sees a name, so it mustn't be able to hide, or to control a terminal.
-  is_word = letters.all(c => unicode.is_letter(c) and is_visible(c))
-  if not is_word or not (1 <= letters.size <= max_name_letters) { fail :not_one_word }
-
+  name = prose.capitalized(composed)
   key = unicode.name_key(name)
   if small_words.has(key) or reserved_names.has(key) or parse_command(key) is not none {
     fail :reserved
@@ -100,8 +99,30 @@ pub fn parse_name(line: Str) -> Text fails BadName {
   name
 }
 
-fn is_visible(c: Char) -> Bool {
-  unicode.char_width(c) > 0 and not unicode.is_default_ignorable(c)
+// Everyone sees a name, so it mustn't be able to hide, or to control a terminal.
+fn is_one_word(text: Str) -> Bool {
+  var letters = 0, marks_left = 0
+  for c in text.chars {
+    if is_visible_letter(c) {
+      letters += 1
+      marks_left = max_marks_per_letter
+    } else if is_visible_mark(c) and marks_left > 0 {
+      marks_left -= 1
+    } else {
+      return false
+    }
+  }
+
+  1 <= letters <= max_name_letters
+}
+
+fn is_visible_letter(c: Char) -> Bool {
+  unicode.is_letter(c) and unicode.char_width(c) > 0 and not unicode.is_default_ignorable(c)
+}
+
+// Most marks are drawn on their letter, so they show though they take no room.
+fn is_visible_mark(c: Char) -> Bool {
+  unicode.category(c) is :nonspacing_mark | :spacing_mark and not unicode.is_default_ignorable(c)
 }
 
 pub fn bad_name_text(problem: BadName) -> Text {

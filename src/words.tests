@@ -66,10 +66,13 @@ test "of all characters, none can be added to a name without showing" {
   for code in 0..0x11_0000 {
     c = Char.of(u32(code)) else continue
     if unicode.display_width("Ada{c}") > 3 { continue }
+
+    // These are drawn on the last letter.
+    if unicode.category(c).label is "Mn" | "Mc" and not unicode.is_default_ignorable(c) { continue }
     name = parse_name("Ada{c}") catch _ { continue }
 
-    // A space is trimmed, and an accent joins the last letter.
-    if name.starts_with("Ada") and name != "Ada" { hidden.push(code) }
+    // A space is trimmed.
+    if name != "Ada" { hidden.push(code) }
   }
 
   expect hidden.size == 0
