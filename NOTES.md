@@ -1,12 +1,7 @@
 # Notes
 
 ## Open questions
-- **Is standing next to a goat contact?** We say no. It can keep the wind off, but only leaning and
-  tucking touch, so every patch was somebody's choice.
-- **Is brightness measured against the whole night, or a goat's own time aboard?** The whole night,
-  so the same contact is equally bright on anyone. A goat that boards late can't get a white patch.
-- **May a player who disconnected come back?** We say yes, with the ear tag that they were given. A
-  name isn't enough, since everyone can see it.
+None.
 
 ## Rules that must always hold
 1. Every clean patch on my coat is where the goat that it names really touched me, and dust settles
@@ -23,11 +18,14 @@
 ## Other rules
 - A night is 600 of the train's minutes, from 8 pm to 6 am. Contact is counted as each one ends, so
   a touch that's over sooner may leave no mark.
+- Standing side by side isn't contact. It can keep the wind off, but only leaning and tucking touch.
+- Brightness is measured against the whole night, so the same contact is equally bright on anyone,
+  and a goat that boards late can't get a white patch.
 - A patch is faint under 45 minutes, pale under 150, cream under 300, and white from then on.
   Friends who cover the same part add up, and all are named.
 - In `look NAME`, for a kid too, a patch that I alone made is "thanks to you". One that I share is
-  told from the others' contacts alone, and ends "Some of it is thanks to you." My share still counts
-  toward its brightness. The news of a lean does say where a chin lands.
+  told from the others' contacts alone, and ends "Some of it is thanks to you." My share still
+  counts toward its brightness. The news of a lean does say where a chin lands.
 - Dawn and `look` tell a time to the minute under 50, and then to the nearest hour. Over five hours
   is "most of the night", from nine and a half it's "nearly all night", and ten is "all night".
 - A chin lands on the shoulder from the side, the neck from in front, and the hips from behind.
@@ -61,6 +59,9 @@
 - Each letter of a name can carry up to four combining marks, counted in composed form, and they
   don't count toward the 12. A name can't begin with a mark, or have one that encloses or is
   invisible, which we take to mean one that Unicode calls default ignorable.
+- Lookalike names are allowed, such as Ada with a Cyrillic А. So is boarding a second goat to look
+  at your first.
+- A player comes back by their tag. A name isn't enough, since everyone can see it.
 - Each night has a new tag, which fetches that night's coat until the next train arrives. A wrong
   tag ends the connection. A right one ends any other connection to that goat in mid-ride.
 - There's no chat, so nobody can tell you about your coat.

@@ -35,10 +35,11 @@ Plain English works too, as in `lean on Bo`, `look at Bo's coat`, `tuck in the k
 
 ## Limits
 
-- You can still guess at your coat from a friend's. Contact marks both goats, so a pale patch on Bo's
-  right flank that's "thanks to you" hints at one on your left.
+- You can still guess at your coat from a friend's. Contact marks both goats, so a pale patch on
+  Bo's right flank that's "thanks to you" hints at one on your left.
 - The floor has 20 spots, so sleepers who stand just so can leave a lone player no room to tuck in a
   kid.
+- Lookalike names are allowed, so Ada may meet an Ada with a Cyrillic А.
 - You can board a second goat, and look at your first.
 
 ## What's proved
@@ -61,8 +62,8 @@ Plain English works too, as in `lean on Bo`, `look at Bo's coat`, `tuck in the k
   player. What the views show is the same whatever is on your own coat. That they do show the
   others' coats, and that a connection has the right goat, is only tested.
 - **A friend's patch doesn't say where or how long you touched.** Given its place, its brightness
-  and the other goats' contacts, it's worded the same whichever part of you lay there, and for however
-  long. That `look Bo` is made of those words, and shows every patch, is only tested.
+  and the other goats' contacts, it's worded the same whichever part of you lay there, and for
+  however long. That `look Bo` is made of those words, and shows every patch, is only tested.
 - **Dawn's picture and description are made from your own coat.** What they then say, and that
   they're sent to you, is only tested.
 - **Sleepers stay, and go on sheltering.** Falling asleep moves nobody, ends no lean or tuck, and
