@@ -105,7 +105,7 @@ end the server.
 - The rest of the server: that a typed line becomes the right action, that a dropped line puts the
   goat to sleep, that nobody is sent another's tag, and names and limits. These run on a simulated
   network or on the train's state, and test/full_train.py takes 1,600 real connections through a
-  night.
+  night, with the longest names.
 
 ## The code
 

@@ -14,7 +14,9 @@ PORT = int(os.environ["PORT"])
 
 
 def name_of(number):
-    return "Z" + "".join(chr(ord("a") + number // 26**place % 26) for place in range(3))
+    """Returns a name of the most bytes: twelve Brahmi letters, each with four vowel signs."""
+    letters = (chr(0x11013 + number // 26**place % 26) for place in range(12))
+    return "".join(letter + "\U00011038" * 4 for letter in letters)
 
 
 async def read_until(reader, ending):
@@ -23,7 +25,8 @@ async def read_until(reader, ending):
 
 async def connect(number):
     address = f"127.0.0.{1 + number // GOATS_PER_ADDRESS}"
-    reader, writer = await asyncio.open_connection("127.0.0.1", PORT, local_addr=(address, 0))
+    reader, writer = await asyncio.open_connection(
+        "127.0.0.1", PORT, local_addr=(address, 0), limit=1 << 20)  # This holds a whole night.
     await read_until(reader, "call you?\n")
     return reader, writer
 
@@ -35,7 +38,8 @@ async def board(number, reader, writer):
 
 
 async def ride(number, reader, writer, wake_line):
-    writer.write(b"tuck\nwindward\nlook\nlean\n")
+    friend = name_of(number ^ 1)
+    writer.write(f"tuck\nwindward\nlook\nlean\nlook at {friend}'s coat\n".encode())
     if number % 4 == 0:
         writer.write(b"quit\n")
         assert b"Good night." in await reader.read()
