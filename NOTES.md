@@ -14,10 +14,16 @@ None.
 5. No goat is ever harmed: nobody is shoved, stood on or put off the wagon. Only my own command
    moves me, and nobody moves a sleeper.
 6. If I'm the only one awake, there's a stray kid for company.
+7. If I ask to ride with a friend, I board their wagon, or I'm told why not and board nothing.
+8. Nobody is put in a friends' wagon without asking for it, by `with` or by `again`.
+9. If I'm aboard when a friends' wagon leaves, I get all 600 minutes. Waiting leaves no mark, and no
+   other dawn ends my ride or shows me my coat.
 
 ## Other rules
 - A night is 600 of the train's minutes, from 8 pm to 6 am. Contact is counted as each one ends, so
   a touch that's over sooner may leave no mark.
+- Minutes end at the same moments in every wagon, so the first one of a night may be short. So may
+  the first of the 300 that a friends' wagon waits for.
 - Standing side by side isn't contact. It can keep the wind off, but only leaning and tucking touch.
 - Brightness is measured against the whole night, so the same contact is equally bright on anyone,
   and a goat that boards late can't get a white patch.
@@ -51,21 +57,34 @@ None.
   sleep.
 - The floor has 20 spots, so ten or more other goats who stand just so can leave a lone player no
   room to tuck. The sleepers still aren't moved.
-- A wagon takes 8 players, asleep or awake, and then the next one fills. Wagons share the clock, the
-  wind and the sights, but can't see each other.
-- The train takes 1,600 players a night, and 200 from one address.
-- A name is up to 12 visible letters, and is unique on the train for the night, whatever its case.
-  Commands, the kids' names, and words such as Herder, Neighbour and Neighbor can't be used.
+- A wagon takes 8 players, asleep or awake, and can't see any other. Public wagons fill one after
+  another, and share the clock, the wind and the sights. A friends' wagon has its own.
+- A waiting wagon has a wind, which doesn't shift. Its kids turn up as usual, but don't wander.
+  Anyone aboard can type `depart`, and it leaves by itself even if everyone is asleep.
+- Boarding checks the newcomer's own name, then the friend and their wagon, then the address's limit
+  and then the train's. Any refusal asks for a name, after `again` too, and nobody else hears of it.
+- At most 1,600 players are aboard at once, and 200 from one address, in any number of wagons. A
+  goat gives up its name and its place in both counts at its own dawn.
+- After a night in a friends' wagon, the first of its players to board by plain `again` starts a new
+  one. The others' plain `again` boards that, waiting or moving, even if they came back by their
+  tags, and is refused if it's full. Once it has arrived, the next of them starts another. A wagon
+  that's started by `again with friends` is separate. After a public night, plain `again` is public.
+- A name is up to 12 visible letters, and is unique among all who are aboard anywhere, whatever its
+  case. Commands such as Depart, the kids' names, and words such as With, Friends, Herder, Neighbour
+  and Neighbor can't be used.
 - Each letter of a name can carry up to four combining marks, counted in composed form, and they
   don't count toward the 12. A name can't begin with a mark, or have one that encloses or is
   invisible, which we take to mean one that Unicode calls default ignorable.
 - Lookalike names are allowed, such as Ada with a Cyrillic А. So is boarding a second goat to look
   at your first.
 - A player comes back by their tag. A name isn't enough, since everyone can see it.
-- Each night has a new tag, which fetches that night's coat until the next train arrives. A wrong
-  tag ends the connection. A right one ends any other connection to that goat in mid-ride.
+- Each night has a new tag, which fetches that night's coat. A public tag lasts until the next public
+  train arrives. One from a friends' wagon lasts until 1,600 players have arrived in later friends'
+  wagons. Of wagons that arrive in the same minute, the one that left later is the later.
+- A wrong tag ends the connection. A right one ends any other connection to that goat in mid-ride.
 - There's no chat, so nobody can tell you about your coat.
 - After a burst of 20 lines, a player's are read at four a second. That's counted for the goat, over
   all its connections, and `wake TAG` counts as a line.
 - A connection is ended for a line over 256 bytes, for falling 64 KB behind, or for five silent
-  minutes before it first boards.
+  minutes before it first boards. Two long names don't fit in 256 bytes, so at the name prompt a line
+  that asks to board `with` someone may take 512.
