@@ -18,7 +18,7 @@ pub fn Train.connect(edit self, edit tx: Tx, source: u64) -> RiderId {
 // whichever connection plays it, so that coming back brings no new burst.
 pub fn Train.book_turn(edit self, rider: RiderId, line: Str, now: MonotonicTime) -> Duration {
   seat = @goat_meant_by(rider, line) else return @riders.book_turn(rider, now)
-  @paces.at_to_edit(seat).book_turn(now)
+  @passengers.at_to_edit(seat).pace.book_turn(now)
 }
 
 // Returns the goat that the rider is playing, or that this line would wake.
@@ -97,7 +97,7 @@ fn Train.climb_aboard(edit self, edit tx: Tx, rider: RiderId, name: Str) {
   @riders.tell(edit tx, rider, "")
   @show(edit tx, rider, none)
   @riders.tell(edit tx, rider, "\n{words.help}\n")
-  tag = @issue_tag(seat)
+  tag = @passengers.at(seat).tag
   @say(edit tx, rider, "Your ear tag reads {tag}. If you leave, you sleep where you are.")
   @say(edit tx, rider, "To come back, connect and type: wake {tag}")
 }

@@ -4,13 +4,14 @@ import tasks
 import ./herd { GoatId }
 import ./outbox { Outbox }
 import ./pace { Pace }
+import ./run { CarId }
 
 const output_added = tasks.Notify.new()
 
 pub type RiderId = distinct Int
 
 // Says which goat of which wagon.
-pub data Seat { car: Int, goat: GoatId }
+pub data Seat { car: CarId, goat: GoatId }
 
 // How a night ended for one goat.
 pub data Morning { name: Text, report: Text }

@@ -1,10 +1,10 @@
 // The state that all connections share: the wagons, and who is playing which goat. A change runs on
 // a draft, so if it panics, the state stays as it was and the other connections carry on.
-part replies
+part boarding, replies
 
 import codec
 import random { Rng }
-import shared_state { SharedState, Table, Tx, Visitor }
+import shared_state { KeyQueue, SharedState, Table, Tx, Visitor }
 import unicode
 import ./dawn
 import ./desert
@@ -14,93 +14,47 @@ import ./journey { Journey }
 import ./pace { Pace }
 import ./prose { paragraph }
 import ./riders { Morning, RiderId, Riders, Seat }
+import ./run { CarId, Run, RunId }
 import ./story { Voice }
 import ./view
 import ./wagon { Action, Event, Wagon }
 import ./words { Command }
-
-const max_cars = 200
-
-// A sleeper keeps its place, so without this one client could fill the train by reconnecting.
-const max_goats_per_address = 200
-
-// A tag is short enough to type. It's only good for a night, and each guess costs a connection.
-const tag_bytes = 6
 
 pub shared port Shared = SharedState<Train>
 
 // A wagon, and the riders who are connected to its goats. A player with no listener is asleep.
 data Car { wagon: Wagon, listeners: Map<GoatId, RiderId> = Map() }
 
+// What a player's goat holds until its dawn. `source` is the address that it boarded from.
+data Passenger { tag: Text, source: u64, pace: Pace = Pace() }
+
 pub type Train {
   pub riders: Riders = Riders(),
-  cars: Table<Int, Car> = Table(),     // Numbered from 0.
+  runs: Table<RunId, Run> = Table(),
+  timetable: KeyQueue<RunId> = KeyQueue(),  // Every run, in the order in which they're moved on.
+  cars: Table<CarId, Car> = Table(),
+  passengers: Table<Seat, Passenger> = Table(),
   names: Table<Text, Seat> = Table(),  // By `unicode.name_key`.
   goats_by_source: Table<u64, Int> = Table(),
   tags: Table<Text, Seat> = Table(),
-  paces: Table<Seat, Pace> = Table(),
   mornings: Table<Text, Morning> = Table(),  // How last night ended, by tag.
-  journey: Journey,
   rng: Rng,
 }
 
 fn Train.visit_tables(edit self, edit visitor: Visitor) {
   @riders.visit(edit visitor)
+  @runs.visit(edit visitor)
+  @timetable.visit(edit visitor)
   @cars.visit(edit visitor)
+  @passengers.visit(edit visitor)
   @names.visit(edit visitor)
   @goats_by_source.visit(edit visitor)
   @tags.visit(edit visitor)
-  @paces.visit(edit visitor)
   @mornings.visit(edit visitor)
 }
 
 pub fn new(seed: u64) -> SharedState<Train> {
-  var rng = random.new(seed)
-  journey = Journey(edit rng)
-  shared_state.new(Train { journey, rng }, Train.visit_tables)
-}
-
-type CantBoard = name_taken | train_full | too_many_from_address
-
-// Fills one wagon before it starts the next, so that players meet.
-fn Train.car_with_room(edit self) -> Int fails CantBoard {
-  count = @cars.size()
-  if count > 0 and @cars.at(count - 1).wagon.has_room() { return count - 1 }
-  if count == max_cars { fail :train_full }
-  @cars.put(count, Car { wagon: Wagon(@journey.minute, @journey.wind) })
-  count
-}
-
-fn Train.board(edit self, edit tx: Tx, rider: RiderId, name: Str) -> Seat fails CantBoard {
-  key = unicode.name_key(name)
-  if @names.has(key) { fail :name_taken }
-  source = @riders.source(rider)
-  boarded = @goats_by_source.get(source) else 0
-  if boarded == max_goats_per_address { fail :too_many_from_address }
-  number = @car_with_room()
-  @goats_by_source.put(source, boarded + 1)
-
-  edit car = @cars.at_to_edit(number)
-  before = copy car.wagon
-
-  // allow(slow-guard): it counts one wagon's goats, of which there are at most 16.
-  seat = Seat { car: number, goat: car.wagon.board(name) }
-  car.listeners[seat.goat] = rider
-  @names.put(key, seat)
-  @paces.put(seat, Pace())
-  @riders.set_place(rider, :aboard(seat))
-  @announce(edit tx, number, before, [:boarded(seat.goat)])
-  seat
-}
-
-// Returns a secret with which a player can come back to their goat.
-fn Train.issue_tag(edit self, seat: Seat) -> Text {
-  loop {
-    tag = codec.hex(Random.bytes(tag_bytes))
-    if @tags.has(tag) or @mornings.has(tag) { continue }
-    @tags.put(tag, seat)
-    return tag
-  }
+  shared_state.new(Train { rng: random.new(seed) }, Train.visit_tables)
 }
 
 // Connects a rider to a goat. Its old connection may not have been seen to drop, so that's ended.
@@ -124,49 +78,54 @@ fn Train.act(edit self, edit tx: Tx, seat: Seat, action: Action) fails wagon.Ref
   @announce(edit tx, seat.car, before, [:acted(seat.goat, action)])
 }
 
-// An empty train waits, so a night begins when its first goat boards.
 pub fn Train.pass_minute(edit self, edit tx: Tx) {
-  if @cars.is_empty() { return }
-  @journey.pass_minute(edit @rng)
-  sight = desert.sight_at(@journey.minute, edit @rng)
-  for number in 0..@cars.size() {
-    before = copy @cars.at(number).wagon
-    events = @cars.at_to_edit(number).wagon.pass_minute(@journey.wind, sight)
-    if not events.is_empty() { @announce(edit tx, number, before, events) }
-  }
-
-  if @journey.is_over() { @arrive(edit tx) }
+  for id in @timetable.keys() { @advance(edit tx, id) }
 }
 
-// Tells each goat about its coat, and leaves an empty train for the next night.
-fn Train.arrive(edit self, edit tx: Tx) {
-  proved require @journey.is_over()
-
-  @mornings.retain((_, _) => false)
-  for tag in @tags.keys() {
-    seat = @tags.at(tag)
-    car = @cars.at(seat.car)
-    name = car.wagon.herd.goats[seat.goat].name
-    morning = Morning { name, report: dawn.report(car.wagon, seat.goat) }
-    if car.listeners.get(seat.goat) is some(rider) {
-      @riders.set_place(rider, :arrived(morning))
-      @riders.tell(edit tx, rider, morning_text(morning))
-    }
-
-    @mornings.put(tag, morning)
+fn Train.advance(edit self, edit tx: Tx, id: RunId) {
+  @runs.at_to_edit(id).journey.pass_minute(edit @rng)
+  Run { journey, car_count } = @runs.at(id)
+  sight = desert.sight_at(journey.minute, edit @rng)
+  for number in 0..car_count {
+    car = CarId { run: id, number }
+    before = copy @cars.at(car).wagon
+    events = @cars.at_to_edit(car).wagon.pass_minute(journey.wind, sight)
+    if not events.is_empty() { @announce(edit tx, car, before, events) }
   }
 
-  @cars.retain((_, _) => false)
-  @names.retain((_, _) => false)
-  @goats_by_source.retain((_, _) => false)
-  @tags.retain((_, _) => false)
-  @paces.retain((_, _) => false)
-  @journey = Journey(edit @rng)
+  if journey.is_over() { @arrive(edit tx, id) }
+}
+
+// Tells each goat of one run about its coat, and takes that run's cars off the train.
+fn Train.arrive(edit self, edit tx: Tx, id: RunId) {
+  proved require @runs.get(id) is some(arriving) and arriving.journey.is_over()
+
+  @mornings.retain((_, _) => false)
+  for number in 0..@runs.at(id).car_count {
+    car = CarId { run: id, number }
+    Car { wagon, listeners } = copy @cars.at(car)
+    for goat in wagon.herd.ids().filter(each => wagon.herd.goats[each].role != :kid) {
+      name = wagon.herd.goats[goat].name
+      morning = Morning { name, report: dawn.report(wagon, goat) }
+      if listeners.get(goat) is some(rider) {
+        @riders.set_place(rider, :arrived(morning))
+        @riders.tell(edit tx, rider, morning_text(morning))
+      }
+
+      tag = @alight(Seat { car, goat }, name)
+      @mornings.put(tag, morning)
+    }
+
+    @cars.remove(car)
+  }
+
+  @runs.remove(id)
+  @timetable.remove(id)
 }
 
 // Tells everyone in a car what has happened since its wagon was `before`.
-fn Train.announce(edit self, edit tx: Tx, number: Int, before: Wagon, events: [Event]) {
-  car = @cars.at(number)
+fn Train.announce(edit self, edit tx: Tx, id: CarId, before: Wagon, events: [Event]) {
+  car = @cars.at(id)
   gap = if events.any(event => event is :passed(_) | :wind_shifted) { "\n" } else { "" }
   for goat, rider in car.listeners {
     news = story.tell(before, car.wagon, events, goat)

@@ -33,11 +33,7 @@ type Ride {
   minute: Int = 0,
 }
 
-fn Ride.new(seed: u64) -> Ride {
-  var rng = random.new(seed)
-  journey = Journey(edit rng)
-  Ride { train: Train { journey, rng } }
-}
+fn Ride.new(seed: u64) -> Ride { Ride { train: Train { rng: random.new(seed) } } }
 
 fn Ride.connect_and_type(edit self, line: Str) -> RiderId {
   rider = @train.connect(edit @tx, 0)
@@ -91,8 +87,8 @@ fn Ride.say(edit self, number: Int, line: Str) {
 
 fn Ride.pass_minute(edit self) {
   for number in 0..@train.cars.size() {
-    @goats[number] = @train.cars.at(number).wagon.herd.goats
-    @diaries[number].note_minute(@goats[number], @train.journey.wind)
+    @goats[number] = @train.cars.at(CarId { run: :public, number }).wagon.herd.goats
+    @diaries[number].note_minute(@goats[number], @train.runs.at(:public).journey.wind)
   }
 
   @train.pass_minute(edit @tx)
@@ -112,7 +108,7 @@ fn Ride.take_step(edit self, step: Step) {
   }
 
   for player in copy @players {
-    goats = @train.cars.at(player.car).wagon.herd.goats
+    goats = @train.cars.at(CarId { run: :public, number: player.car }).wagon.herd.goats
     is_asleep = goats[id_of(player, goats)].role == :asleep
     expect is_asleep == (player.rider is none)
     if player.rider is some(rider) { _ = @receive_in_the_dark(rider, player.name) }

@@ -1,0 +1,79 @@
+// Who may board, which car they get, and what they give up again at dawn.
+part of train
+
+const max_goats = 1600
+
+// A sleeper keeps its place, so without this one client could fill the train by reconnecting.
+const max_goats_per_address = 200
+
+// A tag is short enough to type. It only wakes a goat for a night, and each guess costs a
+// connection.
+const tag_bytes = 6
+
+type CantBoard = name_taken | train_full | too_many_from_address
+
+fn Train.board(edit self, edit tx: Tx, rider: RiderId, name: Str) -> Seat fails CantBoard {
+  key = unicode.name_key(name)
+  if @names.has(key) { fail :name_taken }
+  id = @car_with_room(:public)
+  source = @riders.source(rider)
+  boarded = @goats_by_source.get(source) else 0
+  if boarded == max_goats_per_address { fail :too_many_from_address }
+  if @passengers.size() == max_goats { fail :train_full }
+
+  if not @cars.has(id) { @add_car(id) }
+  edit car = @cars.at_to_edit(id)
+  before = copy car.wagon
+
+  // allow(slow-guard): it counts one wagon's goats, of which there are at most 16.
+  seat = Seat { car: id, goat: car.wagon.board(name) }
+  car.listeners[seat.goat] = rider
+  @names.put(key, seat)
+  @goats_by_source.put(source, boarded + 1)
+  tag = @issue_tag(seat)
+  @passengers.put(seat, Passenger { tag, source })
+  @riders.set_place(rider, :aboard(seat))
+  @announce(edit tx, id, before, [:boarded(seat.goat)])
+  seat
+}
+
+// Fills one wagon before it starts the next, so that players meet. The car may not exist yet.
+fn Train.car_with_room(self, run: RunId) -> CarId {
+  count = @runs.get(run)?.car_count else return CarId { run, number: 0 }
+  last = CarId { run, number: count - 1 }
+  if @cars.at(last).wagon.has_room() { return last }
+  CarId { run, number: count }
+}
+
+// A run begins with its first car.
+fn Train.add_car(edit self, id: CarId) {
+  if not @runs.has(id.run) {
+    @runs.put(id.run, Run { journey: Journey(edit @rng) })
+    @timetable.push_back(id.run)
+  }
+
+  edit run = @runs.at_to_edit(id.run)
+  run.car_count += 1
+  @cars.put(id, Car { wagon: Wagon(run.journey.minute, run.journey.wind) })
+}
+
+// Returns a secret with which a player can come back to their goat.
+fn Train.issue_tag(edit self, seat: Seat) -> Text {
+  loop {
+    tag = codec.hex(Random.bytes(tag_bytes))
+    if @tags.has(tag) or @mornings.has(tag) { continue }
+    @tags.put(tag, seat)
+    return tag
+  }
+}
+
+// Frees a goat's name and its place in both counts, and returns its tag.
+fn Train.alight(edit self, seat: Seat, name: Str) -> Text {
+  Passenger { tag, source, .. } = copy @passengers.at(seat)
+  @passengers.remove(seat)
+  @names.remove(unicode.name_key(name))
+  @tags.remove(tag)
+  @goats_by_source.at_to_edit(source) -= 1
+  if @goats_by_source.at(source) == 0 { @goats_by_source.remove(source) }
+  tag
+}
