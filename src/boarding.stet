@@ -10,12 +10,22 @@ const max_goats_per_address = 200
 // connection.
 const tag_bytes = 6
 
-type CantBoard = name_taken | train_full | too_many_from_address
+type CantBoard =
+  | name_taken
+  | no_such_player
+  | wagon_full(friend: Text)
+  | train_full
+  | too_many_from_address
 
-fn Train.board(edit self, edit tx: Tx, rider: RiderId, name: Str) -> Seat fails CantBoard {
+fn Train.board(edit self, edit tx: Tx, rider: RiderId, name: Str, company: Company?) -> Seat
+    fails CantBoard {
   key = unicode.name_key(name)
   if @names.has(key) { fail :name_taken }
-  id = @car_with_room(:public)
+  id = match company {
+    none => @car_with_room(:public)
+    some(:player(friend)) => @car_of_friend(friend)
+  }
+
   source = @riders.source(rider)
   boarded = @goats_by_source.get(source) else 0
   if boarded == max_goats_per_address { fail :too_many_from_address }
@@ -35,6 +45,13 @@ fn Train.board(edit self, edit tx: Tx, rider: RiderId, name: Str) -> Seat fails 
   @riders.set_place(rider, :aboard(seat))
   @announce(edit tx, id, before, [:boarded(seat.goat)])
   seat
+}
+
+fn Train.car_of_friend(self, key: Str) -> CarId fails CantBoard {
+  seat = @names.get(key) else fail :no_such_player
+  wagon = @cars.at(seat.car).wagon
+  if not wagon.has_room() { fail :wagon_full(wagon.herd.goats[seat.goat].name) }
+  seat.car
 }
 
 // Fills one wagon before it starts the next, so that players meet. The car may not exist yet.

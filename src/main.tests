@@ -561,3 +561,59 @@ test "a shutdown says goodbye, and doesn't wait for an idle player" {
     expect receive("a") == "The server is shutting down. Every goat is safe."
   })
 }
+
+const asks_name = " What does the herder call you?"
+
+// Answers the name prompt, on a connection that's named by the line's first word.
+fn answer(line: Str) -> Text {
+  connection = line.cut(' ').0
+  _ = receive(connection)
+  send(connection, line)
+}
+
+// Returns the other goats that a player's look lists.
+fn company_of(name: Str) -> List<Text> {
+  _ = receive(name)
+  send(name, "look").split_text(" - ")[1..].map(item => "{item.cut(' ').0.trim_suffix(",")}")
+}
+
+test "a player boards a friend's wagon, or is told why not" {
+  with_server(() => {
+    for name in ["Ed", "Flo", "Gus", "Hal", "Io", "Jo", "Kit"] {
+      _ = board(name)
+      close(name)
+    }
+
+    _ = board("Ada")
+    wait(8s)  // This passes the first sight.
+    _ = receive("Ada")
+    expect answer("Bo with ADA") == "Ada's wagon is full.{asks_name}"
+    for friend in ["Zed", "Fig", "Bo"] {
+      expect answer("Bo with {friend}") == "No player of that name is aboard.{asks_name}"
+    }
+
+    expect send("Bo", "Ada with Zed").starts_with("There's already a goat of that name aboard.")
+    for line in ["With", "Lean with Ada"] {
+      expect send("Bo", line) == "That word already means something on this train.{asks_name}"
+    }
+
+    expect receive("Ada") == ""
+    for line in ["Bo", "Cy with Bo", "Di"] { _ = answer(line) }
+    expect company_of("Bo") == ["Fig", "Cy", "Di"]
+  })
+}
+
+test "friends with the longest names can meet, and no other line may be as long" {
+  with_server(() => {
+    marks = "\u{11038}".repeat(4)
+    (first, second) = ("𑀓{marks}".repeat(12), "𑀔{marks}".repeat(12))
+    expect send("first", first).contains("You scramble up")
+    expect send("second", "{second} with {first}").contains("- {first} is ")
+
+    too_long = "That's more than a goat can say in one breath."
+    expect send("second", "{second} with {first}").ends_with(too_long)
+    expect send("plain", "a".repeat(257)).ends_with(too_long)
+    expect send("longest", "Bo with {"a".repeat(504)}").ends_with("is aboard.{asks_name}")
+    expect send("longest", "Bo with {"a".repeat(505)}") == too_long
+  })
+}

@@ -5,12 +5,17 @@ const welcome = "Zouerat, after sunset. Two kilometres of open wagons stand heap
   + "bound for the Atlantic. The herder is lifting his goats aboard, and you are one of them, "
   + "freshly washed and white all over."
 
+const ways_to_board =
+  "A name alone puts you on the public train. Answer NAME with FRIEND to join a "
+    + "friend who is aboard."
+
 const ask_name = "What does the herder call you?"
 const ask_again = "Type again to ride another night, or quit."
 
 pub fn Train.connect(edit self, edit tx: Tx, source: u64) -> RiderId {
   rider = @riders.add(source)
-  @riders.tell(edit tx, rider, "WHERE YOU LEANED\n\n{paragraph(welcome)}\n\n{ask_name}")
+  @riders.tell(edit tx, rider, "WHERE YOU LEANED\n\n{paragraph(welcome)}\n")
+  @riders.tell(edit tx, rider, "{paragraph(ways_to_board)}\n\n{ask_name}")
   rider
 }
 
@@ -69,27 +74,33 @@ fn Train.show(edit self, edit tx: Tx, rider: RiderId, subject: GoatId?) {
 fn Train.hear_boarding(edit self, edit tx: Tx, rider: RiderId, command: Command?, line: Str) {
   match command {
     some(:quit) => @riders.dismiss(edit tx, rider, "You wander off along the tracks.")
-    some(:help) => @say(edit tx, rider, "Type a name for your goat, wake TAG, or quit. {ask_name}")
+    some(:help) => {
+      @say(edit tx, rider, ways_to_board)
+      @say(edit tx, rider, "Type a name for your goat, wake TAG, or quit. {ask_name}")
+    }
     some(:wake(none)) => @say(edit tx, rider, "Type wake and your ear tag, on one line.")
     some(:wake(some(tag))) => @come_back(edit tx, rider, tag)
     else => {
-      name = words.parse_name(line) catch problem {
+      (typed_name, company) = words.cut_company(line)
+      name = words.parse_name(typed_name) catch problem {
         return @say(edit tx, rider, "{words.bad_name_text(problem)} {ask_name}")
       }
 
-      @climb_aboard(edit tx, rider, name)
+      @climb_aboard(edit tx, rider, name, company)
     }
   }
 }
 
-table cant_board_text(reason: CantBoard) -> Str {
+table cant_board_text(reason: CantBoard) -> Text {
   :name_taken            => "There's already a goat of that name aboard. If it's you, type wake and your tag."
+  :no_such_player        => "No player of that name is aboard."
+  :wagon_full(friend)    => "{friend}'s wagon is full."
   :train_full            => "Every wagon is full, but there's another train after dawn."
   :too_many_from_address => "No more goats can board from your address until after dawn."
 }
 
-fn Train.climb_aboard(edit self, edit tx: Tx, rider: RiderId, name: Str) {
-  seat = @board(edit tx, rider, name) catch reason {
+fn Train.climb_aboard(edit self, edit tx: Tx, rider: RiderId, name: Str, company: Company?) {
+  seat = @board(edit tx, rider, name, company) catch reason {
     @riders.set_place(rider, :boarding)
     return @say(edit tx, rider, "{cant_board_text(reason)} {ask_name}")
   }
@@ -150,7 +161,7 @@ fn morning_text(morning: Morning) -> Text { "\n{morning.report}\n\n{ask_again}" 
 
 fn Train.hear_arrived(edit self, edit tx: Tx, rider: RiderId, morning: Morning, command: Command?) {
   match command {
-    some(:again) => @climb_aboard(edit tx, rider, morning.name)
+    some(:again) => @climb_aboard(edit tx, rider, morning.name, none)
     some(:look(_)) => @riders.tell(edit tx, rider, morning_text(morning))
     some(:quit) => @riders.dismiss(edit tx, rider, "You trot off toward the sea.")
     else => @say(edit tx, rider, "The night is over. {ask_again}")

@@ -5,8 +5,12 @@ import tasks
 import server/listener
 import ./riders { RiderId }
 import ./train { Shared }
+import ./words
 
 const max_line_size = 256
+
+// "Bo with Ada" has to hold two of the longest names.
+const max_boarding_line_size = 2 * max_line_size
 
 pub const options: listener.Options = listener.Options {
   idle_timeout: 5m,
@@ -23,6 +27,10 @@ fn disconnect(rider: RiderId) {
   shared_state.change(Shared, (state, tx) => state.disconnect(edit tx, rider))
 }
 
+fn is_boarding(rider: RiderId) -> Bool {
+  shared_state.read(Shared, state => state.riders.place(rider) is :boarding)
+}
+
 pub fn handle_connection(edit connection: listener.Connection) {
   source = connection.source()
   connected = Connected {
@@ -37,12 +45,16 @@ pub fn handle_connection(edit connection: listener.Connection) {
 
     connection.mark_idle()
     bytes = connection.read_line_or(
-      max_line_size,
+      if is_boarding(rider) { max_boarding_line_size } else { max_line_size },
       riders.output_signal(rider),
       () => shared_state.read(Shared, state => state.riders.has_output(rider)),
     ) else continue
 
     line = bytes.utf8_lossy()
+    if bytes.size > max_line_size and words.cut_company(line).1 is none {
+      fail listener.EndReason.too_long
+    }
+
     now = Clock.monotonic()
     delay = shared_state.change(Shared, (state, _) => state.book_turn(rider, line, now))
     if delay > 0s {
@@ -53,9 +65,7 @@ pub fn handle_connection(edit connection: listener.Connection) {
     shared_state.change(Shared, (state, tx) => state.hear(edit tx, rider, line))
 
     // A goat may lean all night without a word. TCP keepalive drops a dead connection.
-    if shared_state.read(Shared, state => state.riders.place(rider) is not :boarding) {
-      connection.idle_timeout = forever
-    }
+    if not is_boarding(rider) { connection.idle_timeout = forever }
   }
 }
 

@@ -18,7 +18,7 @@ import ./run { CarId, Run, RunId }
 import ./story { Voice }
 import ./view
 import ./wagon { Action, Event, Wagon }
-import ./words { Command }
+import ./words { Command, Company }
 
 pub shared port Shared = SharedState<Train>
 

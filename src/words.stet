@@ -19,6 +19,9 @@ pub type Command =
   | shelter
   | bleat
 
+// Whom a player asks to ride `with`. A name is a key here too.
+pub type Company = player(name: Text)
+
 pub const help = """
     look, look NAME              see the wagon, or someone's coat
     left, right, forward, back   shuffle a step
@@ -34,6 +37,8 @@ pub const help = """
 // These are skipped, so that "lean on Bo" and "take a turn on the windward side" both work.
 const small_words = ["a", "against", "at", "go", "in", "on", "the", "to", "up"]
 
+const end_marks = ascii_set(".!")
+
 table side_named(word: Str) -> Side? {
   "forward" or "forwards" or "ahead" or "front" => :front
   "back" or "backward" or "backwards" or "behind" => :back
@@ -46,7 +51,7 @@ fn owner_named(whose: Str) -> Str? { whose.strip_suffix("'s") else whose.strip_s
 
 pub fn parse_command(line: Str) -> Command? {
   key = unicode.name_key(line)
-  typed = key.trim_chars(ascii_set(".!")).words().list()
+  typed = key.trim_chars(end_marks).words().list()
 
   // "Go" is a small word, and "let" without it is a name.
   if typed is ["let", "go"] { return :stand }
@@ -76,11 +81,25 @@ pub fn parse_command(line: Str) -> Command? {
   }
 }
 
+// Splits a line such as "Bo with Ada" into what comes before "with", and the company it asks for.
+pub fn cut_company(line: Str) -> (Text, Company?) {
+  typed = line.words().list()
+  for at in 1..typed.size - 1 {
+    if unicode.name_key(typed[at]) != "with" { continue }
+    whom = unicode.name_key(typed[at + 1..].join(" ").trim_chars(end_marks))
+    return (typed[..at].join(" "), :player(whom))
+  }
+
+  (line, none)
+}
+
 const max_name_letters = 12
 const max_marks_per_letter = 4
 
 // The story and the commands use these words, so they'd be confusing as names.
-const reserved_names = ["around", "herder", "kid", "me", "myself", "neighbor", "neighbour", "you"]
+const reserved_names = [
+  "around", "herder", "kid", "me", "myself", "neighbor", "neighbour", "with", "you",
+]
 
 pub type BadName = not_one_word | reserved | kids_name
 

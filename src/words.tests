@@ -148,3 +148,17 @@ test "a name is up to twelve letters, with up to four marks on each" (syllables:
   expect is_name(typed.join(""))
     == (1 <= syllables.size <= 12 and syllables.all(each => each.mark_count <= 4))
 }
+
+test "a name can be followed by a friend's, in any case" {
+  expect cut_company(each("bo with Ada", " bo  WITH ada ", "bo with ADA."))
+    == ("bo", :player("ada"))
+  expect cut_company("With with Ada") == ("With", :player("ada"))
+  for line in ["", "Bo", "with", "Bo with", "with Ada", "Bo without Ada"] {
+    expect cut_company(line) == (line, none)
+  }
+}
+
+test "any name that's accepted can be boarded with" (typed: Text) {
+  name = parse_name(typed) catch _ { return }
+  expect cut_company("{name} with {typed}") == (name, :player(unicode.name_key(name)))
+}
