@@ -23,6 +23,7 @@ fn Train.board(edit self, edit tx: Tx, rider: RiderId, name: Str, company: Compa
   if @names.has(key) { fail :name_taken }
   id = match company {
     none => @car_with_room(:public)
+    some(:friends) => CarId { run: @new_friends_id(), number: 0 }
     some(:player(friend)) => @car_of_friend(friend)
   }
 
@@ -62,6 +63,11 @@ fn Train.car_with_room(self, run: RunId) -> CarId {
   CarId { run, number: count }
 }
 
+fn Train.new_friends_id(edit self) -> RunId {
+  @friends_ids_so_far += 1
+  :friends(@friends_ids_so_far)
+}
+
 // A run begins with its first car.
 fn Train.add_car(edit self, id: CarId) {
   if not @runs.has(id.run) {
@@ -78,7 +84,7 @@ fn Train.add_car(edit self, id: CarId) {
 fn Train.issue_tag(edit self, seat: Seat) -> Text {
   loop {
     tag = codec.hex(Random.bytes(tag_bytes))
-    if @tags.has(tag) or @mornings.has(tag) { continue }
+    if @tags.has(tag) or @mornings.get(tag) is not none { continue }
     @tags.put(tag, seat)
     return tag
   }

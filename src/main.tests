@@ -593,7 +593,7 @@ test "a player boards a friend's wagon, or is told why not" {
     }
 
     expect send("Bo", "Ada with Zed").starts_with("There's already a goat of that name aboard.")
-    for line in ["With", "Lean with Ada"] {
+    for line in ["Friends", "With", "Lean with Ada"] {
       expect send("Bo", line) == "That word already means something on this train.{asks_name}"
     }
 
@@ -615,5 +615,28 @@ test "friends with the longest names can meet, and no other line may be as long"
     expect send("plain", "a".repeat(257)).ends_with(too_long)
     expect send("longest", "Bo with {"a".repeat(504)}").ends_with("is aboard.{asks_name}")
     expect send("longest", "Bo with {"a".repeat(505)}") == too_long
+  })
+}
+
+test "the name prompt tells how to ride with friends, and a plain name never does" {
+  with_server(() => {
+    for told in [receive("Ada"), send("Ada", "help")] {
+      expect told.contains("NAME with friends") and told.contains("NAME with THEIR-NAME")
+    }
+
+    for line in ["Ada with friends", "Cy", "Di with friends", "Bo with Ada"] { _ = answer(line) }
+    expect company_of("Ada") == ["Fig", "Bo"]
+    expect company_of("Cy") == ["Fig"] and company_of("Di") == ["Fig"]
+  })
+}
+
+test "of players who ask for a wagon's last place at once, just one gets it" {
+  with_server(() => {
+    _ = answer("Ada with friends")
+    for name in full_wagon[1..7] { _ = answer("{name} with Ada") }
+    replies =
+      simulate(only: [], () => tasks.map(["Io", "Jo", "Kit"], name => answer("{name} with Bo")))
+    expect replies.count(reply => reply.contains("- Ada is ")) == 1
+    expect replies.count(reply => reply == "Bo's wagon is full.{asks_name}") == 2
   })
 }

@@ -5,9 +5,8 @@ const welcome = "Zouerat, after sunset. Two kilometres of open wagons stand heap
   + "bound for the Atlantic. The herder is lifting his goats aboard, and you are one of them, "
   + "freshly washed and white all over."
 
-const ways_to_board =
-  "A name alone puts you on the public train. Answer NAME with FRIEND to join a "
-    + "friend who is aboard."
+const ways_to_board = "A name alone puts you on the public train. Answer NAME with friends to "
+  + "start a wagon of your own, or NAME with THEIR-NAME to join a friend who is aboard."
 
 const ask_name = "What does the herder call you?"
 const ask_again = "Type again to ride another night, or quit."

@@ -11,6 +11,7 @@ import ./desert
 import ./dust { Dust }
 import ./herd { GoatId }
 import ./journey { Journey }
+import ./mornings { Mornings }
 import ./pace { Pace }
 import ./prose { paragraph }
 import ./riders { Morning, RiderId, Riders, Seat }
@@ -37,7 +38,8 @@ pub type Train {
   names: Table<Text, Seat> = Table(),  // By `unicode.name_key`.
   goats_by_source: Table<u64, Int> = Table(),
   tags: Table<Text, Seat> = Table(),
-  mornings: Table<Text, Morning> = Table(),  // How last night ended, by tag.
+  mornings: Mornings = Mornings(),
+  friends_ids_so_far: Int = 0,
   rng: Rng,
 }
 
@@ -100,7 +102,7 @@ fn Train.advance(edit self, edit tx: Tx, id: RunId) {
 fn Train.arrive(edit self, edit tx: Tx, id: RunId) {
   proved require @runs.get(id) is some(arriving) and arriving.journey.is_over()
 
-  @mornings.retain((_, _) => false)
+  var arrivals = Map<Text, Morning>()
   for number in 0..@runs.at(id).car_count {
     car = CarId { run: id, number }
     Car { wagon, listeners } = copy @cars.at(car)
@@ -113,12 +115,13 @@ fn Train.arrive(edit self, edit tx: Tx, id: RunId) {
       }
 
       tag = @alight(Seat { car, goat }, name)
-      @mornings.put(tag, morning)
+      arrivals[tag] = morning
     }
 
     @cars.remove(car)
   }
 
+  @mornings.record(id, arrivals)
   @runs.remove(id)
   @timetable.remove(id)
 }

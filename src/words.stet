@@ -20,7 +20,7 @@ pub type Command =
   | bleat
 
 // Whom a player asks to ride `with`. A name is a key here too.
-pub type Company = player(name: Text)
+pub type Company = friends | player(name: Text)
 
 pub const help = """
     look, look NAME              see the wagon, or someone's coat
@@ -87,7 +87,7 @@ pub fn cut_company(line: Str) -> (Text, Company?) {
   for at in 1..typed.size - 1 {
     if unicode.name_key(typed[at]) != "with" { continue }
     whom = unicode.name_key(typed[at + 1..].join(" ").trim_chars(end_marks))
-    return (typed[..at].join(" "), :player(whom))
+    return (typed[..at].join(" "), if whom == "friends" { :friends } else { :player(whom) })
   }
 
   (line, none)
@@ -98,7 +98,7 @@ const max_marks_per_letter = 4
 
 // The story and the commands use these words, so they'd be confusing as names.
 const reserved_names = [
-  "around", "herder", "kid", "me", "myself", "neighbor", "neighbour", "with", "you",
+  "around", "friends", "herder", "kid", "me", "myself", "neighbor", "neighbour", "with", "you",
 ]
 
 pub type BadName = not_one_word | reserved | kids_name

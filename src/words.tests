@@ -152,6 +152,7 @@ test "a name is up to twelve letters, with up to four marks on each" (syllables:
 test "a name can be followed by a friend's, in any case" {
   expect cut_company(each("bo with Ada", " bo  WITH ada ", "bo with ADA."))
     == ("bo", :player("ada"))
+  expect cut_company(each("Ada with friends", "Ada With FRIENDS!")) == ("Ada", :friends)
   expect cut_company("With with Ada") == ("With", :player("ada"))
   for line in ["", "Bo", "with", "Bo with", "with Ada", "Bo without Ada"] {
     expect cut_company(line) == (line, none)
