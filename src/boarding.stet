@@ -71,7 +71,7 @@ fn Train.new_friends_id(edit self) -> RunId {
 // A run begins with its first car.
 fn Train.add_car(edit self, id: CarId) {
   if not @runs.has(id.run) {
-    @runs.put(id.run, Run { journey: Journey(edit @rng) })
+    @runs.put(id.run, Run { journey: Journey(edit @rng, longest_wait(id.run)) })
     @timetable.push_back(id.run)
   }
 

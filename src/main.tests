@@ -9,6 +9,10 @@ fn with_server(scenario: fn()) {
   scenarios.run(main, settings: ["--listen", "127.0.0.1:8090"], scenario)
 }
 
+fn with_one_minute_nights(scenario: fn()) {
+  scenarios.run(main, settings: ["--listen", "127.0.0.1:8090", "--night", "60s"], scenario)
+}
+
 // Sends bytes on the named connection, and returns what arrives with its line wrapping undone.
 fn exchange(connection: Str, bytes: [u8]) -> Text {
   write_bytes(connection, bytes, 200ms).bytes().utf8_lossy().words().list().join(" ")
@@ -25,8 +29,10 @@ fn board(name: Str) -> Text {
 }
 
 // Boards a goat, and returns the line that wakes it.
-fn board_for_tag(name: Str) -> Text {
-  board(name).cut_text("connect and type: ").1 else panic("no tag was given")
+fn board_for_tag(name: Str) -> Text { wake_line(board(name)) }
+
+fn wake_line(on_boarding: Str) -> Text {
+  on_boarding.cut_text("connect and type: ").1 else panic("no tag was given")
 }
 
 test "a player is welcomed, and can leave" {
@@ -593,7 +599,7 @@ test "a player boards a friend's wagon, or is told why not" {
     }
 
     expect send("Bo", "Ada with Zed").starts_with("There's already a goat of that name aboard.")
-    for line in ["Friends", "With", "Lean with Ada"] {
+    for line in ["Friends", "With", "Depart", "Depart with Ada", "Lean with Ada"] {
       expect send("Bo", line) == "That word already means something on this train.{asks_name}"
     }
 
@@ -638,5 +644,112 @@ test "of players who ask for a wagon's last place at once, just one gets it" {
       simulate(only: [], () => tasks.map(["Io", "Jo", "Kit"], name => answer("{name} with Bo")))
     expect replies.count(reply => reply.contains("- Ada is ")) == 1
     expect replies.count(reply => reply == "Bo's wagon is full.{asks_name}") == 2
+  })
+}
+
+const waiting = "The wagon is waiting at Zouerat"
+const jolt = "The wagon jolts, and your night begins."
+
+fn wait_until(start: scenarios.Checkpoint, elapsed: Duration) {
+  wait(elapsed - Duration.from_ms(checkpoint().at - start.at))
+}
+
+test "friends wait without a mark until one departs, and then have the whole night" {
+  with_one_minute_nights(() => {
+    for line in ["Ada with friends", "Cy"] { _ = answer(line) }
+    _ = send("Bo", "bo WITH ada")
+    expect company_of("Ada") == ["Fig", "Bo"] and company_of("Cy") == ["Fig"]
+    seen = send("Ada", "look")
+    expect seen.starts_with(waiting) and not seen.contains("8:00")
+    expect seen.contains("THEIR-NAME with Ada") and seen.contains("Type depart")
+    expect send("Cy", "look").contains("It's 8:")
+
+    expect send("Ada", "lean Bo").contains("You rest your chin on Bo's")
+    expect send("Bo", "lean Ada").contains("the two of you press close")
+    wait(10s)
+    _ = receive("Ada")
+    expect send("Ada", "look Bo") == "Bo's coat is still white all over."
+
+    left = checkpoint()
+    expect send("Bo", "depart") == jolt and receive("Ada") == jolt
+    expect not receive("Cy").contains(jolt)
+    for name in ["Bo", "Cy"] {
+      expect send(name, "depart").contains("The train is already moving.")
+    }
+
+    wait_until(left, 59.5s)
+    expect not receive("Ada").contains("Dawn.")
+    wait_until(left, 60s)
+    expect receive("Ada")
+      .contains("white patch on the left shoulder, where Bo's chin rested all night.")
+  })
+}
+
+test "the public dawn leaves a friends' night alone, and each tag fetches its own coat" {
+  with_one_minute_nights(() => {
+    wake_cy = board_for_tag("Cy")
+    start = checkpoint()
+    wake_ada = wake_line(answer("Ada with friends"))
+    _ = send("Ada", "tuck")
+    wait_until(start, 20s)
+    _ = send("Ada", "depart")
+    wait_until(start, 60s)
+    expect receive("Cy").contains("Your coat is") and not receive("Ada").contains("Dawn.")
+
+    wait_until(start, 65s)
+    expect send("Ada", "look Ada").ends_with("will have to wait for morning.")
+    expect send("Ada again", wake_ada).contains("You wake up")
+    expect board("ada").starts_with("There's already a goat of that name aboard.")
+    expect board("cy").contains("You scramble up")
+
+    wait_until(start, 79.5s)
+    expect not receive("Ada again").contains("Dawn.")
+    wait_until(start, 80s)
+    adas_dawn = receive("Ada again")
+    expect adas_dawn.starts_with("Dawn.") and adas_dawn.contains("where Fig lay tucked in")
+
+    wait_until(start, 85s)
+    expect send("Ada at 85", wake_ada).ends_with(adas_dawn)
+    expect send("Cy at 85", wake_cy).ends_with(send("Cy", "look"))
+    wait(60s)
+    expect send("Cy", "again").contains("It's 8:00 pm")
+    wait(60s)
+    expect send("Ada at last", wake_ada).ends_with(adas_dawn)
+    expect send("Cy at last", wake_cy).ends_with("The herder has no goat with that tag.")
+  })
+}
+
+test "a wagon of sleepers leaves after half a night, and a friend can still catch it" {
+  with_one_minute_nights(() => {
+    _ = receive("Ada")
+    start = checkpoint()
+    wake_ada = wake_line(send("Ada", "Ada with friends"))
+    _ = send("Ada", "tuck in Fig")
+    close("Ada")
+
+    wait_until(start, 60s)
+    seen = send("Bo", "Bo with Ada")
+    expect seen.contains("It's 1:00 am") and seen.contains("asleep and curled round Fig")
+    expect seen.contains("A stray kid called Pebble")
+
+    wait_until(start, 89.5s)
+    expect not receive("Bo").contains("Dawn.")
+    wait_until(start, 90s)
+    expect send("Ada", wake_ada)
+      .contains("white patch on the belly, where Fig lay tucked in all night.")
+  })
+}
+
+test "a waiting wagon outlasts a dawn, a sleep and a waking, and says when it leaves by itself" {
+  with_one_minute_nights(() => {
+    _ = board("Cy")
+    wait(50s)
+    wake_ada = wake_line(answer("Ada with friends"))
+    close("Ada")
+    wait(20s)
+    expect receive("Cy").contains("Dawn.")
+    expect send("Ada", wake_ada).contains(waiting)
+    wait(10s)
+    expect receive("Ada").starts_with(jolt)
   })
 }

@@ -65,7 +65,7 @@ fn Train.show(edit self, edit tx: Tx, rider: RiderId, subject: GoatId?) {
   :aboard(seat) = @riders.place(rider) else panic("only a rider who is aboard can look")
   wagon = @cars.at(seat.car).wagon
   @riders.tell(edit tx, rider, match subject {
-    none => view.around(wagon, seat.goat)
+    none => view.around(wagon, seat.goat, @is_waiting(seat.car.run))
     some(id) => view.coat(wagon, seat.goat, id)
   })
 }
@@ -140,6 +140,8 @@ fn Train.obey(edit self, edit tx: Tx, rider: RiderId, seat: Seat, command: Comma
     :help => @riders.tell(edit tx, rider, words.help)
     :quit => @riders.dismiss(edit tx, rider, "You fall asleep where you are. Good night.")
     :again => @say(edit tx, rider, "This night isn't over yet.")
+    :depart if @is_waiting(seat.car.run) => @depart(edit tx, seat.car.run)
+    :depart => @say(edit tx, rider, "The train is already moving.")
     :wake(_) => @say(edit tx, rider, "You are wide awake, and the others may sleep if they like.")
     :look(none) => @show(edit tx, rider, none)
     :look(some(name)) => @show(edit tx, rider, wagon.named(me, name))

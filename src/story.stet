@@ -63,6 +63,7 @@ fn event_text(wagon: Wagon, event: Event, voice: Voice) -> Text {
     :fell_asleep(id) => "{voice.does(id, "fall")} asleep on the spot, as warm to lean on as ever."
     :woke(id) => "{voice.does(id, "wake")} up, blinking dust."
     :acted(id, action) => action_text(wagon, id, action, voice)
+    :departed => "The wagon jolts, and your night begins."
     :passed(sight) => sight.text
     :wriggled_out(kid) => "{voice.name(kid)} wriggles out to look, and will need tucking in again."
     // Nobody else is awake to hear this.

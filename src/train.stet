@@ -15,7 +15,7 @@ import ./mornings { Mornings }
 import ./pace { Pace }
 import ./prose { paragraph }
 import ./riders { Morning, RiderId, Riders, Seat }
-import ./run { CarId, Run, RunId }
+import ./run { CarId, Run, RunId, longest_wait }
 import ./story { Voice }
 import ./view
 import ./wagon { Action, Event, Wagon }
@@ -32,7 +32,7 @@ data Passenger { tag: Text, source: u64, pace: Pace = Pace() }
 pub type Train {
   pub riders: Riders = Riders(),
   runs: Table<RunId, Run> = Table(),
-  timetable: KeyQueue<RunId> = KeyQueue(),  // Every run, in the order in which they're moved on.
+  timetable: KeyQueue<RunId> = KeyQueue(),  // Every run. Those that have left are in that order.
   cars: Table<CarId, Car> = Table(),
   passengers: Table<Seat, Passenger> = Table(),
   names: Table<Text, Seat> = Table(),  // By `unicode.name_key`.
@@ -81,7 +81,27 @@ fn Train.act(edit self, edit tx: Tx, seat: Seat, action: Action) fails wagon.Ref
 }
 
 pub fn Train.pass_minute(edit self, edit tx: Tx) {
-  for id in @timetable.keys() { @advance(edit tx, id) }
+  for id in @timetable.keys() {
+    if @is_waiting(id) {
+      @runs.at_to_edit(id).journey.wait_minute()
+      if not @is_waiting(id) { @depart(edit tx, id) }
+    } else {
+      @advance(edit tx, id)
+    }
+  }
+}
+
+fn Train.is_waiting(self, id: RunId) -> Bool { @runs.at(id).journey.is_waiting() }
+
+fn Train.depart(edit self, edit tx: Tx, id: RunId) {
+  @runs.at_to_edit(id).journey.stop_waiting()
+
+  // Runs that leave in the same minute still arrive in order, which decides how long a tag lasts.
+  @timetable.remove(id)
+  @timetable.push_back(id)
+
+  car = CarId { run: id, number: 0 }  // Only friends wait, and they have one car.
+  @announce(edit tx, car, @cars.at(car).wagon, [:departed])
 }
 
 fn Train.advance(edit self, edit tx: Tx, id: RunId) {
@@ -129,7 +149,7 @@ fn Train.arrive(edit self, edit tx: Tx, id: RunId) {
 // Tells everyone in a car what has happened since its wagon was `before`.
 fn Train.announce(edit self, edit tx: Tx, id: CarId, before: Wagon, events: [Event]) {
   car = @cars.at(id)
-  gap = if events.any(event => event is :passed(_) | :wind_shifted) { "\n" } else { "" }
+  gap = if events.any(event => event is :departed | :passed(_) | :wind_shifted) { "\n" } else { "" }
   for goat, rider in car.listeners {
     news = story.tell(before, car.wagon, events, goat)
     if not news.is_empty() { @riders.tell(edit tx, rider, "{gap}{paragraph(news)}") }

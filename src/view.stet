@@ -13,8 +13,8 @@ import ./weather
 const cell_width = 10
 const map_width = cell_width * floor.width
 
-pub fn around(wagon: Wagon, me: GoatId) -> Text {
-  scene(wagon.herd, wagon.wind, wagon.dust.minute, coats_seen(wagon, me), me)
+pub fn around(wagon: Wagon, me: GoatId, is_waiting: Bool = false) -> Text {
+  scene(wagon.herd, wagon.wind, wagon.dust.minute, coats_seen(wagon, me), me, is_waiting)
 }
 
 fn coats_seen(wagon: Wagon, me: GoatId) -> List<Coat?> {
@@ -22,9 +22,23 @@ fn coats_seen(wagon: Wagon, me: GoatId) -> List<Coat?> {
 }
 
 // This isn't given the wagon's dust, so that `own_coat_never_shows` can be proved.
-fn scene(herd: Herd, wind: Side, minute: Minute, coats: [Coat?], me: GoatId) -> Text {
+fn scene(
+  herd: Herd,
+  wind: Side,
+  minute: Minute,
+  coats: [Coat?],
+  me: GoatId,
+  is_waiting: Bool,
+) -> Text {
   voice = Voice { herd, listener: me }
-  heading = "It's {night.clock_time(minute)}, and the wind comes " + "{story.wind_source(wind)}."
+  time: Text = if is_waiting {
+    "The wagon is waiting at Zouerat"
+  } else {
+    "It's {night.clock_time(minute)}"
+  }
+
+  var heading = "{time}, and the wind comes {story.wind_source(wind)}."
+  if is_waiting { heading += "\n{how_to_join_and_leave(herd.goats[me].name)}" }
   myself =
     paragraph("You are {posture(herd, wind, me, voice)}. {story.shelter_text(herd, wind, voice)}")
   others = herd.ids().filter(id => id != me).map(id => {
@@ -35,6 +49,13 @@ fn scene(herd: Herd, wind: Side, minute: Minute, coats: [Coat?], me: GoatId) -> 
   })
 
   ([heading] + map(herd, wind, me) + [myself] + others).join("\n")
+}
+
+fn how_to_join_and_leave(name: Str) -> Text {
+  paragraph(
+    "Friends can join you by answering the herder: THEIR-NAME with {name}. "
+      + "Type depart when you're ready to leave, or in time the wagon will leave by itself."
+  )
 }
 
 pub fn coat(wagon: Wagon, me: GoatId, id: GoatId) -> Text {
@@ -85,13 +106,22 @@ fn cell(herd: Herd, me: GoatId, spot: Spot) -> Text {
 }
 
 // Before dawn, a goat is shown just the same in two wagons that differ only in its own coat.
-pub proof fn own_coat_never_shows(a: Wagon, b: Wagon, me: GoatId, subject: GoatId) {
+pub proof fn own_coat_never_shows(
+  a: Wagon,
+  b: Wagon,
+  me: GoatId,
+  subject: GoatId,
+  is_waiting: Bool,
+) {
   require identical(a.herd, b.herd), a.wind == b.wind, a.dust.minute == b.dust.minute < night.length
   require me < a.herd.goats.size, subject < a.herd.goats.size
   require every id: GoatId {
     id == me or identical(a.dust.seen_by(me, id), b.dust.seen_by(me, id))
   }
 
-  claim around(a, me) == around(b, me) by { prove identical(coats_seen(a, me), coats_seen(b, me)) }
+  claim around(a, me, is_waiting) == around(b, me, is_waiting) by {
+    prove identical(coats_seen(a, me), coats_seen(b, me))
+  }
+
   claim coat(a, me, subject) == coat(b, me, subject)
 }

@@ -20,6 +20,7 @@ pub type Event =
   | fell_asleep(GoatId)
   | woke(GoatId)
   | acted(GoatId, Action)
+  | departed
   | wind_shifted
   | passed(Sight)
   | wriggled_out(GoatId)

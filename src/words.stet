@@ -9,6 +9,7 @@ pub type Command =
   | help
   | quit
   | again
+  | depart
   | wake(tag: Text?)
   | look(name: Text?)
   | shuffle(side: Side?)
@@ -31,6 +32,7 @@ pub const help = """
     windward                     take a turn in the wind, to shelter others
     shelter                      get behind someone, out of the wind
     bleat                        say how you feel
+    depart                       set off, if your wagon is waiting
     help, quit
   """
 
@@ -59,6 +61,7 @@ pub fn parse_command(line: Str) -> Command? {
     ["help"] | ["?"] => :help
     ["quit"] | ["bye"] | ["sleep"] => :quit
     ["again"] | ["ride", "again"] => :again
+    ["depart"] => :depart
     ["wake"] => :wake(none)
     ["wake", tag] => :wake(tag)
     ["look"] | ["look", "around"] | ["l"] => :look(none)
