@@ -14,15 +14,23 @@ type CantBoard =
   | name_taken
   | no_such_player
   | wagon_full(friend: Text)
+  | friends_wagon_full
   | train_full
   | too_many_from_address
 
-fn Train.board(edit self, edit tx: Tx, rider: RiderId, name: Str, company: Company?) -> Seat
-    fails CantBoard {
+// A rider who asks for no company goes on their `usual_run`.
+fn Train.board(
+  edit self,
+  edit tx: Tx,
+  rider: RiderId,
+  name: Str,
+  company: Company?,
+  usual_run: RunId,
+) -> Seat fails CantBoard {
   key = unicode.name_key(name)
   if @names.has(key) { fail :name_taken }
   id = match company {
-    none => @car_with_room(:public)
+    none => @car_with_room(usual_run)
     some(:friends) => CarId { run: @new_friends_id(), number: 0 }
     some(:player(friend)) => @car_of_friend(friend)
   }
@@ -56,10 +64,11 @@ fn Train.car_of_friend(self, key: Str) -> CarId fails CantBoard {
 }
 
 // Fills one wagon before it starts the next, so that players meet. The car may not exist yet.
-fn Train.car_with_room(self, run: RunId) -> CarId {
+fn Train.car_with_room(self, run: RunId) -> CarId fails CantBoard {
   count = @runs.get(run)?.car_count else return CarId { run, number: 0 }
   last = CarId { run, number: count - 1 }
   if @cars.at(last).wagon.has_room() { return last }
+  if run != :public { fail :friends_wagon_full }
   CarId { run, number: count }
 }
 

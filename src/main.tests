@@ -77,12 +77,12 @@ test "no command that the server mentions is taken for a name" {
 
     var commands = words.help.lines()
       .flat_map(line => line.trim().cut_text("   ").0.split(',').list())
-      .map(usage => "{usage.trim().cut(' ').0}")
+      .map(usage => "{usage.trim().trim_prefix("NAME ").cut(' ').0}")
     for n, word in told {
       if word is "type" | "type:" and told[n + 1] != "a" { commands.push(told[n + 1]) }
     }
 
-    expect ["lean", "quit", "wake", "again"].all(command => commands.has(command))
+    expect ["lean", "quit", "wake", "again", "depart", "with"].all(command => commands.has(command))
     var taken_for_names = List<Text>()
     for n, command in commands {
       if send("client-{n}", command).contains("You scramble up") { taken_for_names.push(command) }
@@ -751,5 +751,73 @@ test "a waiting wagon outlasts a dawn, a sleep and a waking, and says when it le
     expect send("Ada", wake_ada).contains(waiting)
     wait(10s)
     expect receive("Ada").starts_with(jolt)
+  })
+}
+
+// Ada, Bo and Cy arrive in one friends' wagon, with Cy asleep, and Di and Ed in another. Returns
+// the line that wakes each.
+fn ride_two_friends_wagons() -> List<Text> {
+  wake_lines = [
+    "Ada with friends", "Bo with Ada", "Cy with Bo", "Di with friends", "Ed with Di",
+  ].map(line => wake_line(answer(line)))
+  close("Cy")
+  for name in ["Ada", "Di"] { _ = send(name, "depart") }
+  wait(60s)
+  for name in ["Ada", "Bo", "Di", "Ed"] { expect receive(name).contains("Your coat is") }
+  wake_lines
+}
+
+test "again brings each wagon's friends back together, in any order" {
+  with_one_minute_nights(() => {
+    wake_lines = ride_two_friends_wagons()
+    for name in ["Bo", "Di", "Ada", "Ed", "Cy"] {
+      if name == "Cy" { _ = send("Cy", wake_lines[2]) }
+      seen = send(name, "again")
+      expect seen.contains(waiting) and not wake_lines.has(wake_line(seen))
+    }
+
+    expect company_of("Ada") == ["Bo", "Fig", "Cy"] and company_of("Ed") == ["Di", "Fig"]
+    expect send("Ada", "look Bo") == "Bo's coat is still white all over."
+  })
+}
+
+test "again is refused if newcomers have filled the friends' wagon" {
+  with_one_minute_nights(() => {
+    wake_cy = ride_two_friends_wagons()[2]
+    for name in ["Bo", "Ada"] { _ = send(name, "again") }
+    for name in ["Flo", "Gus", "Hal", "Io", "Jo", "Kit"] { _ = answer("{name} with Bo") }
+    _ = send("Cy", wake_cy)
+    expect send("Cy", "again") == "Your friends' wagon is full.{asks_name}"
+    expect send("Cy", "Cy").contains("It's 8:00 pm")
+  })
+}
+
+test "again catches the friends' wagon if it's moving, and starts another if it has arrived" {
+  with_one_minute_nights(() => {
+    wake_cy = ride_two_friends_wagons()[2]
+    _ = send("Cy", wake_cy)
+    for name in ["Ada", "Di"] { _ = exchange(name, "again\ndepart\n") }
+    wait(30s)
+    expect send("Ed", "again").contains("It's 1:0") and company_of("Ed") == ["Di", "Fig"]
+
+    wait(30s)
+    for name in ["Bo", "Cy"] { expect send(name, "again").contains(waiting) }
+    expect company_of("Cy") == ["Bo", "Fig"]
+  })
+}
+
+test "after a public night, again is public unless it asks for company" {
+  with_one_minute_nights(() => {
+    for name in ["Ada", "Bo", "Cy"] { _ = board(name) }
+    wait(60s)
+    dawn = receive("Bo")
+    expect dawn.contains("again with NAME") and dawn.contains("again with friends")
+    expect send("Bo", "again with Ada") == "No player of that name is aboard.{asks_name}"
+
+    expect send("Ada", "again with friends").contains(waiting)
+    expect send("Bo", "Bo with Ada").contains(waiting)
+    expect send("Cy", "again").contains("It's 8:00 pm")
+    expect company_of("Ada") == ["Fig", "Bo"] and company_of("Cy") == ["Fig"]
+    expect send("Ada", "again with Cy") == "This night isn't over yet."
   })
 }

@@ -1,5 +1,5 @@
 fn Mornings.arrive(edit self, run: RunId, tags: [Text]) {
-  @record(run, Map.of(tags, tag => (tag, Morning { name: tag, report: "" })))
+  @record(run, Map.of(tags, tag => (tag, Morning { name: tag, report: "", next_run: run })))
 }
 
 fn Mornings.fetches(self, tag: Str) -> Bool { @get(tag)?.name == tag }

@@ -9,7 +9,9 @@ const ways_to_board = "A name alone puts you on the public train. Answer NAME wi
   + "start a wagon of your own, or NAME with THEIR-NAME to join a friend who is aboard."
 
 const ask_name = "What does the herder call you?"
-const ask_again = "Type again to ride another night, or quit."
+
+const ask_again = "To join a friend, type again with NAME. To start a wagon, again with friends.\n"
+  + "Type again to ride another night, or quit."
 
 pub fn Train.connect(edit self, edit tx: Tx, source: u64) -> RiderId {
   rider = @riders.add(source)
@@ -85,7 +87,7 @@ fn Train.hear_boarding(edit self, edit tx: Tx, rider: RiderId, command: Command?
         return @say(edit tx, rider, "{words.bad_name_text(problem)} {ask_name}")
       }
 
-      @climb_aboard(edit tx, rider, name, company)
+      @climb_aboard(edit tx, rider, name, company, :public)
     }
   }
 }
@@ -94,12 +96,20 @@ table cant_board_text(reason: CantBoard) -> Text {
   :name_taken            => "There's already a goat of that name aboard. If it's you, type wake and your tag."
   :no_such_player        => "No player of that name is aboard."
   :wagon_full(friend)    => "{friend}'s wagon is full."
+  :friends_wagon_full    => "Your friends' wagon is full."
   :train_full            => "Every wagon is full, but there's another train after dawn."
   :too_many_from_address => "No more goats can board from your address until after dawn."
 }
 
-fn Train.climb_aboard(edit self, edit tx: Tx, rider: RiderId, name: Str, company: Company?) {
-  seat = @board(edit tx, rider, name, company) catch reason {
+fn Train.climb_aboard(
+  edit self,
+  edit tx: Tx,
+  rider: RiderId,
+  name: Str,
+  company: Company?,
+  usual_run: RunId,
+) {
+  seat = @board(edit tx, rider, name, company, usual_run) catch reason {
     @riders.set_place(rider, :boarding)
     return @say(edit tx, rider, "{cant_board_text(reason)} {ask_name}")
   }
@@ -139,7 +149,7 @@ fn Train.obey(edit self, edit tx: Tx, rider: RiderId, seat: Seat, command: Comma
   match command {
     :help => @riders.tell(edit tx, rider, words.help)
     :quit => @riders.dismiss(edit tx, rider, "You fall asleep where you are. Good night.")
-    :again => @say(edit tx, rider, "This night isn't over yet.")
+    :again(_) => @say(edit tx, rider, "This night isn't over yet.")
     :depart if @is_waiting(seat.car.run) => @depart(edit tx, seat.car.run)
     :depart => @say(edit tx, rider, "The train is already moving.")
     :wake(_) => @say(edit tx, rider, "You are wide awake, and the others may sleep if they like.")
@@ -162,7 +172,7 @@ fn morning_text(morning: Morning) -> Text { "\n{morning.report}\n\n{ask_again}" 
 
 fn Train.hear_arrived(edit self, edit tx: Tx, rider: RiderId, morning: Morning, command: Command?) {
   match command {
-    some(:again) => @climb_aboard(edit tx, rider, morning.name, none)
+    some(:again(company)) => @climb_aboard(edit tx, rider, morning.name, company, morning.next_run)
     some(:look(_)) => @riders.tell(edit tx, rider, morning_text(morning))
     some(:quit) => @riders.dismiss(edit tx, rider, "You trot off toward the sea.")
     else => @say(edit tx, rider, "The night is over. {ask_again}")

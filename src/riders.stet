@@ -4,7 +4,7 @@ import tasks
 import ./herd { GoatId }
 import ./outbox { Outbox }
 import ./pace { Pace }
-import ./run { CarId }
+import ./run { CarId, RunId }
 
 const output_added = tasks.Notify.new()
 
@@ -13,8 +13,8 @@ pub type RiderId = distinct Int
 // Says which goat of which wagon.
 pub data Seat { car: CarId, goat: GoatId }
 
-// How a night ended for one goat.
-pub data Morning { name: Text, report: Text }
+// How a night ended for one goat. `next_run` is what plain `again` boards.
+pub data Morning { name: Text, report: Text, next_run: RunId }
 
 // A rider has `left` once their goat has been woken from another connection.
 pub type Place = boarding | aboard(Seat) | arrived(Morning) | left

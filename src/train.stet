@@ -122,13 +122,15 @@ fn Train.advance(edit self, edit tx: Tx, id: RunId) {
 fn Train.arrive(edit self, edit tx: Tx, id: RunId) {
   proved require @runs.get(id) is some(arriving) and arriving.journey.is_over()
 
+  // Only these friends are given the new id, so their `again` brings them together and nobody else.
+  next_run: RunId = if id == :public { :public } else { @new_friends_id() }
   var arrivals = Map<Text, Morning>()
   for number in 0..@runs.at(id).car_count {
     car = CarId { run: id, number }
     Car { wagon, listeners } = copy @cars.at(car)
     for goat in wagon.herd.ids().filter(each => wagon.herd.goats[each].role != :kid) {
       name = wagon.herd.goats[goat].name
-      morning = Morning { name, report: dawn.report(wagon, goat) }
+      morning = Morning { name, report: dawn.report(wagon, goat), next_run }
       if listeners.get(goat) is some(rider) {
         @riders.set_place(rider, :arrived(morning))
         @riders.tell(edit tx, rider, morning_text(morning))

@@ -8,7 +8,7 @@ import ./strays
 pub type Command =
   | help
   | quit
-  | again
+  | again(company: Company?)
   | depart
   | wake(tag: Text?)
   | look(name: Text?)
@@ -33,6 +33,11 @@ pub const help = """
     shelter                      get behind someone, out of the wind
     bleat                        say how you feel
     depart                       set off, if your wagon is waiting
+    again                        after dawn, ride another night
+    again with NAME              after dawn, join a friend who is aboard
+    again with friends           after dawn, start a wagon for friends
+    NAME with THEIR-NAME         when asked your name, join a friend
+    NAME with friends            when asked your name, start a wagon for friends
     help, quit
   """
 
@@ -52,6 +57,12 @@ table side_named(word: Str) -> Side? {
 fn owner_named(whose: Str) -> Str? { whose.strip_suffix("'s") else whose.strip_suffix("’s") }
 
 pub fn parse_command(line: Str) -> Command? {
+  (first_part, company) = cut_company(line)
+  if company is not none and parse_phrase(first_part) is some(:again(_)) { return :again(company) }
+  parse_phrase(line)
+}
+
+fn parse_phrase(line: Str) -> Command? {
   key = unicode.name_key(line)
   typed = key.trim_chars(end_marks).words().list()
 
@@ -60,7 +71,7 @@ pub fn parse_command(line: Str) -> Command? {
   match typed.filter(word => not small_words.has(word)) {
     ["help"] | ["?"] => :help
     ["quit"] | ["bye"] | ["sleep"] => :quit
-    ["again"] | ["ride", "again"] => :again
+    ["again"] | ["ride", "again"] => :again(none)
     ["depart"] => :depart
     ["wake"] => :wake(none)
     ["wake", tag] => :wake(tag)

@@ -163,3 +163,10 @@ test "any name that's accepted can be boarded with" (typed: Text) {
   name = parse_name(typed) catch _ { return }
   expect cut_company("{name} with {typed}") == (name, :player(unicode.name_key(name)))
 }
+
+test "again takes company just as a name does" {
+  expect parse_command(each("again", "ride again")) == :again(none)
+  expect parse_command(each("again with Ada", "Ride again WITH ada!")) == :again(:player("ada"))
+  expect parse_command("Again with Friends.") == :again(:friends)
+  expect parse_command(each("again with", "Bo with Ada", "depart with Ada")) is none
+}
