@@ -27,6 +27,22 @@ fn Train.board(
   company: Company?,
   usual_run: RunId,
 ) -> Seat fails CantBoard {
+  // Whoever asks for a friend gets that friend's car, or none.
+  claim if succeeds and company is some(:player(friend)) {
+    (old self).names.get(friend) is some(theirs) and result.car == theirs.car
+  }
+
+  // Nobody leaves their usual run without asking to.
+  claim if succeeds and company is none { result.car.run == usual_run }
+  claim if succeeds and company is some(:friends) { result.car.run is :friends(_) }
+
+  claim if succeeds { @riders.place(rider) is :aboard(own) and own == result }
+
+  // A refusal boards nothing, starts no wagon and tells nobody.
+  claim if fails {
+    identical(self, Train { ..old self, friends_ids_so_far: @friends_ids_so_far })
+  }
+
   key = unicode.name_key(name)
   if @names.has(key) { fail :name_taken }
   id = match company {

@@ -73,6 +73,9 @@ fn Train.show(edit self, edit tx: Tx, rider: RiderId, subject: GoatId?) {
 }
 
 fn Train.hear_boarding(edit self, edit tx: Tx, rider: RiderId, command: Command?, line: Str) {
+  // A plain name is for the public train.
+  claim before Train.board(usual_run: usual) { usual == :public }
+
   match command {
     some(:quit) => @riders.dismiss(edit tx, rider, "You wander off along the tracks.")
     some(:help) => {

@@ -32,7 +32,7 @@ data Passenger { tag: Text, source: u64, pace: Pace = Pace() }
 pub type Train {
   pub riders: Riders = Riders(),
   runs: Table<RunId, Run> = Table(),
-  timetable: KeyQueue<RunId> = KeyQueue(),  // Every run. Those that have left are in that order.
+  timetable: KeyQueue<RunId> = KeyQueue(),  // Every run, with moving ones in order of leaving.
   cars: Table<CarId, Car> = Table(),
   passengers: Table<Seat, Passenger> = Table(),
   names: Table<Text, Seat> = Table(),  // By `unicode.name_key`.
@@ -81,14 +81,26 @@ fn Train.act(edit self, edit tx: Tx, seat: Seat, action: Action) fails wagon.Ref
 }
 
 pub fn Train.pass_minute(edit self, edit tx: Tx) {
-  for id in @timetable.keys() {
-    if @is_waiting(id) {
-      @runs.at_to_edit(id).journey.wait_minute()
-      if not @is_waiting(id) { @depart(edit tx, id) }
-    } else {
-      @advance(edit tx, id)
-    }
+  for id in @timetable.keys() { @wait_or_advance(edit tx, id) }
+}
+
+fn Train.wait_or_advance(edit self, edit tx: Tx, id: RunId) {
+  // Waiting leaves no mark, even in the minute at whose end the wagon leaves.
+  claim if (old self).is_waiting(id) { identical(@cars, (old self).cars) }
+
+  // One run's minute brings no other run's dawn, and leaves its clock and its cars alone.
+  claim before Train.alight(_, seat, _) { seat.car.run == id }
+  claim every other: RunId {
+    other == id or identical(@runs.get(other), (old self).runs.get(other))
   }
+
+  claim every car: CarId {
+    car.run == id or identical(@cars.get(car), (old self).cars.get(car))
+  }
+
+  if not @is_waiting(id) { return @advance(edit tx, id) }
+  @runs.at_to_edit(id).journey.wait_minute()
+  if not @is_waiting(id) { @depart(edit tx, id) }
 }
 
 fn Train.is_waiting(self, id: RunId) -> Bool { @runs.at(id).journey.is_waiting() }
@@ -150,6 +162,12 @@ fn Train.arrive(edit self, edit tx: Tx, id: RunId) {
 
 // Tells everyone in a car what has happened since its wagon was `before`.
 fn Train.announce(edit self, edit tx: Tx, id: CarId, before: Wagon, events: [Event]) {
+  claim every rider: RiderId {
+    if (old self).riders.has(rider) {
+      @riders.has(rider) and @riders.place(rider) == (old self).riders.place(rider)
+    }
+  }
+
   car = @cars.at(id)
   gap = if events.any(event => event is :departed | :passed(_) | :wind_shifted) { "\n" } else { "" }
   for goat, rider in car.listeners {
