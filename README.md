@@ -12,9 +12,9 @@ covering, and you can see every coat but your own. At dawn, in Nouadhibou, you f
     stet build
     tmp/main --listen 127.0.0.1:7000
 
-Players connect with any line-by-line client, such as `nc 127.0.0.1 7000`, and type a name. A night
-begins when the first goat boards, and lasts ten minutes, or as long as you say with `--night 3m`.
-Nothing is saved to disk.
+Players connect with any line-by-line client, such as `nc 127.0.0.1 7000`, and type a name to
+board the public train. Its night begins when its first goat boards. A night lasts ten minutes, or
+as long as you say with `--night 3m`. Nothing is saved to disk.
 
 | Type | To |
 |-|-|
@@ -26,15 +26,36 @@ Nothing is saved to disk.
 | `windward` | take a turn in the wind, to shelter others |
 | `shelter` | get behind someone, out of the wind |
 | `bleat` | say how you feel |
+| `depart` | set off, if your wagon is waiting |
 | `quit` | fall asleep where you are, as you do if your line drops |
 | `wake TAG` | in place of a name, come back to the goat with this ear tag, even after dawn |
 | `again` | after dawn, ride another night |
+| `again with Bo`, `again with friends` | after dawn, join Bo, or start a friends' wagon |
 
 Plain English works too, as in `lean on Bo`, `look at Bo's coat`, `tuck in the kid`, `let go`,
 `get out of the wind` or `take a turn on the windward side`.
 
+## Riding with friends
+
+When the herder asks your name:
+
+| Answer | To |
+|-|-|
+| `Ada with friends` | start a friends' wagon, for up to 8 players. No plain name is ever put in it |
+| `Bo with Ada` | board Ada's wagon, whether it's public or not, waiting or moving, even if she's asleep |
+
+A friends' wagon waits at Zouerat. You can move about and lean, but no dust settles and nothing
+counts. It leaves when anyone aboard types `depart`, or by itself after half a night's length, and
+then has a whole night of its own. After its dawn, plain `again` brings the same friends together in
+a new wagon.
+
+A tag from a friends' wagon fetches its coat until 1,600 players have arrived in later friends'
+wagons. A public tag lasts until the next public train arrives.
+
 ## Limits
 
+- Anyone who knows a rider's name can join them, even in a friends' wagon.
+- At most 1,600 players are aboard at once, and 200 from one address.
 - You can still guess at your coat from a friend's. Contact marks both goats, so a pale patch on
   Bo's right flank that's "thanks to you" hints at one on your left.
 - The floor has 20 spots, so sleepers who stand just so can leave a lone player no room to tuck in a
@@ -57,7 +78,7 @@ Plain English works too, as in `lean on Bo`, `look at Bo's coat`, `tuck in the k
 - **Brightness comes from time.** A part has a patch just when it was covered, its brightness
   depends only on the minutes, and longer is never dimmer. The minutes that each brightness takes
   are only tested.
-- **Your coat is hidden until morning.** Until the train arrives, one function gets at coats, and no
+- **Your coat is hidden until morning.** Until a wagon arrives, one function gets at coats, and no
   other reply, refusal or news does. It looks only as the player's own goat, and tells only that
   player. What the views show is the same whatever is on your own coat. That they do show the
   others' coats, and that a connection has the right goat, is only tested.
@@ -83,16 +104,26 @@ Plain English works too, as in `lean on Bo`, `look at Bo's coat`, `tuck in the k
     you to tuck, and names the kid that `tuck` would take. That `tuck` wouldn't be refused. The news
     never has that at any other time, and doesn't repeat it while you stay alone, awake and without
     a kid. Its wording, and that it's sent to you, is only tested.
+- **You board what you asked for, or nothing.** Boarding with a friend seats you in the wagon that's
+  recorded for their name, and a plain name seats you on the public train. A boarding that's refused
+  changes no wagon, name or count, and sends no news. Reading your line, keeping the record of
+  names, when you're refused and what you're then told are only tested. So is that `with friends`
+  gets a new wagon, and which one `again` picks.
+- **Waiting leaves no mark, and nights keep apart.** A minute of waiting changes no wagon. A minute
+  of one night, even its last, leaves every other night's clock and wagons as they were, and lets
+  none of their goats off. Dawn comes only when a night's own clock reads 600, which stays at 0
+  while it waits and goes up by one at a time. That its wagons get each of those minutes, and when
+  a wait ends, is only tested.
 
 In a wagon, boarding, falling asleep, waking and the passing of a minute are proved not to panic.
 The other proofs are about calls that return.
 
 ## What's checked as it runs
 
-That a sleeper never acts, that nobody boards a full wagon, and that a wagon's minutes stop at dawn
-and its reports wait for it. If a check like these failed during a command, that would be undone and
-its connection ended. In the train's clock, which also words the news and the dawn reports, it would
-end the server.
+That a sleeper never acts, that nobody boards a full wagon, that a night's minutes don't begin while
+it waits, and that a wagon's minutes stop at dawn and its reports wait for it. If a check like these
+failed during a command, that would be undone and its connection ended. In the train's clock, which
+also words the news and the dawn reports, it would end the server.
 
 ## What's only tested
 
@@ -100,16 +131,19 @@ end the server.
   who kept the wind off whom, and the others' coats. Whole nights are played at random, in one wagon
   and by typed lines on the train, and compared with a plain diary. So is each player's look at each
   other goat, in one wagon.
+- Who rides with whom over several nights. Players board, depart, sleep and ride again at random,
+  and what they're told is compared with a plain list of wagons.
 - The rest of the wording, the wind's shifts, warmth, the choice of spots, and that the sights hold
   up a lone player's kid for no more than 40 minutes.
 - The rest of the server: that a typed line becomes the right action, that a dropped line puts the
-  goat to sleep, that nobody is sent another's tag, and names and limits. These run on a simulated
-  network or on the train's state, and test/full_train.py takes 1,600 real connections through a
-  night, with the longest names.
+  goat to sleep, that nobody is sent another's tag, how long tags last, and names and limits. These
+  run on a simulated network or on the train's state. test/full_train.py takes 1,600 real
+  connections with the longest names through a public night, and through 1,600 friends' wagons.
 
 ## The code
 
 In src/, `herd`, `contact`, `coat` and `dust` hold the rules about touch and dust, and `wagon` and
 `strays` say what goats do. `story`, `view`, `portrait`, `reflection`, `dawn` and `desert` are the
-words. `train` is the shared state, `replies` answers a line, `pace` says when, and `talk` runs a
-connection.
+words. A `run` is the wagons that share a night, and its `journey` is their clock and wind. `train`
+is the shared state, `boarding` picks a wagon, `mornings` keeps coats for their tags, `replies`
+answers a line, `pace` says when, and `talk` runs a connection.

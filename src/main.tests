@@ -636,6 +636,15 @@ test "the name prompt tells how to ride with friends, and a plain name never doe
   })
 }
 
+test "the answers that README.md gives for the name prompt bring two friends together" {
+  answers =
+    between(readme.utf8_lossy(), "| Answer | To |", "\n\n").split('`').map(piece => "{piece}")
+  with_server(() => {
+    for n in 1..answers.size by 2 { expect answer(answers[n]).contains(waiting) }
+    expect company_of("Ada") == ["Fig", "Bo"]
+  })
+}
+
 test "of players who ask for a wagon's last place at once, just one gets it" {
   with_server(() => {
     _ = answer("Ada with friends")
