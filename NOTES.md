@@ -1,7 +1,8 @@
 # Notes
 
 ## Open questions
-None.
+- Should sleep end an offer to swap? The ticket doesn't mention sleepers, and rule 5 says that nobody
+  moves one. For now the offer stands, but agreeing is refused until the goat that made it wakes.
 
 ## Rules that must always hold
 1. Every clean patch on my coat is where the goat that it names really touched me, and dust settles
@@ -12,12 +13,15 @@ None.
    touched anyone.
 4. If I disconnect, my goat sleeps where it is and goes on sheltering the others.
 5. No goat is ever harmed: nobody is shoved, stood on or put off the wagon. Only my own command
-   moves me, and nobody moves a sleeper.
+   moves me, which for an offer to swap is when it's agreed to. Nobody moves a sleeper.
 6. If I'm the only one awake, there's a stray kid for company.
 7. If I ask to ride with a friend, I board their wagon, or I'm told why not and board nothing.
 8. Nobody is put in a friends' wagon without asking for it, by `with` or by `again`.
 9. If I'm aboard when a friends' wagon leaves, I get all 600 minutes. Waiting leaves no mark, and no
    other dawn ends my ride or shows me my coat.
+10. A swap moves just those two goats, each to the other's spot.
+11. One offer is good for one swap at most.
+12. An offer or a refusal changes no place, lean or tuck.
 
 ## Other rules
 - A night is 600 of the train's minutes, from 8 pm to 6 am. Contact is counted as each one ends, so
@@ -42,6 +46,16 @@ None.
   `look at Bo's coat` is `look Bo`, with a straight or a curly apostrophe.
 - `shuffle` and `shuffle about` move nobody, and ask which way.
 - A goat leans on one friend and tucks in one kid at most. Moving out of reach ends either.
+- A swap is with a goat one step away, and not diagonally. Leans and tucks between the two go on.
+- A kid swaps at once, even from under someone's chin, unless another goat has it tucked in.
+- An offer to swap is heard only by its two players, and again if it's repeated. It has no time
+  limit. It lapses silently if either moves, even to another spot in reach, or if its maker offers
+  to someone else. A refused command leaves it standing.
+- A sleeper can be offered a swap, and can agree after waking, but isn't told of it. Agreeing to a
+  sleeper's offer gets "Ada is asleep, and can't swap places now."
+- `swap` refuses an unknown name, yourself and the herder as `lean` does, then a goat that isn't next
+  to you, and then another's kid. With no name it asks "Swap with whom?", as do `swap with`,
+  `swap places with` and, unless a goat in the wagon is called Places, `swap places`.
 - The wind shifts every 40 to 80 minutes. The first goat that it reaches in a row or column takes it
   for all behind, and gets three times the dust on that side.
 - Warmth is only a feeling, from shivering to snug. A kid needs tucking in to be warm.
@@ -70,8 +84,8 @@ None.
   tags, and is refused if it's full. Once it has arrived, the next of them starts another. A wagon
   that's started by `again with friends` is separate. After a public night, plain `again` is public.
 - A name is up to 12 visible letters, and is unique among all who are aboard anywhere, whatever its
-  case. Commands such as Depart, the kids' names, and words such as With, Friends, Herder, Neighbour
-  and Neighbor can't be used.
+  case. Commands such as Depart and Swap, the kids' names, and words such as With, Friends, Herder,
+  Neighbour and Neighbor can't be used.
 - Each letter of a name can carry up to four combining marks, counted in composed form, and they
   don't count toward the 12. A name can't begin with a mark, or have one that encloses or is
   invisible, which we take to mean one that Unicode calls default ignorable.
@@ -87,4 +101,5 @@ None.
   all its connections, and `wake TAG` counts as a line.
 - A connection is ended for a line over 256 bytes, for falling 64 KB behind, or for five silent
   minutes before it first boards. Two long names don't fit in 256 bytes, so at the name prompt a line
-  that asks to board `with` someone may take 512.
+  that asks to board `with` someone may take 512. Nor does `swap places with` and the longest name,
+  so after boarding, a `swap` line may take 268.
