@@ -121,11 +121,28 @@ pub fn Herd.move(edit self, id: GoatId, to: Spot) {
   proved require @is_free(to), not @is_with_sleeper(id)
 
   spots = List.filled_by(@goats.size, other => if other == id { to } else { @goats[other].spot })
-  @goats = List.filled_by(@goats.size, other => Goat {
-    ..@goats[other],
-    spot: spots[other],
-    leaning_on: if_in_reach(spots, spots[other], @goats[other].leaning_on),
-    tucking: if_in_reach(spots, spots[other], @goats[other].tucking),
+  @goats = moved_to(@goats, spots)
+}
+
+// Both move at once, so any hold between the two still reaches.
+pub fn Herd.swap(edit self, a: GoatId, b: GoatId) {
+  require a < @goats.size, b < @goats.size
+  require @goats[a].role != :asleep, @goats[b].role != :asleep
+  proved require not @is_with_sleeper(a), not @is_with_sleeper(b)
+
+  spots = List.filled_by(@goats.size, id => {
+    if id == a { @goats[b].spot } else if id == b { @goats[a].spot } else { @goats[id].spot }
+  })
+
+  @goats = moved_to(@goats, spots)
+}
+
+fn moved_to(goats: [Goat], spots: [Spot]) -> List<Goat> {
+  List.filled_by(goats.size, id => Goat {
+    ..goats[id],
+    spot: spots[id],
+    leaning_on: if_in_reach(spots, spots[id], goats[id].leaning_on),
+    tucking: if_in_reach(spots, spots[id], goats[id].tucking),
   })
 }
 

@@ -830,3 +830,66 @@ test "after a public night, again is public unless it asks for company" {
     expect send("Ada", "again with Cy") == "This night isn't over yet."
   })
 }
+
+const trio = ["Ada", "Bo", "Cy"]
+
+// Has each player type their line, and discards all that the trio have been told.
+fn play(lines: [(Str, Str)]) {
+  for (name, line) in lines { _ = send(name, line) }
+  for name in trio { _ = receive(name) }
+}
+
+// Their row reads Bo, Ada, Cy, from the left wall, and Fig is in front of Ada.
+fn with_trio_waiting(scenario: fn()) {
+  with_server(() => {
+    play([("Ada", "Ada with friends"), ("Bo", "Bo with Ada"), ("Cy", "Cy with Ada")])
+    scenario()
+  })
+}
+
+// Returns the row where Fig began and the one behind it, as Cy sees them.
+fn two_rows() -> Text {
+  _ = receive("Cy")
+  floor = floor_seen_by("Cy")
+  "{floor[4..8].join(" ")} / {floor[8..12].join(" ")}".replace("(you)", "Cy")
+}
+
+test "a kid swaps at once, and stays tucked in" {
+  with_trio_waiting(() => {
+    play([("Ada", "tuck Fig")])
+    expect send("Ada", "swap Fig").starts_with("You swap places with Fig.")
+    expect receive("Bo").starts_with("Ada and Fig swap places.")
+    expect two_rows() == ". Ada . . / Bo Fig Cy ."
+    expect send("Ada", "look").contains("curled round Fig")
+  })
+}
+
+test "a swap that's refused moves nobody, and nobody else hears of it" {
+  with_trio_waiting(() => {
+    play([("Ada", "tuck Fig")])
+    expect send("Bo", "swap Cy") == "You aren't next to Cy."
+    expect send("Bo", "swap Fig") == "You aren't next to Fig."
+    expect send("Bo", "swap Zed") == "There's no such goat in this wagon."
+    expect send("Bo", "swap me") == "You turn in a small circle. It takes two."
+    expect send("Bo", "swap with the herder").ends_with("You let him sleep.")
+    for line in ["swap", "swap places"] { expect send("Bo", line) == "Swap with whom?" }
+    expect receive("Ada") == "" and receive("Cy") == ""
+    expect two_rows() == ". Fig . . / Bo Ada Cy ."
+
+    play([("Bo", "forward")])
+    expect send("Bo", "swap Fig") == "Fig is already tucked in with Ada."
+    expect receive("Ada") == "" and receive("Cy") == ""
+    expect two_rows() == "Bo Fig . . / . Ada Cy ."
+  })
+}
+
+test "no goat can be called Swap, but one can be called Places" {
+  with_trio_waiting(() => {
+    for line in ["Swap", "Swap with Ada"] {
+      expect answer(line) == "That word already means something on this train.{asks_name}"
+    }
+
+    _ = answer("Places with Ada")
+    expect send("Bo", "swap Places").ends_with("You aren't next to Places.")
+  })
+}

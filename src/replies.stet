@@ -164,6 +164,11 @@ fn Train.obey(edit self, edit tx: Tx, rider: RiderId, seat: Seat, command: Comma
     :lean(some(name)) => @act(edit tx, seat, :lean(wagon.named(me, name)))
     :tuck(none) => @act(edit tx, seat, :tuck(wagon.nearest_kid(me)))
     :tuck(some(name)) => @act(edit tx, seat, :tuck(wagon.named(me, name)))
+    // "Swap places" names nobody, unless a goat here is called Places.
+    :swap(some(name)) if name != "places" or wagon.goat_called(name) is not none => {
+      @act(edit tx, seat, :swap(wagon.named(me, name)))
+    }
+    :swap(_) => @say(edit tx, rider, "Swap with whom?")
     :stand => @act(edit tx, seat, :stand)
     :take_wind => @act(edit tx, seat, :take_wind)
     :shelter => @act(edit tx, seat, :shelter)

@@ -80,6 +80,7 @@ fn action_text(wagon: Wagon, id: GoatId, action: Action, voice: Voice) -> Text {
     :shuffle(side) => "{voice.does(id, "shuffle")} {heading(side)}."
     :lean(friend) => lean_text(id, friend, voice)
     :tuck(kid) => "{voice.does(id, "tuck")} {voice.name(kid)} in, until only two ears show."
+    :swap(friend) => swap_text(id, friend, voice)
     :stand => "{voice.does(id, "stand")} up straight."
     :take_wind => {
       is_wasted = weather.sheltered_by(wagon.herd, id, wagon.wind).is_empty()
@@ -98,6 +99,12 @@ fn lean_text(id: GoatId, friend: GoatId, voice: Voice) -> Text {
   is_returned = voice.herd.goats[friend].leaning_on == id
   two = if voice.listener == id or voice.listener == friend { "you" } else { "them" }
   if is_returned { "{rest}, and the two of {two} press close." } else { "{rest}." }
+}
+
+fn swap_text(asker: GoatId, asked: GoatId, voice: Voice) -> Text {
+  if voice.listener == asker { return "You swap places with {voice.name(asked)}." }
+  if voice.listener == asked { return "You swap places with {voice.name(asker)}." }
+  "{voice.names([asker, asked])} swap places."
 }
 
 fn friends_touching(herd: Herd, id: GoatId) -> List<GoatId> {
@@ -157,6 +164,7 @@ pub fn refusal_text(refusal: Refusal, voice: Voice) -> Text {
     :yourself => "You turn in a small circle. It takes two."
     :already_leaning(id) => "You are already leaning on {voice.name(id)}."
     :no_room_beside(id) => "There's no room beside {voice.name(id)}."
+    :not_next_to(id) => "You aren't next to {voice.name(id)}."
     :not_a_kid(id) => "{voice.name(id)} is much too big to tuck in. You could lean instead."
     :already_tucked(kid, keeper) => {
       "{voice.name(kid)} is already tucked in with {voice.name(keeper)}."

@@ -53,3 +53,11 @@ test "the first player aboard is joined by a stray kid" {
   expect tell(empty, wagon, [:boarded(id)], id)
     == "You scramble up onto the ore. A stray kid called Fig comes tumbling in from the dark."
 }
+
+test "a goat that swaps with its kid is told that it now takes the wind for it" {
+  var wagon = trio()
+  _ = wagon.pass_minute(:front)
+  wagon.act(ada, :tuck(fig))
+  expect told(edit wagon, ada, :swap(fig))[ada]
+    == "You swap places with Fig. You are keeping the wind off Fig. You are chilly."
+}

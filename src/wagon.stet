@@ -12,7 +12,15 @@ import ./weather
 pub const max_players = 8
 const kid_patience = 20  // How many minutes apart a kid on its own looks for company.
 
-pub type Action = shuffle(Side) | lean(GoatId) | tuck(GoatId) | stand | take_wind | shelter | bleat
+pub type Action =
+  | shuffle(Side)
+  | lean(GoatId)
+  | tuck(GoatId)
+  | swap(GoatId)
+  | stand
+  | take_wind
+  | shelter
+  | bleat
 
 // Something that the wagon's goats would notice.
 pub type Event =
@@ -34,6 +42,7 @@ pub type Refusal =
   | yourself
   | already_leaning(GoatId)
   | no_room_beside(GoatId)
+  | not_next_to(GoatId)
   | not_a_kid(GoatId)
   | already_tucked(kid: GoatId, keeper: GoatId)
   | already_standing
@@ -112,7 +121,11 @@ pub fn Wagon.named(self, me: GoatId, key: Str) -> GoatId fails Refusal {
   if key is "me" | "myself" { return me }
   if key == "kid" { return @nearest_kid(me) }
   if key == "herder" { fail :herder_asleep }
-  @herd.goats.find_where(goat => unicode.name_key(goat.name) == key) else fail :no_such_goat
+  @goat_called(key) else fail :no_such_goat
+}
+
+pub fn Wagon.goat_called(self, key: Str) -> GoatId? {
+  @herd.goats.find_where(goat => unicode.name_key(goat.name) == key)
 }
 
 // Returns whom `me` leans on if they don't say: the nearest player, or else a kid.
@@ -203,11 +216,11 @@ pub fn Wagon.act(edit self, id: GoatId, action: Action) fails Refusal {
       or (keeps_lean((old self).herd, @herd, other) and keeps_kid((old self).herd, @herd, other))
   }
 
-  // Nobody is shoved. The only other goat that may move is a kid that's called to be tucked in.
+  // Nobody is shoved. The only other goat that may move is a kid that's tucked in or swapped with.
   claim every other, goat in (old self).herd.goats {
     other == id
       or @herd.goats[other].spot == goat.spot
-      or (goat.role == :kid and action == :tuck(other))
+      or (goat.role == :kid and (action == :tuck(other) or action == :swap(other)))
   }
 
   // A lone player can tuck in any kid that's on its own, if the floor has room for the two of them.
@@ -222,6 +235,7 @@ pub fn Wagon.act(edit self, id: GoatId, action: Action) fails Refusal {
     :shuffle(side) => shuffle(edit @herd, id, side)
     :lean(friend) => lean(edit @herd, id, friend, @wind)
     :tuck(kid) => tuck(edit @herd, id, kid, @wind)
+    :swap(friend) => swap_places(edit @herd, id, friend)
     :stand => stand(edit @herd, id)
     :take_wind => take_wind(edit @herd, id, @wind)
     :shelter => shelter(edit @herd, id, @wind)
@@ -236,11 +250,22 @@ spec fn has_done(before: Herd, after: Herd, id: GoatId, action: Action, wind: Si
     :shuffle(side) => before.goats[id].spot.next(side) == after.goats[id].spot
     :lean(friend) => after.goats[id].leaning_on == friend
     :tuck(kid) => after.goats[id].tucking == kid
+    :swap(friend) => have_swapped(before, after, id, friend)
     :stand => after.goats[id].leaning_on is none and after.goats[id].tucking is none
     :take_wind => weather.is_exposed(after, after.goats[id].spot, wind)
     :shelter => not weather.is_exposed(after, after.goats[id].spot, wind)
     :bleat => true
   }
+}
+
+// Each of the two is on the other's spot, and nobody else has moved.
+spec fn have_swapped(before: Herd, after: Herd, a: GoatId, b: GoatId) -> Bool {
+  a < before.goats.size
+    and b < before.goats.size
+    and after.goats.size == before.goats.size
+    and after.goats[a].spot == before.goats[b].spot
+    and after.goats[b].spot == before.goats[a].spot
+    and every id in 0..before.goats.size { id == a or id == b or stays_put(before, after, id) }
 }
 
 spec fn can_lean(herd: Herd, id: GoatId, friend: GoatId) -> Bool {
@@ -331,6 +356,19 @@ fn go_to_kid(edit herd: Herd, id: GoatId, kid: GoatId, wind: Side) fails Refusal
   (mine, kids) = spots.for_two(herd, id) else fail :no_room_beside(kid)
   herd.move(kid, kids)
   if mine != herd.goats[id].spot { herd.move(id, mine) }
+}
+
+fn swap_places(edit herd: Herd, id: GoatId, friend: GoatId) fails Refusal {
+  require herd.goats[id].role == :awake
+
+  if friend == id { fail :yourself }
+  if not herd.are_beside(id, friend) { fail :not_next_to(friend) }
+  if herd.keeper_of(friend) is some(keeper) and keeper != id {
+    fail :already_tucked(friend, keeper)
+  }
+
+  if herd.goats[friend].role != :kid { fail :in_the_way(friend) }
+  herd.swap(id, friend)
 }
 
 fn stand(edit herd: Herd, id: GoatId) fails Refusal {

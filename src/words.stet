@@ -15,6 +15,7 @@ pub type Command =
   | shuffle(side: Side?)
   | lean(name: Text?)
   | tuck(name: Text?)
+  | swap(name: Text?)
   | stand
   | take_wind
   | shelter
@@ -28,6 +29,7 @@ pub const help = """
     left, right, forward, back   shuffle a step
     lean NAME                    go and rest your chin on someone
     tuck, tuck NAME              tuck in a shivering kid
+    swap NAME                    swap places with a neighbour, if they agree
     stand                        let go of everyone
     windward                     take a turn in the wind, to shelter others
     shelter                      get behind someone, out of the wind
@@ -84,6 +86,8 @@ fn parse_phrase(line: Str) -> Command? {
     ["lean", name] => :lean(name)
     ["tuck"] | ["tuck", "shivering", "kid"] => :tuck(none)
     ["tuck", name] => :tuck(name)
+    ["swap"] | ["swap", "with"] | ["swap", "places", "with"] => :swap(none)
+    ["swap", name] | ["swap", "with", name] | ["swap", "places", "with", name] => :swap(name)
     ["stand"] => :stand
     ["windward"] | ["windward", "side"] | ["take", "wind" | "windward", ..] => :take_wind
     ["take", "turn"] | ["take", "turn", "wind" | "windward", ..] => :take_wind

@@ -170,3 +170,17 @@ test "again takes company just as a name does" {
   expect parse_command("Again with Friends.") == :again(:friends)
   expect parse_command(each("again with", "Bo with Ada", "depart with Ada")) is none
 }
+
+test "swap can be written in three ways, with a name or without" {
+  verb = each("swap", "Swap with", "swap places WITH")
+  name = each("Bo", "Places")
+  expect parse_command("{verb} {name}.") == :swap(name.lower_ascii())
+  expect parse_command(verb) == :swap(none)
+}
+
+test "any name that's accepted can be swapped with" (typed: Text) {
+  name = parse_name(typed) catch _ { return }
+  for verb in ["swap", "swap with", "swap places with"] {
+    expect parse_command("{verb} {name}") == :swap(unicode.name_key(name))
+  }
+}
