@@ -22,7 +22,7 @@ as long as you say with `--night 3m`. Nothing is saved to disk.
 | `left`, `right`, `forward`, `back` | shuffle a step |
 | `lean Bo` | go and rest your chin on Bo. If Bo leans back, you press together |
 | `tuck`, `tuck Fig` | tuck in a kid |
-| `swap Bo`, `swap with Bo`, `swap places with Bo` | swap places with a goat next to you |
+| `swap Bo`, `swap with Bo`, `swap places with Bo` | offer to swap places with Bo, who is next to you, or agree to his offer. A kid swaps at once |
 | `stand` | let go of everyone |
 | `windward` | take a turn in the wind, to shelter others |
 | `shelter` | get behind someone, out of the wind |

@@ -14,6 +14,7 @@ pub data Goat {
   spot: Spot,
   leaning_on: GoatId? = none,
   tucking: GoatId? = none,
+  offer_to: GoatId? = none,  // Whom it has offered to swap places with.
 }
 
 pub type Herd { pub readonly goats: List<Goat> = [] }
@@ -115,7 +116,8 @@ pub fn Herd.add(edit self, name: Str, role: Role, spot: Spot) -> GoatId {
   @goats.size - 1
 }
 
-// Moves a goat, which ends any hold, its own or another's, that no longer reaches.
+// Moves a goat, which ends any hold, its own or another's, that no longer reaches. Any offer to
+// or from it lapses.
 pub fn Herd.move(edit self, id: GoatId, to: Spot) {
   require id < @goats.size, @goats[id].role != :asleep
   proved require @is_free(to), not @is_with_sleeper(id)
@@ -143,7 +145,13 @@ fn moved_to(goats: [Goat], spots: [Spot]) -> List<Goat> {
     spot: spots[id],
     leaning_on: if_in_reach(spots, spots[id], goats[id].leaning_on),
     tucking: if_in_reach(spots, spots[id], goats[id].tucking),
+    offer_to: offer_if_unmoved(goats, spots, id),
   })
+}
+
+fn offer_if_unmoved(goats: [Goat], spots: [Spot], id: GoatId) -> GoatId? {
+  friend = try goats[id].offer_to
+  if spots[id] == goats[id].spot and spots[friend] == goats[friend].spot { friend } else { none }
 }
 
 fn if_in_reach(spots: [Spot], from: Spot, held: GoatId?) -> GoatId? {
@@ -165,6 +173,14 @@ pub fn Herd.tuck(edit self, id: GoatId, kid: GoatId) {
   proved require @keeper_of(kid) is none
 
   @goats[id].tucking = kid
+}
+
+// This replaces any earlier offer of the goat's.
+pub fn Herd.offer_swap(edit self, id: GoatId, friend: GoatId) {
+  require id < @goats.size, friend < @goats.size, @are_beside(id, friend)
+  require @goats[id].role == :awake, @goats[friend].role != :kid
+
+  @goats[id].offer_to = friend
 }
 
 pub fn Herd.untuck(edit self, id: GoatId) {

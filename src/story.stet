@@ -80,6 +80,7 @@ fn action_text(wagon: Wagon, id: GoatId, action: Action, voice: Voice) -> Text {
     :shuffle(side) => "{voice.does(id, "shuffle")} {heading(side)}."
     :lean(friend) => lean_text(id, friend, voice)
     :tuck(kid) => "{voice.does(id, "tuck")} {voice.name(kid)} in, until only two ears show."
+    :swap(friend) if wagon.herd.goats[id].offer_to == friend => offer_text(id, friend, voice)
     :swap(friend) => swap_text(id, friend, voice)
     :stand => "{voice.does(id, "stand")} up straight."
     :take_wind => {
@@ -101,7 +102,15 @@ fn lean_text(id: GoatId, friend: GoatId, voice: Voice) -> Text {
   if is_returned { "{rest}, and the two of {two} press close." } else { "{rest}." }
 }
 
-fn swap_text(asker: GoatId, asked: GoatId, voice: Voice) -> Text {
+// It's empty for everyone but those two.
+fn offer_text(id: GoatId, friend: GoatId, voice: Voice) -> Text {
+  if voice.listener == id { return "You offer to swap places with {voice.name(friend)}." }
+  if voice.listener != friend { return "" }
+  "{voice.name(id)} offers to swap places with you. Type swap {voice.name(id)} to agree."
+}
+
+fn swap_text(id: GoatId, friend: GoatId, voice: Voice) -> Text {
+  (asker, asked) = if voice.herd.goats[friend].role == :kid { (id, friend) } else { (friend, id) }
   if voice.listener == asker { return "You swap places with {voice.name(asked)}." }
   if voice.listener == asked { return "You swap places with {voice.name(asker)}." }
   "{voice.names([asker, asked])} swap places."
@@ -165,6 +174,7 @@ pub fn refusal_text(refusal: Refusal, voice: Voice) -> Text {
     :already_leaning(id) => "You are already leaning on {voice.name(id)}."
     :no_room_beside(id) => "There's no room beside {voice.name(id)}."
     :not_next_to(id) => "You aren't next to {voice.name(id)}."
+    :asleep(id) => "{voice.name(id)} is asleep, and can't swap places now."
     :not_a_kid(id) => "{voice.name(id)} is much too big to tuck in. You could lean instead."
     :already_tucked(kid, keeper) => {
       "{voice.name(kid)} is already tucked in with {voice.name(keeper)}."

@@ -61,3 +61,13 @@ test "a goat that swaps with its kid is told that it now takes the wind for it" 
   expect told(edit wagon, ada, :swap(fig))[ada]
     == "You swap places with Fig. You are keeping the wind off Fig. You are chilly."
 }
+
+test "a goat is told when a swap has taken it out of the wind" {
+  var wagon = trio()
+  wagon.act(ada, :swap(bo))
+  expect told(edit wagon, bo, :swap(ada)) == [
+    "You swap places with Bo. You are keeping the wind off Bo. You are shivering.",
+    "Ada and Bo swap places. Ada is shivering.",
+    "You swap places with Ada. Ada is keeping the wind off you. You are chilly. Ada is shivering.",
+  ]
+}

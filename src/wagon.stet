@@ -43,6 +43,7 @@ pub type Refusal =
   | already_leaning(GoatId)
   | no_room_beside(GoatId)
   | not_next_to(GoatId)
+  | asleep(GoatId)
   | not_a_kid(GoatId)
   | already_tucked(kid: GoatId, keeper: GoatId)
   | already_standing
@@ -216,11 +217,13 @@ pub fn Wagon.act(edit self, id: GoatId, action: Action) fails Refusal {
       or (keeps_lean((old self).herd, @herd, other) and keeps_kid((old self).herd, @herd, other))
   }
 
-  // Nobody is shoved. The only other goat that may move is a kid that's tucked in or swapped with.
+  // Nobody is shoved. The only other goat that may move is a kid that's tucked in or swapped with,
+  // or a player who is awake, and whose own offer is agreed to.
   claim every other, goat in (old self).herd.goats {
     other == id
       or @herd.goats[other].spot == goat.spot
       or (goat.role == :kid and (action == :tuck(other) or action == :swap(other)))
+      or (goat.role == :awake and goat.offer_to == id and action == :swap(other))
   }
 
   // A lone player can tuck in any kid that's on its own, if the floor has room for the two of them.
@@ -250,7 +253,7 @@ spec fn has_done(before: Herd, after: Herd, id: GoatId, action: Action, wind: Si
     :shuffle(side) => before.goats[id].spot.next(side) == after.goats[id].spot
     :lean(friend) => after.goats[id].leaning_on == friend
     :tuck(kid) => after.goats[id].tucking == kid
-    :swap(friend) => have_swapped(before, after, id, friend)
+    :swap(friend) => after.goats[id].offer_to == friend or have_swapped(before, after, id, friend)
     :stand => after.goats[id].leaning_on is none and after.goats[id].tucking is none
     :take_wind => weather.is_exposed(after, after.goats[id].spot, wind)
     :shelter => not weather.is_exposed(after, after.goats[id].spot, wind)
@@ -358,6 +361,7 @@ fn go_to_kid(edit herd: Herd, id: GoatId, kid: GoatId, wind: Side) fails Refusal
   if mine != herd.goats[id].spot { herd.move(id, mine) }
 }
 
+// A kid needs no asking. With a player, this agrees to their offer, or else makes one.
 fn swap_places(edit herd: Herd, id: GoatId, friend: GoatId) fails Refusal {
   require herd.goats[id].role == :awake
 
@@ -367,7 +371,9 @@ fn swap_places(edit herd: Herd, id: GoatId, friend: GoatId) fails Refusal {
     fail :already_tucked(friend, keeper)
   }
 
-  if herd.goats[friend].role != :kid { fail :in_the_way(friend) }
+  is_willing = herd.goats[friend].role == :kid or herd.goats[friend].offer_to == id
+  if not is_willing { return herd.offer_swap(id, friend) }
+  if herd.goats[friend].role == :asleep { fail :asleep(friend) }
   herd.swap(id, friend)
 }
 

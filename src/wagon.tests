@@ -198,3 +198,20 @@ test "nothing new begins as the train arrives" {
   _ = wagon.board("Ada")
   expect wagon.pass_minute(:right).is_empty()
 }
+
+test "an offer lapses if either goat moves, even to a spot that's still in reach" {
+  var wagon = wagon_with(:left, [(1, 1), (1, 2)])
+  (asker, asked) = each((ada, bo), (bo, ada))
+  wagon.act(asker, :swap(asked))
+  wagon.act(bo, :take_wind)
+  wagon.act(asked, :swap(asker))
+  expect wagon.place(ada) == (1, 1) and wagon.place(bo) == (0, 1)
+}
+
+test "a kid isn't swapped away from a sleeper" {
+  fig = 2
+  var wagon = wagon_with(:left, [(0, 0), (2, 0)], kid: (1, 0))
+  wagon.act(ada, :tuck(fig))
+  wagon.fall_asleep(ada)
+  expect wagon.act(bo, :swap(fig)) fails :already_tucked(2, 0)
+}
