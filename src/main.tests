@@ -990,3 +990,20 @@ test "two players on the public train who ask each other at once swap just once"
     expect two_rows() == ". Fig . . / Ada Bo Cy ."
   })
 }
+
+test "friends with the longest names can swap places, in the longest words" {
+  with_server(() => {
+    marks = "\u{11038}".repeat(4)
+    (first, second) = ("𑀓{marks}".repeat(12), "𑀔{marks}".repeat(12))
+    _ = send("first", "{first} with friends")
+    _ = send("second", "{second} with {first}")
+    expect send("second", "swap places with {first}") == "You offer to swap places with {first}."
+    expect send("first", "Swap places with {second}.").contains("You swap places with {second}.")
+
+    too_long = "That's more than a goat can say in one breath."
+    expect send("first", "swap {"a".repeat(263)}") == "There's no such goat in this wagon."
+    expect send("first", "swap {"a".repeat(264)}") == too_long
+    expect send("second", "Bo with {"a".repeat(249)}").ends_with(too_long)
+    expect send("newcomer", "swap {"a".repeat(252)}").ends_with(too_long)
+  })
+}

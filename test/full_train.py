@@ -42,6 +42,8 @@ async def board(number, reader, writer, company=""):
 
 async def ride(number, reader, writer, wake_line):
     friend = name_of(number ^ 1)
+    for other in [name_of(number ^ 2), friend, "Fig"]:
+        writer.write(f"swap places with {other}\r\n".encode())
     writer.write(f"tuck\nwindward\nlook\nlean\nlook at {friend}'s coat\n".encode())
     if number % 4 == 0:
         writer.write(b"quit\n")
