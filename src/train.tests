@@ -9,7 +9,19 @@ type Crowd = Int where 1 <= it <= 11
 type Pick = Int where 0 <= it < 11
 type Pause = Int where 1 <= it <= 200
 
-type Verb = look | lean | tuck | stand | left | back | windward | shelter | bleat | help | again
+type Verb =
+  | look
+  | lean
+  | tuck
+  | swap
+  | stand
+  | left
+  | back
+  | windward
+  | shelter
+  | bleat
+  | help
+  | again
 
 type Step =
   | board

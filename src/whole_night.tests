@@ -21,6 +21,7 @@ type Move =
   | lean(Pick)
   | lean_on_nearest
   | tuck
+  | swap(Pick)
   | stand
   | take_wind
   | shelter
@@ -30,6 +31,7 @@ type Step =
   | board
   | drop_or_return(Pick)
   | act(Pick, Move)
+  | ask_each_other(Pick, Side)
   | wait(Pause, Side)
   | doze(Hours)
   | camels
@@ -63,6 +65,7 @@ fn try_move(edit wagon: Wagon, id: GoatId, move: Move) -> List<Event> {
     :lean(choice) => :lean(choice % wagon.herd.goats.size)
     :lean_on_nearest => :lean(wagon.nearest_friend(id))
     :tuck => :tuck(wagon.nearest_kid(id))
+    :swap(choice) => :swap(choice % wagon.herd.goats.size)
     :stand => :stand
     :take_wind => :take_wind
     :shelter => :shelter
@@ -77,14 +80,22 @@ fn try_move(edit wagon: Wagon, id: GoatId, move: Move) -> List<Event> {
   [:acted(id, action)]
 }
 
-// Checks what every player would be told, and that only `mover` has moved among them.
+// Checks what every player would be told, and that only `mover` has moved among them, or one whose
+// offer it has agreed to.
 fn check_change(before: Wagon, after: Wagon, events: [Event], mover: GoatId?) {
   for id in players(before) {
-    if id != mover {
+    is_asked = events is [:acted(_, :swap(friend))] and friend == id
+    is_agreed_to = is_asked and before.herd.goats[id].offer_to == mover
+    if id != mover and not is_agreed_to {
       expect after.herd.goats[id].spot == before.herd.goats[id].spot
     }
 
-    if not events.is_empty() { expect story.tell(before, after, events, id) != "" }
+    is_offer = events is [:acted(asker, :swap(_))]
+      and after.herd.goats[asker].spot == before.herd.goats[asker].spot
+    should_hear = not is_offer or is_asked or id == mover
+    if not events.is_empty() {
+      expect (story.tell(before, after, events, id) != "") == should_hear
+    }
   }
 }
 
@@ -117,6 +128,13 @@ fn check_looks(wagon: Wagon, diary: Diary) {
   }
 }
 
+fn ask_if_awake(edit wagon: Wagon, id: GoatId, friend: GoatId) {
+  if wagon.herd.goats[id].role != :awake { return }
+  before = copy wagon
+  events = try_move(edit wagon, id, :swap(friend))
+  check_change(before, wagon, events, id)
+}
+
 fn take_step(edit wagon: Wagon, edit diary: Diary, step: Step) {
   before = copy wagon
   match step {
@@ -137,6 +155,13 @@ fn take_step(edit wagon: Wagon, edit diary: Diary, step: Step) {
       events = try_move(edit wagon, id, move)
       check_change(before, wagon, events, id)
       expect view.around(wagon, id).count("Coat:") == wagon.herd.goats.size - 1
+    }
+    :ask_each_other(choice, side) => {
+      id = pick(players(wagon), choice) else return
+      spot = wagon.herd.goats[id].spot.next(side) else return
+      neighbour = wagon.herd.goat_at(spot) else return
+      ask_if_awake(edit wagon, id, neighbour)
+      ask_if_awake(edit wagon, neighbour, id)
     }
     :wait(minutes, wind) => for _ in 0..minutes { pass_minute(edit wagon, edit diary, wind, none) }
     :doze(hours) => for _ in 0..hours * 60 { pass_minute(edit wagon, edit diary, wagon.wind, none) }
