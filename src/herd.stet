@@ -36,6 +36,12 @@ pub type Herd { pub readonly goats: List<Goat> = [] }
         and every b, other in @goats { a == b or other.tucking != kid }
     }
   }
+  // An offer to swap is from one player to another, who is next to them.
+  claim every goat in @goats {
+    if goat.offer_to is some(friend) {
+      is_in_reach(@goats, goat.spot, friend) and goat.role != :kid and @goats[friend].role != :kid
+    }
+  }
   // Nobody is put off the wagon.
   claim every method { @goats.size >= (old self).goats.size }
   claim every method except [add, set_asleep] { @roles() == (old self).roles() }

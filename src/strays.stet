@@ -95,6 +95,17 @@ pub fn seek_company(edit herd: Herd, kid: GoatId, wind: Side) -> GoatId? {
   claim herd.roles() == (old herd).roles()
   claim if has_company(old herd) { has_company(herd) }
 
+  // No other goat moves, loses an offer, or stops leaning unless this kid has walked off.
+  claim every id, goat in (old herd).goats {
+    herd.goats[id].offer_to == goat.offer_to and (id == kid or herd.goats[id].spot == goat.spot)
+  }
+
+  claim every id, goat in (old herd).goats {
+    id == kid
+      or herd.goats[id].leaning_on == goat.leaning_on
+      or (goat.leaning_on == kid and herd.goats[kid].spot != (old herd).goats[kid].spot)
+  }
+
   // It goes to a lone player if it can, and it disturbs neither that player nor the other kids.
   claim every id in 0..herd.goats.size {
     if (old herd).is_alone(id) {

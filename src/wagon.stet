@@ -65,6 +65,8 @@ pub type Wagon {
   claim every method except [pass_minute] { identical(@dust, (old self).dust) }
   // Only a command moves a player, or has one take hold of anybody.
   claim every method except [act] { leaves_players_be((old self).herd, @herd) }
+  // Only a command makes an offer or ends one, so it has no time limit.
+  claim every method except [act] { keeps_offers((old self).herd, @herd) }
   // Advice to tuck is remembered for just as long as its player is left out.
   claim if @told_to_tuck is some(id) { strays.is_left_out(@herd, id) }
   claim every method {
@@ -98,6 +100,30 @@ spec fn keeps_kid(before: Herd, after: Herd, id: GoatId) -> Bool {
   if stays_put(before, after, id) and before.goats[id].tucking is some(kid) {
     after.goats[id].tucking == kid
   }
+}
+
+spec fn keeps_offers(before: Herd, after: Herd) -> Bool {
+  every id, goat in after.goats {
+    if id < before.goats.size {
+      goat.offer_to == before.goats[id].offer_to
+    } else {
+      goat.offer_to is none
+    }
+  }
+}
+
+// The goat has made no new offer, and its old one stands if and only if neither goat has moved.
+spec fn offer_lasts_until_move(before: Herd, after: Herd, id: GoatId) -> Bool {
+  id < before.goats.size and id < after.goats.size and match before.goats[id].offer_to {
+    some(friend) if stays_put(before, after, id) and stays_put(before, after, friend) => {
+      after.goats[id].offer_to == friend
+    }
+    else => after.goats[id].offer_to is none
+  }
+}
+
+spec fn offers_last_until_move(before: Herd, after: Herd) -> Bool {
+  every id in 0..after.goats.size { offer_lasts_until_move(before, after, id) }
 }
 
 spec fn stays_put(before: Herd, after: Herd, id: GoatId) -> Bool {
@@ -226,6 +252,23 @@ pub fn Wagon.act(edit self, id: GoatId, action: Action) fails Refusal {
       or (goat.role == :awake and goat.offer_to == id and action == :swap(other))
   }
 
+  // Only a goat's own `swap` makes an offer, and any move by either of the two ends it.
+  claim every other in 0..@herd.goats.size {
+    (other == id and action is :swap(_)) or offer_lasts_until_move((old self).herd, @herd, other)
+  }
+
+  // A neighbour who is willing swaps at once, any other player gets an offer, and the rest is
+  // refused.
+  claim if action is :swap(friend) {
+    if can_swap((old self).herd, id, friend) {
+      succeeds and have_swapped((old self).herd, @herd, id, friend)
+    } else if can_offer((old self).herd, id, friend) {
+      succeeds and has_only_offered((old self).herd, @herd, id, friend)
+    } else {
+      fails
+    }
+  }
+
   // A lone player can tuck in any kid that's on its own, if the floor has room for the two of them.
   claim if action is :tuck(kid) and is_owed_tuck((old self).herd, id, kid) {
     succeeds and @herd.goats[id].tucking == kid
@@ -253,7 +296,8 @@ spec fn has_done(before: Herd, after: Herd, id: GoatId, action: Action, wind: Si
     :shuffle(side) => before.goats[id].spot.next(side) == after.goats[id].spot
     :lean(friend) => after.goats[id].leaning_on == friend
     :tuck(kid) => after.goats[id].tucking == kid
-    :swap(friend) => after.goats[id].offer_to == friend or have_swapped(before, after, id, friend)
+    :swap(friend) =>
+      has_only_offered(before, after, id, friend) or have_swapped(before, after, id, friend)
     :stand => after.goats[id].leaning_on is none and after.goats[id].tucking is none
     :take_wind => weather.is_exposed(after, after.goats[id].spot, wind)
     :shelter => not weather.is_exposed(after, after.goats[id].spot, wind)
@@ -261,14 +305,45 @@ spec fn has_done(before: Herd, after: Herd, id: GoatId, action: Action, wind: Si
   }
 }
 
-// Each of the two is on the other's spot, and nobody else has moved.
+// Each of the two has taken the other's place, and nobody else has moved.
 spec fn have_swapped(before: Herd, after: Herd, a: GoatId, b: GoatId) -> Bool {
-  a < before.goats.size
-    and b < before.goats.size
-    and after.goats.size == before.goats.size
-    and after.goats[a].spot == before.goats[b].spot
-    and after.goats[b].spot == before.goats[a].spot
+  has_taken_place(before, after, a, b)
+    and has_taken_place(before, after, b, a)
     and every id in 0..before.goats.size { id == a or id == b or stays_put(before, after, id) }
+}
+
+// The goat is on its friend's spot, holds the friend as before, and has no offer left to use again.
+spec fn has_taken_place(before: Herd, after: Herd, id: GoatId, friend: GoatId) -> Bool {
+  was = before.goats.get(id) else return false
+  now = after.goats.get(id) else return false
+  now.spot == before.goats.get(friend)?.spot
+    and (now.leaning_on == friend) == (was.leaning_on == friend)
+    and (now.tucking == friend) == (was.tucking == friend)
+    and now.offer_to is none
+}
+
+spec fn has_only_offered(before: Herd, after: Herd, id: GoatId, friend: GoatId) -> Bool {
+  after.goats.size == before.goats.size and every other, goat in before.goats {
+    after.goats[other] == if other == id { Goat { ..goat, offer_to: friend } } else { goat }
+  }
+}
+
+spec fn can_swap(herd: Herd, id: GoatId, friend: GoatId) -> Bool {
+  are_neighbours(herd, id, friend) and match herd.goats[friend].role {
+    :kid => every other, goat in herd.goats { other == id or goat.tucking != friend }
+    :awake => herd.goats[friend].offer_to == id
+    :asleep => false
+  }
+}
+
+spec fn can_offer(herd: Herd, id: GoatId, friend: GoatId) -> Bool {
+  are_neighbours(herd, id, friend)
+    and herd.goats[friend].role != :kid
+    and herd.goats[friend].offer_to != id
+}
+
+spec fn are_neighbours(herd: Herd, a: GoatId, b: GoatId) -> Bool {
+  a < herd.goats.size and b < herd.goats.size and herd.are_beside(a, b)
 }
 
 spec fn can_lean(herd: Herd, id: GoatId, friend: GoatId) -> Bool {
@@ -283,14 +358,22 @@ spec fn is_owed_tuck(herd: Herd, id: GoatId, kid: GoatId) -> Bool {
   herd.is_alone(id) and herd.is_loose_kid(kid) and spots.has_room_for_two(herd, id, kid)
 }
 
-spec fn moves_no_other(before: Herd, after: Herd, id: GoatId) -> Bool {
+spec fn disturbs_no_other(before: Herd, after: Herd, id: GoatId) -> Bool {
   after.roles() == before.roles()
-    and every other in 0..before.goats.size { other == id or stays_put(before, after, other) }
+    and offers_last_until_move(before, after)
+    and every other in 0..before.goats.size {
+      if other != id {
+        stays_put(before, after, other)
+          and starts_no_hold(before.goats[other], after.goats[other])
+          and keeps_lean(before, after, other)
+          and keeps_kid(before, after, other)
+      }
+    }
 }
 
 fn shuffle(edit herd: Herd, id: GoatId, side: Side) fails Refusal {
   require herd.goats[id].role == :awake
-  claim moves_no_other(old herd, herd, id)
+  claim disturbs_no_other(old herd, herd, id)
 
   to = herd.goats[id].spot.next(side) else fail :wall
   if herd.goat_at(to) is some(other) { fail :in_the_way(other) }
@@ -299,7 +382,7 @@ fn shuffle(edit herd: Herd, id: GoatId, side: Side) fails Refusal {
 
 fn lean(edit herd: Herd, id: GoatId, friend: GoatId, wind: Side) fails Refusal {
   require herd.goats[id].role == :awake
-  claim moves_no_other(old herd, herd, id)
+  claim disturbs_no_other(old herd, herd, id)
 
   if friend == id { fail :yourself }
   if herd.goats[id].leaning_on == friend { fail :already_leaning(friend) }
@@ -315,6 +398,7 @@ fn tuck(edit herd: Herd, id: GoatId, kid: GoatId, wind: Side) fails Refusal {
   require herd.goats[id].role == :awake
 
   claim if is_owed_tuck(old herd, id, kid) { succeeds and herd.goats[id].tucking == kid }
+  claim offers_last_until_move(old herd, herd)
   claim herd.roles() == (old herd).roles()
   claim every other, goat in (old herd).goats {
     other == id or stays_put(old herd, herd, other) or (goat.role == :kid and other == kid)
@@ -350,6 +434,7 @@ fn go_to_kid(edit herd: Herd, id: GoatId, kid: GoatId, wind: Side) fails Refusal
   proved require herd.keeper_of(kid) is none, not herd.are_beside(id, kid)
   claim if is_owed_tuck(old herd, id, kid) { succeeds }
   claim if succeeds { herd.are_beside(id, kid) }
+  claim offers_last_until_move(old herd, herd)
 
   if spots.beside(herd, id, kid, wind) is some(spot) { return herd.move(id, spot) }
   if herd.ids().any(other => other != id and herd.goats[other].role == :awake) {
@@ -379,7 +464,7 @@ fn swap_places(edit herd: Herd, id: GoatId, friend: GoatId) fails Refusal {
 
 fn stand(edit herd: Herd, id: GoatId) fails Refusal {
   require herd.goats[id].role == :awake
-  claim moves_no_other(old herd, herd, id)
+  claim disturbs_no_other(old herd, herd, id)
 
   if herd.goats[id].leaning_on is none and herd.goats[id].tucking is none { fail :already_standing }
   herd.stand(id)
@@ -388,7 +473,7 @@ fn stand(edit herd: Herd, id: GoatId) fails Refusal {
 
 fn take_wind(edit herd: Herd, id: GoatId, wind: Side) fails Refusal {
   require herd.goats[id].role == :awake
-  claim moves_no_other(old herd, herd, id)
+  claim disturbs_no_other(old herd, herd, id)
   claim if succeeds { weather.is_exposed(herd, herd.goats[id].spot, wind) }
 
   to = spots.to_windward(herd, id, wind) else fail :no_room_to_windward
@@ -398,7 +483,7 @@ fn take_wind(edit herd: Herd, id: GoatId, wind: Side) fails Refusal {
 
 fn shelter(edit herd: Herd, id: GoatId, wind: Side) fails Refusal {
   require herd.goats[id].role == :awake
-  claim moves_no_other(old herd, herd, id)
+  claim disturbs_no_other(old herd, herd, id)
   claim if succeeds { not weather.is_exposed(herd, herd.goats[id].spot, wind) }
 
   if not weather.is_in_wind(herd, id, wind) { fail :already_sheltered }
@@ -523,6 +608,7 @@ fn let_kids_wander(edit herd: Herd, wind: Side) -> List<Event> {
   claim reaches_lone_player(old herd, herd)
   claim leaves_players_be(old herd, herd)
   claim players_keep_leans(old herd, herd)
+  claim keeps_offers(old herd, herd)
   claim every event in result { event is :acted(_, _) }
   claim never panics
 
@@ -531,6 +617,7 @@ fn let_kids_wander(edit herd: Herd, wind: Side) -> List<Event> {
     invariant herd.roles() == (old herd).roles()
     invariant leaves_players_be(old herd, herd)
     invariant players_keep_leans(old herd, herd)
+    invariant keeps_offers(old herd, herd)
     invariant every other in kid..herd.goats.size { stays_put(old herd, herd, other) }
     invariant every id in 0..herd.goats.size { herd.is_alone(id) == (old herd).is_alone(id) }
     invariant every id in 0..herd.goats.size {
