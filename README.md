@@ -36,6 +36,10 @@ as long as you say with `--night 3m`. Nothing is saved to disk.
 Plain English works too, as in `lean on Bo`, `look at Bo's coat`, `tuck in the kid`, `let go`,
 `get out of the wind` or `take a turn on the windward side`.
 
+To take turns in the wind, swap places. An offer keeps until either of you moves or you make
+another, and if you're leaning on each other, that goes on from your new places. A sleeper is never
+moved, so their offer can't be agreed to until they wake.
+
 ## Riding with friends
 
 When the herder asks your name:
@@ -74,8 +78,16 @@ wagons. A public tag lasts until the next public train arrives.
   happened, `windward` leaves you in the wind, and `shelter` out of it. You can always begin to lean
   on another goat, asleep or awake, that's next to you or has a free spot beside it.
 - **A lean lasts.** No other goat's command, boarding, sleeping or waking ends your lean or tuck,
-  unless your friend moves. Nor does time end your lean, unless it's on a kid that walks off. When a
-  kid wriggles out of a tuck is only tested.
+  unless your friend moves, or you do by a swap that you offered. Nor does time end your lean,
+  unless it's on a kid that walks off. When a kid wriggles out of a tuck is only tested.
+- **A swap moves just two goats, each to the other's spot.** In a wagon, it happens just when you
+  ask a neighbour who is awake and has offered, or a kid next to you that nobody else has tucked in.
+  Leans and tucks between the two go on. Asking a player next to you who hasn't offered makes an
+  offer. Neither that nor a refusal changes any place, lean or tuck. Which refusal you get, the
+  wording and who hears it are only tested.
+- **An offer is good for one swap at most.** Only your own `swap` makes one. In a wagon, it lasts
+  until either of you moves or you make another, and no longer. Time, sleep and boarding don't end
+  it.
 - **Brightness comes from time.** A part has a patch just when it was covered, its brightness
   depends only on the minutes, and longer is never dimmer. The minutes that each brightness takes
   are only tested.
@@ -93,7 +105,7 @@ wagons. A public tag lasts until the next public train arrives.
   ends only if its friend moves. The first goat that the wind reaches takes it for those behind,
   asleep or awake. It alone is credited with the minute, and they get no extra dust.
 - **No goat is harmed.** No two share a spot, and none is taken out of the herd. In a wagon, only
-  your own command moves you, or has you lean or tuck.
+  your own command has you lean or tuck. Nothing else moves you, but for a swap that you offered.
 - **A lone player has a kid.** While anyone in a wagon is awake, it has a kid that no sleeper has
   tucked in, and there's always a name and a spot for one. If you're the only one awake:
   - On every 20th minute before dawn that has no sight, a kid is with you or comes to lean on you,
