@@ -70,66 +70,67 @@ wagons. A public tag lasts until the next public train arrives.
 
 ## What's proved
 
+The proofs are about the game's rules. That your line becomes the right command for the right goat,
+the wording of replies and news, and that they reach you, are only tested. Minutes here are the
+train's, 600 to a night.
+
 - **Patches come from real contact.** A part is covered only by a neighbour, where one of the two is
-  leaning on the other or tucking it in. Every lean and tuck counts, for both goats. Each minute, a
-  bare part gains dust, and a covered one gains a minute for just the friend who covers it. Nothing
-  else that a wagon does changes a coat. Which part a contact lands on is only tested.
-- **A command does what it says.** In a wagon, a lean, tuck, stand or shuffle that isn't refused has
-  happened, `windward` leaves you in the wind, and `shelter` out of it. You can always begin to lean
-  on another goat, asleep or awake, that's next to you or has a free spot beside it.
+  leaning on the other or tucking it in. As each minute ends, every lean and tuck counts, for both
+  goats. A bare part gains dust, and a covered one gains a minute for just the friend who covers it.
+  Nothing else in a wagon changes a coat. Which part a contact lands on is only tested.
+- **A command does what it says.** A lean, tuck, stand or shuffle that isn't refused has happened,
+  `windward` leaves you in the wind, and `shelter` out of it. You can always begin to lean on
+  another goat, asleep or awake, that's next to you or has a free spot beside it. When the other
+  five are refused is only tested, but for a lone player's tuck. So is whom `windward` shelters.
 - **A lean lasts.** No other goat's command, boarding, sleeping or waking ends your lean or tuck,
-  unless your friend moves, or you do by a swap that you offered. Nor does time end your lean,
+  unless it moves your friend, or moves you by a swap that you offered. Nor does time end your lean,
   unless it's on a kid that walks off. When a kid wriggles out of a tuck is only tested.
-- **A swap moves just two goats, each to the other's spot.** In a wagon, it happens just when you
-  ask a neighbour who is awake and has offered, or a kid next to you that nobody else has tucked in.
-  Leans and tucks between the two go on. Asking a player next to you who hasn't offered makes an
-  offer. Neither that nor a refusal changes any place, lean or tuck. Which refusal you get, the
-  wording and who hears it are only tested.
-- **An offer is good for one swap at most.** Only your own `swap` makes one. In a wagon, it lasts
-  until either of you moves or you make another, and no longer. Time, sleep and boarding don't end
-  it.
+- **A swap moves just two goats, each to the other's spot.** It happens just when you ask a
+  neighbour who is awake and has offered to swap with you, or a kid next to you that nobody else has
+  tucked in. Leans and tucks between the two go on. Asking a player next to you who hasn't offered
+  makes an offer. Neither that nor a refusal changes any place, lean or tuck. Which refusal you get,
+  and who hears what, are only tested.
+- **An offer is good for one swap at most.** Only your own `swap` makes one. It lasts until either
+  of you moves or you make another, and no longer. Time, sleep and boarding don't end it.
 - **Brightness comes from time.** A part has a patch just when it was covered, its brightness
   depends only on the minutes, and longer is never dimmer. The minutes that each brightness takes
   are only tested.
-- **Your coat is hidden until morning.** Until a wagon arrives, one function gets at coats, and no
-  other reply, refusal or news does. It looks only as the player's own goat, and tells only that
-  player. What the views show is the same whatever is on your own coat. That they do show the
-  others' coats, and that a connection has the right goat, is only tested.
-- **A friend's patch doesn't say where or how long you touched.** Given its place, its brightness
-  and the other goats' contacts, it's worded the same whichever part of you lay there, and for
-  however long. That `look Bo` is made of those words, and shows every patch, is only tested.
-- **Dawn's picture and description are made from your own coat.** What they then say, and that
-  they're sent to you, is only tested.
+- **Your coat is hidden until morning.** Before dawn, coats appear only in your own view of the
+  wagon or of a goat, and never in other replies or news. That view is the same whatever is on your
+  own coat. That it does show the others' coats is only tested.
+- **A friend's patch doesn't name your part or your time.** It shows its place and brightness, from
+  which you can guess both. The rest of its wording is the same whichever part of you lay there, and
+  for however long. That `look Bo` uses that wording, and shows every patch, is only tested.
+- **Dawn's picture and description are made from your own coat.** What they say of it, such as who
+  made a patch and for how long, is only tested.
 - **Sleepers stay, and go on sheltering.** Falling asleep moves nobody, ends no lean or tuck, and
-  costs nobody their shelter. No change to the herd moves a sleeper or takes its kid, and its lean
-  ends only if its friend moves. The first goat that the wind reaches takes it for those behind,
-  asleep or awake. It alone is credited with the minute, and they get no extra dust.
-- **No goat is harmed.** No two share a spot, and none is taken out of the herd. In a wagon, only
-  your own command has you lean or tuck. Nothing else moves you, but for a swap that you offered.
-- **A lone player has a kid.** While anyone in a wagon is awake, it has a kid that no sleeper has
-  tucked in, and there's always a name and a spot for one. If you're the only one awake:
-  - On every 20th minute before dawn that has no sight, a kid is with you or comes to lean on you,
-    provided that a spot beside you is free. None can come if other goats are on all your sides.
-  - Even then, if you have no kid tucked in, one is found and you can tuck it in, provided that the
-    other goats leave two spots side by side. They always do in a wagon of up to 11 goats. In a
-    fuller one they may not.
-  - If such a minute ends with no kid with you, and there are two such spots, the wagon's news tells
-    you to tuck, and names the kid that `tuck` would take. That `tuck` wouldn't be refused. The news
-    never has that at any other time, and doesn't repeat it while you stay alone, awake and without
-    a kid. Its wording, and that it's sent to you, is only tested.
+  costs nobody their shelter. Nothing moves a sleeper or takes the kid that it has tucked in. Its
+  lean ends only if the goat that it leans on moves. The first goat that the wind reaches, asleep or
+  awake, takes it for those behind. It alone is credited with the minute, and they get no extra dust.
+- **No goat is harmed.** No two share a spot, and none is put off the wagon. Only your own command
+  has you lean or tuck. Nothing else moves you, but for a swap that you offered.
+- **A lone player has a kid, if there's room.** While anyone in a wagon is awake, it has a kid that
+  no sleeper has tucked in. Kids look for company on every 20th minute before dawn, unless a sight
+  is passing. If you're the only one awake, and no kid is leaning on you or tucked in with you:
+  - One comes to lean on you at such a minute, provided that a spot beside you is free.
+  - `tuck` works even if you're boxed in, provided that the other goats leave two spots side by
+    side. They always do in a wagon of up to 11 goats, counting kids. In a fuller one they may not.
+  - If no kid comes at such a minute, and there are two such spots, you're told to tuck, and which
+    kid you'd get. You're never told that at any other time, nor told again while you stay alone,
+    awake and without a kid.
 - **You board what you asked for, or nothing.** Boarding with a friend seats you in the wagon that's
   recorded for their name, and a plain name seats you on the public train. A boarding that's refused
-  changes no wagon, name or count, and sends no news. Reading your line, keeping the record of
-  names, when you're refused and what you're then told are only tested. So is that `with friends`
-  gets a new wagon, and which one `again` picks.
+  changes no wagon, name or count, and sends no news. Keeping the record of names, and when you're
+  refused, are only tested. So is that `with friends` gets a new wagon, and which one `again` picks.
 - **Waiting leaves no mark, and nights keep apart.** A minute of waiting changes no wagon. A minute
   of one night, even its last, leaves every other night's clock and wagons as they were, and lets
-  none of their goats off. Dawn comes only when a night's own clock reads 600, which stays at 0
-  while it waits and goes up by one at a time. That its wagons get each of those minutes, and when
-  a wait ends, is only tested.
+  none of their goats off. A night's clock stays at 0 while it waits, and then goes up by one at a
+  time. Dawn comes only when it reads 600. That its wagons get each of those minutes, and when a
+  wait ends, is only tested.
 
-In a wagon, boarding, falling asleep, waking and the passing of a minute are proved not to panic.
-The other proofs are about calls that return.
+A wagon's rules for boarding, falling asleep, waking and the passing of a minute are proved not to
+crash, provided that the checks below pass. That isn't proved of commands, or of the rest of the
+server.
 
 ## What's checked as it runs
 
