@@ -43,10 +43,10 @@ Each was seen. README.md or NOTES.md allows it, or doesn't say, but it could hur
    is full." Sleepers keep their places all night.
 2. **`again` can part friends without saying so.** Ada and Bo ride together, and Bo sits out her next
    night. Then both type `again`, and each gets a wagon of their own.
-3. **A refused `again` is a dead end.** If Ada types `again with Bo` before he has boarded, she's
+3. **A refused `again` can't be retyped.** If Ada types `again with Bo` before he has boarded, she's
    asked her name, and plain `again` then gets "That word already means something on this train."
-   Nothing tells her that `wake TAG` is the way back. She's also refused if a newcomer has taken her
-   name since dawn.
+   The refusal doesn't say that `wake TAG` would let her try again. She's also refused if a newcomer
+   has taken her name since dawn.
 4. **"The kid" may not be the one you have tucked in.** With four players, Ada has Fig tucked in and
    Pebble is two steps away. `swap with the kid` gets "You aren't next to Pebble.", and `lean on the
    kid` walks her off to Pebble and leaves Fig shivering.
