@@ -60,3 +60,67 @@ Each was seen. README.md or NOTES.md allows it, or doesn't say, but it could hur
 The owner has already accepted these limits, which still hold. A lone player boxed in by seven
 sleepers and their kids went all night with no kid, and `tuck` was refused. A friend's "white patch
 on the right flank, thanks to you" gives away your own. A Cyrillic Аda can board while Ada is aboard.
+
+## 2027-01-06, of ba4f851 (a second look at the same code)
+
+Two small bugs, both in how a typed line is read. The code hasn't changed since the review above, so
+its bug and its seven items are still open.
+
+### What was tried
+All of it was on the built server, over real sockets, and where the review above didn't look.
+- Plain English that names a friend, whom `lean`, `tuck` and `windward` pick, and commands after
+  dawn. Turkish, Greek, German, Georgian and Arabic names, as a friend would type them.
+- 160 players riding `again` for five minutes of one-second nights, about 36,000 rides in all. Each
+  ride had one dawn, friends stayed together, and the server's memory stayed near 17 MB.
+- 8,000 connections fetching one coat by its tag, and then all typing `again`. Just one boarded.
+- A server paused through its dawn, a shutdown while a player's lines waited their turn, half-closed
+  connections, and telnet's opening bytes.
+- Floods of news, and a player who never reads. That goat fell asleep, and its tag woke it.
+
+### Bug: `take the wind for Bo` can walk away and leave Bo in the wind
+**Input.** `Ada with friends`, `Bo with Ada`, `Cy with Ada`, in a wagon whose wind comes from ahead.
+Cy types `forward`, `forward`, `left`, `left` and `back`, so he's just in front of Bo and keeping the
+wind off him. Then he types `take the wind for Bo`.
+
+**Right answer.** Cy goes on sheltering Bo. Or the line isn't understood and nobody moves, as with
+`windward Bo`. A command that's accepted shouldn't do the opposite of what it says.
+
+**What it did.** Cy left Bo, who was told "You are out in the wind." Cy was told:
+
+    You take a turn on the windward side. You are keeping the wind off Ada and
+    Fig. Bo is shivering.
+
+From the spot where he boards, the same line also sends Cy to Ada and Fig. After that, `take the
+wind off Bo` and `take a turn in the wind for Bo` get "You are already taking the wind.", while Bo
+shivers with both spots in front of him free.
+
+### Bug: a friend isn't found by the very name that she boarded with
+**Input.** `ışıl with friends`, with the Turkish dotless ı, and then `Bo with ışıl`.
+
+**Right answer.** Bo boards her wagon. He typed her name letter for letter as she did, and README.md
+says that `Bo with Ada` boards Ada's wagon.
+
+**What it did.** "No player of that name is aboard." She's shown as Işıl, and `Bo with Işıl` works.
+Once he's aboard, `lean ışıl`, `look ışıl` and `swap ışıl` each get "There's no such goat in this
+wagon."
+
+### For the owner to decide
+Each was seen. README.md or NOTES.md allows it, or doesn't say, but it could hurt a player.
+1. **`tuck in a shivering kid` can pass over the one that's shivering.** With Ada, Bo, Cy and Di and
+   the wind from ahead, Fig is chilly and Pebble is shivering. Ada's line tucks in Fig, and Pebble
+   goes on shivering, though `tuck Pebble` works.
+2. **`lean on my neighbour` can take your chin off the friend you're pressed against.** With Ada, Bo
+   and Cy, Ada and Cy lean on each other. Her line moves her chin to Bo, who is no nearer, even if
+   he's asleep. And `lean back`, which README.md's "If Bo leans back" suggests, gets "There's no such
+   goat in this wagon."
+3. **Others can flood a player off the line, though she reads all that she's sent.** She sends 22
+   lines at once, so that her last two wait their turn. Just then, seven goats with 240-byte names
+   each send 20 leans. She got "Your line has fallen too far behind." and was cut off, three times
+   out of three. It didn't happen with 12-byte names, or when she had no line waiting.
+4. **Turkish capitals make a different name.** Işık and IŞIK can both be aboard, and İpek isn't found
+   as `ipek`. That's Unicode's default rule, but NOTES.md calls a name unique "whatever its case".
+5. **A line that drops just after `again` loses the goat for that night.** Ada never reads her new
+   tag. Her old one fetches last night's coat, and `again` then says "If it's you, type wake and your
+   tag.", which only fetches that coat once more.
+6. **After dawn, `look Bo` gives your own report again.** It has a line on where Bo's patches are,
+   but not on who made them. `help` no longer lists the commands then, either.
