@@ -1,6 +1,7 @@
 // These tests run the real main on a simulated network and clock, so a night takes no time.
 import tasks
 import server/scenarios { checkpoint, close, send_sigterm, wait, write_bytes }
+import ./night { clock_time }
 import ./words
 
 with scenarios
@@ -1005,5 +1006,86 @@ test "friends with the longest names can swap places, in the longest words" {
     expect send("first", "swap {"a".repeat(264)}") == too_long
     expect send("second", "Bo with {"a".repeat(249)}").ends_with(too_long)
     expect send("newcomer", "swap {"a".repeat(252)}").ends_with(too_long)
+  })
+}
+
+// The train's minutes are real ones here. These friends board with Ada, who types `first_line` and
+// departs, and the scenario is told when.
+fn with_slow_night(friends: [Str], first_line: Str, scenario: fn(scenarios.Checkpoint)) {
+  scenarios.run(main, settings: ["--listen", "127.0.0.1:8090", "--night", "10h"], () => {
+    _ = answer("Ada with friends")
+    for name in friends { _ = answer("{name} with Ada") }
+    play([("Ada", first_line), ("Ada", "depart")])
+    scenario(checkpoint())
+  })
+}
+
+// Waits until the train's clock shows `time`, and then plays the lines.
+fn play_at(left: scenarios.Checkpoint, time: Str, lines: [(Str, Str)]) {
+  minute = List.filled_by(601, n => clock_time(n)).find(time) else panic("it's never {time}")
+  wait_until(left, 1m * minute)
+  play(lines)
+}
+
+// Returns what a player's look at Ada says of the white patch on her chin.
+fn adas_chin(viewer: Str) -> Text {
+  seen = write_bytes(viewer, "look Ada\n", 200ms).bytes().utf8_lossy()
+  paragraphs = seen.replace("\n- ", "\n\n").split_text("\n\n")
+  for paragraph in paragraphs.map(each => each.words().list().join(" ")) {
+    if paragraph.cut_text("white patch on the chin, where it rested ").1 is some(told) {
+      return told
+    }
+  }
+
+  panic("{seen}")
+}
+
+test "the friend I leaned on longest comes first, even across a swap" {
+  with_slow_night(["Bo", "Cy", "Di"], "lean Fig", left => {
+    play_at(left, "10:05 pm", [("Ada", "lean Cy")])
+    play_at(left, "12:10 am", [("Ada", "lean Di")])
+    play_at(left, "2:15 am", [("Ada", "lean Bo")])
+    play_at(left, "4:08 am", [("Ada", "swap Bo"), ("Bo", "swap Ada")])
+    play_at(left, "5:59 am", [])
+    seen_by_cy = adas_chin("Cy")
+    play_at(left, "6:00 am", [])
+    at_dawn = adas_chin("Ada")
+
+    for told in [seen_by_cy, at_dawn] {
+      expect told.starts_with("on Bo's right shoulder and left shoulder for about four hours, ")
+      expect told.contains("on Fig's hips for about two hours")
+      expect told.contains("on Di's neck for about two hours") and not told.contains("a little")
+    }
+
+    expect at_dawn.contains("on Cy's left shoulder for about two hours")
+    expect seen_by_cy.count("on ") == 3 and seen_by_cy.ends_with(". Some of it is thanks to you.")
+  })
+}
+
+test "no time goes missing from a chin that lay on both sides of two friends" {
+  with_slow_night(["Bo", "Cy"], "lean Cy", left => {
+    play_at(left, "10:40 pm", [("Ada", "swap Cy"), ("Cy", "swap Ada")])
+    play_at(left, "1:10 am", [("Ada", "swap Cy"), ("Cy", "swap Ada"), ("Ada", "lean Bo")])
+    play_at(left, "3:45 am", [("Ada", "swap Bo"), ("Bo", "swap Ada")])
+    play_at(left, "6:00 am", [])
+    expect adas_chin("Ada")
+      == "on Cy's left shoulder and right shoulder for most of the night "
+        + "and on Bo's right shoulder and left shoulder for about five hours."
+  })
+}
+
+test "a fourth friend is only a little of a patch with under 45 minutes" {
+  (time, ending) = each(
+    ("5:16 am", " and on Di's neck for about two hours. There's a little of Ed in it too."),
+    ("5:15 am", ", on Di's neck for about two hours and on Ed's left shoulder for 45 minutes."),
+  )
+  with_slow_night(["Bo", "Cy", "Di", "Ed"], "lean Bo", left => {
+    play_at(left, "12:00 am", [("Ada", "lean Cy")])
+    play_at(left, "3:00 am", [("Ada", "lean Di")])
+    play_at(left, time, [("Ada", "lean Ed")])
+    play_at(left, "6:00 am", [])
+    expect adas_chin("Ada")
+      == "on Bo's right shoulder for about four hours, "
+        + "on Cy's left shoulder for about three hours{ending}"
   })
 }
