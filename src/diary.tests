@@ -96,8 +96,10 @@ fn Diary.marks_on(self, id: GoatId, part: Str) -> List<(Mark, Int)> {
     .sorted_by(each => -each.1)
 }
 
+fn total_minutes(marks: [(Mark, Int)]) -> Int { marks.sum(each => each.1) }
+
 fn Diary.minutes_covered(self, id: GoatId, part: Str) -> Int {
-  @marks_on(id, part).sum(each => each.1)
+  total_minutes(@marks_on(id, part))
 }
 
 fn unwrapped(text: Str) -> Text { text.words().list().join(" ") }
@@ -137,27 +139,60 @@ fn Diary.check_patch(self, coat: Str, goats: [Goat], me: GoatId, owner: GoatId, 
   expect (patch == " thanks to you.") == marks.is_empty()
   expect patch.ends_with(". Some of it is thanks to you.") == (0 < marks.size < all_marks.size)
   for id, goat in goats {
-    expect patch.contains(" {goat.name}") == marks.any(each => each.0.friend == id)
+    expect patch.count(" {goat.name}") == min(marks.count(each => each.0.friend == id), 1)
   }
 
-  // The three longest contacts are told in full, and no other time is. Of those that tie, any will
-  // do.
-  told = marks.filter(((mark, minutes)) => patch.contains(contact_text(mark, minutes, goats)))
-  expect told.map(each => each.1) == marks.first_items(3).map(each => each.1)
-  expect patch.count(" for ") + patch.count(" all night") == told.size
+  if not marks.is_empty() {
+    check_friends(patch.trim_suffix(" Some of it is thanks to you."), marks, goats)
+  }
 }
 
-fn contact_text(mark: Mark, minutes: Int, goats: [Goat]) -> Text {
-  name = goats[mark.friend].name
-  what = match mark.against {
-    "chin" => "{name}'s chin rested"
-    "back" => "{name} lay tucked in"
-    "belly" => "{name}'s belly kept it warm"
-    "neck" | "hips" | "left shoulder" | "right shoulder" => "on {name}'s {mark.against}"
-    else => "{name}'s {mark.against} pressed"
+// The order is read from the patch and then checked, since a tie may go either way.
+fn check_friends(patch: Str, marks: [(Mark, Int)], goats: [Goat]) {
+  by_friend = marks
+    .group_by(each => each.0.friend)
+    .values()
+    .sorted_by(theirs => patch.cut_text(" {goats[theirs[0].0.friend].name}").0.size)
+  expect by_friend.map(theirs => -total_minutes(theirs)).is_sorted()
+
+  var told = List<Text>(), a_little = List<Text>()
+  for n, theirs in by_friend {
+    name = goats[theirs[0].0.friend].name
+    if n >= 3 and total_minutes(theirs) < 45 {
+      a_little.push(name)
+      continue
+    }
+
+    after_name = patch.cut_text(" {name}").1 else ""
+    by_part = theirs.sorted_by(each => after_name.cut_text(each.0.against).0.size)
+    expect by_part.map(each => -each.1).is_sorted()
+    what = contact_text(name, by_part.map(each => each.0.against))
+    told.push("{what} {length_in_words(total_minutes(theirs))}")
   }
 
-  " {what} {length_in_words(minutes)}"
+  link = if marks[0].0.part == "chin" { "where it rested" } else { "where" }
+  (causes, others) = patch.cut_text(" There's a little of ")
+  expect causes == " {link} {listed(told)}."
+  expect (others else "") == if a_little.is_empty() { "" } else { "{listed(a_little)} in it too." }
+}
+
+fn listed(items: [Text]) -> Text {
+  match items {
+    [only] => only
+    [first, last] => "{first} and {last}"
+    else => "{items[0]}, {listed(items[1..])}"
+  }
+}
+
+// `against` has each part of the friend that lay on the patch.
+fn contact_text(name: Str, against: [Text]) -> Text {
+  match against {
+    ["chin"] => "{name}'s chin rested"
+    ["back"] => "{name} lay tucked in"
+    ["belly"] => "{name}'s belly kept it warm"
+    ["chest" | "rump" | "left flank" | "right flank"] => "{name}'s {against[0]} pressed"
+    else => "on {name}'s {listed(against)}"
+  }
 }
 
 fn Diary.check_shelter(self, report: Str, goats: [Goat], me: GoatId) {

@@ -208,6 +208,32 @@ test "before dawn, a look shows every patch, and nothing of where or how long I 
   }
 }
 
+type Stay = Int where 1 <= it <= 70
+
+// Random nights seldom bring many friends to one patch, so here Ada goes from one to the next.
+test "a chin that does the rounds is told with each friend's whole time, longest first" (
+  visits: List<(Pick, Stay, Stay?)>,
+) {
+  set_time_limit(120s)
+  ada = 0
+  var wagon = Wagon(0, :left), diary = Diary {}
+  for _ in 0..5 { take_step(edit wagon, edit diary, :board) }
+  for (choice, stay, after_swapping) in visits {
+    friend = choice % wagon.herd.goats.size
+    wagon.act(ada, :lean(friend)) catch _ { continue }
+    for _ in 0..stay { pass_minute(edit wagon, edit diary, :left, none) }
+    minutes = after_swapping else continue
+    ask_if_awake(edit wagon, ada, friend)
+    ask_if_awake(edit wagon, friend, ada)
+    for _ in 0..minutes { pass_minute(edit wagon, edit diary, :left, none) }
+  }
+
+  if not wagon.dust.is_morning() { check_looks(wagon, diary) }
+  take_step(edit wagon, edit diary, :act(ada, :stand))
+  while not wagon.dust.is_morning() { pass_minute(edit wagon, edit diary, :left, none) }
+  diary.check_report(dawn.report(wagon, ada), wagon.herd.goats, ada)
+}
+
 test "every length of time is told as the diary would tell it" {
   for minutes in 1..=600 { expect night.how_long(minutes) == length_in_words(minutes) }
 }
