@@ -22,6 +22,8 @@
 10. A swap moves just those two goats, each to the other's spot.
 11. One offer is good for one swap at most.
 12. An offer or a refusal changes no place, lean or tuck.
+13. Dawn accounts for every minute that a friend touched me, and never puts a friend in a patch after
+    one who touched it for less.
 
 ## Other rules
 - A night is 600 of the train's minutes, from 8 pm to 6 am. Contact is counted as each one ends, so
@@ -32,7 +34,10 @@
 - Brightness is measured against the whole night, so the same contact is equally bright on anyone,
   and a goat that boards late can't get a white patch.
 - A patch is faint under 45 minutes, pale under 150, cream under 300, and white from then on.
-  Friends who cover the same part add up, and all are named.
+  Friends who cover the same part add up.
+- A patch tells each friend once, with their total time on it, longest first. A chin that lay on
+  several parts of one friend gives them all, longest first. Ties may go either way. A friend after
+  the third who had under 45 minutes is only named, as "a little of" the patch.
 - In `look NAME`, for a kid too, a patch that I alone made is "thanks to you". One that I share is
   told from the others' contacts alone, and ends "Some of it is thanks to you." My share still
   counts toward its brightness. The news of a lean does say where a chin lands.

@@ -1,6 +1,7 @@
 // One goat's coat: the dust on each part, and who kept it off for how long.
 import ./contact { Cover, Part }
 import ./floor { Side }
+import ./herd { GoatId }
 import ./night
 
 // How much dust settles on a bare part in a minute.
@@ -86,8 +87,25 @@ pub proof fn longer_is_never_dimmer(shorter: Int, longer: Int) {
   claim Int(brightness(shorter)) <= Int(brightness(longer))
 }
 
-// A part that's cleaner than the rest. `covers` is what made it, with the longest first.
-pub data Patch { part: Part, minutes: Int, brightness: Brightness, covers: List<(Cover, Int)> }
+// One friend's whole time on a patch. `against` has their parts that lay there, the longest first.
+pub data Share { friend: GoatId, minutes: Int, against: List<Part> }
+
+fn Fur.share_of(self, friend: GoatId) -> Share {
+  against = Part.all
+    .filter(part => @covers.has(Cover { friend, against: part }))
+    .sorted_by(part => -@minutes_under(Cover { friend, against: part }))
+  minutes = Part.all.sum(part => @minutes_under(Cover { friend, against: part }))
+  Share { friend, minutes, against }
+}
+
+// Returns one for each friend, with the longest first.
+fn Fur.shares(self) -> List<Share> {
+  friends = Set.of(@covers.map((cover, _) => cover.friend))
+  friends.keys().map(friend => @share_of(friend)).sorted_by(share => -share.minutes)
+}
+
+// A part that's cleaner than the rest. `shares` is who made it, with the longest first.
+pub data Patch { part: Part, minutes: Int, brightness: Brightness, shares: List<Share> }
 
 pub fn Coat.patch(self, part: Part) -> Patch? {
   claim (result is none) == @fur(part).covers.is_empty()
@@ -98,18 +116,23 @@ pub fn Coat.patch(self, part: Part) -> Patch? {
   }
 
   claim if result is some(patch) {
-    every each in patch.covers { each.1 > 0 and each.1 == @fur(part).minutes_under(each.0) }
+    every share in patch.shares { is_true_share(share, @fur(part)) }
   }
 
   covers = @fur(part).covers
   if covers.is_empty() { return none }
   minutes = covers.values().sum()
-  Patch {
-    part,
-    minutes,
-    brightness: brightness(minutes),
-    covers: covers.map((cover, lasted) => (cover, lasted)).sorted_by(each => -each.1),
-  }
+  Patch { part, minutes, brightness: brightness(minutes), shares: @fur(part).shares() }
+}
+
+// The friend did lie on the fur, with just these parts, and for this long in all.
+spec fn is_true_share(share: Share, fur: Fur) -> Bool {
+  share.minutes > 0
+    and share.minutes
+      == Part.all.sum(against => fur.minutes_under(Cover { friend: share.friend, against }))
+    and every against: Part {
+      share.against.has(against) == (fur.minutes_under(Cover { friend: share.friend, against }) > 0)
+    }
 }
 
 // Returns the brightest first.

@@ -98,9 +98,7 @@ fn Diary.marks_on(self, id: GoatId, part: Str) -> List<(Mark, Int)> {
 
 fn total_minutes(marks: [(Mark, Int)]) -> Int { marks.sum(each => each.1) }
 
-fn Diary.minutes_covered(self, id: GoatId, part: Str) -> Int {
-  total_minutes(@marks_on(id, part))
-}
+fn Diary.minutes_covered(self, id: GoatId, part: Str) -> Int { total_minutes(@marks_on(id, part)) }
 
 fn unwrapped(text: Str) -> Text { text.words().list().join(" ") }
 

@@ -1,4 +1,4 @@
-import ./contact { Cover }
+import ./coat { Share }
 import ./floor { Spot }
 
 const ada = 0
@@ -35,7 +35,7 @@ test "a patch is as bright as its contact was long, in any wind" {
 
   [patch] = dust.coat_of(ada).patches() else panic("Ada should have one patch")
   expect patch.part == :left_shoulder and patch.brightness.name == brightness
-  expect patch.covers == [(Cover { friend: bo, against: :chin }, minutes)]
+  expect patch.shares == [Share { friend: bo, minutes, against: [:chin] }]
 }
 
 test "friends who take turns share a patch, and the longer stay comes first" {
@@ -49,7 +49,7 @@ test "friends who take turns share a patch, and the longer stay comes first" {
 
   [patch] = dust.coat_of(ada).patches() else panic("Ada should have one patch")
   expect patch.brightness == :white
-  expect patch.covers.map(each => (each.0.friend, each.1)) == [(cy, 200), (bo, 100)]
+  expect patch.shares.map(share => (share.friend, share.minutes)) == [(cy, 200), (bo, 100)]
 }
 
 test "dust is thickest on a side that takes the wind" {

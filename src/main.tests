@@ -1075,17 +1075,21 @@ test "no time goes missing from a chin that lay on both sides of two friends" {
 }
 
 test "a fourth friend is only a little of a patch with under 45 minutes" {
-  (time, ending) = each(
-    ("5:16 am", " and on Di's neck for about two hours. There's a little of Ed in it too."),
-    ("5:15 am", ", on Di's neck for about two hours and on Ed's left shoulder for 45 minutes."),
+  (time, before_ed, after_ed) = each(
+    ("5:16 am", " and on Di's neck for about two hours. There's a little of ", " in it too."),
+    ("5:15 am", ", on Di's neck for about two hours and on ", " for 45 minutes."),
   )
   with_slow_night(["Bo", "Cy", "Di", "Ed"], "lean Bo", left => {
     play_at(left, "12:00 am", [("Ada", "lean Cy")])
     play_at(left, "3:00 am", [("Ada", "lean Di")])
     play_at(left, time, [("Ada", "lean Ed")])
     play_at(left, "6:00 am", [])
-    expect adas_chin("Ada")
+    (start, rest) = adas_chin("Ada").cut_text("Ed")
+    expect start
       == "on Bo's right shoulder for about four hours, "
-        + "on Cy's left shoulder for about three hours{ending}"
+        + "on Cy's left shoulder for about three hours{before_ed}"
+
+    // She has to walk to Ed, and the wind decides to which side of him.
+    expect rest is some(ending) and ending.ends_with(after_ed)
   })
 }

@@ -1,14 +1,15 @@
 // Puts a coat into words.
-import ./coat { Coat, Patch, drifting_dust }
-import ./contact { Cover, Part }
+import ./coat { Coat, Patch, Share, drifting_dust }
+import ./contact { Part }
 import ./floor { Side }
 import ./herd { GoatId }
 import ./night
 import ./prose { bullet, capitalized, join_and, paragraph }
 import ./story { Voice }
 
-// A patch's longest contacts are told in full, and the other friends are just named.
-const covers_told = 3
+// A friend who comes later in a patch than this, and had fewer minutes, is just named.
+const friends_always_told = 3
+const minutes_always_told = 45
 
 fn shade(coat: Coat) -> Str {
   if coat.minutes_aboard == 0 { return "still white" }
@@ -54,34 +55,32 @@ fn details(coat: Coat, owner: GoatId, voice: Voice) -> List<Text> {
 // Contact marks both goats, so the listener's own would give their coat away. It's only thanked.
 fn patch_text(patch: Patch, voice: Voice) -> Text {
   place = "a {patch.brightness.name} patch on the {patch.part.label}"
-  theirs = patch.covers.filter(each => each.0.friend != voice.listener)
+  theirs = patch.shares.filter(share => share.friend != voice.listener)
   if theirs.is_empty() { return "{place}, thanks to you." }
 
   text = "{place}, {causes_text(patch.part, theirs, voice)}"
-  is_shared = patch.covers.any(each => each.0.friend == voice.listener)
+  is_shared = patch.shares.any(share => share.friend == voice.listener)
   if is_shared { "{text} Some of it is thanks to you." } else { text }
 }
 
 // A patch is told just the same, whichever of the listener's parts lay there, and for however long.
 pub proof fn own_contact_never_shows(a: Patch, b: Patch, voice: Voice) {
   require a.part == b.part, a.brightness == b.brightness
-  require a.covers.filter(each => each.0.friend != voice.listener)
-    == b.covers.filter(each => each.0.friend != voice.listener)
-  require a.covers.any(each => each.0.friend == voice.listener)
-    == b.covers.any(each => each.0.friend == voice.listener)
+  require a.shares.filter(share => share.friend != voice.listener)
+    == b.shares.filter(share => share.friend != voice.listener)
+  require a.shares.any(share => share.friend == voice.listener)
+    == b.shares.any(share => share.friend == voice.listener)
 
   claim patch_text(a, voice) == patch_text(b, voice)
 }
 
-fn causes_text(part: Part, covers: [(Cover, Int)], voice: Voice) -> Text {
-  told = covers.first_items(covers_told)
-  causes =
-    told.map(((cover, minutes)) => { "{cover_text(part, cover, voice)} {night.how_long(minutes)}" })
-
-  var others = List<GoatId>()
-  for (cover, _) in covers[told.size..] {
-    if told.all(each => each.0.friend != cover.friend) { others.push_unique(cover.friend) }
-  }
+// `shares` has the longest first.
+fn causes_text(part: Part, shares: [Share], voice: Voice) -> Text {
+  told = shares.first_items(
+    max(friends_always_told, shares.count(share => share.minutes >= minutes_always_told))
+  )
+  causes = told.map(share => "{share_text(part, share, voice)} {night.how_long(share.minutes)}")
+  others = shares[told.size..].map(share => share.friend)
 
   link = if part == :chin { "where it rested" } else { "where" }
   text = "{link} {join_and(causes)}."
@@ -92,13 +91,13 @@ fn causes_text(part: Part, covers: [(Cover, Int)], voice: Voice) -> Text {
   }
 }
 
-fn cover_text(part: Part, cover: Cover, voice: Voice) -> Text {
-  theirs = "{voice.whose(cover.friend)} {cover.against.label}"
+fn share_text(part: Part, share: Share, voice: Voice) -> Text {
+  theirs = "{voice.whose(share.friend)} {join_and(share.against.map(each => "{each.label}"))}"
   match part {
     :chin => "on {theirs}"
     :neck | :hips | :left_shoulder | :right_shoulder => "{theirs} rested"
     :chest | :rump | :left_flank | :right_flank => "{theirs} pressed"
-    :belly => "{voice.name(cover.friend)} lay tucked in"
+    :belly => "{voice.name(share.friend)} lay tucked in"
     :back => "{theirs} kept it warm"
   }
 }

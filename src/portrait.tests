@@ -1,3 +1,4 @@
+import ./contact { Cover }
 import ./herd { Herd }
 import ./spots
 

@@ -41,7 +41,7 @@ fn marks_on_coats(wagon: Wagon) -> Map<Mark, Int> {
   for id in wagon.herd.ids() {
     coat = wagon.dust.seen_by(id, id) else panic("it isn't morning")
     for patch in coat.patches() {
-      for (cover, minutes) in patch.covers {
+      for cover, minutes in coat.fur(patch.part).covers {
         (part, against) = (patch.part.label, cover.against.label)
         marks[Mark { goat: id, part, friend: cover.friend, against }] = minutes
       }
