@@ -1093,3 +1093,49 @@ test "a fourth friend is only a little of a patch with under 45 minutes" {
     expect rest is some(ending) and ending.ends_with(after_ed)
   })
 }
+
+// A wagon's wind is chosen at random, so Ada sleeps through nights until she gets this one.
+fn with_trio_in_wind(wind: Str, scenario: fn()) {
+  with_one_minute_nights(() => {
+    while not answer("Ada with friends").contains("the wind comes {wind}.") {
+      close("Ada")
+      wait(91s)
+    }
+
+    play([("Bo", "Bo with Ada"), ("Cy", "Cy with Ada")])
+    scenario()
+  })
+}
+
+test "a goat takes the wind for the friend that it names, and stays if it already does" {
+  with_trio_in_wind("from ahead", () => {
+    expect send("Cy", "take the wind for Bo")
+      == "You take a turn on the windward side. You are keeping the wind off Bo."
+    expect receive("Bo")
+      .starts_with("Cy takes a turn on the windward side. Cy is keeping the wind off you.")
+    expect two_rows() == "Cy Fig . . / Bo Ada . ."
+
+    for (line, reply) in [
+      ("take the wind off Bo", "You are already taking the wind."),
+      ("take the wind for Zed", "There's no such goat in this wagon."),
+      ("take the wind Bo", "You chew on that. Type help for what goats do."),
+      ("take the wind for me", "You turn in a small circle. It takes two."),
+      ("take the wind for Cy", "You turn in a small circle. It takes two."),
+      ("take the wind for the herder", send("Cy", "lean on the herder")),
+    ] {
+      expect send("Cy", line) == reply
+    }
+
+    expect receive("Bo") == "" and two_rows() == "Cy Fig . . / Bo Ada . ."
+    expect send("Cy", "take a turn in the wind for Ada")
+      .contains("You are keeping the wind off Ada and Fig.")
+    expect floor_seen_by("Cy")[..4] == [".", "(you)", ".", "."]
+  })
+}
+
+test "nobody can take the wind for a goat at the windward wall" {
+  with_trio_in_wind("from the left", () => {
+    expect send("Cy", "take the wind for Bo") == "There's no room left on the windward side."
+    expect receive("Bo") == "" and two_rows() == ". Fig . . / Bo Ada Cy ."
+  })
+}
