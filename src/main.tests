@@ -138,6 +138,15 @@ test "whatever the brief or README.md invites a player to type is understood" {
   })
 }
 
+test "a name at the end of a command is never ignored" {
+  ending = each("Cy", "for Cy", "off Cy", "with Cy")
+  ignoring = (in_the_brief + phrases_in_readme()).filter(phrase => {
+    words.parse_command("{phrase} {ending}") == words.parse_command(phrase)
+  })
+
+  expect ignoring == []
+}
+
 test "the whole wagon sees a lean, and only the player sees a mistake" {
   with_server(() => {
     _ = board("Ada")

@@ -1,5 +1,6 @@
 // Plays whole nights on the train at random, by typed lines, and checks what each player is sent.
 import ./diary { Diary }
+import ./floor { Side, Spot }
 import ./herd { Goat }
 
 // They board in this order, so the last three ride in a second wagon.
@@ -149,5 +150,59 @@ test "each player is told their own night at dawn, and not before, however they 
     expect ride.players.all(other => not report.contains(other.tag))
     goats = ride.goats[player.car]
     ride.diaries[player.car].check_report(report, goats, id_of(player, goats))
+  }
+}
+
+fn Ride.first_wagon(self) -> Wagon { @train.cars.at(CarId { run: :public, number: 0 }).wagon }
+
+// Returns the reply to a line, and none of the news before it.
+fn Ride.reply_to(edit self, rider: RiderId, line: Str) -> Text {
+  _ = @train.riders.take_output(rider)
+  @train.hear(edit @tx, rider, line)
+  @train.riders.take_output(rider).text.words().list().join(" ")
+}
+
+// Returns `from`, and then each spot on the way to the wall.
+fn walk(from: Spot, side: Side) -> List<Spot> {
+  next = from.next(side) else return [from]
+  [from] + walk(next, side)
+}
+
+type AnyGoat = Int where 0 <= it < 16
+
+test "whoever takes the wind for a goat stands just ahead of its line, or is told why not" (
+  seed: u64,
+  crowd: Crowd,
+  steps: List<Step>,
+  turns: List<(Pick, AnyGoat)>,
+) {
+  set_time_limit(120s)
+  var ride = Ride(seed)
+  for _ in 0..crowd { ride.take_step(:board) }
+  for step in steps { ride.take_step(step) }
+  for (who, whom) in turns {
+    player = copy ride.players[who % min(ride.players.size, 8)]
+    rider = player.rider else continue
+    before = ride.first_wagon()
+    goats = before.herd.goats
+    (me, friend) = (id_of(player, goats), goats[whom % goats.size])
+    reply = ride.reply_to(rider, "take the wind for {friend.name}")
+
+    var places = goats.map(goat => goat.spot)
+    foremost =
+      walk(friend.spot, before.wind).last_where(spot => places.has(spot)) else panic("lost")
+    if friend.name == player.name {
+      expect reply == "You turn in a small circle. It takes two."
+    } else if foremost == goats[me].spot {
+      expect reply == "You are already taking the wind."
+    } else if foremost.next(before.wind) is some(ahead) {
+      expect reply.starts_with("You take a turn on the windward side. ")
+      expect (reply.cut_text("You are keeping the wind off").1 else "").contains(" {friend.name}")
+      places[me] = ahead
+    } else {
+      expect reply == "There's no room left on the windward side."
+    }
+
+    expect ride.first_wagon().herd.goats.map(goat => goat.spot) == places
   }
 }
