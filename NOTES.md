@@ -24,6 +24,7 @@
 12. An offer or a refusal changes no place, lean or tuck.
 13. Dawn accounts for every minute that a friend touched me, and never puts a friend in a patch after
     one who touched it for less.
+14. If `take the wind for Bo` isn't refused, I'm the one keeping the wind off Bo.
 
 ## Other rules
 - A night is 600 of the train's minutes, from 8 pm to 6 am. Contact is counted as each one ends, so
@@ -63,6 +64,10 @@
   `swap places with` and, unless a goat in the wagon is called Places, `swap places`.
 - The wind shifts every 40 to 80 minutes. The first goat that it reaches in a row or column takes it
   for all behind, and gets three times the dust on that side.
+- `for NAME` or `off NAME` may follow any `take` phrase for `windward`. With any other ending, but for
+  the "side" of "windward side", the line isn't understood. It goes to the free spot nearest that
+  goat from which it takes the wind for them. It refuses an unknown name, yourself and the herder as
+  `lean` does, and is also refused if you're taking it for them already, or there's no such spot.
 - Warmth is only a feeling, from shivering to snug. A kid needs tucking in to be warm.
 - A wagon has a kid for every three players, and another turns up if sleepers have them all.
 - A kid on its own goes to lean on someone about every 20 minutes, and prefers a player who's awake.

@@ -25,6 +25,7 @@ as long as you say with `--night 3m`. Nothing is saved to disk.
 | `swap Bo`, `swap with Bo`, `swap places with Bo` | offer to swap places with Bo, who is next to you, or agree to his offer. A kid swaps at once |
 | `stand` | let go of everyone |
 | `windward` | take a turn in the wind, to shelter others |
+| `take the wind for Bo` | go and keep the wind off Bo |
 | `shelter` | get behind someone, out of the wind |
 | `bleat` | say how you feel |
 | `depart` | set off, if your wagon is waiting |

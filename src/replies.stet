@@ -170,7 +170,8 @@ fn Train.obey(edit self, edit tx: Tx, rider: RiderId, seat: Seat, command: Comma
     }
     :swap(_) => @say(edit tx, rider, "Swap with whom?")
     :stand => @act(edit tx, seat, :stand)
-    :take_wind => @act(edit tx, seat, :take_wind)
+    :take_wind(none) => @act(edit tx, seat, :take_wind)
+    :take_wind(some(name)) => @act(edit tx, seat, :take_wind_for(wagon.named(me, name)))
     :shelter => @act(edit tx, seat, :shelter)
     :bleat => @act(edit tx, seat, :bleat)
   }

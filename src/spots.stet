@@ -155,3 +155,11 @@ pub fn to_windward(herd: Herd, id: GoatId, wind: Side) -> Spot? {
       (-behind.size, not is_placed_well, spot.steps_to(here))
     })
 }
+
+// Returns the free spot nearest the friend from which the goat would take the wind for it.
+pub fn to_windward_of(herd: Herd, id: GoatId, friend: GoatId, wind: Side) -> Spot? {
+  target = herd.goats[friend].spot
+  free_spots(herd)
+    .filter(spot => is_upwind(spot, target, wind) and not is_sheltered(herd, id, spot, wind))
+    .min_by(spot => spot.steps_to(target))
+}

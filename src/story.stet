@@ -83,7 +83,7 @@ fn action_text(wagon: Wagon, id: GoatId, action: Action, voice: Voice) -> Text {
     :swap(friend) if wagon.herd.goats[id].offer_to == friend => offer_text(id, friend, voice)
     :swap(friend) => swap_text(id, friend, voice)
     :stand => "{voice.does(id, "stand")} up straight."
-    :take_wind => {
+    :take_wind | :take_wind_for(_) => {
       is_wasted = weather.sheltered_by(wagon.herd, id, wagon.wind).is_empty()
       "{voice.does(id, "take")} a turn on the windward side"
         + if is_wasted { ", with nobody behind yet." } else { "." }

@@ -19,6 +19,7 @@ pub type Action =
   | swap(GoatId)
   | stand
   | take_wind
+  | take_wind_for(GoatId)
   | shelter
   | bleat
 
@@ -284,6 +285,7 @@ pub fn Wagon.act(edit self, id: GoatId, action: Action) fails Refusal {
     :swap(friend) => swap_places(edit @herd, id, friend)
     :stand => stand(edit @herd, id)
     :take_wind => take_wind(edit @herd, id, @wind)
+    :take_wind_for(friend) => take_wind_for(edit @herd, id, friend, @wind)
     :shelter => shelter(edit @herd, id, @wind)
     :bleat => {}
   }
@@ -300,6 +302,7 @@ spec fn has_done(before: Herd, after: Herd, id: GoatId, action: Action, wind: Si
       has_only_offered(before, after, id, friend) or have_swapped(before, after, id, friend)
     :stand => after.goats[id].leaning_on is none and after.goats[id].tucking is none
     :take_wind => weather.is_exposed(after, after.goats[id].spot, wind)
+    :take_wind_for(friend) => weather.takes_wind_for(after, id, friend, wind)
     :shelter => not weather.is_exposed(after, after.goats[id].spot, wind)
     :bleat => true
   }
@@ -479,6 +482,16 @@ fn take_wind(edit herd: Herd, id: GoatId, wind: Side) fails Refusal {
   to = spots.to_windward(herd, id, wind) else fail :no_room_to_windward
   if to == herd.goats[id].spot { fail :already_to_windward }
   herd.move(id, to)
+}
+
+fn take_wind_for(edit herd: Herd, id: GoatId, friend: GoatId, wind: Side) fails Refusal {
+  require herd.goats[id].role == :awake
+  claim disturbs_no_other(old herd, herd, id)
+  claim if succeeds { weather.takes_wind_for(herd, id, friend, wind) }
+
+  if friend == id { fail :yourself }
+  if weather.windbreak(herd, friend, wind) == id { fail :already_to_windward }
+  herd.move(id, spots.to_windward_of(herd, id, friend, wind) else fail :no_room_to_windward)
 }
 
 fn shelter(edit herd: Herd, id: GoatId, wind: Side) fails Refusal {

@@ -24,6 +24,7 @@ type Move =
   | swap(Pick)
   | stand
   | take_wind
+  | take_wind_for(Pick)
   | shelter
   | bleat
 
@@ -68,6 +69,7 @@ fn try_move(edit wagon: Wagon, id: GoatId, move: Move) -> List<Event> {
     :swap(choice) => :swap(choice % wagon.herd.goats.size)
     :stand => :stand
     :take_wind => :take_wind
+    :take_wind_for(choice) => :take_wind_for(choice % wagon.herd.goats.size)
     :shelter => :shelter
     :bleat => :bleat
   }

@@ -17,7 +17,7 @@ pub type Command =
   | tuck(name: Text?)
   | swap(name: Text?)
   | stand
-  | take_wind
+  | take_wind(name: Text?)
   | shelter
   | bleat
 
@@ -70,7 +70,8 @@ fn parse_phrase(line: Str) -> Command? {
 
   // "Go" is a small word, and "let" without it is a name.
   if typed is ["let", "go"] { return :stand }
-  match typed.filter(word => not small_words.has(word)) {
+  phrase = typed.filter(word => not small_words.has(word))
+  match phrase {
     ["help"] | ["?"] => :help
     ["quit"] | ["bye"] | ["sleep"] => :quit
     ["again"] | ["ride", "again"] => :again(none)
@@ -89,13 +90,25 @@ fn parse_phrase(line: Str) -> Command? {
     ["swap"] | ["swap", "with"] | ["swap", "places", "with"] => :swap(none)
     ["swap", name] | ["swap", "with", name] | ["swap", "places", "with", name] => :swap(name)
     ["stand"] => :stand
-    ["windward"] | ["windward", "side"] | ["take", "wind" | "windward", ..] => :take_wind
-    ["take", "turn"] | ["take", "turn", "wind" | "windward", ..] => :take_wind
+    ["windward"] | ["windward", "side"] => :take_wind(none)
+    ["take", ..] if is_turn_in_wind(phrase[1..]) => :take_wind(none)
+    ["take", .., "for" | "off", name] if is_turn_in_wind(phrase[1..phrase.size - 2]) => {
+      :take_wind(name)
+    }
     ["shelter"] | ["take", "shelter"] | ["get", "out", "of", "wind"] => :shelter
     ["bleat"] | ["baa"] | ["maa"] => :bleat
     ["shuffle"] | ["shuffle", "about"] => :shuffle(none)
     ["shuffle" | "move" | "step", word] | [word] => :shuffle(try side_named(word))
     else => none
+  }
+}
+
+// Whether these words, after "take", mean `windward`.
+fn is_turn_in_wind(phrase: [Str]) -> Bool {
+  match phrase {
+    ["wind" | "windward"] | ["windward", "side"] => true
+    ["turn"] | ["turn", "wind" | "windward"] | ["turn", "windward", "side"] => true
+    else => false
   }
 }
 

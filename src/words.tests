@@ -1,8 +1,8 @@
 test "commands can be terse or in plain English" {
   expect parse_command(each("lean bo", "Lean on Bo.", "  lean against BO ")) == :lean("bo")
-  expect parse_command(each("windward", "take a turn on the windward side")) == :take_wind
+  expect parse_command(each("windward", "take a turn on the windward side")) == :take_wind(none)
   expect parse_command(each("take a turn", "take a turn in the wind", "take the wind"))
-    == :take_wind
+    == :take_wind(none)
   expect parse_command(each("left", "shuffle left", "go to the left")) == :shuffle(:left)
   expect parse_command(each("tuck in Fig", "tuck fig in")) == :tuck("fig")
   expect parse_command(each("tuck", "tuck in a shivering kid")) == :tuck(none)
@@ -24,15 +24,40 @@ test "a word that's only part of a phrase is no command, and can be a name" {
 }
 
 test "a turn out of the wind isn't a turn in it" {
-  expect parse_command("take a turn out of the wind") != :take_wind
+  expect parse_command("take a turn out of the wind") != :take_wind(none)
 }
+
+const ways_to_take_wind = [
+  "take the wind",
+  "take to windward",
+  "take the windward side",
+  "take a turn",
+  "take a turn in the wind",
+  "take a turn to windward",
+  "take a turn on the windward side",
+]
+
+test "each way to take the wind can be for a friend, and has no other ending" {
+  phrase = each(ways_to_take_wind)
+  expect parse_command(phrase) == :take_wind(none)
+  link = each("for", "off")
+  for name in ["Bo", "For", "Off", "Side", "Turn", "Wind"] {
+    expect parse_command("{phrase} {link} {name}.") == :take_wind(name.lower_ascii())
+  }
+
+  for ending in ["Bo", "for", "off", "from Bo", "for Bo and Cy", "side side", "now for Bo"] {
+    expect parse_command("{phrase} {ending}") is none
+  }
+}
+
+expect parse_command(each("take the wind side", "take for Bo", "windward for Bo")) is none
 
 test "a goat is sent to the place that its player named, or else nowhere" {
   verb = each("", "go", "move", "shuffle", "take", "take a step", "take a turn")
   (place, meant) = each(
-    ("to windward", Command.take_wind),
-    ("on the windward side", Command.take_wind),
-    ("in the wind", Command.take_wind),
+    ("to windward", Command.take_wind(none)),
+    ("on the windward side", Command.take_wind(none)),
+    ("in the wind", Command.take_wind(none)),
     ("in the shelter", Command.shelter),
     ("out of the wind", Command.shelter),
     ("on the leeward side", Command.shelter),
