@@ -841,6 +841,9 @@ test "after a public night, again is public unless it asks for company" {
   })
 }
 
+const asks_again = " To join a friend, type again with NAME. To start a wagon, again with friends. "
+  + "Type again to ride another night, or quit."
+
 const trio = ["Ada", "Bo", "Cy"]
 
 // Has each player type their line, and discards all that the trio have been told.
@@ -1146,5 +1149,23 @@ test "nobody can take the wind for a goat at the windward wall" {
   with_trio_in_wind("from the left", () => {
     expect send("Cy", "take the wind for Bo") == "There's no room left on the windward side."
     expect receive("Bo") == "" and two_rows() == ". Fig . . / Bo Ada Cy ."
+  })
+}
+
+test "a refused again can be tried again, unless the goat's own name is taken" {
+  with_trio_waiting(() => {
+    play([("Ada", "depart")])
+    wait(10m)
+    dawn = receive("Ada")
+    expect dawn.ends_with(asks_again)
+    expect send("Ada", "again with Bo") == "No player of that name is aboard.{asks_again}"
+    expect send("Ada", "look").contains("Your coat is") and dawn.ends_with(send("Ada", "look"))
+
+    play([("Bo", "again")])
+    expect send("Ada", "again with Bo").contains(waiting) and company_of("Ada") == ["Bo", "Fig"]
+
+    expect send("newcomer", "Cy").contains("You scramble up")
+    expect send("Cy", "again").ends_with("type wake and your tag.{asks_name}")
+    expect send("Cy", "Di").contains("You scramble up")
   })
 }
