@@ -81,6 +81,13 @@ fn Game.type_line(edit self, who: Int, line: Str) -> Text {
   @train.riders.take_output(rider).text.words().list().join(" ")
 }
 
+// A refusal leaves a player where they were, and says what to type there.
+fn prompt(has_morning: Bool) -> Text {
+  if not has_morning { return "What does the herder call you?" }
+  "To join a friend, type again with NAME. To start a wagon, again with friends. "
+    + "Type again to ride another night, or quit."
+}
+
 fn Game.ask(edit self, who: Int, wish: Wish) {
   if @wagon_of(who) is not none { return }
   first_word = if @guests[who].has_morning { "again" } else { cast[who] }
@@ -91,8 +98,8 @@ fn Game.ask(edit self, who: Int, wish: Wish) {
   })
 
   wagon = @wagon_for(who, wish) catch refused {
-    expect reply.ends_with("{refused.reason} What does the herder call you?")
-    @guests[who].has_morning = false
+    expect reply.ends_with("{refused.reason} {prompt(@guests[who].has_morning)}")
+    if @guests[who].has_morning { expect @type_line(who, "look").contains("Your coat is") }
     return
   }
 
@@ -241,4 +248,23 @@ test "a dawn gives an address back the places of just the goats that arrived" {
   game.pass_minute()
   expect game.board_from(0, "Bo").contains("You scramble up")
   expect game.board_from(0, "Cy").contains("No more goats can board from")
+}
+
+test "again can be tried again after it has met either limit" {
+  (address_count, limit) = each((1, "No more goats can board from"), (8, "Every wagon is full"))
+  var game = Game { train: Train { rng: random.new(1) } }
+  game.ask(0, :plain)
+  for _ in 0..600 { game.pass_minute() }
+  dawn = game.type_line(0, "")
+
+  first_address = if address_count == 1 { 0 } else { 1 }
+  for n in 0..200 * address_count {
+    _ = game.board_from(first_address + n / 200, numbered_name(n))
+  }
+
+  for line in ["again", "again with friends", "again"] {
+    reply = game.type_line(0, line)
+    expect reply.starts_with(limit) and reply.ends_with(prompt(true))
+    expect dawn.ends_with(game.type_line(0, "look"))
+  }
 }
