@@ -86,7 +86,9 @@
 - A waiting wagon has a wind, which doesn't shift. Its kids turn up as usual, but don't wander.
   Anyone aboard can type `depart`, and it leaves by itself even if everyone is asleep.
 - Boarding checks the newcomer's own name, then the friend and their wagon, then the address's limit
-  and then the train's. Any refusal asks for a name, after `again` too, and nobody else hears of it.
+  and then the train's. Nobody else hears of a refusal.
+- A refused `again` gives the reason and dawn's two lines on what to type, and the player can still
+  `look`, or try any `again`. Only if their own name is taken are they asked for another.
 - At most 1,600 players are aboard at once, and 200 from one address, in any number of wagons. A
   goat gives up its name and its place in both counts at its own dawn.
 - After a night in a friends' wagon, the first of its players to board by plain `again` starts a new

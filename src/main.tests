@@ -580,6 +580,9 @@ test "a shutdown says goodbye, and doesn't wait for an idle player" {
 
 const asks_name = " What does the herder call you?"
 
+const asks_again = " To join a friend, type again with NAME. To start a wagon, again with friends. "
+  + "Type again to ride another night, or quit."
+
 // Answers the name prompt, on a connection that's named by the line's first word.
 fn answer(line: Str) -> Text {
   connection = line.cut(' ').0
@@ -806,8 +809,9 @@ test "again is refused if newcomers have filled the friends' wagon" {
     for name in ["Bo", "Ada"] { _ = send(name, "again") }
     for name in ["Flo", "Gus", "Hal", "Io", "Jo", "Kit"] { _ = answer("{name} with Bo") }
     _ = send("Cy", wake_cy)
-    expect send("Cy", "again") == "Your friends' wagon is full.{asks_name}"
-    expect send("Cy", "Cy").contains("It's 8:00 pm")
+    expect send("Cy", "again") == "Your friends' wagon is full.{asks_again}"
+    expect send("Cy", "again with Bo") == "Bo's wagon is full.{asks_again}"
+    expect send("Cy", "again with friends").contains(waiting)
   })
 }
 
@@ -831,18 +835,15 @@ test "after a public night, again is public unless it asks for company" {
     wait(60s)
     dawn = receive("Bo")
     expect dawn.contains("again with NAME") and dawn.contains("again with friends")
-    expect send("Bo", "again with Ada") == "No player of that name is aboard.{asks_name}"
+    expect send("Bo", "again with Ada") == "No player of that name is aboard.{asks_again}"
 
     expect send("Ada", "again with friends").contains(waiting)
-    expect send("Bo", "Bo with Ada").contains(waiting)
+    expect send("Bo", "again with Ada").contains(waiting)
     expect send("Cy", "again").contains("It's 8:00 pm")
     expect company_of("Ada") == ["Fig", "Bo"] and company_of("Cy") == ["Fig"]
     expect send("Ada", "again with Cy") == "This night isn't over yet."
   })
 }
-
-const asks_again = " To join a friend, type again with NAME. To start a wagon, again with friends. "
-  + "Type again to ride another night, or quit."
 
 const trio = ["Ada", "Bo", "Cy"]
 

@@ -113,8 +113,7 @@ fn Train.climb_aboard(
   usual_run: RunId,
 ) {
   seat = @board(edit tx, rider, name, company, usual_run) catch reason {
-    @riders.set_place(rider, :boarding)
-    return @say(edit tx, rider, "{cant_board_text(reason)} {ask_name}")
+    return @refuse_boarding(edit tx, rider, reason)
   }
 
   @riders.tell(edit tx, rider, "")
@@ -123,6 +122,16 @@ fn Train.climb_aboard(
   tag = @passengers.at(seat).tag
   @say(edit tx, rider, "Your ear tag reads {tag}. If you leave, you sleep where you are.")
   @say(edit tx, rider, "To come back, connect and type: wake {tag}")
+}
+
+// A rider who has arrived can try `again` once more, unless they need another name.
+fn Train.refuse_boarding(edit self, edit tx: Tx, rider: RiderId, reason: CantBoard) {
+  if @riders.place(rider) is :arrived(_) and reason != :name_taken {
+    return @riders.tell(edit tx, rider, "{paragraph(cant_board_text(reason))}\n{ask_again}")
+  }
+
+  @riders.set_place(rider, :boarding)
+  @say(edit tx, rider, "{cant_board_text(reason)} {ask_name}")
 }
 
 fn Train.come_back(edit self, edit tx: Tx, rider: RiderId, tag: Str) {
