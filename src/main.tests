@@ -1170,3 +1170,21 @@ test "a refused again can be tried again, unless the goat's own name is taken" {
     expect send("Cy", "Di").contains("You scramble up")
   })
 }
+
+test "tuck in a shivering kid passes over a nearer one that's only chilly, and plain tuck doesn't" {
+  (line, kid) =
+    each(("tuck in a shivering kid", "Pebble"), ("tuck Pebble", "Pebble"), ("tuck", "Fig"))
+  with_trio_in_wind("from ahead", () => {
+    play([("Di", "Di with Ada")])
+    seen = send("Ada", "look")
+    expect seen.contains("Fig, a kid, is chilly") and seen.contains("Pebble, a kid, is shivering")
+    expect send("Ada", line).starts_with("You tuck {kid} in")
+  })
+}
+
+test "if no kid is shivering, tuck in a shivering kid is plain tuck" {
+  with_trio_in_wind("from behind", () => {
+    expect send("Ada", "look").contains("Fig, a kid, is chilly")
+    expect send("Ada", "tuck in a shivering kid").starts_with("You tuck Fig in")
+  })
+}
