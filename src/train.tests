@@ -128,6 +128,13 @@ fn Ride.take_step(edit self, step: Step) {
   }
 }
 
+fn ride_after(seed: u64, crowd: Crowd, steps: [Step]) -> Ride {
+  var ride = Ride(seed)
+  for _ in 0..crowd { ride.take_step(:board) }
+  for step in steps { ride.take_step(step) }
+  ride
+}
+
 fn id_of(player: Player, goats: [Goat]) -> GoatId {
   goats.find_where(goat => goat.name == player.name) else panic("{player.name} isn't aboard")
 }
@@ -138,9 +145,7 @@ test "each player is told their own night at dawn, and not before, however they 
   steps: List<Step>,
 ) {
   set_time_limit(120s)
-  var ride = Ride(seed)
-  for _ in 0..crowd { ride.take_step(:board) }
-  for step in steps { ride.take_step(step) }
+  var ride = ride_after(seed, crowd, steps)
   while ride.minute < 599 { ride.take_step(:wait(200)) }
   ride.pass_minute()
 
@@ -177,9 +182,7 @@ test "whoever takes the wind for a goat stands just ahead of its line, or is tol
   turns: List<(Pick, AnyGoat)>,
 ) {
   set_time_limit(120s)
-  var ride = Ride(seed)
-  for _ in 0..crowd { ride.take_step(:board) }
-  for step in steps { ride.take_step(step) }
+  var ride = ride_after(seed, crowd, steps)
   for (who, whom) in turns {
     player = copy ride.players[who % min(ride.players.size, 8)]
     rider = player.rider else continue
@@ -204,5 +207,33 @@ test "whoever takes the wind for a goat stands just ahead of its line, or is tol
     }
 
     expect ride.first_wagon().herd.goats.map(goat => goat.spot) == places
+  }
+}
+
+test "tuck in a shivering kid takes the nearest that look calls shivering, or else is plain tuck" (
+  seed: u64,
+  crowd: Crowd,
+  steps: List<Step>,
+) {
+  set_time_limit(120s)
+  var ride = ride_after(seed, crowd, steps)
+  for player in ride.players.filter(each => each.car == 0) {
+    rider = player.rider else continue
+    before = ride.first_wagon()
+    goats = before.herd.goats
+    me = id_of(player, goats)
+    seen = ride.reply_to(rider, "look")
+    shivering =
+      before.herd.ids().filter(id => seen.contains("{goats[id].name}, a kid, is shivering"))
+    distances = shivering.map(id => goats[id].spot.steps_to(goats[me].spot))
+    var choices = shivering.filter(id => goats[id].spot.steps_to(goats[me].spot) == distances.min())
+    if choices.is_empty() { choices.push(before.nearest_kid(me)) }
+
+    reply = ride.reply_to(rider, "tuck in a shivering kid")
+    expect choices.any(kid => {
+      var expected = copy before
+      expected.act(me, :tuck(kid)) catch _ {}
+      reply.contains(goats[kid].name) and ride.first_wagon().herd.goats == expected.herd.goats
+    })
   }
 }
