@@ -69,6 +69,8 @@
   goat from which it takes the wind for them. It refuses an unknown name, yourself and the herder as
   `lean` does, and is also refused if you're taking it for them already, or there's no such spot.
 - Warmth is only a feeling, from shivering to snug. A kid needs tucking in to be warm.
+- `tuck in a shivering kid` is `tuck NAME` for the nearest kid that's shivering. If none is, it's
+  plain `tuck`, which picks the nearest that isn't tucked in.
 - A wagon has a kid for every three players, and another turns up if sleepers have them all.
 - A kid on its own goes to lean on someone about every 20 minutes, and prefers a player who's awake.
   Three sights a night make kids wriggle out, unless they're with a sleeper.

@@ -173,6 +173,9 @@ fn Train.obey(edit self, edit tx: Tx, rider: RiderId, seat: Seat, command: Comma
     :lean(some(name)) => @act(edit tx, seat, :lean(wagon.named(me, name)))
     :tuck(none) => @act(edit tx, seat, :tuck(wagon.nearest_kid(me)))
     :tuck(some(name)) => @act(edit tx, seat, :tuck(wagon.named(me, name)))
+    :tuck_shivering => {
+      @act(edit tx, seat, :tuck(wagon.nearest_shivering_kid(me) else wagon.nearest_kid(me)))
+    }
     // "Swap places" names nobody, unless a goat here is called Places.
     :swap(some(name)) if name != "places" or wagon.goat_called(name) is not none => {
       @act(edit tx, seat, :swap(wagon.named(me, name)))

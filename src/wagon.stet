@@ -174,6 +174,12 @@ pub fn Wagon.nearest_kid(self, me: GoatId) -> GoatId {
     else panic("a player always has a kid for company")
 }
 
+pub fn Wagon.nearest_shivering_kid(self, me: GoatId) -> GoatId? {
+  @herd.kids()
+    .filter(id => weather.warmth(@herd, id, @wind) == :shivering)
+    .min_by(id => @herd.steps_between(me, id))
+}
+
 pub fn Wagon.board(edit self, name: Str) -> GoatId {
   require @has_room()
   claim never panics

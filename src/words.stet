@@ -15,6 +15,7 @@ pub type Command =
   | shuffle(side: Side?)
   | lean(name: Text?)
   | tuck(name: Text?)
+  | tuck_shivering
   | swap(name: Text?)
   | stand
   | take_wind(name: Text?)
@@ -85,7 +86,8 @@ fn parse_phrase(line: Str) -> Command? {
     ["lean"] | ["lean", "neighbour" | "neighbor"] => :lean(none)
     ["lean", "my", "neighbour" | "neighbor"] => :lean(none)
     ["lean", name] => :lean(name)
-    ["tuck"] | ["tuck", "shivering", "kid"] => :tuck(none)
+    ["tuck"] => :tuck(none)
+    ["tuck", "shivering", "kid"] => :tuck_shivering
     ["tuck", name] => :tuck(name)
     ["swap"] | ["swap", "with"] | ["swap", "places", "with"] => :swap(none)
     ["swap", name] | ["swap", "with", name] | ["swap", "places", "with", name] => :swap(name)

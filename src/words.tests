@@ -5,7 +5,8 @@ test "commands can be terse or in plain English" {
     == :take_wind(none)
   expect parse_command(each("left", "shuffle left", "go to the left")) == :shuffle(:left)
   expect parse_command(each("tuck in Fig", "tuck fig in")) == :tuck("fig")
-  expect parse_command(each("tuck", "tuck in a shivering kid")) == :tuck(none)
+  expect parse_command("tuck") == :tuck(none)
+  expect parse_command("tuck in {each("a", "the")} shivering kid") == :tuck_shivering
   expect parse_command("lean") == :lean(none)
   expect parse_command(each("", "the", "butt bo", "lean bo cy")) is none
 }
