@@ -1188,3 +1188,24 @@ test "if no kid is shivering, tuck in a shivering kid is plain tuck" {
     expect send("Ada", "tuck in a shivering kid").starts_with("You tuck Fig in")
   })
 }
+
+test "a friend is found by the name that she boarded with, and by the one that's shown" {
+  name = each("ışıl", "Işıl")
+  with_server(() => {
+    expect send("first", "ışıl with friends").contains("THEIR-NAME with Işıl.")
+    expect answer("Bo with {name}").contains("- Işıl is ")
+    expect send("Bo", "lean {name}").starts_with("You rest your chin on Işıl's ")
+    expect send("Bo", "look {name}").starts_with("Işıl's coat is ")
+    expect send("Bo", "swap {name}") == "You offer to swap places with Işıl."
+  })
+}
+
+test "Işık and IŞIK are two goats, and ışık is the first" {
+  with_server(() => {
+    for name in ["Işık", "IŞIK"] { expect send("as {name}", name).contains("You scramble up") }
+    expect send("third", "ışık").contains("There's already a goat of that name aboard.")
+    _ = board("Bo")
+    expect send("Bo", "look IŞIK").starts_with("IŞIK's coat is ")
+    expect send("Bo", "look ışık").starts_with("Işık's coat is ")
+  })
+}
