@@ -210,3 +210,37 @@ test "any name that's accepted can be swapped with" (typed: Text) {
     expect parse_command("{verb} {name}") == :swap(unicode.name_key(name))
   }
 }
+
+// Whether each line that can name a goat gives this key for it.
+fn is_named_by(spelling: Str, key: Str) -> Bool {
+  cut_company("Bo with {spelling}").1 == :player(key)
+    and parse_command("again with {spelling}") == :again(:player(key))
+    and parse_command("look {spelling}") == :look(key)
+    and parse_command("look at {spelling}’s coat") == :look(key)
+    and parse_command("lean on {spelling}") == :lean(key)
+    and parse_command("tuck in {spelling}") == :tuck(key)
+    and parse_command("swap places with {spelling}") == :swap(key)
+    and parse_command("take the wind for {spelling}") == :take_wind(key)
+}
+
+test "whatever letter with a case begins a name, it's found as it was typed and as it's shown" {
+  set_time_limit(120s)
+  mark = each("", "\u{301}", "\u{307}", "\u{345}")
+  var lost = List<Text>()
+  for code in 0..0x11_0000 {
+    c = Char.of(u32(code)) else continue
+    if not unicode.is_letter(c) { continue }
+    if unicode.title_char(c) == c and unicode.name_key("{c}") == "{c}" { continue }
+    typed = "{c}{mark}qq"
+    shown = parse_name(typed)
+    key = unicode.name_key(shown)
+    if not is_named_by(typed, key) or not is_named_by(shown, key) { lost.push(typed) }
+  }
+
+  expect lost == []
+}
+
+test "a name is found with the unusual space that its player typed beside it" {
+  typed = each("\u{a0}ada", "ada\u{3000}", "\u{a0}ışıl")
+  expect is_named_by(typed, unicode.name_key(parse_name(typed)))
+}
