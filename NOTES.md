@@ -98,8 +98,10 @@
   tags, and is refused if it's full. Once it has arrived, the next of them starts another. A wagon
   that's started by `again with friends` is separate. After a public night, plain `again` is public.
 - A name is up to 12 visible letters, and is unique among all who are aboard anywhere, whatever its
-  case. Commands such as Depart and Swap, the kids' names, and words such as With, Friends, Herder,
-  Neighbour and Neighbor can't be used.
+  case by Unicode's default rules. Commands such as Depart and Swap, the kids' names, and words such
+  as With, Friends, Herder, Neighbour and Neighbor can't be used.
+- A name is shown with a capital. Wherever a goat is named, it's found both as its player typed it
+  and as it's shown, so Işıl is found as `ışıl`.
 - Each letter of a name can carry up to four combining marks, counted in composed form, and they
   don't count toward the 12. A name can't begin with a mark, or have one that encloses or is
   invisible, which we take to mean one that Unicode calls default ignorable.

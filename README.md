@@ -67,6 +67,8 @@ wagons. A public tag lasts until the next public train arrives.
 - The floor has 20 spots, so sleepers who stand just so can leave a lone player no room to tuck in a
   kid.
 - Lookalike names are allowed, so Ada may meet an Ada with a Cyrillic А.
+- Case is compared by Unicode's default rules, and not Turkish ones, so Işık and IŞIK count as two
+  names.
 - You can board a second goat, and look at your first.
 
 ## What's proved

@@ -4,7 +4,7 @@ import ./floor { Side }
 import ./prose
 import ./strays
 
-// A name in a command is a key from `unicode.name_key`.
+// A name in a command is a key from `goat_key`.
 pub type Command =
   | help
   | quit
@@ -57,6 +57,10 @@ table side_named(word: Str) -> Side? {
   else    => none
 }
 
+// Returns the `unicode.name_key` of the name that a player who typed this would be shown by. That
+// isn't always the word's own key, since ı becomes I, whose key is i.
+fn goat_key(word: Str) -> Text { unicode.name_key(prose.capitalized(unicode.trim(word))) }
+
 fn owner_named(whose: Str) -> Str? { whose.strip_suffix("'s") else whose.strip_suffix("’s") }
 
 pub fn parse_command(line: Str) -> Command? {
@@ -81,21 +85,22 @@ fn parse_phrase(line: Str) -> Command? {
     ["wake", tag] => :wake(tag)
     ["look"] | ["look", "around"] | ["l"] => :look(none)
     ["coat"] | ["look", "my", "coat"] => :look("me")
-    ["look" | "l", name] => :look(name)
-    ["look" | "l", whose, "coat"] => :look(try owner_named(whose))
+    ["look" | "l", name] => :look(goat_key(name))
+    ["look" | "l", whose, "coat"] => :look(goat_key(try owner_named(whose)))
     ["lean"] | ["lean", "neighbour" | "neighbor"] => :lean(none)
     ["lean", "my", "neighbour" | "neighbor"] => :lean(none)
-    ["lean", name] => :lean(name)
+    ["lean", name] => :lean(goat_key(name))
     ["tuck"] => :tuck(none)
     ["tuck", "shivering", "kid"] => :tuck_shivering
-    ["tuck", name] => :tuck(name)
+    ["tuck", name] => :tuck(goat_key(name))
     ["swap"] | ["swap", "with"] | ["swap", "places", "with"] => :swap(none)
-    ["swap", name] | ["swap", "with", name] | ["swap", "places", "with", name] => :swap(name)
+    ["swap", name] | ["swap", "with", name] | ["swap", "places", "with", name] =>
+      :swap(goat_key(name))
     ["stand"] => :stand
     ["windward"] | ["windward", "side"] => :take_wind(none)
     ["take", ..] if is_turn_in_wind(phrase[1..]) => :take_wind(none)
     ["take", .., "for" | "off", name] if is_turn_in_wind(phrase[1..phrase.size - 2]) => {
-      :take_wind(name)
+      :take_wind(goat_key(name))
     }
     ["shelter"] | ["take", "shelter"] | ["get", "out", "of", "wind"] => :shelter
     ["bleat"] | ["baa"] | ["maa"] => :bleat
@@ -120,7 +125,10 @@ pub fn cut_company(line: Str) -> (Text, Company?) {
   for at in 1..typed.size - 1 {
     if unicode.name_key(typed[at]) != "with" { continue }
     whom = unicode.name_key(typed[at + 1..].join(" ").trim_chars(end_marks))
-    return (typed[..at].join(" "), if whom == "friends" { :friends } else { :player(whom) })
+    return (
+      typed[..at].join(" "),
+      if whom == "friends" { :friends } else { :player(goat_key(whom)) },
+    )
   }
 
   (line, none)
