@@ -1209,3 +1209,16 @@ test "Işık and IŞIK are two goats, and ışık is the first" {
     expect send("Bo", "look ışık").starts_with("Işık's coat is ")
   })
 }
+
+test "a swap with a neighbour asks which, and nobody else hears of it" {
+  with_trio_waiting(() => {
+    for verb in ["swap with", "swap places with", "swap"] {
+      for whom in ["a neighbour", "a neighbor", "my neighbour", "my neighbor"] {
+        expect send("Ada", "{verb} {whom}") == "Swap with whom?"
+      }
+    }
+
+    expect receive("Bo") == "" and receive("Cy") == ""
+    expect two_rows() == ". Fig . . / Bo Ada Cy ."
+  })
+}
