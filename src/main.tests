@@ -138,6 +138,22 @@ test "whatever the brief or README.md invites a player to type is understood" {
   })
 }
 
+test "none of help's own words is taken for the name of a goat" {
+  phrases = words.help.lines()
+    .flat_map(line => (line.trim().cut_text("   ").1 else "").split(',').list())
+    .map(phrase => "{phrase.trim()}")
+  expect phrases.has("swap places with a neighbour") and phrases.has("tuck in a shivering kid")
+  with_trio_waiting(() => {
+    var taken_for_names = List<Text>()
+    for phrase in phrases {
+      if send("Ada", phrase).contains("no such goat") { taken_for_names.push(phrase) }
+      wait(1s)
+    }
+
+    expect taken_for_names == []
+  })
+}
+
 test "a name at the end of a command is never ignored" {
   ending = each("Cy", "for Cy", "off Cy", "with Cy")
   ignoring = (in_the_brief + phrases_in_readme()).filter(phrase => {
