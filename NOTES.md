@@ -61,7 +61,8 @@
   sleeper's offer gets "Ada is asleep, and can't swap places now."
 - `swap` refuses an unknown name, yourself and the herder as `lean` does, then a goat that isn't next
   to you, and then another's kid. With no name it asks "Swap with whom?", as do `swap with`,
-  `swap places with` and, unless a goat in the wagon is called Places, `swap places`.
+  `swap places with` and, unless a goat in the wagon is called Places, `swap places`. So it does for
+  `a neighbour` or `my neighbour`, in either spelling.
 - The wind shifts every 40 to 80 minutes. The first goat that it reaches in a row or column takes it
   for all behind, and gets three times the dust on that side.
 - `for NAME` or `off NAME` may follow any `take` phrase for `windward`. With any other ending, but for

@@ -93,9 +93,9 @@ fn parse_phrase(line: Str) -> Command? {
     ["tuck"] => :tuck(none)
     ["tuck", "shivering", "kid"] => :tuck_shivering
     ["tuck", name] => :tuck(goat_key(name))
-    ["swap"] | ["swap", "with"] | ["swap", "places", "with"] => :swap(none)
-    ["swap", name] | ["swap", "with", name] | ["swap", "places", "with", name] =>
-      :swap(goat_key(name))
+    ["swap", "places", "with", ..] => parse_swap(phrase[3..])
+    ["swap", "with", ..] => parse_swap(phrase[2..])
+    ["swap", ..] => parse_swap(phrase[1..])
     ["stand"] => :stand
     ["windward"] | ["windward", "side"] => :take_wind(none)
     ["take", ..] if is_turn_in_wind(phrase[1..]) => :take_wind(none)
@@ -106,6 +106,14 @@ fn parse_phrase(line: Str) -> Command? {
     ["bleat"] | ["baa"] | ["maa"] => :bleat
     ["shuffle"] | ["shuffle", "about"] => :shuffle(none)
     ["shuffle" | "move" | "step", word] | [word] => :shuffle(try side_named(word))
+    else => none
+  }
+}
+
+fn parse_swap(whom: [Str]) -> Command? {
+  match whom {
+    [] | ["neighbour" | "neighbor"] | ["my", "neighbour" | "neighbor"] => :swap(none)
+    [name] => :swap(goat_key(name))
     else => none
   }
 }
