@@ -645,7 +645,6 @@ test "friends with the longest names can meet, and no other line may be as long"
     expect send("first", first).contains("You scramble up")
     expect send("second", "{second} with {first}").contains("- {first} is ")
 
-    too_long = "That's more than a goat can say in one breath."
     expect send("second", "{second} with {first}").ends_with(too_long)
     expect send("plain", "a".repeat(257)).ends_with(too_long)
     expect send("longest", "Bo with {"a".repeat(504)}").ends_with("is aboard.{asks_name}")
@@ -1030,7 +1029,6 @@ test "friends with the longest names can swap places, in the longest words" {
     expect send("second", "swap places with {first}") == "You offer to swap places with {first}."
     expect send("first", "Swap places with {second}.").contains("You swap places with {second}.")
 
-    too_long = "That's more than a goat can say in one breath."
     expect send("first", "swap {"a".repeat(263)}") == "There's no such goat in this wagon."
     expect send("first", "swap {"a".repeat(264)}") == too_long
     expect send("second", "Bo with {"a".repeat(249)}").ends_with(too_long)
@@ -1236,5 +1234,20 @@ test "a swap with a neighbour asks which, and nobody else hears of it" {
 
     expect receive("Bo") == "" and receive("Cy") == ""
     expect two_rows() == ". Fig . . / Bo Ada Cy ."
+  })
+}
+
+const longest_name = "\u{11013}\u{11038}\u{11038}\u{11038}\u{11038}".repeat(12)
+const too_long = "That's more than a goat can say in one breath."
+
+test "a look at the coat of the longest name fits in a line, which takes 512 bytes" {
+  with_trio_waiting(() => {
+    _ = send("fourth", "{longest_name} with Ada")
+    play([])
+    expect send("Ada", "look at {longest_name}’s coat")
+      == "{longest_name}'s coat is still white all over."
+    expect send("Ada", "look".pad_end(512)).starts_with(waiting)
+    expect send("Ada", "look".pad_end(513)) == too_long
+    expect receive("Bo").starts_with("Ada falls asleep")
   })
 }
