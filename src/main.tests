@@ -1251,3 +1251,37 @@ test "a look at the coat of the longest name fits in a line, which takes 512 byt
     expect receive("Bo").starts_with("Ada falls asleep")
   })
 }
+
+test "whatever README.md invites a player to type has room for the longest name" {
+  apostrophe = each("'", "’")
+  with_server(() => {
+    wake_ada = board_for_tag("Ada")
+    _ = send("friend", longest_name)
+    var cut_off = List<Text>()
+    for n, phrase in phrases_in_readme() {
+      expect send("client-{n}", wake_ada).contains("You wake up")
+      line = phrase.replace("Bo", longest_name).replace("'", apostrophe)
+      if send("client-{n}", line).contains(too_long) { cut_off.push(phrase) }
+      wait(1s)
+    }
+
+    expect cut_off == []
+  })
+}
+
+type Stage = asked_name | aboard | arrived
+
+test "any line may take 512 bytes and no more, wherever its player is" {
+  (stage, ending) = (each(Stage.all), each("\n", "\r\n"))
+  with_one_minute_nights(() => {
+    for n, line in ["help", "look", "swap Zed", "again with Zed", "Bo with Zed", "R2"] {
+      name = full_wagon[n]
+      _ = if stage == :asked_name { receive(name) } else { board(name) }
+      if stage == :arrived { wait(60s) }
+      _ = receive(name)
+      reply = exchange(name, line.pad_end(512) + ending)
+      expect reply != "" and not reply.contains(too_long)
+      expect exchange(name, line.pad_end(513) + ending).ends_with(too_long)
+    }
+  })
+}
