@@ -116,7 +116,5 @@
 - There's no chat, so nobody can tell you about your coat.
 - After a burst of 20 lines, a player's are read at four a second. That's counted for the goat, over
   all its connections, and `wake TAG` counts as a line.
-- A connection is ended for a line over 256 bytes, for falling 64 KB behind, or for five silent
-  minutes before it first boards. Two long names don't fit in 256 bytes, so at the name prompt a line
-  that asks to board `with` someone may take 512. Nor does `swap places with` and the longest name,
-  so after boarding, a `swap` line may take 268.
+- A connection is ended for a line over 512 bytes, for falling 64 KB behind, or for five silent
+  minutes before it first boards.

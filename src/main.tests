@@ -559,12 +559,14 @@ test "a player's backlog of lines doesn't keep them from waking their goat elsew
   })
 }
 
+const too_long = "That's more than a goat can say in one breath."
+
 test "a line that's too long ends the connection, and the goat sleeps" {
   with_server(() => {
     _ = board("Ada")
     _ = board("Bo")
-    expect send("Bo", "a".repeat(256)).starts_with("You chew on that.")
-    expect send("Bo", "a".repeat(257)) == "That's more than a goat can say in one breath."
+    expect send("Bo", "a".repeat(512)).starts_with("You chew on that.")
+    expect send("Bo", "a".repeat(513)) == too_long
     expect receive("Ada").contains("Bo falls asleep")
   })
 }
@@ -638,15 +640,15 @@ test "a player boards a friend's wagon, or is told why not" {
   })
 }
 
-test "friends with the longest names can meet, and no other line may be as long" {
+test "friends with the longest names can meet" {
   with_server(() => {
     marks = "\u{11038}".repeat(4)
     (first, second) = ("𑀓{marks}".repeat(12), "𑀔{marks}".repeat(12))
     expect send("first", first).contains("You scramble up")
     expect send("second", "{second} with {first}").contains("- {first} is ")
 
-    expect send("second", "{second} with {first}").ends_with(too_long)
-    expect send("plain", "a".repeat(257)).ends_with(too_long)
+    expect send("second", "{second} with {first}").starts_with("You chew on that.")
+    expect send("plain", "a".repeat(513)).ends_with(too_long)
     expect send("longest", "Bo with {"a".repeat(504)}").ends_with("is aboard.{asks_name}")
     expect send("longest", "Bo with {"a".repeat(505)}") == too_long
   })
@@ -1029,10 +1031,10 @@ test "friends with the longest names can swap places, in the longest words" {
     expect send("second", "swap places with {first}") == "You offer to swap places with {first}."
     expect send("first", "Swap places with {second}.").contains("You swap places with {second}.")
 
-    expect send("first", "swap {"a".repeat(263)}") == "There's no such goat in this wagon."
-    expect send("first", "swap {"a".repeat(264)}") == too_long
-    expect send("second", "Bo with {"a".repeat(249)}").ends_with(too_long)
-    expect send("newcomer", "swap {"a".repeat(252)}").ends_with(too_long)
+    expect send("first", "swap {"a".repeat(507)}") == "There's no such goat in this wagon."
+    expect send("first", "swap {"a".repeat(508)}") == too_long
+    expect send("second", "Bo with {"a".repeat(505)}").ends_with(too_long)
+    expect send("newcomer", "swap {"a".repeat(508)}").ends_with(too_long)
   })
 }
 
@@ -1238,7 +1240,6 @@ test "a swap with a neighbour asks which, and nobody else hears of it" {
 }
 
 const longest_name = "\u{11013}\u{11038}\u{11038}\u{11038}\u{11038}".repeat(12)
-const too_long = "That's more than a goat can say in one breath."
 
 test "a look at the coat of the longest name fits in a line, which takes 512 bytes" {
   with_trio_waiting(() => {

@@ -5,15 +5,8 @@ import tasks
 import server/listener
 import ./riders { RiderId }
 import ./train { Shared }
-import ./words
 
-const max_line_size = 256
-
-// "Bo with Ada" has to hold two of the longest names.
-const max_boarding_line_size = 2 * max_line_size
-
-// Any name that fits after "swap" has to fit after "swap places with".
-const max_swap_line_size = max_line_size + " places with".size
+const max_line_size = 512  // "Bo with Ada" has to hold two of the longest names.
 
 pub const options: listener.Options = listener.Options {
   idle_timeout: 5m,
@@ -34,11 +27,6 @@ fn is_boarding(rider: RiderId) -> Bool {
   shared_state.read(Shared, state => state.riders.place(rider) is :boarding)
 }
 
-fn may_be_long(line: Str, is_asked_name: Bool) -> Bool {
-  if is_asked_name { return words.cut_company(line).1 is not none }
-  words.parse_command(line) is some(:swap(_))
-}
-
 pub fn handle_connection(edit connection: listener.Connection) {
   source = connection.source()
   connected = Connected {
@@ -52,18 +40,13 @@ pub fn handle_connection(edit connection: listener.Connection) {
     if output.is_last { return }
 
     connection.mark_idle()
-    is_asked_name = is_boarding(rider)
     bytes = connection.read_line_or(
-      if is_asked_name { max_boarding_line_size } else { max_swap_line_size },
+      max_line_size,
       riders.output_signal(rider),
       () => shared_state.read(Shared, state => state.riders.has_output(rider)),
     ) else continue
 
     line = bytes.utf8_lossy()
-    if bytes.size > max_line_size and not may_be_long(line, is_asked_name) {
-      fail listener.EndReason.too_long
-    }
-
     now = Clock.monotonic()
     delay = shared_state.change(Shared, (state, _) => state.book_turn(rider, line, now))
     if delay > 0s {

@@ -44,7 +44,9 @@ async def ride(number, reader, writer, wake_line):
     friend = name_of(number ^ 1)
     for other in [name_of(number ^ 2), friend, "Fig"]:
         writer.write(f"swap places with {other}\r\n".encode())
-    writer.write(f"tuck\nwindward\nlook\nlean\nlook at {friend}'s coat\n".encode())
+    writer.write(f"take a turn on the windward side for {friend}\n".encode())
+    writer.write(b"tuck in a shivering kid".ljust(512) + b"\r\n")
+    writer.write(f"tuck\nwindward\nlook\nlean\nlook at {friend}’s coat\n".encode())
     if number % 4 == 0:
         writer.write(b"quit\n")
         assert b"Good night." in await reader.read()
