@@ -1,8 +1,7 @@
 # Notes
 
 ## Open questions
-- Should sleep end an offer to swap? The ticket doesn't mention sleepers, and rule 5 says that nobody
-  moves one. For now the offer stands, but agreeing is refused until the goat that made it wakes.
+None.
 
 ## Rules that must always hold
 1. Every clean patch on my coat is where the goat that it names really touched me, and dust settles
@@ -57,8 +56,8 @@
 - An offer to swap is heard only by its two players, and again if it's repeated. It has no time
   limit. It lapses silently if either moves, even to another spot in reach, or if its maker offers
   to someone else. A refused command leaves it standing.
-- A sleeper can be offered a swap, and can agree after waking, but isn't told of it. Agreeing to a
-  sleeper's offer gets "Ada is asleep, and can't swap places now."
+- A sleeper can be offered a swap, and can agree after waking, but isn't told of it. Sleep doesn't
+  end an offer, but until its maker wakes, agreeing gets "Ada is asleep, and can't swap places now."
 - `swap` refuses an unknown name, yourself and the herder as `lean` does, then a goat that isn't next
   to you, and then another's kid. With no name it asks "Swap with whom?", as do `swap with`,
   `swap places with` and, unless a goat in the wagon is called Places, `swap places`. So it does for
