@@ -90,16 +90,55 @@ pub proof fn longer_is_never_dimmer(shorter: Int, longer: Int) {
 // One friend's whole time on a patch. `against` has their parts that lay there, the longest first.
 pub data Share { friend: GoatId, minutes: Int, against: List<Part> }
 
+// The friend did lie on the fur, with just these parts, and for this long in all.
+spec fn is_true_share(share: Share, fur: Fur) -> Bool {
+  share.minutes > 0
+    and share.minutes
+      == Part.all.sum(against => fur.minutes_under(Cover { friend: share.friend, against }))
+    and every against: Part {
+      share.against.has(against) == (fur.minutes_under(Cover { friend: share.friend, against }) > 0)
+    }
+}
+
+// Every friend who lay on the fur has one true share, and none follows one who lay there for less.
+spec fn gives_each_their_due(shares: [Share], fur: Fur) -> Bool {
+  (every share in shares { is_true_share(share, fur) })
+    and (every cover, _ in fur.covers {
+      any share in shares { share.friend == cover.friend }
+    })
+    and every later in 0..shares.size {
+      every earlier in 0..later {
+        shares[earlier].friend != shares[later].friend
+          and shares[earlier].minutes >= shares[later].minutes
+      }
+    }
+}
+
 fn Fur.share_of(self, friend: GoatId) -> Share {
+  claim result.friend == friend
+  claim every cover, _ in @covers {
+    if cover.friend == friend { is_true_share(result, self) }
+  }
+
   against = Part.all
     .filter(part => @covers.has(Cover { friend, against: part }))
     .sorted_by(part => -@minutes_under(Cover { friend, against: part }))
   minutes = Part.all.sum(part => @minutes_under(Cover { friend, against: part }))
+  prove every part: Part { @minutes_under(Cover { friend, against: part }) <= minutes } by {
+    cases part
+  }
+
+  prove every part: Part { Part.all.has(part) }
+  prove every part: Part {
+    against.has(part) == @covers.has(Cover { friend, against: part })
+  }
+
   Share { friend, minutes, against }
 }
 
-// Returns one for each friend, with the longest first.
 fn Fur.shares(self) -> List<Share> {
+  claim gives_each_their_due(result, self)
+
   friends = Set.of(@covers.map((cover, _) => cover.friend))
   friends.keys().map(friend => @share_of(friend)).sorted_by(share => -share.minutes)
 }
@@ -115,24 +154,12 @@ pub fn Coat.patch(self, part: Part) -> Patch? {
       and patch.brightness == brightness(patch.minutes)
   }
 
-  claim if result is some(patch) {
-    every share in patch.shares { is_true_share(share, @fur(part)) }
-  }
+  claim if result is some(patch) { gives_each_their_due(patch.shares, @fur(part)) }
 
   covers = @fur(part).covers
   if covers.is_empty() { return none }
   minutes = covers.values().sum()
   Patch { part, minutes, brightness: brightness(minutes), shares: @fur(part).shares() }
-}
-
-// The friend did lie on the fur, with just these parts, and for this long in all.
-spec fn is_true_share(share: Share, fur: Fur) -> Bool {
-  share.minutes > 0
-    and share.minutes
-      == Part.all.sum(against => fur.minutes_under(Cover { friend: share.friend, against }))
-    and every against: Part {
-      share.against.has(against) == (fur.minutes_under(Cover { friend: share.friend, against }) > 0)
-    }
 }
 
 // Returns the brightest first.
