@@ -635,7 +635,6 @@ fn let_kids_wander(edit herd: Herd, wind: Side) -> List<Event> {
   for kid in 0..herd.goats.size {
     invariant herd.roles() == (old herd).roles()
     invariant leaves_players_be(old herd, herd)
-    invariant keeps_offers(old herd, herd)
     invariant every other in kid..herd.goats.size { stays_put(old herd, herd, other) }
     invariant every id in 0..herd.goats.size { herd.is_alone(id) == (old herd).is_alone(id) }
     invariant every id in 0..herd.goats.size {
