@@ -22,6 +22,7 @@ as long as you say with `--night 3m`. Nothing is saved to disk.
 | `left`, `right`, `forward`, `back` | shuffle a step |
 | `lean Bo` | go and rest your chin on Bo. If Bo leans back, you press together |
 | `tuck`, `tuck Fig` | tuck in a kid |
+| `tuck in a shivering kid` | tuck in the nearest kid that's shivering, or else do as `tuck` does |
 | `swap Bo`, `swap with Bo`, `swap places with Bo` | offer to swap places with Bo, who is next to you, or agree to his offer. A kid swaps at once |
 | `stand` | let go of everyone |
 | `windward` | take a turn in the wind, to shelter others |
@@ -61,6 +62,7 @@ wagons. A public tag lasts until the next public train arrives.
 ## Limits
 
 - Anyone who knows a rider's name can join them, even in a friends' wagon.
+- A line of over 512 bytes ends your connection.
 - At most 1,600 players are aboard at once, and 200 from one address.
 - You can still guess at your coat from a friend's. Contact marks both goats, so a pale patch on
   Bo's right flank that's "thanks to you" hints at one on your left.
@@ -82,9 +84,11 @@ train's, 600 to a night.
   goats. A bare part gains dust, and a covered one gains a minute for just the friend who covers it.
   Nothing else in a wagon changes a coat. Which part a contact lands on is only tested.
 - **A command does what it says.** A lean, tuck, stand or shuffle that isn't refused has happened,
-  `windward` leaves you in the wind, and `shelter` out of it. You can always begin to lean on
-  another goat, asleep or awake, that's next to you or has a free spot beside it. When the other
-  five are refused is only tested, but for a lone player's tuck. So is whom `windward` shelters.
+  `windward` leaves you in the wind, and `shelter` out of it. If `take the wind for Bo` isn't
+  refused, you're the one keeping the wind off Bo. You can always begin to lean on another goat,
+  asleep or awake, that's next to you or has a free spot beside it. When the other six are refused
+  is only tested, but for a lone player's tuck. So is whom plain `windward` shelters, and which kid
+  `tuck in a shivering kid` picks.
 - **A lean lasts.** No other goat's command, boarding, sleeping or waking ends your lean or tuck,
   unless it moves your friend, or moves you by a swap that you offered. Nor does time end your lean,
   unless it's on a kid that walks off. When a kid wriggles out of a tuck is only tested.
@@ -98,14 +102,18 @@ train's, 600 to a night.
 - **Brightness comes from time.** A part has a patch just when it was covered, its brightness
   depends only on the minutes, and longer is never dimmer. The minutes that each brightness takes
   are only tested.
+- **Each friend gets their due.** A patch lists every friend who touched it, just once, with all
+  their minutes on it and each part of them that lay there. None comes after a friend who touched it
+  for less. Putting that list into words is only tested, with the order of one friend's parts and
+  who is just "a little of" the patch.
 - **Your coat is hidden until morning.** Before dawn, coats appear only in your own view of the
   wagon or of a goat, and never in other replies or news. That view is the same whatever is on your
   own coat. That it does show the others' coats is only tested.
 - **A friend's patch doesn't name your part or your time.** It shows its place and brightness, from
   which you can guess both. The rest of its wording is the same whichever part of you lay there, and
   for however long. That `look Bo` uses that wording, and shows every patch, is only tested.
-- **Dawn's picture and description are made from your own coat.** What they say of it, such as who
-  made a patch and for how long, is only tested.
+- **Dawn's picture and description are made from your own coat.** What they say of it is only
+  tested.
 - **Sleepers stay, and go on sheltering.** Falling asleep moves nobody, ends no lean or tuck, and
   costs nobody their shelter. Nothing moves a sleeper or takes the kid that it has tucked in. Its
   lean ends only if the goat that it leans on moves. The first goat that the wind reaches, asleep or
@@ -150,6 +158,9 @@ also words the news and the dawn reports, it would end the server.
   other goat, in one wagon.
 - Who rides with whom over several nights. Players board, depart, sleep and ride again at random,
   and what they're told is compared with a plain list of wagons.
+- Where `take the wind for Bo` puts you, and which kid `tuck in a shivering kid` takes, by typed
+  lines in random wagons. That a name is found as typed and as shown, for each first letter that has
+  a case.
 - The rest of the wording, the wind's shifts, warmth, the choice of spots, and that the sights hold
   up a lone player's kid for no more than 40 minutes.
 - The rest of the server: that a typed line becomes the right action, that a dropped line puts the
