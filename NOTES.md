@@ -21,8 +21,8 @@ None.
 10. A swap moves just those two goats, each to the other's spot.
 11. One offer is good for one swap at most.
 12. An offer or a refusal changes no place, lean or tuck.
-13. Dawn accounts for every minute that a friend touched me, and never puts a friend in a patch after
-    one who touched it for less.
+13. Dawn accounts for every minute that a friend touched me, and never puts a friend in a patch
+    after one who touched it for less.
 14. If `take the wind for Bo` isn't refused, I'm the one keeping the wind off Bo.
 
 ## Other rules
@@ -64,10 +64,11 @@ None.
   `a neighbour` or `my neighbour`, in either spelling.
 - The wind shifts every 40 to 80 minutes. The first goat that it reaches in a row or column takes it
   for all behind, and gets three times the dust on that side.
-- `for NAME` or `off NAME` may follow any `take` phrase for `windward`. With any other ending, but for
-  the "side" of "windward side", the line isn't understood. It goes to the free spot nearest that
-  goat from which it takes the wind for them. It refuses an unknown name, yourself and the herder as
-  `lean` does, and is also refused if you're taking it for them already, or there's no such spot.
+- `for NAME` or `off NAME` may follow any `take` phrase for `windward`, and moves you to the free
+  spot nearest that goat from which you take the wind for it. An unknown name, yourself and the
+  herder are refused as for `lean`. It's also refused if you're taking the wind for that goat
+  already, or there's no such spot. With any other ending, except the "side" of "windward side", the
+  line isn't understood. Small words such as "in" and "up" are skipped, as in every command.
 - Warmth is only a feeling, from shivering to snug. A kid needs tucking in to be warm.
 - `tuck in a shivering kid` is `tuck NAME` for the nearest kid that's shivering. If none is, it's
   plain `tuck`, which picks the nearest that isn't tucked in.
