@@ -125,7 +125,7 @@ fn Fur.share_of(self, friend: GoatId) -> Share {
     .sorted_by(part => -@minutes_under(Cover { friend, against: part }))
   minutes = Part.all.sum(part => @minutes_under(Cover { friend, against: part }))
   prove every part: Part { @minutes_under(Cover { friend, against: part }) <= minutes } by {
-    cases part
+    no_part_outlasts_whole(self, friend, part)
   }
 
   prove every part: Part { Part.all.has(part) }
@@ -134,6 +134,16 @@ fn Fur.share_of(self, friend: GoatId) -> Share {
   }
 
   Share { friend, minutes, against }
+}
+
+proof fn no_part_outlasts_whole(fur: Fur, friend: GoatId, part: Part) {
+  claim fur.minutes_under(Cover { friend, against: part })
+    <= Part.all.sum(against => fur.minutes_under(Cover { friend, against }))
+
+  // The other parts can only add to it.
+  sum_without(Part.all, Int(part), against => fur.minutes_under(Cover { friend, against }))
+  prove Part.all.without(Int(part)).sum(against => fur.minutes_under(Cover { friend, against }))
+    >= 0
 }
 
 fn Fur.shares(self) -> List<Share> {
