@@ -142,8 +142,6 @@ proof fn no_part_outlasts_whole(fur: Fur, friend: GoatId, part: Part) {
 
   // The other parts can only add to it.
   sum_without(Part.all, Int(part), against => fur.minutes_under(Cover { friend, against }))
-  prove Part.all.without(Int(part)).sum(against => fur.minutes_under(Cover { friend, against }))
-    >= 0
 }
 
 fn Fur.shares(self) -> List<Share> {
