@@ -1,10 +1,11 @@
 // Players board, wait, depart and ride again at random, by typed lines. What each is told is
 // compared with a plain list of wagons, which is written from the rules.
+import ./helpers { cast, numbered_name, unwrapped }
 import ./night
 
-const cast = ["Ada", "Bo", "Cy", "Di", "Ed", "Flo", "Gus", "Hal", "Io", "Jo"]
+const guest_count = 10
 
-type Who = Int where 0 <= it < 10
+type Who = Int where 0 <= it < guest_count
 type Wish = plain | friends | join(Who)
 
 table Delay   | minutes: Int {
@@ -27,7 +28,7 @@ type Game {
   train: Train,
   tx: Tx = Tx.for_test(),
   wagons: List<PlainWagon> = [],
-  guests: List<Guest> = List.filled(cast.size, Guest {}),
+  guests: List<Guest> = List.filled(guest_count, Guest {}),
   last_public_train: List<Int> = [],
 }
 
@@ -78,7 +79,7 @@ fn Game.type_line(edit self, who: Int, line: Str) -> Text {
   rider = @guests[who].rider else @train.connect(edit @tx, u64(who % 3))
   @guests[who].rider = rider
   @train.hear(edit @tx, rider, line)
-  @train.riders.take_output(rider).text.words().list().join(" ")
+  unwrapped(@train.riders.take_output(rider).text)
 }
 
 // A refusal leaves a player where they were, and says what to type there.
@@ -171,7 +172,7 @@ fn Game.check(edit self, who: Int, before: [PlainWagon]) {
     expect seen.count("Coat: still white all over.") == seen.count("Coat:")
   }
 
-  for other, name in cast {
+  for other, name in cast[..guest_count] {
     expect seen.contains("- {name} is ") == (other != who and @guests[other].wagon == n)
   }
 }
@@ -180,14 +181,14 @@ fn Game.play(edit self, turn: Turn) {
   before = copy @wagons
   match turn {
     :ask(who, wish) => @ask(who, wish)
-    :all_ask(wish) => for who in 0..cast.size { @ask(who, wish) }
+    :all_ask(wish) => for who in 0..guest_count { @ask(who, wish) }
     :depart(who) => @depart(who)
     :drop(who) => @drop(who)
     :come_back(who) => @come_back(who)
     :wait(delay) => for _ in 0..delay.minutes { @pass_minute() }
   }
 
-  for who in 0..cast.size { @check(who, before) }
+  for who in 0..guest_count { @check(who, before) }
 }
 
 test "everyone rides with whom they asked for, through their own night and no other" (
@@ -215,10 +216,6 @@ fn Game.board_from(edit self, source: Int, line: Str) -> Text {
   rider = @train.connect(edit @tx, u64(source))
   @train.hear(edit @tx, rider, line)
   @train.riders.take_output(rider).text
-}
-
-fn numbered_name(number: Int) -> Text {
-  "Zz" + [1, 26, 676].map(place => "{Char(u8('a') + u8(number / place % 26))}").join("")
 }
 
 test "the limits count players in any number of wagons, and are checked last" {

@@ -1,13 +1,4 @@
-import ./floor { Spot }
-
-// Ada is goat 0, and Bo is goat 1, on this side of her.
-fn pair(side: Side) -> Herd {
-  var herd = Herd()
-  middle = Spot { column: 1, row: 2 }
-  _ = herd.add("Ada", :awake, middle)
-  _ = herd.add("Bo", :awake, middle.next(side) else panic("the middle is by a wall"))
-  herd
-}
+import ./helpers { pair }
 
 // Returns each covered part of a goat, with the friend's part that's against it.
 fn covered(herd: Herd, id: GoatId) -> List<(Part, Part)> {

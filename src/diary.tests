@@ -2,6 +2,7 @@
 // It's written from the rules, and calls none of the code that finds, records or describes
 // anything.
 import ./floor { Side, Spot }
+import ./helpers { unwrapped }
 import ./herd { Goat, GoatId }
 
 // A part of one goat's coat, the friend who covered it, and the friend's part that did.
@@ -99,8 +100,6 @@ fn Diary.marks_on(self, id: GoatId, part: Str) -> List<(Mark, Int)> {
 fn total_minutes(marks: [(Mark, Int)]) -> Int { marks.sum(each => each.1) }
 
 fn Diary.minutes_covered(self, id: GoatId, part: Str) -> Int { total_minutes(@marks_on(id, part)) }
-
-fn unwrapped(text: Str) -> Text { text.words().list().join(" ") }
 
 // Checks all that a report says of patches and shelter. It may have other text around it.
 pub fn Diary.check_report(self, report: Str, goats: [Goat], me: GoatId) {

@@ -1,16 +1,9 @@
 import ./coat { Share }
 import ./floor { Spot }
+import ./helpers { pair }
 
 const ada = 0
 const bo = 1
-
-// Bo stands on Ada's left.
-fn pair() -> Herd {
-  var herd = Herd()
-  _ = herd.add("Ada", :awake, Spot { column: 2, row: 2 })
-  _ = herd.add("Bo", :awake, Spot { column: 1, row: 2 })
-  herd
-}
 
 fn Dust.pass(edit self, minutes: Int, herd: Herd, wind: Side) {
   for _ in 0..minutes { @pass_minute(herd, wind) }
@@ -27,7 +20,7 @@ test "a patch is as bright as its contact was long, in any wind" {
     (300, "white"),
     (600, "white"),
   )
-  var herd = pair(), dust = Dust(0)
+  var herd = pair(:left), dust = Dust(0)
   herd.lean(bo, ada)
   dust.pass(minutes, herd, each(Side.left, Side.front))
   herd.stand(bo)
@@ -39,7 +32,7 @@ test "a patch is as bright as its contact was long, in any wind" {
 }
 
 test "friends who take turns share a patch, and the longer stay comes first" {
-  var herd = pair(), dust = Dust(0)
+  var herd = pair(:left), dust = Dust(0)
   herd.lean(bo, ada)
   dust.pass(100, herd, :left)
   herd.move(bo, Spot { column: 0, row: 0 })
@@ -54,7 +47,7 @@ test "friends who take turns share a patch, and the longer stay comes first" {
 
 test "dust is thickest on a side that takes the wind" {
   var dust = Dust(0)
-  dust.pass(10, pair(), :left)
+  dust.pass(10, pair(:left), :left)
   expect dust.coat_of(bo).fur(:left_flank).dust == 30
   expect dust.coat_of(bo).fur(:right_flank).dust == 10
   expect dust.coat_of(ada).furs.all(fur => fur.dust == 10)
@@ -64,6 +57,6 @@ test "dust is thickest on a side that takes the wind" {
 test "a goat sees its own coat only in the morning" {
   var dust = Dust(night.length - 1)
   expect dust.seen_by(ada, ada) is none and dust.seen_by(bo, ada) is not none
-  dust.pass(1, pair(), :left)
+  dust.pass(1, pair(:left), :left)
   expect dust.seen_by(ada, ada) is not none
 }

@@ -2,11 +2,10 @@
 // told to tuck, and each time that they aren't.
 import ./desert { Sight }
 import ./floor { Side }
+import ./helpers { cast }
 import ./herd { GoatId }
 import ./story
 import ./wagon { Action, Wagon }
-
-const names = ["Ada", "Bo", "Cy", "Di", "Ed", "Flo", "Gus", "Hal"]
 
 type Pick = Int where 0 <= it < 8
 type Pause = Int where 1 <= it <= 45
@@ -31,7 +30,7 @@ type Vigil { wagon: Wagon, players: List<GoatId>, me: GoatId, has_been_told: Boo
 // Cy, who boards third, has a player on each side.
 fn Vigil.new() -> Vigil {
   var wagon = Wagon(0, :left)
-  players = names.map(name => wagon.board(name))
+  players = cast[..8].map(name => wagon.board(name))
   me = players[2]
   for id in players.filter(id => id != me) { wagon.fall_asleep(id) }
   Vigil { wagon, players, me }

@@ -1,6 +1,7 @@
 // These tests run the real main on a simulated network and clock, so a night takes no time.
 import tasks
 import server/scenarios { checkpoint, close, send_sigterm, wait, write_bytes }
+import ./helpers { cast, numbered_name, unwrapped, wake_line }
 import ./night { clock_time }
 import ./words
 
@@ -16,7 +17,7 @@ fn with_one_minute_nights(scenario: fn()) {
 
 // Sends bytes on the named connection, and returns what arrives with its line wrapping undone.
 fn exchange(connection: Str, bytes: [u8]) -> Text {
-  write_bytes(connection, bytes, 200ms).bytes().utf8_lossy().words().list().join(" ")
+  unwrapped(write_bytes(connection, bytes, 200ms).bytes().utf8_lossy())
 }
 
 fn send(connection: Str, line: Str) -> Text { exchange(connection, "{line}\n") }
@@ -31,10 +32,6 @@ fn board(name: Str) -> Text {
 
 // Boards a goat, and returns the line that wakes it.
 fn board_for_tag(name: Str) -> Text { wake_line(board(name)) }
-
-fn wake_line(on_boarding: Str) -> Text {
-  on_boarding.cut_text("connect and type: ").1 else panic("no tag was given")
-}
 
 test "a player is welcomed, and can leave" {
   with_server(() => {
@@ -108,7 +105,7 @@ fn between(text: Str, start: Str, end: Str) -> Str {
 
 // What README.md's second sentence invites a player to do, and all that it tells them to type.
 fn phrases_in_readme() -> List<Text> {
-  text = readme.utf8_lossy().words().list().join(" ")
+  text = unwrapped(readme.utf8_lossy())
   var phrases = between(text, "by night. ", ".").split(',').map(phrase => "{phrase}")
   for n, piece in between(text, "| Type | To |", "##").split('`').list() {
     if n % 2 == 1 { phrases.push(piece) }
@@ -281,7 +278,7 @@ test "of players who ask for one name at once, just one gets it" {
 
 test "the ninth player rides in the next wagon" {
   with_server(() => {
-    for name in ["Ada", "Bo", "Cy", "Di", "Ed", "Flo", "Gus", "Hal", "Io", "Jo"] { _ = board(name) }
+    for name in cast[..10] { _ = board(name) }
     expect send("Io", "lean Ada").ends_with("There's no such goat in this wagon.")
     expect send("Io", "lean Jo").starts_with("You rest your chin on Jo's ")
     expect not receive("Ada").contains("Jo")
@@ -397,7 +394,7 @@ test "a lone player who does nothing is still leaned on by a kid" {
   })
 }
 
-const full_wagon = ["Ada", "Bo", "Cy", "Di", "Ed", "Flo", "Gus", "Hal"]
+const full_wagon = cast[..8]
 const advice = " can't get through to you. Type tuck, and you'll find room together."
 
 // Cy boards third, which leaves a player on each side.
@@ -574,8 +571,7 @@ test "a line that's too long ends the connection, and the goat sleeps" {
 test "one address can't fill the train with sleepers" {
   with_server(() => {
     for n in 0..200 {
-      name = "Z{Char(u8('a') + u8(n / 26))}{Char(u8('a') + u8(n % 26))}"
-      expect exchange("client", "{name}\nquit\n").contains("You scramble up")
+      expect exchange("client", "{numbered_name(n)}\nquit\n").contains("You scramble up")
     }
 
     expect board("Ada").contains("No more goats can board from your address")
@@ -1060,7 +1056,7 @@ fn play_at(left: scenarios.Checkpoint, time: Str, lines: [(Str, Str)]) {
 fn adas_chin(viewer: Str) -> Text {
   seen = write_bytes(viewer, "look Ada\n", 200ms).bytes().utf8_lossy()
   paragraphs = seen.replace("\n- ", "\n\n").split_text("\n\n")
-  for paragraph in paragraphs.map(each => each.words().list().join(" ")) {
+  for paragraph in paragraphs.map(each => unwrapped(each)) {
     if paragraph.cut_text("white patch on the chin, where it rested ").1 is some(told) {
       return told
     }

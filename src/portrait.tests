@@ -1,13 +1,12 @@
 import ./contact { Cover }
+import ./helpers { cast }
 import ./herd { Herd }
 import ./spots
 
 // Describes Ada's coat to her, after each (friend, minutes) of a chin on her left shoulder.
 fn after_chins(stays: [(GoatId?, Int)], wind: Side?) -> List<Text> {
   var herd = Herd(), worn = Coat()
-  for name in ["Ada", "Bo", "Cy", "Di", "Ed"] {
-    _ = herd.add(name, :awake, spots.for_newcomer(herd))
-  }
+  for name in cast[..5] { _ = herd.add(name, :awake, spots.for_newcomer(herd)) }
 
   for (friend, minutes) in stays {
     var covers: List<Cover?> = List.filled(Part.all.size, none)

@@ -1,11 +1,10 @@
 // Plays whole nights on the train at random, by typed lines, and checks what each player is sent.
 import ./diary { Diary }
 import ./floor { Side, Spot }
+import ./helpers { cast, unwrapped }
 import ./herd { Goat }
 
-// They board in this order, so the last three ride in a second wagon.
-const names = ["Ada", "Bo", "Cy", "Di", "Ed", "Flo", "Gus", "Hal", "Io", "Jo", "Kit"]
-
+// They board in the cast's order, so the last three ride in a second wagon.
 type Crowd = Int where 1 <= it <= 11
 type Pick = Int where 0 <= it < 11
 type Pause = Int where 1 <= it <= 200
@@ -56,7 +55,7 @@ fn Ride.connect_and_type(edit self, line: Str) -> RiderId {
 
 // Returns what a player has been sent, which mustn't describe their own coat or have another's tag.
 fn Ride.receive_in_the_dark(edit self, rider: RiderId, name: Str) -> Text {
-  text = @train.riders.take_output(rider).text.words().list().join(" ")
+  text = unwrapped(@train.riders.take_output(rider).text)
   for giveaway in ["Your coat", "{name}'s coat", "- {name} is", "- you is"] {
     expect not text.contains(giveaway)
   }
@@ -66,7 +65,7 @@ fn Ride.receive_in_the_dark(edit self, rider: RiderId, name: Str) -> Text {
 }
 
 fn Ride.board(edit self) {
-  name = names.get(@players.size) else return
+  name = cast.get(@players.size) else return
   rider = @connect_and_type(name)
   tag = @receive_in_the_dark(rider, name).cut_text("and type: wake ").1 else panic("no tag")
   @players.push(Player { name, car: @players.size / 8, tag, rider })
@@ -115,7 +114,7 @@ fn Ride.take_step(edit self, step: Step) {
     :drop(who) => @drop(who % count)
     :wake(who) => @wake(who % count)
     :say(who, verb) => @say(who % count, verb.name)
-    :say_name(who, verb, whom) => @say(who % count, "{verb.name} {names[whom % count]}")
+    :say_name(who, verb, whom) => @say(who % count, "{verb.name} {cast[whom % count]}")
     :impersonate(whom) => @impersonate(whom % count)
     :wait(minutes) => for _ in 0..min(minutes, 599 - @minute) { @pass_minute() }
   }
@@ -164,7 +163,7 @@ fn Ride.first_wagon(self) -> Wagon { @train.cars.at(CarId { run: :public, number
 fn Ride.reply_to(edit self, rider: RiderId, line: Str) -> Text {
   _ = @train.riders.take_output(rider)
   @train.hear(edit @tx, rider, line)
-  @train.riders.take_output(rider).text.words().list().join(" ")
+  unwrapped(@train.riders.take_output(rider).text)
 }
 
 // Returns `from`, and then each spot on the way to the wall.

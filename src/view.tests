@@ -1,5 +1,6 @@
 import ./dawn
 import ./desert { Sight }
+import ./helpers { unwrapped }
 
 const ada = 0
 const bartholomew = 2
@@ -34,12 +35,10 @@ test "a look shows the wagon, and every coat but your own" {
 }
 
 test "a closer look says who made a patch" {
-  expect coat(after_an_hour(), ada, bartholomew)
-    .replace("\n", " ")
-    .starts_with(
-      "Bartholomew's coat is dusty pink all over, except for a pale patch on the right shoulder, "
-        + "thanks to you."
-    )
+  expect unwrapped(coat(after_an_hour(), ada, bartholomew)).starts_with(
+    "Bartholomew's coat is dusty pink all over, except for a pale patch on the right shoulder, "
+      + "thanks to you."
+  )
   expect coat(after_an_hour(), ada, ada).ends_with("your own coat will have to wait for morning.")
 }
 
@@ -49,8 +48,6 @@ fn hold_still(edit wagon: Wagon, minutes: Int) {
     _ = wagon.pass_minute(:left, Sight { text: "Sand.", is_exciting: false })
   }
 }
-
-fn unwrapped(text: Str) -> Text { text.words().list().join(" ") }
 
 // Bo stands on Ada's left, and Cy on her right. Returns the wagon, Bo and Cy.
 fn three_in_a_row() -> (Wagon, GoatId, GoatId) {

@@ -4,13 +4,12 @@ import ./dawn
 import ./desert { Sight }
 import ./diary { Diary, Mark, length_in_words }
 import ./floor { Side }
+import ./helpers { cast }
 import ./herd { GoatId }
 import ./night
 import ./story { Voice }
 import ./view
 import ./wagon { Action, Event, Wagon }
-
-const names = ["Ada", "Bo", "Cy", "Di", "Ed", "Flo", "Gus", "Hal"]
 
 type Pick = Int where 0 <= it < 16
 type Hours = Int where 1 <= it <= 4
@@ -142,7 +141,7 @@ fn take_step(edit wagon: Wagon, edit diary: Diary, step: Step) {
   match step {
     :board => {
       if not wagon.has_room() { return }
-      id = wagon.board(names[wagon.herd.player_count()])
+      id = wagon.board(cast[wagon.herd.player_count()])
       check_change(before, wagon, [:boarded(id)], none)
     }
     :drop_or_return(choice) => {
