@@ -1,6 +1,6 @@
 // Players board, wait, depart and ride again at random, by typed lines. What each is told is
 // compared with a plain list of wagons, which is written from the rules.
-import ./helpers { cast, numbered_name, unwrapped }
+import ./helpers { cast, numbered_name, tag_in }
 import ./night
 
 const guest_count = 10
@@ -25,8 +25,7 @@ data PlainWagon { is_public: Bool, wait_left: Int = 0, minute: Int = 0, follows:
 data Guest { rider: RiderId? = none, tag: Text = "", wagon: Int? = none, has_morning: Bool = false }
 
 type Game {
-  train: Train,
-  tx: Tx = Tx.for_test(),
+  rig: Rig,
   wagons: List<PlainWagon> = [],
   guests: List<Guest> = List.filled(guest_count, Guest {}),
   last_public_train: List<Int> = [],
@@ -75,11 +74,11 @@ fn Game.wagon_for(edit self, who: Int, wish: Wish) -> Int {
 }
 
 // Returns all that a player has been sent since they last typed. A blank line gets no answer.
-fn Game.type_line(edit self, who: Int, line: Str) -> Text {
-  rider = @guests[who].rider else @train.connect(edit @tx, u64(who % 3))
+fn Game.send(edit self, who: Int, line: Str) -> Text {
+  rider = @guests[who].rider else @rig.connect(who % 3)
   @guests[who].rider = rider
-  @train.hear(edit @tx, rider, line)
-  unwrapped(@train.riders.take_output(rider).text)
+  @rig.type_line(rider, line)
+  @rig.receive(rider)
 }
 
 // A refusal leaves a player where they were, and says what to type there.
@@ -92,7 +91,7 @@ fn prompt(has_morning: Bool) -> Text {
 fn Game.ask(edit self, who: Int, wish: Wish) {
   if @wagon_of(who) is not none { return }
   first_word = if @guests[who].has_morning { "again" } else { cast[who] }
-  reply = @type_line(who, match wish {
+  reply = @send(who, match wish {
     :plain => "{first_word}"
     :friends => "{first_word} with friends"
     :join(friend) => "{first_word} with {cast[friend]}"
@@ -100,30 +99,29 @@ fn Game.ask(edit self, who: Int, wish: Wish) {
 
   wagon = @wagon_for(who, wish) catch refused {
     expect reply.ends_with("{refused.reason} {prompt(@guests[who].has_morning)}")
-    if @guests[who].has_morning { expect @type_line(who, "look").contains("Your coat is") }
+    if @guests[who].has_morning { expect @send(who, "look").contains("Your coat is") }
     return
   }
 
-  tag = reply.cut_text("and type: wake ").1 else panic("{reply}")
-  @guests[who] = Guest { rider: @guests[who].rider, tag, wagon }
+  @guests[who] = Guest { rider: @guests[who].rider, tag: tag_in(reply), wagon }
 }
 
 fn Game.depart(edit self, who: Int) {
   n = @wagon_of(who) else return
   rider = @guests[who].rider else return
-  @train.hear(edit @tx, rider, "depart")
+  @rig.type_line(rider, "depart")
   @wagons[n].wait_left = 0
 }
 
 fn Game.drop(edit self, who: Int) {
-  if @guests[who].rider.take() is some(rider) { @train.disconnect(edit @tx, rider) }
+  if @guests[who].rider.take() is some(rider) { @rig.disconnect(rider) }
   @guests[who].has_morning = false
 }
 
 fn Game.come_back(edit self, who: Int) {
   n = @guests[who].wagon else return
   @drop(who)
-  reply = @type_line(who, "wake {@guests[who].tag}")
+  reply = @send(who, "wake {@guests[who].tag}")
   if @wagons[n].minute < 600 {
     expect reply.contains("You wake up") and not reply.contains("Your coat")
   } else if @wagons[n].is_public and not @last_public_train.has(n) {
@@ -136,7 +134,7 @@ fn Game.come_back(edit self, who: Int) {
 }
 
 fn Game.pass_minute(edit self) {
-  @train.pass_minute(edit @tx)
+  @rig.pass_minute()
   out = @unarrived()
   for n in out {
     edit wagon = @wagons[n]
@@ -150,7 +148,7 @@ fn Game.pass_minute(edit self) {
 // Checks a player's news since the wagons were `before`, and then their look.
 fn Game.check(edit self, who: Int, before: [PlainWagon]) {
   if @guests[who].rider is none { return }
-  news = @type_line(who, "")
+  news = @send(who, "")
   n = @guests[who].wagon else return
   now = @wagons[n]
   was = before.get(n) else now
@@ -160,7 +158,7 @@ fn Game.check(edit self, who: Int, before: [PlainWagon]) {
   if has_arrived { @guests[who].has_morning = true }
   if now.minute == 600 { return }
 
-  seen = @type_line(who, "look")
+  seen = @send(who, "look")
   time: Text = if now.wait_left > 0 {
     "The wagon is waiting"
   } else {
@@ -196,7 +194,7 @@ test "everyone rides with whom they asked for, through their own night and no ot
   turns: Turns,
 ) {
   set_time_limit(120s)
-  var game = Game { train: Train { rng: random.new(seed) } }
+  var game = Game { rig: Rig(seed) }
 
   // The second time, the same turns are taken by players who have a night behind them.
   for _ in 0..2 {
@@ -205,63 +203,62 @@ test "everyone rides with whom they asked for, through their own night and no ot
   }
 
   // Nothing is held for a goat that has arrived.
-  train = game.train
+  train = game.rig.train
   expect train.runs.is_empty() and train.timetable.is_empty() and train.cars.is_empty()
   expect train.passengers.is_empty() and train.goats_by_source.is_empty()
   expect train.names.is_empty() and train.tags.is_empty()
 }
 
 // Boards from a new connection, and returns what it was told.
-fn Game.board_from(edit self, source: Int, line: Str) -> Text {
-  rider = @train.connect(edit @tx, u64(source))
-  @train.hear(edit @tx, rider, line)
-  @train.riders.take_output(rider).text
+fn Rig.board_from(edit self, source: Int, line: Str) -> Text {
+  @receive(@connect_and_type(source, line))
 }
 
 test "the limits count players in any number of wagons, and are checked last" {
-  var game = Game { train: Train { rng: random.new(1) } }
+  var rig = Rig(1)
   for n in 0..1600 {
     line = "{numbered_name(n)} {if n < 8 { "" } else { "with friends" }}"
-    expect game.board_from(n / 200, line).contains("You scramble up")
+    expect rig.board_from(n / 200, line).contains("You scramble up")
   }
 
   (in_full_wagon, alone) = (numbered_name(0), numbered_name(8))
   for (source, limit) in [(0, "No more goats can board from"), (8, "Every wagon is full")] {
-    expect game.board_from(source, "{alone} with Zed").contains("already a goat of that name")
-    expect game.board_from(source, "Bo with Zed").contains("No player of that name")
-    expect game.board_from(source, "Bo with {in_full_wagon}").contains("'s wagon is full.")
+    expect rig.board_from(source, "{alone} with Zed").contains("already a goat of that name")
+    expect rig.board_from(source, "Bo with Zed").contains("No player of that name")
+    expect rig.board_from(source, "Bo with {in_full_wagon}").contains("'s wagon is full.")
     for line in ["Bo", "Bo with friends", "Bo with {alone}"] {
-      expect game.board_from(source, line).contains(limit)
+      expect rig.board_from(source, line).contains(limit)
     }
   }
 }
 
 test "a dawn gives an address back the places of just the goats that arrived" {
-  var game = Game { train: Train { rng: random.new(1) } }
-  _ = game.board_from(0, "Ada")
-  for _ in 0..599 { game.pass_minute() }
-  for n in 0..199 { _ = game.board_from(0, "{numbered_name(n)} with friends") }
-  expect game.board_from(0, "Bo").contains("No more goats can board from")
-  game.pass_minute()
-  expect game.board_from(0, "Bo").contains("You scramble up")
-  expect game.board_from(0, "Cy").contains("No more goats can board from")
+  var rig = Rig(1)
+  _ = rig.board_from(0, "Ada")
+  for _ in 0..599 { rig.pass_minute() }
+  for n in 0..199 { _ = rig.board_from(0, "{numbered_name(n)} with friends") }
+  expect rig.board_from(0, "Bo").contains("No more goats can board from")
+  rig.pass_minute()
+  expect rig.board_from(0, "Bo").contains("You scramble up")
+  expect rig.board_from(0, "Cy").contains("No more goats can board from")
 }
 
 test "again can be tried again after it has met either limit" {
   (address_count, limit) = each((1, "No more goats can board from"), (8, "Every wagon is full"))
-  var game = Game { train: Train { rng: random.new(1) } }
-  game.ask(0, :plain)
-  for _ in 0..600 { game.pass_minute() }
-  dawn = game.type_line(0, "")
+  var rig = Rig(1)
+  ada = rig.connect_and_type(0, "Ada")
+  expect rig.receive(ada).contains("You scramble up")
+  for _ in 0..600 { rig.pass_minute() }
+  dawn = rig.receive(ada)
 
   first_address = if address_count == 1 { 0 } else { 1 }
   for n in 0..200 * address_count {
-    _ = game.board_from(first_address + n / 200, numbered_name(n))
+    _ = rig.board_from(first_address + n / 200, numbered_name(n))
   }
 
   for line in ["again", "again with friends", "again"] {
-    reply = game.type_line(0, line)
+    reply = rig.reply_to(ada, line)
     expect reply.starts_with(limit) and reply.ends_with(prompt(true))
-    expect dawn.ends_with(game.type_line(0, "look"))
+    expect dawn.ends_with(rig.reply_to(ada, "look"))
   }
 }

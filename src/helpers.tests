@@ -13,9 +13,9 @@ pub fn numbered_name(number: Int) -> Text {
 // Undoes the line wrapping, and leaves one space between words.
 pub fn unwrapped(text: Str) -> Text { text.words().list().join(" ") }
 
-// Returns the line that wakes a goat, from all that its player was told on boarding, unwrapped.
-pub fn wake_line(on_boarding: Str) -> Text {
-  on_boarding.cut_text("connect and type: ").1 else panic("no tag was given: {on_boarding}")
+// Finds a goat's ear tag in all that its player was told on boarding, once that's unwrapped.
+pub fn tag_in(on_boarding: Str) -> Text {
+  on_boarding.cut_text("connect and type: wake ").1 else panic("no tag was given: {on_boarding}")
 }
 
 // Ada is goat 0, and Bo is goat 1, on this side of her.

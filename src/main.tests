@@ -1,7 +1,7 @@
 // These tests run the real main on a simulated network and clock, so a night takes no time.
 import tasks
 import server/scenarios { checkpoint, close, send_sigterm, wait, write_bytes }
-import ./helpers { cast, numbered_name, unwrapped, wake_line }
+import ./helpers { cast, numbered_name, tag_in, unwrapped }
 import ./night { clock_time }
 import ./words
 
@@ -32,6 +32,8 @@ fn board(name: Str) -> Text {
 
 // Boards a goat, and returns the line that wakes it.
 fn board_for_tag(name: Str) -> Text { wake_line(board(name)) }
+
+fn wake_line(on_boarding: Str) -> Text { "wake {tag_in(on_boarding)}" }
 
 test "a player is welcomed, and can leave" {
   with_server(() => {

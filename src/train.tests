@@ -1,8 +1,39 @@
 // Plays whole nights on the train at random, by typed lines, and checks what each player is sent.
 import ./diary { Diary }
 import ./floor { Side, Spot }
-import ./helpers { cast, unwrapped }
+import ./helpers { cast, tag_in, unwrapped }
 import ./herd { Goat }
+
+// The train's state with no server around it, which boarding.tests drives too.
+type Rig { train: Train, tx: Tx = Tx.for_test() }
+
+fn Rig.new(seed: u64) -> Rig { Rig { train: Train { rng: random.new(seed) } } }
+
+fn Rig.connect(edit self, source: Int) -> RiderId { @train.connect(edit @tx, u64(source)) }
+
+fn Rig.disconnect(edit self, rider: RiderId) { @train.disconnect(edit @tx, rider) }
+
+fn Rig.pass_minute(edit self) { @train.pass_minute(edit @tx) }
+
+fn Rig.type_line(edit self, rider: RiderId, line: Str) { @train.hear(edit @tx, rider, line) }
+
+fn Rig.connect_and_type(edit self, source: Int, line: Str) -> RiderId {
+  rider = @connect(source)
+  @type_line(rider, line)
+  rider
+}
+
+// Returns all that a rider has yet to read.
+fn Rig.receive_wrapped(edit self, rider: RiderId) -> Text { @train.riders.take_output(rider).text }
+
+fn Rig.receive(edit self, rider: RiderId) -> Text { unwrapped(@receive_wrapped(rider)) }
+
+// Returns the reply to a line, and none of the news before it.
+fn Rig.reply_to(edit self, rider: RiderId, line: Str) -> Text {
+  _ = @receive_wrapped(rider)
+  @type_line(rider, line)
+  @receive(rider)
+}
 
 // They board in the cast's order, so the last three ride in a second wagon.
 type Crowd = Int where 1 <= it <= 11
@@ -37,25 +68,16 @@ data Player { name: Text, car: Int, tag: Text, rider: RiderId? }
 
 // There's a diary for each wagon, and `goats` has its goats as they were last seen.
 type Ride {
-  train: Train,
-  tx: Tx = Tx.for_test(),
+  rig: Rig,
   players: List<Player> = [],
   diaries: List<Diary> = [Diary {}, Diary {}],
   goats: List<List<Goat>> = [[], []],
   minute: Int = 0,
 }
 
-fn Ride.new(seed: u64) -> Ride { Ride { train: Train { rng: random.new(seed) } } }
-
-fn Ride.connect_and_type(edit self, line: Str) -> RiderId {
-  rider = @train.connect(edit @tx, 0)
-  @train.hear(edit @tx, rider, line)
-  rider
-}
-
 // Returns what a player has been sent, which mustn't describe their own coat or have another's tag.
 fn Ride.receive_in_the_dark(edit self, rider: RiderId, name: Str) -> Text {
-  text = unwrapped(@train.riders.take_output(rider).text)
+  text = @rig.receive(rider)
   for giveaway in ["Your coat", "{name}'s coat", "- {name} is", "- you is"] {
     expect not text.contains(giveaway)
   }
@@ -66,44 +88,42 @@ fn Ride.receive_in_the_dark(edit self, rider: RiderId, name: Str) -> Text {
 
 fn Ride.board(edit self) {
   name = cast.get(@players.size) else return
-  rider = @connect_and_type(name)
-  tag = @receive_in_the_dark(rider, name).cut_text("and type: wake ").1 else panic("no tag")
+  rider = @rig.connect_and_type(0, name)
+  tag = tag_in(@receive_in_the_dark(rider, name))
   @players.push(Player { name, car: @players.size / 8, tag, rider })
 }
 
 fn Ride.drop(edit self, number: Int) {
-  if @players[number].rider.take() is some(rider) { @train.disconnect(edit @tx, rider) }
+  if @players[number].rider.take() is some(rider) { @rig.disconnect(rider) }
 }
 
 // As on the server, a connection that this replaces ends only afterward.
 fn Ride.wake(edit self, number: Int) {
-  rider = @connect_and_type("wake {@players[number].tag}")
+  rider = @rig.connect_and_type(0, "wake {@players[number].tag}")
   @drop(number)
   @players[number].rider = rider
 }
 
 // A stranger tries a player's name, and then a guess at their tag.
 fn Ride.impersonate(edit self, number: Int) {
-  rider = @connect_and_type(@players[number].name)
-  for line in ["help", "look", "wake {@players[number].tag[..11]}"] {
-    @train.hear(edit @tx, rider, line)
-  }
+  rider = @rig.connect_and_type(0, @players[number].name)
+  for line in ["help", "look", "wake {@players[number].tag[..11]}"] { @rig.type_line(rider, line) }
 
   expect @receive_in_the_dark(rider, "Stranger").ends_with("no goat with that tag.")
-  @train.disconnect(edit @tx, rider)
+  @rig.disconnect(rider)
 }
 
 fn Ride.say(edit self, number: Int, line: Str) {
-  if @players[number].rider is some(rider) { @train.hear(edit @tx, rider, line) }
+  if @players[number].rider is some(rider) { @rig.type_line(rider, line) }
 }
 
 fn Ride.pass_minute(edit self) {
-  for number in 0..@train.cars.size() {
-    @goats[number] = @train.cars.at(CarId { run: :public, number }).wagon.herd.goats
-    @diaries[number].note_minute(@goats[number], @train.runs.at(:public).journey.wind)
+  for number in 0..@rig.train.cars.size() {
+    @goats[number] = @rig.train.cars.at(CarId { run: :public, number }).wagon.herd.goats
+    @diaries[number].note_minute(@goats[number], @rig.train.runs.at(:public).journey.wind)
   }
 
-  @train.pass_minute(edit @tx)
+  @rig.pass_minute()
   @minute += 1
 }
 
@@ -120,7 +140,7 @@ fn Ride.take_step(edit self, step: Step) {
   }
 
   for player in copy @players {
-    goats = @train.cars.at(CarId { run: :public, number: player.car }).wagon.herd.goats
+    goats = @rig.train.cars.at(CarId { run: :public, number: player.car }).wagon.herd.goats
     is_asleep = goats[id_of(player, goats)].role == :asleep
     expect is_asleep == (player.rider is none)
     if player.rider is some(rider) { _ = @receive_in_the_dark(rider, player.name) }
@@ -128,7 +148,7 @@ fn Ride.take_step(edit self, step: Step) {
 }
 
 fn ride_after(seed: u64, crowd: Crowd, steps: [Step]) -> Ride {
-  var ride = Ride(seed)
+  var ride = Ride { rig: Rig(seed) }
   for _ in 0..crowd { ride.take_step(:board) }
   for step in steps { ride.take_step(step) }
   ride
@@ -149,22 +169,15 @@ test "each player is told their own night at dawn, and not before, however they 
   ride.pass_minute()
 
   for player in copy ride.players {
-    rider = player.rider else ride.connect_and_type("wake {player.tag}")
-    report = ride.train.riders.take_output(rider).text
+    rider = player.rider else ride.rig.connect_and_type(0, "wake {player.tag}")
+    report = ride.rig.receive_wrapped(rider)
     expect ride.players.all(other => not report.contains(other.tag))
     goats = ride.goats[player.car]
     ride.diaries[player.car].check_report(report, goats, id_of(player, goats))
   }
 }
 
-fn Ride.first_wagon(self) -> Wagon { @train.cars.at(CarId { run: :public, number: 0 }).wagon }
-
-// Returns the reply to a line, and none of the news before it.
-fn Ride.reply_to(edit self, rider: RiderId, line: Str) -> Text {
-  _ = @train.riders.take_output(rider)
-  @train.hear(edit @tx, rider, line)
-  unwrapped(@train.riders.take_output(rider).text)
-}
+fn Ride.first_wagon(self) -> Wagon { @rig.train.cars.at(CarId { run: :public, number: 0 }).wagon }
 
 // Returns `from`, and then each spot on the way to the wall.
 fn walk(from: Spot, side: Side) -> List<Spot> {
@@ -188,7 +201,7 @@ test "whoever takes the wind for a goat stands just ahead of its line, or is tol
     before = ride.first_wagon()
     goats = before.herd.goats
     (me, friend) = (id_of(player, goats), goats[whom % goats.size])
-    reply = ride.reply_to(rider, "take the wind for {friend.name}")
+    reply = ride.rig.reply_to(rider, "take the wind for {friend.name}")
 
     var places = goats.map(goat => goat.spot)
     foremost =
@@ -221,14 +234,14 @@ test "tuck in a shivering kid takes the nearest that look calls shivering, or el
     before = ride.first_wagon()
     goats = before.herd.goats
     me = id_of(player, goats)
-    seen = ride.reply_to(rider, "look")
+    seen = ride.rig.reply_to(rider, "look")
     shivering =
       before.herd.ids().filter(id => seen.contains("{goats[id].name}, a kid, is shivering"))
     distances = shivering.map(id => goats[id].spot.steps_to(goats[me].spot))
     var choices = shivering.filter(id => goats[id].spot.steps_to(goats[me].spot) == distances.min())
     if choices.is_empty() { choices.push(before.nearest_kid(me)) }
 
-    reply = ride.reply_to(rider, "tuck in a shivering kid")
+    reply = ride.rig.reply_to(rider, "tuck in a shivering kid")
     expect choices.any(kid => {
       var expected = copy before
       expected.act(me, :tuck(kid)) catch _ {}
