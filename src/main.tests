@@ -1,39 +1,23 @@
 // These tests run the real main on a simulated network and clock, so a night takes no time.
 import tasks
 import server/scenarios { checkpoint, close, send_sigterm, wait, write_bytes }
-import ./helpers { cast, numbered_name, tag_in, unwrapped }
+import ./helpers { cast, numbered_name, unwrapped }
 import ./night { clock_time }
+import ./scenes/stage {
+  asks_again, asks_name, board, board_for_tag, exchange, floor_seen_by, full_wagon, goats_seen_by,
+  longest_names, play, receive, send, too_long, trio, two_rows, wait_until, waiting, wake_line,
+  with_trio_in_wind, with_trio_waiting,
+}
 import ./words
 
 with scenarios
 
-fn with_server(scenario: fn()) {
-  scenarios.run(main, settings: ["--listen", "127.0.0.1:8090"], scenario)
+// Without `night`, a night is as long as the server's default.
+pub fn with_server(night: Str? = none, scenario: fn()) {
+  var settings: List<Str> = ["--listen", "127.0.0.1:8090"]
+  if night is some(length) { settings.extend(["--night", length]) }
+  scenarios.run(main, settings: settings, scenario)
 }
-
-fn with_one_minute_nights(scenario: fn()) {
-  scenarios.run(main, settings: ["--listen", "127.0.0.1:8090", "--night", "60s"], scenario)
-}
-
-// Sends bytes on the named connection, and returns what arrives with its line wrapping undone.
-fn exchange(connection: Str, bytes: [u8]) -> Text {
-  unwrapped(write_bytes(connection, bytes, 200ms).bytes().utf8_lossy())
-}
-
-fn send(connection: Str, line: Str) -> Text { exchange(connection, "{line}\n") }
-
-fn receive(connection: Str) -> Text { exchange(connection, "") }
-
-// Boards a goat, on a connection that has its name.
-fn board(name: Str) -> Text {
-  _ = receive(name)
-  send(name, name)
-}
-
-// Boards a goat, and returns the line that wakes it.
-fn board_for_tag(name: Str) -> Text { wake_line(board(name)) }
-
-fn wake_line(on_boarding: Str) -> Text { "wake {tag_in(on_boarding)}" }
 
 test "a player is welcomed, and can leave" {
   with_server(() => {
@@ -396,19 +380,12 @@ test "a lone player who does nothing is still leaned on by a kid" {
   })
 }
 
-const full_wagon = cast[..8]
 const advice = " can't get through to you. Type tuck, and you'll find room together."
 
 // Cy boards third, which leaves a player on each side.
 fn fill_wagon(staying_awake: [Str]) {
   for name in full_wagon { _ = board(name) }
   for name in full_wagon.filter(name => not staying_awake.has(name)) { close(name) }
-}
-
-// Looks around, and returns the name on each spot of the floor.
-fn floor_seen_by(name: Str) -> List<Text> {
-  rows = send(name, "look").split('|').list()
-  [1, 3, 5, 7, 9].flat_map(n => rows[n].words().map(cell => "{cell}"))
 }
 
 test "a lone player whom no kid can reach is told to tuck, once, and isn't moved" {
@@ -558,8 +535,6 @@ test "a player's backlog of lines doesn't keep them from waking their goat elsew
   })
 }
 
-const too_long = "That's more than a goat can say in one breath."
-
 test "a line that's too long ends the connection, and the goat sleeps" {
   with_server(() => {
     _ = board("Ada")
@@ -594,24 +569,6 @@ test "a shutdown says goodbye, and doesn't wait for an idle player" {
   })
 }
 
-const asks_name = " What does the herder call you?"
-
-const asks_again = " To join a friend, type again with NAME. To start a wagon, again with friends. "
-  + "Type again to ride another night, or quit."
-
-// Answers the name prompt, on a connection that's named by the line's first word.
-fn answer(line: Str) -> Text {
-  connection = line.cut(' ').0
-  _ = receive(connection)
-  send(connection, line)
-}
-
-// Returns the other goats that a player's look lists.
-fn company_of(name: Str) -> List<Text> {
-  _ = receive(name)
-  send(name, "look").split_text(" - ")[1..].map(item => "{item.cut(' ').0.trim_suffix(",")}")
-}
-
 test "a player boards a friend's wagon, or is told why not" {
   with_server(() => {
     for name in ["Ed", "Flo", "Gus", "Hal", "Io", "Jo", "Kit"] {
@@ -622,9 +579,9 @@ test "a player boards a friend's wagon, or is told why not" {
     _ = board("Ada")
     wait(8s)  // This passes the first sight.
     _ = receive("Ada")
-    expect answer("Bo with ADA") == "Ada's wagon is full.{asks_name}"
+    expect board("Bo with ADA") == "Ada's wagon is full.{asks_name}"
     for friend in ["Zed", "Fig", "Bo"] {
-      expect answer("Bo with {friend}") == "No player of that name is aboard.{asks_name}"
+      expect board("Bo with {friend}") == "No player of that name is aboard.{asks_name}"
     }
 
     expect send("Bo", "Ada with Zed").starts_with("There's already a goat of that name aboard.")
@@ -633,15 +590,14 @@ test "a player boards a friend's wagon, or is told why not" {
     }
 
     expect receive("Ada") == ""
-    for line in ["Bo", "Cy with Bo", "Di"] { _ = answer(line) }
-    expect company_of("Bo") == ["Fig", "Cy", "Di"]
+    for line in ["Bo", "Cy with Bo", "Di"] { _ = board(line) }
+    expect goats_seen_by("Bo") == ["Fig", "Cy", "Di"]
   })
 }
 
 test "friends with the longest names can meet" {
   with_server(() => {
-    marks = "\u{11038}".repeat(4)
-    (first, second) = ("𑀓{marks}".repeat(12), "𑀔{marks}".repeat(12))
+    (first, second) = (longest_names[0], longest_names[1])
     expect send("first", first).contains("You scramble up")
     expect send("second", "{second} with {first}").contains("- {first} is ")
 
@@ -658,9 +614,9 @@ test "the name prompt tells how to ride with friends, and a plain name never doe
       expect told.contains("NAME with friends") and told.contains("NAME with THEIR-NAME")
     }
 
-    for line in ["Ada with friends", "Cy", "Di with friends", "Bo with Ada"] { _ = answer(line) }
-    expect company_of("Ada") == ["Fig", "Bo"]
-    expect company_of("Cy") == ["Fig"] and company_of("Di") == ["Fig"]
+    for line in ["Ada with friends", "Cy", "Di with friends", "Bo with Ada"] { _ = board(line) }
+    expect goats_seen_by("Ada") == ["Fig", "Bo"]
+    expect goats_seen_by("Cy") == ["Fig"] and goats_seen_by("Di") == ["Fig"]
   })
 }
 
@@ -668,34 +624,29 @@ test "the answers that README.md gives for the name prompt bring two friends tog
   answers =
     between(readme.utf8_lossy(), "| Answer | To |", "\n\n").split('`').map(piece => "{piece}")
   with_server(() => {
-    for n in 1..answers.size by 2 { expect answer(answers[n]).contains(waiting) }
-    expect company_of("Ada") == ["Fig", "Bo"]
+    for n in 1..answers.size by 2 { expect board(answers[n]).contains(waiting) }
+    expect goats_seen_by("Ada") == ["Fig", "Bo"]
   })
 }
 
 test "of players who ask for a wagon's last place at once, just one gets it" {
   with_server(() => {
-    _ = answer("Ada with friends")
-    for name in full_wagon[1..7] { _ = answer("{name} with Ada") }
+    _ = board("Ada with friends")
+    for name in full_wagon[1..7] { _ = board("{name} with Ada") }
     replies =
-      simulate(only: [], () => tasks.map(["Io", "Jo", "Kit"], name => answer("{name} with Bo")))
+      simulate(only: [], () => tasks.map(["Io", "Jo", "Kit"], name => board("{name} with Bo")))
     expect replies.count(reply => reply.contains("- Ada is ")) == 1
     expect replies.count(reply => reply == "Bo's wagon is full.{asks_name}") == 2
   })
 }
 
-const waiting = "The wagon is waiting at Zouerat"
 const jolt = "The wagon jolts, and your night begins."
 
-fn wait_until(start: scenarios.Checkpoint, elapsed: Duration) {
-  wait(elapsed - Duration.from_ms(checkpoint().at - start.at))
-}
-
 test "friends wait without a mark until one departs, and then have the whole night" {
-  with_one_minute_nights(() => {
-    for line in ["Ada with friends", "Cy"] { _ = answer(line) }
+  with_server(night: "60s", () => {
+    for line in ["Ada with friends", "Cy"] { _ = board(line) }
     _ = send("Bo", "bo WITH ada")
-    expect company_of("Ada") == ["Fig", "Bo"] and company_of("Cy") == ["Fig"]
+    expect goats_seen_by("Ada") == ["Fig", "Bo"] and goats_seen_by("Cy") == ["Fig"]
     seen = send("Ada", "look")
     expect seen.starts_with(waiting) and not seen.contains("8:00")
     expect seen.contains("THEIR-NAME with Ada") and seen.contains("Type depart")
@@ -723,10 +674,10 @@ test "friends wait without a mark until one departs, and then have the whole nig
 }
 
 test "the public dawn leaves a friends' night alone, and each tag fetches its own coat" {
-  with_one_minute_nights(() => {
+  with_server(night: "60s", () => {
     wake_cy = board_for_tag("Cy")
     start = checkpoint()
-    wake_ada = wake_line(answer("Ada with friends"))
+    wake_ada = board_for_tag("Ada with friends")
     _ = send("Ada", "tuck")
     wait_until(start, 20s)
     _ = send("Ada", "depart")
@@ -757,7 +708,7 @@ test "the public dawn leaves a friends' night alone, and each tag fetches its ow
 }
 
 test "a wagon of sleepers leaves after half a night, and a friend can still catch it" {
-  with_one_minute_nights(() => {
+  with_server(night: "60s", () => {
     _ = receive("Ada")
     start = checkpoint()
     wake_ada = wake_line(send("Ada", "Ada with friends"))
@@ -778,10 +729,10 @@ test "a wagon of sleepers leaves after half a night, and a friend can still catc
 }
 
 test "a waiting wagon outlasts a dawn, a sleep and a waking, and says when it leaves by itself" {
-  with_one_minute_nights(() => {
+  with_server(night: "60s", () => {
     _ = board("Cy")
     wait(50s)
-    wake_ada = wake_line(answer("Ada with friends"))
+    wake_ada = board_for_tag("Ada with friends")
     close("Ada")
     wait(20s)
     expect receive("Cy").contains("Dawn.")
@@ -796,7 +747,7 @@ test "a waiting wagon outlasts a dawn, a sleep and a waking, and says when it le
 fn ride_two_friends_wagons() -> List<Text> {
   wake_lines = [
     "Ada with friends", "Bo with Ada", "Cy with Bo", "Di with friends", "Ed with Di",
-  ].map(line => wake_line(answer(line)))
+  ].map(line => board_for_tag(line))
   close("Cy")
   for name in ["Ada", "Di"] { _ = send(name, "depart") }
   wait(60s)
@@ -805,7 +756,7 @@ fn ride_two_friends_wagons() -> List<Text> {
 }
 
 test "again brings each wagon's friends back together, in any order" {
-  with_one_minute_nights(() => {
+  with_server(night: "60s", () => {
     wake_lines = ride_two_friends_wagons()
     for name in ["Bo", "Di", "Ada", "Ed", "Cy"] {
       if name == "Cy" { _ = send("Cy", wake_lines[2]) }
@@ -813,16 +764,16 @@ test "again brings each wagon's friends back together, in any order" {
       expect seen.contains(waiting) and not wake_lines.has(wake_line(seen))
     }
 
-    expect company_of("Ada") == ["Bo", "Fig", "Cy"] and company_of("Ed") == ["Di", "Fig"]
+    expect goats_seen_by("Ada") == ["Bo", "Fig", "Cy"] and goats_seen_by("Ed") == ["Di", "Fig"]
     expect send("Ada", "look Bo") == "Bo's coat is still white all over."
   })
 }
 
 test "again is refused if newcomers have filled the friends' wagon" {
-  with_one_minute_nights(() => {
+  with_server(night: "60s", () => {
     wake_cy = ride_two_friends_wagons()[2]
     for name in ["Bo", "Ada"] { _ = send(name, "again") }
-    for name in ["Flo", "Gus", "Hal", "Io", "Jo", "Kit"] { _ = answer("{name} with Bo") }
+    for name in ["Flo", "Gus", "Hal", "Io", "Jo", "Kit"] { _ = board("{name} with Bo") }
     _ = send("Cy", wake_cy)
     expect send("Cy", "again") == "Your friends' wagon is full.{asks_again}"
     expect send("Cy", "again with Bo") == "Bo's wagon is full.{asks_again}"
@@ -831,21 +782,21 @@ test "again is refused if newcomers have filled the friends' wagon" {
 }
 
 test "again catches the friends' wagon if it's moving, and starts another if it has arrived" {
-  with_one_minute_nights(() => {
+  with_server(night: "60s", () => {
     wake_cy = ride_two_friends_wagons()[2]
     _ = send("Cy", wake_cy)
     for name in ["Ada", "Di"] { _ = exchange(name, "again\ndepart\n") }
     wait(30s)
-    expect send("Ed", "again").contains("It's 1:0") and company_of("Ed") == ["Di", "Fig"]
+    expect send("Ed", "again").contains("It's 1:0") and goats_seen_by("Ed") == ["Di", "Fig"]
 
     wait(30s)
     for name in ["Bo", "Cy"] { expect send(name, "again").contains(waiting) }
-    expect company_of("Cy") == ["Bo", "Fig"]
+    expect goats_seen_by("Cy") == ["Bo", "Fig"]
   })
 }
 
 test "after a public night, again is public unless it asks for company" {
-  with_one_minute_nights(() => {
+  with_server(night: "60s", () => {
     for name in ["Ada", "Bo", "Cy"] { _ = board(name) }
     wait(60s)
     dawn = receive("Bo")
@@ -855,32 +806,9 @@ test "after a public night, again is public unless it asks for company" {
     expect send("Ada", "again with friends").contains(waiting)
     expect send("Bo", "again with Ada").contains(waiting)
     expect send("Cy", "again").contains("It's 8:00 pm")
-    expect company_of("Ada") == ["Fig", "Bo"] and company_of("Cy") == ["Fig"]
+    expect goats_seen_by("Ada") == ["Fig", "Bo"] and goats_seen_by("Cy") == ["Fig"]
     expect send("Ada", "again with Cy") == "This night isn't over yet."
   })
-}
-
-const trio = ["Ada", "Bo", "Cy"]
-
-// Has each player type their line, and discards all that the trio have been told.
-fn play(lines: [(Str, Str)]) {
-  for (name, line) in lines { _ = send(name, line) }
-  for name in trio { _ = receive(name) }
-}
-
-// Their row reads Bo, Ada, Cy, from the left wall, and Fig is in front of Ada.
-fn with_trio_waiting(scenario: fn()) {
-  with_server(() => {
-    play([("Ada", "Ada with friends"), ("Bo", "Bo with Ada"), ("Cy", "Cy with Ada")])
-    scenario()
-  })
-}
-
-// Returns the row where Fig began and the one behind it, as Cy sees them.
-fn two_rows() -> Text {
-  _ = receive("Cy")
-  floor = floor_seen_by("Cy")
-  "{floor[4..8].join(" ")} / {floor[8..12].join(" ")}".replace("(you)", "Cy")
 }
 
 test "a kid swaps at once, and stays tucked in" {
@@ -915,10 +843,10 @@ test "a swap that's refused moves nobody, and nobody else hears of it" {
 test "no goat can be called Swap, but one can be called Places" {
   with_trio_waiting(() => {
     for line in ["Swap", "Swap with Ada"] {
-      expect answer(line) == "That word already means something on this train.{asks_name}"
+      expect board(line) == "That word already means something on this train.{asks_name}"
     }
 
-    _ = answer("Places with Ada")
+    _ = board("Places with Ada")
     expect send("Bo", "swap Places").ends_with("You aren't next to Places.")
   })
 }
@@ -995,7 +923,7 @@ test "a second offer replaces the first" {
 
 test "a sleeper isn't moved by its own offer, which can be agreed to once it wakes" {
   with_server(() => {
-    wake_ada = wake_line(answer("Ada with friends"))
+    wake_ada = board_for_tag("Ada with friends")
     play([("Bo", "Bo with Ada"), ("Cy", "Cy with Ada"), ("Ada", "swap Bo")])
     close("Ada")
     expect receive("Bo").starts_with("Ada falls asleep")
@@ -1022,8 +950,7 @@ test "two players on the public train who ask each other at once swap just once"
 
 test "friends with the longest names can swap places, in the longest words" {
   with_server(() => {
-    marks = "\u{11038}".repeat(4)
-    (first, second) = ("𑀓{marks}".repeat(12), "𑀔{marks}".repeat(12))
+    (first, second) = (longest_names[0], longest_names[1])
     _ = send("first", "{first} with friends")
     _ = send("second", "{second} with {first}")
     expect send("second", "swap places with {first}") == "You offer to swap places with {first}."
@@ -1039,9 +966,9 @@ test "friends with the longest names can swap places, in the longest words" {
 // The train's minutes are real ones here. These friends board with Ada, who types `first_line` and
 // departs, and the scenario is told when.
 fn with_slow_night(friends: [Str], first_line: Str, scenario: fn(scenarios.Checkpoint)) {
-  scenarios.run(main, settings: ["--listen", "127.0.0.1:8090", "--night", "10h"], () => {
-    _ = answer("Ada with friends")
-    for name in friends { _ = answer("{name} with Ada") }
+  with_server(night: "10h", () => {
+    _ = board("Ada with friends")
+    for name in friends { _ = board("{name} with Ada") }
     play([("Ada", first_line), ("Ada", "depart")])
     scenario(checkpoint())
   })
@@ -1121,19 +1048,6 @@ test "a fourth friend is only a little of a patch with under 45 minutes" {
   })
 }
 
-// A wagon's wind is chosen at random, so Ada sleeps through nights until she gets this one.
-fn with_trio_in_wind(wind: Str, scenario: fn()) {
-  with_one_minute_nights(() => {
-    while not answer("Ada with friends").contains("the wind comes {wind}.") {
-      close("Ada")
-      wait(91s)
-    }
-
-    play([("Bo", "Bo with Ada"), ("Cy", "Cy with Ada")])
-    scenario()
-  })
-}
-
 test "a goat takes the wind for the friend that it names, and stays if it already does" {
   with_trio_in_wind("from ahead", () => {
     expect send("Cy", "take the wind for Bo")
@@ -1177,7 +1091,7 @@ test "a refused again can be tried again, unless the goat's own name is taken" {
     expect send("Ada", "look").contains("Your coat is") and dawn.ends_with(send("Ada", "look"))
 
     play([("Bo", "again")])
-    expect send("Ada", "again with Bo").contains(waiting) and company_of("Ada") == ["Bo", "Fig"]
+    expect send("Ada", "again with Bo").contains(waiting) and goats_seen_by("Ada") == ["Bo", "Fig"]
 
     expect send("newcomer", "Cy").contains("You scramble up")
     expect send("Cy", "again").ends_with("type wake and your tag.{asks_name}")
@@ -1207,7 +1121,7 @@ test "a friend is found by the name that she boarded with, and by the one that's
   name = each("ışıl", "Işıl")
   with_server(() => {
     expect send("first", "ışıl with friends").contains("THEIR-NAME with Işıl.")
-    expect answer("Bo with {name}").contains("- Işıl is ")
+    expect board("Bo with {name}").contains("- Işıl is ")
     expect send("Bo", "lean {name}").starts_with("You rest your chin on Işıl's ")
     expect send("Bo", "look {name}").starts_with("Işıl's coat is ")
     expect send("Bo", "swap {name}") == "You offer to swap places with Işıl."
@@ -1237,9 +1151,8 @@ test "a swap with a neighbour asks which, and nobody else hears of it" {
   })
 }
 
-const longest_name = "\u{11013}\u{11038}\u{11038}\u{11038}\u{11038}".repeat(12)
-
 test "a look at the coat of the longest name fits in a line, which takes 512 bytes" {
+  longest_name = longest_names[0]
   with_trio_waiting(() => {
     _ = send("fourth", "{longest_name} with Ada")
     play([])
@@ -1252,7 +1165,7 @@ test "a look at the coat of the longest name fits in a line, which takes 512 byt
 }
 
 test "whatever README.md invites a player to type has room for the longest name" {
-  apostrophe = each("'", "’")
+  (longest_name, apostrophe) = (longest_names[0], each("'", "’"))
   with_server(() => {
     wake_ada = board_for_tag("Ada")
     _ = send("friend", longest_name)
@@ -1272,7 +1185,7 @@ type Stage = asked_name | aboard | arrived
 
 test "any line may take 512 bytes and no more, wherever its player is" {
   (stage, ending) = (each(Stage.all), each("\n", "\r\n"))
-  with_one_minute_nights(() => {
+  with_server(night: "60s", () => {
     for n, line in ["help", "look", "swap Zed", "again with Zed", "Bo with Zed", "R2"] {
       name = full_wagon[n]
       _ = if stage == :asked_name { receive(name) } else { board(name) }
