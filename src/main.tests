@@ -535,16 +535,6 @@ test "a player's backlog of lines doesn't keep them from waking their goat elsew
   })
 }
 
-test "a line that's too long ends the connection, and the goat sleeps" {
-  with_server(() => {
-    _ = board("Ada")
-    _ = board("Bo")
-    expect send("Bo", "a".repeat(512)).starts_with("You chew on that.")
-    expect send("Bo", "a".repeat(513)) == too_long
-    expect receive("Ada").contains("Bo falls asleep")
-  })
-}
-
 test "one address can't fill the train with sleepers" {
   with_server(() => {
     for n in 0..200 {
@@ -595,16 +585,16 @@ test "a player boards a friend's wagon, or is told why not" {
   })
 }
 
-test "friends with the longest names can meet" {
-  with_server(() => {
-    (first, second) = (longest_names[0], longest_names[1])
-    expect send("first", first).contains("You scramble up")
+test "friends with the longest names can meet, look at each other and swap places" {
+  (first, second) = (longest_names[0], longest_names[1])
+  first_answer = first + each("", " with friends")
+  with_server(night: "10h", () => {
+    expect send("first", first_answer).contains("You scramble up")
     expect send("second", "{second} with {first}").contains("- {first} is ")
-
     expect send("second", "{second} with {first}").starts_with("You chew on that.")
-    expect send("plain", "a".repeat(513)).ends_with(too_long)
-    expect send("longest", "Bo with {"a".repeat(504)}").ends_with("is aboard.{asks_name}")
-    expect send("longest", "Bo with {"a".repeat(505)}") == too_long
+    expect send("second", "look at {first}’s coat") == "{first}'s coat is still white all over."
+    expect send("second", "swap places with {first}") == "You offer to swap places with {first}."
+    expect send("first", "Swap places with {second}.").contains("You swap places with {second}.")
   })
 }
 
@@ -948,21 +938,6 @@ test "two players on the public train who ask each other at once swap just once"
   })
 }
 
-test "friends with the longest names can swap places, in the longest words" {
-  with_server(() => {
-    (first, second) = (longest_names[0], longest_names[1])
-    _ = send("first", "{first} with friends")
-    _ = send("second", "{second} with {first}")
-    expect send("second", "swap places with {first}") == "You offer to swap places with {first}."
-    expect send("first", "Swap places with {second}.").contains("You swap places with {second}.")
-
-    expect send("first", "swap {"a".repeat(507)}") == "There's no such goat in this wagon."
-    expect send("first", "swap {"a".repeat(508)}") == too_long
-    expect send("second", "Bo with {"a".repeat(505)}").ends_with(too_long)
-    expect send("newcomer", "swap {"a".repeat(508)}").ends_with(too_long)
-  })
-}
-
 // The train's minutes are real ones here. These friends board with Ada, who types `first_line` and
 // departs, and the scenario is told when.
 fn with_slow_night(friends: [Str], first_line: Str, scenario: fn(scenarios.Checkpoint)) {
@@ -1151,19 +1126,6 @@ test "a swap with a neighbour asks which, and nobody else hears of it" {
   })
 }
 
-test "a look at the coat of the longest name fits in a line, which takes 512 bytes" {
-  longest_name = longest_names[0]
-  with_trio_waiting(() => {
-    _ = send("fourth", "{longest_name} with Ada")
-    play([])
-    expect send("Ada", "look at {longest_name}’s coat")
-      == "{longest_name}'s coat is still white all over."
-    expect send("Ada", "look".pad_end(512)).starts_with(waiting)
-    expect send("Ada", "look".pad_end(513)) == too_long
-    expect receive("Bo").starts_with("Ada falls asleep")
-  })
-}
-
 test "whatever README.md invites a player to type has room for the longest name" {
   (longest_name, apostrophe) = (longest_names[0], each("'", "’"))
   with_server(() => {
@@ -1183,17 +1145,36 @@ test "whatever README.md invites a player to type has room for the longest name"
 
 type Stage = asked_name | aboard | arrived
 
-test "any line may take 512 bytes and no more, wherever its player is" {
+// Each line is lengthened by its character: with spaces, or by drawing out its last word.
+const lines_to_lengthen: List<(Text, u8)> = [
+  ("help", ' '),
+  ("look", ' '),
+  ("swap Zed", ' '),
+  ("again with Zed", ' '),
+  ("Bo with Zed", ' '),
+  ("R2", ' '),
+  ("swap Zed", 'a'),
+  ("Bo with Zed", 'a'),
+  ("a".repeat(13), 'a'),
+]
+
+test "any line may take 512 bytes, and one more ends the connection, wherever its player is" {
   (stage, ending) = (each(Stage.all), each("\n", "\r\n"))
+  (line, filler) = each(lines_to_lengthen)
   with_server(night: "60s", () => {
-    for n, line in ["help", "look", "swap Zed", "again with Zed", "Bo with Zed", "R2"] {
-      name = full_wagon[n]
-      _ = if stage == :asked_name { receive(name) } else { board(name) }
-      if stage == :arrived { wait(60s) }
-      _ = receive(name)
-      reply = exchange(name, line.pad_end(512) + ending)
-      expect reply != "" and not reply.contains(too_long)
-      expect exchange(name, line.pad_end(513) + ending).ends_with(too_long)
+    play([("Cy", "Cy with friends")])
+    if stage != :asked_name { play([("Ada", "Ada with Cy")]) }
+    if stage == :arrived {
+      play([("Ada", "depart")])
+      wait(60s)
+      play([])
     }
+
+    usual_reply = send("Ada", line)
+    expect usual_reply != "" and not usual_reply.contains(too_long)
+    expect exchange("Ada", line.pad_end(512, filler) + ending) == usual_reply
+    last = write_bytes("Ada", line.pad_end(513, filler) + ending, 1s)
+    expect last.bytes() == "{too_long}\n" and last.is_closed()
+    expect receive("Cy").starts_with("Ada falls asleep") == (stage == :aboard)
   })
 }
