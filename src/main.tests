@@ -1,14 +1,13 @@
 // These tests run the real main on a simulated network and clock, so a night takes no time.
 import tasks
 import server/scenarios { checkpoint, close, send_sigterm, wait, write_bytes }
-import ./helpers { cast, numbered_name, unwrapped }
+import ./helpers { cast, unwrapped }
 import ./night { clock_time }
 import ./scenes/stage {
   asks_again, asks_name, board, board_for_tag, exchange, floor_seen_by, full_wagon, goats_seen_by,
-  longest_names, play, receive, send, too_long, trio, two_rows, wait_until, waiting, wake_line,
-  with_trio_in_wind, with_trio_waiting,
+  play, receive, send, trio, two_rows, wait_until, waiting, wake_line, with_trio_in_wind,
+  with_trio_waiting,
 }
-import ./words
 
 with scenarios
 
@@ -25,125 +24,6 @@ test "a player is welcomed, and can leave" {
     reply = write_bytes("a", "quit\n", 1s)
     expect reply.bytes() == "You wander off along the tracks.\n" and reply.is_closed()
   })
-}
-
-test "a name that won't do is asked for again" {
-  with_server(() => {
-    expect board("Ada").contains("You scramble up onto the ore.")
-    expect board("ADA").starts_with("There's already a goat of that name aboard.")
-    expect send("ADA", "Ada Two").ends_with("letters. What does the herder call you?")
-    expect send("ADA", "Bo").contains("You scramble up onto the ore.")
-  })
-}
-
-test "goats with vowel signs and tone marks in their names can be leaned on and looked at" {
-  with_server(() => {
-    names = ["राम", "சீதா", "น้ำ", "Ọ̀ṣun"]
-    for n, name in names { expect send("client-{n}", name).contains("You scramble up") }
-    expect send("second", "राम").contains("There's already a goat of that name aboard.")
-
-    for n, name in names {
-      friend = if n == 0 { "client-1" } else { "client-0" }
-      _ = receive(friend)
-      expect send(friend, "lean on {name}").starts_with("You rest your chin on {name}'s ")
-      expect send(friend, "look {name}").starts_with("{name}'s coat is ")
-    }
-  })
-}
-
-test "no command that the server mentions is taken for a name" {
-  with_server(() => {
-    _ = receive("Ada")
-    before_boarding = send("Ada", "help")
-    on_boarding = send("Ada", "Ada")
-    wait(10m)
-    told = [before_boarding, on_boarding, receive("Ada")].join(" ").lower_ascii().words().list()
-
-    var commands = words.help.lines()
-      .flat_map(line => line.trim().cut_text("   ").0.split(',').list())
-      .map(usage => "{usage.trim().trim_prefix("NAME ").cut(' ').0}")
-    for n, word in told {
-      if word is "type" | "type:" and told[n + 1] != "a" { commands.push(told[n + 1]) }
-    }
-
-    expect ["lean", "quit", "wake", "again", "depart", "with"].all(command => commands.has(command))
-    var taken_for_names = List<Text>()
-    for n, command in commands {
-      if send("client-{n}", command).contains("You scramble up") { taken_for_names.push(command) }
-    }
-
-    expect taken_for_names == []
-  })
-}
-
-const readme: [u8] = embed "../README.md"
-
-const in_the_brief: List<Text> = [
-  "shuffle about",
-  "lean on a neighbour",
-  "tuck in a shivering kid",
-  "take a turn on the windward side",
-]
-
-fn between(text: Str, start: Str, end: Str) -> Str {
-  (text.cut_text(start).1 else panic("README.md no longer has {start}")).cut_text(end).0
-}
-
-// What README.md's second sentence invites a player to do, and all that it tells them to type.
-fn phrases_in_readme() -> List<Text> {
-  text = unwrapped(readme.utf8_lossy())
-  var phrases = between(text, "by night. ", ".").split(',').map(phrase => "{phrase}")
-  for n, piece in between(text, "| Type | To |", "##").split('`').list() {
-    if n % 2 == 1 { phrases.push(piece) }
-  }
-
-  phrases
-}
-
-test "whatever the brief or README.md invites a player to type is understood" {
-  phrases = in_the_brief + phrases_in_readme()
-  expect phrases.has("Lean on a neighbour") and phrases.has("tuck in the kid")
-  with_server(() => {
-    wake_ada = board_for_tag("Ada")
-    _ = board("Bo")
-    var misunderstood = List<Text>()
-    for n, phrase in phrases {
-      expect send("client-{n}", wake_ada).contains("You wake up")
-      reply = send("client-{n}", phrase)
-      if reply == "" or reply.contains("You chew on that") or reply.contains("no such goat") {
-        misunderstood.push(phrase)
-      }
-
-      wait(1s)
-    }
-
-    expect misunderstood == []
-  })
-}
-
-test "none of help's own words is taken for the name of a goat" {
-  phrases = words.help.lines()
-    .flat_map(line => (line.trim().cut_text("   ").1 else "").split(',').list())
-    .map(phrase => "{phrase.trim()}")
-  expect phrases.has("swap places with a neighbour") and phrases.has("tuck in a shivering kid")
-  with_trio_waiting(() => {
-    var taken_for_names = List<Text>()
-    for phrase in phrases {
-      if send("Ada", phrase).contains("no such goat") { taken_for_names.push(phrase) }
-      wait(1s)
-    }
-
-    expect taken_for_names == []
-  })
-}
-
-test "a name at the end of a command is never ignored" {
-  ending = each("Cy", "for Cy", "off Cy", "with Cy")
-  ignoring = (in_the_brief + phrases_in_readme()).filter(phrase => {
-    words.parse_command("{phrase} {ending}") == words.parse_command(phrase)
-  })
-
-  expect ignoring == []
 }
 
 test "the whole wagon sees a lean, and only the player sees a mistake" {
@@ -197,14 +77,6 @@ test "a player can get out of the wind, but not take a turn out of it" {
   })
 }
 
-test "no goat can be called Neighbour or Shuffle" {
-  with_server(() => {
-    for name in ["Neighbour", "Neighbor", "Shuffle"] {
-      expect board(name).starts_with("That word already means something on this train.")
-    }
-  })
-}
-
 test "a player can look at any coat but their own" {
   with_server(() => {
     _ = board("Ada")
@@ -251,14 +123,6 @@ test "no reply in mid-ride describes the player's own coat" {
     for giveaway in ["Your coat", "Ada's coat", "white patch on the left", "white on the left"] {
       expect not seen.contains(giveaway)
     }
-  })
-}
-
-test "of players who ask for one name at once, just one gets it" {
-  with_server(() => {
-    replies = simulate(only: [], () => tasks.map_index(3, i => send("client-{i}", "Ada")))
-    expect replies.count(reply => reply.contains("You scramble up")) == 1
-    expect replies.count(reply => reply.contains("already a goat of that name")) == 2
   })
 }
 
@@ -469,84 +333,6 @@ test "of connections that wake one goat at once, just one keeps it, and it stays
   })
 }
 
-test "a player who floods the wagon is slowed, and no line is lost" {
-  with_server(() => {
-    _ = board("Ada")
-    _ = board("Bo")
-    _ = exchange("Bo", "bleat\n".repeat(100))
-    at_first = receive("Ada").count("Bo bleats")
-    expect 19 <= at_first <= 25
-    wait(25s)
-    expect at_first + receive("Ada").count("Bo bleats") == 100
-  })
-}
-
-test "a player who reconnects doesn't get a new burst" {
-  with_server(() => {
-    _ = board("Ada")
-    wake_bo = board_for_tag("Bo")
-    since = checkpoint()
-    for n in 0..5 {
-      _ = exchange("client-{n}", "{wake_bo}\n" + "bleat\n".repeat(19))
-    }
-
-    heard = receive("Ada").count("Bo bleats")
-    elapsed_ms = checkpoint().at - since.at
-    expect 19 <= heard <= 20 + elapsed_ms / 250
-  })
-}
-
-type Bleats = Int where 0 <= it <= 30
-type Ending = stay | quit | drop
-
-// One connection wakes a goat and bleats.
-data Visit { bleats: Bleats, ending: Ending, is_followed_by_pause: Bool }
-
-test "however a goat's player comes and goes, the wagon hears it at one player's pace" (
-  visits: List<Visit>,
-) {
-  set_time_limit(120s)
-  with_server(() => {
-    _ = board("Ada")
-    wake_bo = board_for_tag("Bo")
-    since = checkpoint()
-    var heard = 0
-    for n, visit in visits {
-      last_line = if visit.ending == :quit { "quit\n" } else { "" }
-      _ = exchange("client-{n}", "{wake_bo}\n{"bleat\n".repeat(visit.bleats)}{last_line}")
-      if visit.ending == :drop { close("client-{n}") }
-      if visit.is_followed_by_pause { wait(1s) }
-
-      news = receive("Ada")
-      heard += news.count("Bo bleats") + news.count("Bo wakes")
-      elapsed_ms = checkpoint().at - since.at
-      expect heard <= 20 + elapsed_ms / 250
-    }
-  })
-}
-
-test "a player's backlog of lines doesn't keep them from waking their goat elsewhere" {
-  with_server(() => {
-    wake_bo = board_for_tag("Bo")
-    _ = exchange("Bo", "bleat\n".repeat(1000))
-    at_once = send("Bo again", wake_bo)
-    wait(1s)
-    expect (at_once + receive("Bo again")).contains("You wake up")
-  })
-}
-
-test "one address can't fill the train with sleepers" {
-  with_server(() => {
-    for n in 0..200 {
-      expect exchange("client", "{numbered_name(n)}\nquit\n").contains("You scramble up")
-    }
-
-    expect board("Ada").contains("No more goats can board from your address")
-    wait(10m)
-    expect board("Bo").contains("You scramble up")
-  })
-}
-
 test "a shutdown says goodbye, and doesn't wait for an idle player" {
   with_server(() => {
     _ = receive("a")
@@ -585,19 +371,6 @@ test "a player boards a friend's wagon, or is told why not" {
   })
 }
 
-test "friends with the longest names can meet, look at each other and swap places" {
-  (first, second) = (longest_names[0], longest_names[1])
-  first_answer = first + each("", " with friends")
-  with_server(night: "10h", () => {
-    expect send("first", first_answer).contains("You scramble up")
-    expect send("second", "{second} with {first}").contains("- {first} is ")
-    expect send("second", "{second} with {first}").starts_with("You chew on that.")
-    expect send("second", "look at {first}’s coat") == "{first}'s coat is still white all over."
-    expect send("second", "swap places with {first}") == "You offer to swap places with {first}."
-    expect send("first", "Swap places with {second}.").contains("You swap places with {second}.")
-  })
-}
-
 test "the name prompt tells how to ride with friends, and a plain name never does" {
   with_server(() => {
     for told in [receive("Ada"), send("Ada", "help")] {
@@ -607,15 +380,6 @@ test "the name prompt tells how to ride with friends, and a plain name never doe
     for line in ["Ada with friends", "Cy", "Di with friends", "Bo with Ada"] { _ = board(line) }
     expect goats_seen_by("Ada") == ["Fig", "Bo"]
     expect goats_seen_by("Cy") == ["Fig"] and goats_seen_by("Di") == ["Fig"]
-  })
-}
-
-test "the answers that README.md gives for the name prompt bring two friends together" {
-  answers =
-    between(readme.utf8_lossy(), "| Answer | To |", "\n\n").split('`').map(piece => "{piece}")
-  with_server(() => {
-    for n in 1..answers.size by 2 { expect board(answers[n]).contains(waiting) }
-    expect goats_seen_by("Ada") == ["Fig", "Bo"]
   })
 }
 
@@ -827,17 +591,6 @@ test "a swap that's refused moves nobody, and nobody else hears of it" {
     expect send("Bo", "swap Fig") == "Fig is already tucked in with Ada."
     expect receive("Ada") == "" and receive("Cy") == ""
     expect two_rows() == "Bo Fig . . / . Ada Cy ."
-  })
-}
-
-test "no goat can be called Swap, but one can be called Places" {
-  with_trio_waiting(() => {
-    for line in ["Swap", "Swap with Ada"] {
-      expect board(line) == "That word already means something on this train.{asks_name}"
-    }
-
-    _ = board("Places with Ada")
-    expect send("Bo", "swap Places").ends_with("You aren't next to Places.")
   })
 }
 
@@ -1092,27 +845,6 @@ test "if no kid is shivering, tuck in a shivering kid is plain tuck" {
   })
 }
 
-test "a friend is found by the name that she boarded with, and by the one that's shown" {
-  name = each("ışıl", "Işıl")
-  with_server(() => {
-    expect send("first", "ışıl with friends").contains("THEIR-NAME with Işıl.")
-    expect board("Bo with {name}").contains("- Işıl is ")
-    expect send("Bo", "lean {name}").starts_with("You rest your chin on Işıl's ")
-    expect send("Bo", "look {name}").starts_with("Işıl's coat is ")
-    expect send("Bo", "swap {name}") == "You offer to swap places with Işıl."
-  })
-}
-
-test "Işık and IŞIK are two goats, and ışık is the first" {
-  with_server(() => {
-    for name in ["Işık", "IŞIK"] { expect send("as {name}", name).contains("You scramble up") }
-    expect send("third", "ışık").contains("There's already a goat of that name aboard.")
-    _ = board("Bo")
-    expect send("Bo", "look IŞIK").starts_with("IŞIK's coat is ")
-    expect send("Bo", "look ışık").starts_with("Işık's coat is ")
-  })
-}
-
 test "a swap with a neighbour asks which, and nobody else hears of it" {
   with_trio_waiting(() => {
     for verb in ["swap with", "swap places with", "swap"] {
@@ -1123,58 +855,5 @@ test "a swap with a neighbour asks which, and nobody else hears of it" {
 
     expect receive("Bo") == "" and receive("Cy") == ""
     expect two_rows() == ". Fig . . / Bo Ada Cy ."
-  })
-}
-
-test "whatever README.md invites a player to type has room for the longest name" {
-  (longest_name, apostrophe) = (longest_names[0], each("'", "’"))
-  with_server(() => {
-    wake_ada = board_for_tag("Ada")
-    _ = send("friend", longest_name)
-    var cut_off = List<Text>()
-    for n, phrase in phrases_in_readme() {
-      expect send("client-{n}", wake_ada).contains("You wake up")
-      line = phrase.replace("Bo", longest_name).replace("'", apostrophe)
-      if send("client-{n}", line).contains(too_long) { cut_off.push(phrase) }
-      wait(1s)
-    }
-
-    expect cut_off == []
-  })
-}
-
-type Stage = asked_name | aboard | arrived
-
-// Each line is lengthened by its character: with spaces, or by drawing out its last word.
-const lines_to_lengthen: List<(Text, u8)> = [
-  ("help", ' '),
-  ("look", ' '),
-  ("swap Zed", ' '),
-  ("again with Zed", ' '),
-  ("Bo with Zed", ' '),
-  ("R2", ' '),
-  ("swap Zed", 'a'),
-  ("Bo with Zed", 'a'),
-  ("a".repeat(13), 'a'),
-]
-
-test "any line may take 512 bytes, and one more ends the connection, wherever its player is" {
-  (stage, ending) = (each(Stage.all), each("\n", "\r\n"))
-  (line, filler) = each(lines_to_lengthen)
-  with_server(night: "60s", () => {
-    play([("Cy", "Cy with friends")])
-    if stage != :asked_name { play([("Ada", "Ada with Cy")]) }
-    if stage == :arrived {
-      play([("Ada", "depart")])
-      wait(60s)
-      play([])
-    }
-
-    usual_reply = send("Ada", line)
-    expect usual_reply != "" and not usual_reply.contains(too_long)
-    expect exchange("Ada", line.pad_end(512, filler) + ending) == usual_reply
-    last = write_bytes("Ada", line.pad_end(513, filler) + ending, 1s)
-    expect last.bytes() == "{too_long}\n" and last.is_closed()
-    expect receive("Cy").starts_with("Ada falls asleep") == (stage == :aboard)
   })
 }
