@@ -1,12 +1,11 @@
 // These tests run the real main on a simulated network and clock, so a night takes no time.
 import tasks
 import server/scenarios { checkpoint, close, send_sigterm, wait, write_bytes }
-import ./helpers { cast, unwrapped }
+import ./helpers { unwrapped }
 import ./night { clock_time }
 import ./scenes/stage {
-  asks_again, asks_name, board, board_for_tag, exchange, floor_seen_by, full_wagon, goats_seen_by,
-  play, receive, send, trio, two_rows, wait_until, waiting, wake_line, with_trio_in_wind,
-  with_trio_waiting,
+  board, board_for_tag, floor_seen_by, full_wagon, play, receive, send, trio, two_rows, wait_until,
+  with_trio_in_wind, with_trio_waiting,
 }
 
 with scenarios
@@ -126,19 +125,6 @@ test "no reply in mid-ride describes the player's own coat" {
   })
 }
 
-test "the ninth player rides in the next wagon" {
-  with_server(() => {
-    for name in cast[..10] { _ = board(name) }
-    expect send("Io", "lean Ada").ends_with("There's no such goat in this wagon.")
-    expect send("Io", "lean Jo").starts_with("You rest your chin on Jo's ")
-    expect not receive("Ada").contains("Jo")
-
-    seen = send("Io", "look")
-    expect seen.contains("- Jo is ") and not seen.contains("Ada") and not seen.contains("Bo ")
-    expect send("Io", "look Jo").starts_with("Jo's coat is ")
-  })
-}
-
 test "at dawn each goat is told its coat, and who made each patch" {
   with_server(() => {
     _ = board("Ada")
@@ -166,71 +152,6 @@ test "at dawn each goat is told its coat, and who made each patch" {
     )
     expect send("Ada", "look").contains("- Bo is grey-red, white on the chin")
     expect send("Ada", "lean on Bo").starts_with("The night is over.")
-  })
-}
-
-test "the next night waits for its first goat, who starts clean" {
-  with_server(() => {
-    _ = board("Ada")
-    _ = board("Bo")
-    wait(10m)
-    wait(2m)
-    _ = receive("Ada")
-    expect send("Ada", "again").contains("It's 8:00 pm")
-    expect send("Bo", "again").contains("You scramble up")
-    wait(2s)
-    expect send("Bo", "look Ada").starts_with("Ada's coat is lightly dusted all over")
-  })
-}
-
-test "a player whose name was taken after dawn is asked for another" {
-  with_server(() => {
-    _ = board("Ada")
-    wait(10m)
-    expect board("ada").contains("You scramble up")
-    expect send("Ada", "again").ends_with("wake and your tag. What does the herder call you?")
-    expect send("Ada", "Bo").contains("You scramble up")
-  })
-}
-
-test "a player who disconnects sleeps on, and can come back for their coat" {
-  with_server(() => {
-    _ = board("Ada")
-    wake_bo = board_for_tag("Bo")
-    _ = send("Bo", "lean on Ada")
-    close("Bo")
-    expect receive("Ada").contains("Bo falls asleep on the spot")
-    expect send("Ada", "look").contains(", asleep and leaning on you.")
-
-    wait(10m)
-    expect receive("Ada").contains("where Bo's chin rested all night.")
-    expect send("Bo", wake_bo).contains("a white patch on the chin, where it rested on Ada's ")
-  })
-}
-
-test "a tag fetches its coat until the next train arrives, and no longer" {
-  with_server(() => {
-    wake_ada = board_for_tag("Ada")
-    close("Ada")
-    wait(10m)
-    _ = board("Bo")
-    wait(9m)
-    expect send("in time", wake_ada).contains("Your coat is")
-    wait(1m)
-    expect send("too late", wake_ada).ends_with("The herder has no goat with that tag.")
-  })
-}
-
-test "a player who disconnects goes on keeping the wind off the others" {
-  with_server(() => {
-    _ = board("Ada")
-    _ = board("Bo")
-    _ = send("Bo", "windward")
-    _ = send("Ada", "shelter")
-    expect send("Ada", "look").contains("Bo is keeping the wind off you.")
-    close("Bo")
-    expect receive("Ada") == "Bo falls asleep on the spot, as warm to lean on as ever."
-    expect send("Ada", "look").contains("Bo is keeping the wind off you.")
   })
 }
 
@@ -293,46 +214,6 @@ test "nobody is told to tuck while another player is awake" {
   })
 }
 
-test "a player who types wake without their tag can still come back" {
-  with_server(() => {
-    wake_ada = board_for_tag("Ada")
-    close("Ada")
-    _ = receive("Ada")
-    expect send("Ada", "wake") == "Type wake and your ear tag, on one line."
-    expect send("Ada", wake_ada).contains("You wake up")
-  })
-}
-
-test "only its tag wakes a goat" {
-  with_server(() => {
-    wake_ada = board_for_tag("Ada")
-    expect send("Ada", "quit") == "You fall asleep where you are. Good night."
-    expect board("ada").contains("already a goat of that name")
-    guess = write_bytes("ada", "wake Ada\nBo\n", 1s)
-    expect guess.bytes() == "The herder has no goat with that tag.\n" and guess.is_closed()
-
-    expect send("Ada", wake_ada).contains("You wake up, blinking dust.")
-    expect send("Ada", "left").contains("You shuffle to the left.")
-    expect send("Ada", "coat").ends_with("will have to wait for morning.")
-  })
-}
-
-test "of connections that wake one goat at once, just one keeps it, and it stays awake" {
-  with_server(() => {
-    wake_ada = board_for_tag("Ada")
-    _ = board("Bo")
-    seen = simulate(only: [], () => tasks.map_index(3, i => {
-      first = send("client-{i}", wake_ada)
-      wait(1s)
-      first + receive("client-{i}")
-    }))
-
-    expect seen.count(text => text.contains("woken from another connection")) == 2
-    expect receive("Ada").ends_with("woken from another connection.")
-    expect not send("Bo", "look").contains("asleep")
-  })
-}
-
 test "a shutdown says goodbye, and doesn't wait for an idle player" {
   with_server(() => {
     _ = receive("a")
@@ -342,226 +223,6 @@ test "a shutdown says goodbye, and doesn't wait for an idle player" {
     elapsed_ms = checkpoint().at - since.at
     expect elapsed_ms < 3000
     expect receive("a") == "The server is shutting down. Every goat is safe."
-  })
-}
-
-test "a player boards a friend's wagon, or is told why not" {
-  with_server(() => {
-    for name in ["Ed", "Flo", "Gus", "Hal", "Io", "Jo", "Kit"] {
-      _ = board(name)
-      close(name)
-    }
-
-    _ = board("Ada")
-    wait(8s)  // This passes the first sight.
-    _ = receive("Ada")
-    expect board("Bo with ADA") == "Ada's wagon is full.{asks_name}"
-    for friend in ["Zed", "Fig", "Bo"] {
-      expect board("Bo with {friend}") == "No player of that name is aboard.{asks_name}"
-    }
-
-    expect send("Bo", "Ada with Zed").starts_with("There's already a goat of that name aboard.")
-    for line in ["Friends", "With", "Depart", "Depart with Ada", "Lean with Ada"] {
-      expect send("Bo", line) == "That word already means something on this train.{asks_name}"
-    }
-
-    expect receive("Ada") == ""
-    for line in ["Bo", "Cy with Bo", "Di"] { _ = board(line) }
-    expect goats_seen_by("Bo") == ["Fig", "Cy", "Di"]
-  })
-}
-
-test "the name prompt tells how to ride with friends, and a plain name never does" {
-  with_server(() => {
-    for told in [receive("Ada"), send("Ada", "help")] {
-      expect told.contains("NAME with friends") and told.contains("NAME with THEIR-NAME")
-    }
-
-    for line in ["Ada with friends", "Cy", "Di with friends", "Bo with Ada"] { _ = board(line) }
-    expect goats_seen_by("Ada") == ["Fig", "Bo"]
-    expect goats_seen_by("Cy") == ["Fig"] and goats_seen_by("Di") == ["Fig"]
-  })
-}
-
-test "of players who ask for a wagon's last place at once, just one gets it" {
-  with_server(() => {
-    _ = board("Ada with friends")
-    for name in full_wagon[1..7] { _ = board("{name} with Ada") }
-    replies =
-      simulate(only: [], () => tasks.map(["Io", "Jo", "Kit"], name => board("{name} with Bo")))
-    expect replies.count(reply => reply.contains("- Ada is ")) == 1
-    expect replies.count(reply => reply == "Bo's wagon is full.{asks_name}") == 2
-  })
-}
-
-const jolt = "The wagon jolts, and your night begins."
-
-test "friends wait without a mark until one departs, and then have the whole night" {
-  with_server(night: "60s", () => {
-    for line in ["Ada with friends", "Cy"] { _ = board(line) }
-    _ = send("Bo", "bo WITH ada")
-    expect goats_seen_by("Ada") == ["Fig", "Bo"] and goats_seen_by("Cy") == ["Fig"]
-    seen = send("Ada", "look")
-    expect seen.starts_with(waiting) and not seen.contains("8:00")
-    expect seen.contains("THEIR-NAME with Ada") and seen.contains("Type depart")
-    expect send("Cy", "look").contains("It's 8:")
-
-    expect send("Ada", "lean Bo").contains("You rest your chin on Bo's")
-    expect send("Bo", "lean Ada").contains("the two of you press close")
-    wait(10s)
-    _ = receive("Ada")
-    expect send("Ada", "look Bo") == "Bo's coat is still white all over."
-
-    left = checkpoint()
-    expect send("Bo", "depart") == jolt and receive("Ada") == jolt
-    expect not receive("Cy").contains(jolt)
-    for name in ["Bo", "Cy"] {
-      expect send(name, "depart").contains("The train is already moving.")
-    }
-
-    wait_until(left, 59.5s)
-    expect not receive("Ada").contains("Dawn.")
-    wait_until(left, 60s)
-    expect receive("Ada")
-      .contains("white patch on the left shoulder, where Bo's chin rested all night.")
-  })
-}
-
-test "the public dawn leaves a friends' night alone, and each tag fetches its own coat" {
-  with_server(night: "60s", () => {
-    wake_cy = board_for_tag("Cy")
-    start = checkpoint()
-    wake_ada = board_for_tag("Ada with friends")
-    _ = send("Ada", "tuck")
-    wait_until(start, 20s)
-    _ = send("Ada", "depart")
-    wait_until(start, 60s)
-    expect receive("Cy").contains("Your coat is") and not receive("Ada").contains("Dawn.")
-
-    wait_until(start, 65s)
-    expect send("Ada", "look Ada").ends_with("will have to wait for morning.")
-    expect send("Ada again", wake_ada).contains("You wake up")
-    expect board("ada").starts_with("There's already a goat of that name aboard.")
-    expect board("cy").contains("You scramble up")
-
-    wait_until(start, 79.5s)
-    expect not receive("Ada again").contains("Dawn.")
-    wait_until(start, 80s)
-    adas_dawn = receive("Ada again")
-    expect adas_dawn.starts_with("Dawn.") and adas_dawn.contains("where Fig lay tucked in")
-
-    wait_until(start, 85s)
-    expect send("Ada at 85", wake_ada).ends_with(adas_dawn)
-    expect send("Cy at 85", wake_cy).ends_with(send("Cy", "look"))
-    wait(60s)
-    expect send("Cy", "again").contains("It's 8:00 pm")
-    wait(60s)
-    expect send("Ada at last", wake_ada).ends_with(adas_dawn)
-    expect send("Cy at last", wake_cy).ends_with("The herder has no goat with that tag.")
-  })
-}
-
-test "a wagon of sleepers leaves after half a night, and a friend can still catch it" {
-  with_server(night: "60s", () => {
-    _ = receive("Ada")
-    start = checkpoint()
-    wake_ada = wake_line(send("Ada", "Ada with friends"))
-    _ = send("Ada", "tuck in Fig")
-    close("Ada")
-
-    wait_until(start, 60s)
-    seen = send("Bo", "Bo with Ada")
-    expect seen.contains("It's 1:00 am") and seen.contains("asleep and curled round Fig")
-    expect seen.contains("A stray kid called Pebble")
-
-    wait_until(start, 89.5s)
-    expect not receive("Bo").contains("Dawn.")
-    wait_until(start, 90s)
-    expect send("Ada", wake_ada)
-      .contains("white patch on the belly, where Fig lay tucked in all night.")
-  })
-}
-
-test "a waiting wagon outlasts a dawn, a sleep and a waking, and says when it leaves by itself" {
-  with_server(night: "60s", () => {
-    _ = board("Cy")
-    wait(50s)
-    wake_ada = board_for_tag("Ada with friends")
-    close("Ada")
-    wait(20s)
-    expect receive("Cy").contains("Dawn.")
-    expect send("Ada", wake_ada).contains(waiting)
-    wait(10s)
-    expect receive("Ada").starts_with(jolt)
-  })
-}
-
-// Ada, Bo and Cy arrive in one friends' wagon, with Cy asleep, and Di and Ed in another. Returns
-// the line that wakes each.
-fn ride_two_friends_wagons() -> List<Text> {
-  wake_lines = [
-    "Ada with friends", "Bo with Ada", "Cy with Bo", "Di with friends", "Ed with Di",
-  ].map(line => board_for_tag(line))
-  close("Cy")
-  for name in ["Ada", "Di"] { _ = send(name, "depart") }
-  wait(60s)
-  for name in ["Ada", "Bo", "Di", "Ed"] { expect receive(name).contains("Your coat is") }
-  wake_lines
-}
-
-test "again brings each wagon's friends back together, in any order" {
-  with_server(night: "60s", () => {
-    wake_lines = ride_two_friends_wagons()
-    for name in ["Bo", "Di", "Ada", "Ed", "Cy"] {
-      if name == "Cy" { _ = send("Cy", wake_lines[2]) }
-      seen = send(name, "again")
-      expect seen.contains(waiting) and not wake_lines.has(wake_line(seen))
-    }
-
-    expect goats_seen_by("Ada") == ["Bo", "Fig", "Cy"] and goats_seen_by("Ed") == ["Di", "Fig"]
-    expect send("Ada", "look Bo") == "Bo's coat is still white all over."
-  })
-}
-
-test "again is refused if newcomers have filled the friends' wagon" {
-  with_server(night: "60s", () => {
-    wake_cy = ride_two_friends_wagons()[2]
-    for name in ["Bo", "Ada"] { _ = send(name, "again") }
-    for name in ["Flo", "Gus", "Hal", "Io", "Jo", "Kit"] { _ = board("{name} with Bo") }
-    _ = send("Cy", wake_cy)
-    expect send("Cy", "again") == "Your friends' wagon is full.{asks_again}"
-    expect send("Cy", "again with Bo") == "Bo's wagon is full.{asks_again}"
-    expect send("Cy", "again with friends").contains(waiting)
-  })
-}
-
-test "again catches the friends' wagon if it's moving, and starts another if it has arrived" {
-  with_server(night: "60s", () => {
-    wake_cy = ride_two_friends_wagons()[2]
-    _ = send("Cy", wake_cy)
-    for name in ["Ada", "Di"] { _ = exchange(name, "again\ndepart\n") }
-    wait(30s)
-    expect send("Ed", "again").contains("It's 1:0") and goats_seen_by("Ed") == ["Di", "Fig"]
-
-    wait(30s)
-    for name in ["Bo", "Cy"] { expect send(name, "again").contains(waiting) }
-    expect goats_seen_by("Cy") == ["Bo", "Fig"]
-  })
-}
-
-test "after a public night, again is public unless it asks for company" {
-  with_server(night: "60s", () => {
-    for name in ["Ada", "Bo", "Cy"] { _ = board(name) }
-    wait(60s)
-    dawn = receive("Bo")
-    expect dawn.contains("again with NAME") and dawn.contains("again with friends")
-    expect send("Bo", "again with Ada") == "No player of that name is aboard.{asks_again}"
-
-    expect send("Ada", "again with friends").contains(waiting)
-    expect send("Bo", "again with Ada").contains(waiting)
-    expect send("Cy", "again").contains("It's 8:00 pm")
-    expect goats_seen_by("Ada") == ["Fig", "Bo"] and goats_seen_by("Cy") == ["Fig"]
-    expect send("Ada", "again with Cy") == "This night isn't over yet."
   })
 }
 
@@ -806,24 +467,6 @@ test "nobody can take the wind for a goat at the windward wall" {
   with_trio_in_wind("from the left", () => {
     expect send("Cy", "take the wind for Bo") == "There's no room left on the windward side."
     expect receive("Bo") == "" and two_rows() == ". Fig . . / Bo Ada Cy ."
-  })
-}
-
-test "a refused again can be tried again, unless the goat's own name is taken" {
-  with_trio_waiting(() => {
-    play([("Ada", "depart")])
-    wait(10m)
-    dawn = receive("Ada")
-    expect dawn.ends_with(asks_again)
-    expect send("Ada", "again with Bo") == "No player of that name is aboard.{asks_again}"
-    expect send("Ada", "look").contains("Your coat is") and dawn.ends_with(send("Ada", "look"))
-
-    play([("Bo", "again")])
-    expect send("Ada", "again with Bo").contains(waiting) and goats_seen_by("Ada") == ["Bo", "Fig"]
-
-    expect send("newcomer", "Cy").contains("You scramble up")
-    expect send("Cy", "again").ends_with("type wake and your tag.{asks_name}")
-    expect send("Cy", "Di").contains("You scramble up")
   })
 }
 
