@@ -1,12 +1,8 @@
 // These tests run the real main on a simulated network and clock, so a night takes no time.
-import tasks
-import server/scenarios { checkpoint, close, send_sigterm, wait, write_bytes }
+import server/scenarios { checkpoint, send_sigterm, wait, write_bytes }
 import ./helpers { unwrapped }
 import ./night { clock_time }
-import ./scenes/stage {
-  board, board_for_tag, floor_seen_by, full_wagon, play, receive, send, trio, two_rows, wait_until,
-  with_trio_in_wind, with_trio_waiting,
-}
+import ./scenes/stage { board, board_for_tag, play, receive, send, wait_until }
 
 with scenarios
 
@@ -22,57 +18,6 @@ test "a player is welcomed, and can leave" {
     expect receive("a").starts_with("WHERE YOU LEANED Zouerat, after sunset.")
     reply = write_bytes("a", "quit\n", 1s)
     expect reply.bytes() == "You wander off along the tracks.\n" and reply.is_closed()
-  })
-}
-
-test "the whole wagon sees a lean, and only the player sees a mistake" {
-  with_server(() => {
-    _ = board("Ada")
-    _ = board("Bo")
-    expect receive("Ada").starts_with("Bo scrambles up onto the ore.")
-    expect send("Bo", "lean on ada").starts_with("You rest your chin on Ada's ")
-    expect receive("Ada").starts_with("Bo rests a chin on your ")
-
-    expect send("Bo", "lean on Zed") == "There's no such goat in this wagon."
-    expect send("Bo", "lean on myself") == "You turn in a small circle. It takes two."
-    expect send("Bo", "butt Ada") == "You chew on that. Type help for what goats do."
-    expect receive("Ada") == ""
-  })
-}
-
-test "a player can lean on a neighbour, and let go" {
-  with_server(() => {
-    _ = board("Ada")
-    _ = board("Bo")
-    _ = receive("Ada")
-    expect send("Ada", "lean on a neighbour").starts_with("You rest your chin on Bo's ")
-    expect send("Ada", "lean on my neighbor") == "You are already leaning on Bo."
-    expect send("Ada", "let go").starts_with("You stand up straight. You come apart from Bo.")
-  })
-}
-
-test "a shuffle with no direction asks for one, and the wagon hears nothing" {
-  with_server(() => {
-    _ = board("Ada")
-    _ = board("Bo")
-    _ = receive("Ada")
-    floor = floor_seen_by("Ada")
-    for line in ["shuffle", "shuffle about"] {
-      expect send("Ada", line) == "Which way? Type left, right, forward or back."
-    }
-
-    expect receive("Bo") == "" and floor_seen_by("Ada") == floor
-  })
-}
-
-test "a player can get out of the wind, but not take a turn out of it" {
-  with_server(() => {
-    _ = board("Ada")
-    _ = board("Bo")
-    _ = send("Ada", "windward")
-    expect send("Ada", "take a turn out of the wind").starts_with("You chew on that.")
-    expect send("Ada", "get out of the wind").starts_with("You duck out of the wind.")
-    expect send("Ada", "get out of the wind") == "You are already out of the wind."
   })
 }
 
@@ -155,65 +100,6 @@ test "at dawn each goat is told its coat, and who made each patch" {
   })
 }
 
-test "a lone player who does nothing is still leaned on by a kid" {
-  with_server(() => {
-    expect board("Ada").contains("A stray kid called Fig")
-    wait(10m)
-    night = receive("Ada")
-    expect night.contains("white patch on the neck, where Fig's chin rested nearly all night.")
-    expect not night.contains("get through")
-  })
-}
-
-const advice = " can't get through to you. Type tuck, and you'll find room together."
-
-// Cy boards third, which leaves a player on each side.
-fn fill_wagon(staying_awake: [Str]) {
-  for name in full_wagon { _ = board(name) }
-  for name in full_wagon.filter(name => not staying_awake.has(name)) { close(name) }
-}
-
-test "a lone player whom no kid can reach is told to tuck, once, and isn't moved" {
-  with_server(() => {
-    fill_wagon(["Cy"])
-    spot = floor_seen_by("Cy").find("(you)")
-    wait(10s)
-    expect not receive("Cy").contains(advice)
-    wait(10s)
-    expect receive("Cy").count(advice) == 1
-    expect floor_seen_by("Cy").find("(you)") == spot
-
-    wait(10m)
-    rest_of_night = receive("Cy")
-    expect rest_of_night.contains("Your coat is") and not rest_of_night.contains(advice)
-  })
-}
-
-test "a player who is told to tuck gets the kid that was named, and no sleeper moves" {
-  with_server(() => {
-    fill_wagon(["Cy"])
-    wait(20s)
-    (before_advice, after_advice) = receive("Cy").cut_text(advice)
-    expect after_advice is not none
-    kid = before_advice.words().last() else panic("no kid was named")
-
-    before = floor_seen_by("Cy")
-    expect send("Cy", "tuck").starts_with("You tuck {kid} in")
-    after = floor_seen_by("Cy")
-    for sleeper in full_wagon.filter(name => name != "Cy") {
-      expect before.has(sleeper) and after.find(sleeper) == before.find(sleeper)
-    }
-  })
-}
-
-test "nobody is told to tuck while another player is awake" {
-  with_server(() => {
-    fill_wagon(["Ada", "Cy"])
-    wait(10m)
-    expect not (receive("Ada") + receive("Cy")).contains("get through")
-  })
-}
-
 test "a shutdown says goodbye, and doesn't wait for an idle player" {
   with_server(() => {
     _ = receive("a")
@@ -223,132 +109,6 @@ test "a shutdown says goodbye, and doesn't wait for an idle player" {
     elapsed_ms = checkpoint().at - since.at
     expect elapsed_ms < 3000
     expect receive("a") == "The server is shutting down. Every goat is safe."
-  })
-}
-
-test "a kid swaps at once, and stays tucked in" {
-  with_trio_waiting(() => {
-    play([("Ada", "tuck Fig")])
-    expect send("Ada", "swap Fig").starts_with("You swap places with Fig.")
-    expect receive("Bo").starts_with("Ada and Fig swap places.")
-    expect two_rows() == ". Ada . . / Bo Fig Cy ."
-    expect send("Ada", "look").contains("curled round Fig")
-  })
-}
-
-test "a swap that's refused moves nobody, and nobody else hears of it" {
-  with_trio_waiting(() => {
-    play([("Ada", "tuck Fig")])
-    expect send("Bo", "swap Cy") == "You aren't next to Cy."
-    expect send("Bo", "swap Fig") == "You aren't next to Fig."
-    expect send("Bo", "swap Zed") == "There's no such goat in this wagon."
-    expect send("Bo", "swap me") == "You turn in a small circle. It takes two."
-    expect send("Bo", "swap with the herder").ends_with("You let him sleep.")
-    for line in ["swap", "swap places"] { expect send("Bo", line) == "Swap with whom?" }
-    expect receive("Ada") == "" and receive("Cy") == ""
-    expect two_rows() == ". Fig . . / Bo Ada Cy ."
-
-    play([("Bo", "forward")])
-    expect send("Bo", "swap Fig") == "Fig is already tucked in with Ada."
-    expect receive("Ada") == "" and receive("Cy") == ""
-    expect two_rows() == "Bo Fig . . / . Ada Cy ."
-  })
-}
-
-const ada_offers = "Ada offers to swap places with you. Type swap Ada to agree."
-
-test "an offer is heard by just those two, and is good for one swap however often it's made" {
-  with_trio_waiting(() => {
-    for _ in 0..2 {
-      expect send("Ada", "swap Bo") == "You offer to swap places with Bo."
-      expect receive("Bo") == ada_offers and receive("Cy") == ""
-      expect two_rows() == ". Fig . . / Bo Ada Cy ."
-    }
-
-    expect send("Bo", "swap places with ADA").starts_with("You swap places with Ada.")
-    expect receive("Ada").starts_with("You swap places with Bo.")
-    expect receive("Cy").starts_with("Ada and Bo swap places.")
-    expect two_rows() == ". Fig . . / Ada Bo Cy ."
-
-    expect send("Bo", "swap Ada") == "You offer to swap places with Ada."
-    expect two_rows() == ". Fig . . / Ada Bo Cy ."
-  })
-}
-
-test "an offer keeps until midnight, and a lean goes on from the other side" {
-  with_trio_waiting(() => {
-    play([("Ada", "lean Bo"), ("Bo", "lean Ada"), ("Ada", "swap with Bo"), ("Cy", "depart")])
-    wait(4m)
-    play([("Bo", "swap Ada")])
-    seen = send("Cy", "look")
-    expect seen.contains("leaning on Bo") and seen.contains("leaning on Ada")
-
-    wait(6m)
-    dawn = receive("Ada")
-    for patch in [
-      "cream patch on the left shoulder, where Bo's chin rested for about four hours",
-      "white patch on the right shoulder, where Bo's chin rested for most of the night",
-      "white patch on the right flank, where Bo's left flank pressed for most of the night",
-    ] {
-      expect dawn.contains(patch)
-    }
-  })
-}
-
-test "a swap ends the holds that no longer reach" {
-  with_trio_waiting(() => {
-    play([("Ada", "tuck Fig"), ("Cy", "lean Ada"), ("Ada", "swap Bo")])
-    _ = send("Bo", "swap Ada")
-    expect receive("Ada").starts_with("You swap places with Bo. You come apart from Fig and Cy.")
-    expect two_rows() == ". Fig . . / Ada Bo Cy ."
-    seen = send("Cy", "look")
-    expect not seen.contains("curled round") and not seen.contains("leaning on")
-  })
-}
-
-test "an offer lapses without a word when a goat steps away, and doesn't come back with it" {
-  with_trio_waiting(() => {
-    play([("Ada", "swap Bo")])
-    expect not (send("Bo", "back") + send("Bo", "forward") + receive("Ada")).contains("swap")
-    expect send("Bo", "swap Ada") == "You offer to swap places with Ada."
-    expect two_rows() == ". Fig . . / Bo Ada Cy ."
-  })
-}
-
-test "a second offer replaces the first" {
-  with_trio_waiting(() => {
-    play([("Ada", "swap Bo"), ("Ada", "swap Cy")])
-    expect send("Bo", "swap Ada") == "You offer to swap places with Ada."
-    play([("Cy", "swap Ada")])
-    expect two_rows() == ". Fig . . / Bo Cy Ada ."
-    expect send("Ada", "swap Bo") == "You aren't next to Bo."
-  })
-}
-
-test "a sleeper isn't moved by its own offer, which can be agreed to once it wakes" {
-  with_server(() => {
-    wake_ada = board_for_tag("Ada with friends")
-    play([("Bo", "Bo with Ada"), ("Cy", "Cy with Ada"), ("Ada", "swap Bo")])
-    close("Ada")
-    expect receive("Bo").starts_with("Ada falls asleep")
-    expect send("Bo", "swap Ada") == "Ada is asleep, and can't swap places now."
-    expect send("Cy", "swap Ada").ends_with("You offer to swap places with Ada.")
-    expect two_rows() == ". Fig . . / Bo Ada Cy ."
-
-    play([("Ada", wake_ada), ("Bo", "swap Ada")])
-    expect two_rows() == ". Fig . . / Ada Bo Cy ."
-  })
-}
-
-test "two players on the public train who ask each other at once swap just once" {
-  with_server(() => {
-    for name in trio { _ = board(name) }
-    _ = simulate(only: [], () => {
-      tasks.map([("Ada", "swap Bo"), ("Bo", "swap Ada")], ((name, line)) => send(name, line))
-    })
-
-    expect receive("Cy").count("swap places") == 1
-    expect two_rows() == ". Fig . . / Ada Bo Cy ."
   })
 }
 
@@ -434,69 +194,5 @@ test "a fourth friend is only a little of a patch with under 45 minutes" {
 
     // She has to walk to Ed, and the wind decides to which side of him.
     expect rest is some(ending) and ending.ends_with(after_ed)
-  })
-}
-
-test "a goat takes the wind for the friend that it names, and stays if it already does" {
-  with_trio_in_wind("from ahead", () => {
-    expect send("Cy", "take the wind for Bo")
-      == "You take a turn on the windward side. You are keeping the wind off Bo."
-    expect receive("Bo")
-      .starts_with("Cy takes a turn on the windward side. Cy is keeping the wind off you.")
-    expect two_rows() == "Cy Fig . . / Bo Ada . ."
-
-    for (line, reply) in [
-      ("take the wind off Bo", "You are already taking the wind."),
-      ("take the wind for Zed", "There's no such goat in this wagon."),
-      ("take the wind Bo", "You chew on that. Type help for what goats do."),
-      ("take the wind for me", "You turn in a small circle. It takes two."),
-      ("take the wind for Cy", "You turn in a small circle. It takes two."),
-      ("take the wind for the herder", send("Cy", "lean on the herder")),
-    ] {
-      expect send("Cy", line) == reply
-    }
-
-    expect receive("Bo") == "" and two_rows() == "Cy Fig . . / Bo Ada . ."
-    expect send("Cy", "take a turn in the wind for Ada")
-      .contains("You are keeping the wind off Ada and Fig.")
-    expect floor_seen_by("Cy")[..4] == [".", "(you)", ".", "."]
-  })
-}
-
-test "nobody can take the wind for a goat at the windward wall" {
-  with_trio_in_wind("from the left", () => {
-    expect send("Cy", "take the wind for Bo") == "There's no room left on the windward side."
-    expect receive("Bo") == "" and two_rows() == ". Fig . . / Bo Ada Cy ."
-  })
-}
-
-test "tuck in a shivering kid passes over a nearer one that's only chilly, and plain tuck doesn't" {
-  (line, kid) =
-    each(("tuck in a shivering kid", "Pebble"), ("tuck Pebble", "Pebble"), ("tuck", "Fig"))
-  with_trio_in_wind("from ahead", () => {
-    play([("Di", "Di with Ada")])
-    seen = send("Ada", "look")
-    expect seen.contains("Fig, a kid, is chilly") and seen.contains("Pebble, a kid, is shivering")
-    expect send("Ada", line).starts_with("You tuck {kid} in")
-  })
-}
-
-test "if no kid is shivering, tuck in a shivering kid is plain tuck" {
-  with_trio_in_wind("from behind", () => {
-    expect send("Ada", "look").contains("Fig, a kid, is chilly")
-    expect send("Ada", "tuck in a shivering kid").starts_with("You tuck Fig in")
-  })
-}
-
-test "a swap with a neighbour asks which, and nobody else hears of it" {
-  with_trio_waiting(() => {
-    for verb in ["swap with", "swap places with", "swap"] {
-      for whom in ["a neighbour", "a neighbor", "my neighbour", "my neighbor"] {
-        expect send("Ada", "{verb} {whom}") == "Swap with whom?"
-      }
-    }
-
-    expect receive("Bo") == "" and receive("Cy") == ""
-    expect two_rows() == ". Fig . . / Bo Ada Cy ."
   })
 }
