@@ -1,5 +1,5 @@
 // The server itself: how it starts, greets and stops. What players see is tested in scenes/.
-import server/scenarios { checkpoint, send_sigterm, write_bytes }
+import server/scenarios { checkpoint, run_command, send_sigterm, write_bytes }
 import ./scenes/stage { receive }
 
 with scenarios
@@ -9,6 +9,21 @@ pub fn with_server(night: Str? = none, scenario: fn()) {
   var settings: List<Str> = ["--listen", "127.0.0.1:8090"]
   if night is some(length) { settings.extend(["--night", length]) }
   scenarios.run(main, settings: settings, scenario)
+}
+
+test "a bad option exits with 2, and says what's wrong" {
+  (arguments, complaint) = each(
+    ("", "--listen is needed"),
+    ("--listen 127.0.0.1:8090 --night 999ms", "must be at least 1s"),
+  )
+  scenarios.run(main, autostart: false, () => {
+    result = run_command(arguments)
+    expect result.exit_code == 2 and result.stderr.contains(complaint)
+  })
+}
+
+test "a port that's in use exits with 1" {
+  with_server(() => { expect run_command("--listen 127.0.0.1:8090").exit_code == 1 })
 }
 
 test "a player is welcomed, and can leave" {

@@ -3,10 +3,23 @@ import server/scenarios { close, wait }
 import ../main { with_server }
 import ./stage {
   asks_again, asks_name, board, board_for_tag, exchange, goats_seen_by, play, receive, send,
-  waiting, wake_line, with_trio_waiting,
+  send_last, waiting, wake_line, with_trio_waiting,
 }
 
 with scenarios
+
+test "after dawn, other lines are told that the night is over, and quit leaves" {
+  with_server(() => {
+    wake_ada = board_for_tag("Ada")
+    wait(10m)
+    _ = receive("Ada")
+    for line in ["depart", "xyzzy", wake_ada] {
+      expect send("Ada", line) == "The night is over.{asks_again}"
+    }
+
+    expect send_last("Ada", "quit") == "You trot off toward the sea."
+  })
+}
 
 test "the next night waits for its first goat, who starts clean" {
   with_server(() => {

@@ -1,11 +1,44 @@
-// What a player is told of coats, during the night and at dawn.
+// What a look shows, and what a player is told of coats during the night and at dawn.
 import server/scenarios { checkpoint, wait, write_bytes }
 import ../helpers { unwrapped }
 import ../main { with_server }
 import ../night { clock_time }
-import ./stage { board, board_for_tag, play, receive, send, wait_until }
+import ./stage {
+  board, board_for_tag, play, receive, send, wait_until, with_ada_in_wind, with_trio_in_wind,
+}
 
 with scenarios
+
+test "look and help have other spellings" {
+  with_trio_in_wind("from the left", () => {
+    for (line, usual) in [
+      ("l", "look"),
+      ("look around", "look"),
+      ("l Ada", "look Ada"),
+      ("?", "help"),
+    ] {
+      reply = send("Bo", line)
+      expect reply == send("Bo", usual) and not reply.starts_with("You chew on that.")
+    }
+  })
+}
+
+test "a look draws the wind on its own side alone" {
+  wind = each("from ahead", "from behind", "from the left", "from the right")
+  with_ada_in_wind(wind, () => {
+    seen = write_bytes("Ada", "look\n", 200ms).bytes().utf8_lossy()
+    lines = seen.lines().map(line => unwrapped(line))
+    engine = lines.find("engine") else panic("{seen}")
+    front_wall = lines.find_where(line => line.starts_with("+-")) else panic("{seen}")
+    back_wall = lines.find_last_where(line => line.starts_with("+-")) else panic("{seen}")
+    rows = lines[front_wall + 1..front_wall + 6]
+
+    expect lines.find("v v v") == if wind == "from ahead" { engine + 1 } else { none }
+    expect lines.find("^ ^ ^") == if wind == "from behind" { back_wall + 1 } else { none }
+    expect rows.all(row => row.starts_with(if wind == "from the left" { ">> |" } else { "|" }))
+    expect rows.all(row => row.ends_with(if wind == "from the right" { "| <<" } else { "|" }))
+  })
+}
 
 test "a player can look at any coat but their own" {
   with_server(() => {

@@ -1,8 +1,8 @@
-// The limits on a line's length, a player's pace and an address's goats.
+// The limits on a line's length, a player's pace, silence and an address's goats.
 import server/scenarios { checkpoint, close, wait, write_bytes }
 import ../helpers { numbered_name }
 import ../main { with_server }
-import ./stage { board, board_for_tag, exchange, play, receive, send, too_long }
+import ./stage { board, board_for_tag, exchange, play, receive, send, too_long, wait_until }
 
 with scenarios
 
@@ -105,6 +105,21 @@ test "a player's backlog of lines doesn't keep them from waking their goat elsew
     at_once = send("Bo again", wake_bo)
     wait(1s)
     expect (at_once + receive("Bo again")).contains("You wake up")
+  })
+}
+
+test "five silent minutes end a connection, unless it has boarded" {
+  with_server(() => {
+    _ = board("Ada")
+    start = checkpoint()
+    _ = receive("silent")
+    wait_until(start, 299s)
+    expect receive("silent") == ""
+    wait_until(start, 301s)
+    last = write_bytes("silent", "", 1s)
+    expect last.bytes() == "The herder can't wait any longer.\n" and last.is_closed()
+    _ = receive("Ada")
+    expect send("Ada", "look").contains("(you)")
   })
 }
 

@@ -1,7 +1,9 @@
-// Shuffling, leaning, and getting into the wind or out of it.
+// Shuffling, leaning, bleating, and getting into the wind or out of it.
 import server/scenarios
 import ../main { with_server }
-import ./stage { board, floor_seen_by, receive, send, two_rows, with_trio_in_wind }
+import ./stage {
+  board, floor_seen_by, play, receive, send, two_rows, with_ada_in_wind, with_trio_in_wind,
+}
 
 with scenarios
 
@@ -17,6 +19,24 @@ test "the whole wagon sees a lean, and only the player sees a mistake" {
     expect send("Bo", "lean on myself") == "You turn in a small circle. It takes two."
     expect send("Bo", "butt Ada") == "You chew on that. Type help for what goats do."
     expect receive("Ada") == ""
+  })
+}
+
+test "a command that can't be done is told why, moves nobody, and isn't heard by the others" {
+  with_trio_in_wind("from the left", () => {
+    for (line, reply) in [
+      ("left", "Your nose meets the cold steel side of the wagon."),
+      ("right", "Ada is there. You could lean instead."),
+      ("stand", "You aren't leaning on anyone."),
+      ("tuck Ada", "Ada is much too big to tuck in. You could lean instead."),
+      ("wake 123", "You are wide awake, and the others may sleep if they like."),
+      ("   ", ""),
+    ] {
+      expect send("Bo", line) == reply
+    }
+
+    expect receive("Ada") == "" and receive("Cy") == ""
+    expect two_rows() == ". Fig . . / Bo Ada Cy ."
   })
 }
 
@@ -42,6 +62,44 @@ test "a shuffle with no direction asks for one, and the wagon hears nothing" {
     }
 
     expect receive("Bo") == "" and floor_seen_by("Ada") == floor
+  })
+}
+
+test "there are other words for back and forward" {
+  with_trio_in_wind("from the left", () => {
+    for (back, forward) in [("backwards", "ahead"), ("step behind", "move forwards")] {
+      expect send("Bo", back).starts_with("You shuffle back.")
+      expect send("Bo", forward).starts_with("You shuffle forward.")
+    }
+  })
+}
+
+test "a bleat says how warm its goat is" {
+  with_trio_in_wind("from the left", () => {
+    expect send("Bo", "baa") == "You bleat thinly, through chattering teeth."
+    expect receive("Cy") == "Bo bleats thinly, through chattering teeth."
+    play([])
+    expect send("Ada", "maa") == "You bleat hopefully."
+    play([("Ada", "lean Bo")])
+    expect send("Ada", "bleat") == "You bleat softly."
+    play([("Ada", "tuck Fig")])
+    expect send("Ada", "bleat") == "You bleat once, low and content."
+  })
+}
+
+test "a goat can take the wind with nobody behind it" {
+  with_ada_in_wind("from ahead", () => {
+    play([("Ada", "windward"), ("Ada", "swap Fig")])
+    expect send("Ada", "windward")
+      == "You take a turn on the windward side, with nobody behind yet. "
+        + "You are out in the wind. You are shivering."
+  })
+}
+
+test "there's no shelter behind a goat at the far wall" {
+  with_ada_in_wind("from behind", () => {
+    play([("Ada", "shelter"), ("Ada", "swap Fig")])
+    expect send("Ada", "shelter") == "There's no room behind anyone."
   })
 }
 

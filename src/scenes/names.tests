@@ -24,6 +24,12 @@ test "of players who ask for one name at once, just one gets it" {
   })
 }
 
+test "no goat can have a kid's name, even if no wagon has that kid" {
+  with_server(() => {
+    expect board("biscuit") == "One of the stray kids already answers to that.{asks_name}"
+  })
+}
+
 test "no goat can be called Neighbour or Shuffle" {
   with_server(() => {
     for name in ["Neighbour", "Neighbor", "Shuffle"] {

@@ -2,7 +2,7 @@
 import tasks
 import server/scenarios { close, wait, write_bytes }
 import ../main { with_server }
-import ./stage { board, board_for_tag, receive, send }
+import ./stage { board, board_for_tag, receive, send, send_last, with_trio_in_wind }
 
 with scenarios
 
@@ -31,6 +31,15 @@ test "a player who disconnects goes on keeping the wind off the others" {
     close("Bo")
     expect receive("Ada") == "Bo falls asleep on the spot, as warm to lean on as ever."
     expect send("Ada", "look").contains("Bo is keeping the wind off you.")
+  })
+}
+
+test "bye and sleep are quit" {
+  with_trio_in_wind("from the left", () => {
+    for (name, line) in [("Bo", "bye"), ("Cy", "sleep")] {
+      _ = receive(name)
+      expect send_last(name, line) == "You fall asleep where you are. Good night."
+    }
   })
 }
 

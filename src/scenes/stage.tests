@@ -29,6 +29,13 @@ pub fn send(connection: Str, line: Str) -> Text { exchange(connection, "{line}\n
 
 pub fn receive(connection: Str) -> Text { exchange(connection, "") }
 
+// Sends a line that ends the connection, and returns the goodbye.
+pub fn send_last(connection: Str, line: Str) -> Text {
+  reply = write_bytes(connection, "{line}\n", 1s)
+  expect reply.is_closed()
+  unwrapped(reply.bytes().utf8_lossy())
+}
+
 // Answers the name prompt, on a connection that's named by the answer's first word.
 pub fn board(answer: Str) -> Text {
   connection = answer.cut(' ').0
@@ -71,14 +78,21 @@ pub fn with_trio_waiting(scenario: fn()) {
   })
 }
 
-// A wagon's wind is chosen at random, so Ada sleeps through nights until she gets this one.
-pub fn with_trio_in_wind(wind: Str, scenario: fn()) {
+// Ada starts a friends' wagon. Its wind is chosen at random, so she sleeps through nights until she
+// gets this one.
+pub fn with_ada_in_wind(wind: Str, scenario: fn()) {
   with_server(night: "60s", () => {
     while not board("Ada with friends").contains("the wind comes {wind}.") {
       close("Ada")
       wait(91s)
     }
 
+    scenario()
+  })
+}
+
+pub fn with_trio_in_wind(wind: Str, scenario: fn()) {
+  with_ada_in_wind(wind, () => {
     play([("Bo", "Bo with Ada"), ("Cy", "Cy with Ada")])
     scenario()
   })
