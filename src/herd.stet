@@ -88,6 +88,10 @@ pub spec fn Herd.is_alone(self, id: GoatId) -> Bool {
   id < @goats.size and every other, goat in @goats { (goat.role == :awake) == (other == id) }
 }
 
+pub fn Herd.is_anyone_else_awake(self, id: GoatId) -> Bool {
+  @ids().any(other => other != id and @goats[other].role == :awake)
+}
+
 pub fn Herd.goat_at(self, spot: Spot) -> GoatId? { @goats.find_where(goat => goat.spot == spot) }
 
 pub fn Herd.is_free(self, spot: Spot) -> Bool { @goats.all(goat => goat.spot != spot) }

@@ -41,7 +41,7 @@ pub fn left_out(herd: Herd) -> GoatId? {
   claim every id: GoatId { (result == id) == is_left_out(herd, id) }
 
   id = try herd.goats.find_where(goat => goat.role == :awake)
-  if herd.ids().any(other => other != id and herd.goats[other].role == :awake) { return none }
+  if herd.is_anyone_else_awake(id) { return none }
   has_kid = herd.goats[id].tucking is not none
     or herd.goats.any(goat => goat.role == :kid and goat.leaning_on == id)
   if has_kid { none } else { id }

@@ -64,8 +64,7 @@ pub fn Wagon.board(edit self, name: Str) -> GoatId {
   claim every other, goat in (old self).herd.goats { @herd.goats[other] == goat }
 
   id = @herd.add(name, :awake, spots.for_newcomer(@herd))
-  strays.arrive_if_needed(edit @herd)
-  @told_to_tuck = if_left_out(@herd, @told_to_tuck)
+  review_company(edit @herd, edit @told_to_tuck)
   id
 }
 
@@ -88,8 +87,7 @@ pub fn Wagon.fall_asleep(edit self, id: GoatId) {
   }
 
   @herd.set_asleep(id, true)
-  strays.arrive_if_needed(edit @herd)
-  @told_to_tuck = if_left_out(@herd, @told_to_tuck)
+  review_company(edit @herd, edit @told_to_tuck)
 }
 
 pub fn Wagon.wake(edit self, id: GoatId) {
@@ -102,6 +100,14 @@ pub fn Wagon.wake(edit self, id: GoatId) {
   }
 
   @herd.set_asleep(id, false)
-  strays.arrive_if_needed(edit @herd)
-  @told_to_tuck = if_left_out(@herd, @told_to_tuck)
+  review_company(edit @herd, edit @told_to_tuck)
+}
+
+// A change in who is awake may call for another kid, or leave a lone player alone no longer. This
+// can't be a method, since Wagon's claims only hold again once it's done.
+fn review_company(edit herd: Herd, edit told_to_tuck: GoatId?) {
+  proved require strays.is_within_limits(herd)
+
+  strays.arrive_if_needed(edit herd)
+  forget_stale_advice(herd, edit told_to_tuck)
 }

@@ -96,7 +96,7 @@ pub fn Wagon.act(edit self, id: GoatId, action: Action) fails Refusal {
     :bleat => {}
   }
 
-  @told_to_tuck = if_left_out(@herd, @told_to_tuck)
+  forget_stale_advice(@herd, edit @told_to_tuck)
 }
 
 fn shuffle(edit herd: Herd, id: GoatId, side: Side) fails Refusal {
@@ -165,10 +165,7 @@ fn go_to_kid(edit herd: Herd, id: GoatId, kid: GoatId, wind: Side) fails Refusal
   claim offers_last_until_move(old herd, herd)
 
   if spots.beside(herd, id, kid, wind) is some(spot) { return herd.move(id, spot) }
-  if herd.ids().any(other => other != id and herd.goats[other].role == :awake) {
-    fail :no_room_beside(kid)
-  }
-
+  if herd.is_anyone_else_awake(id) { fail :no_room_beside(kid) }
   (mine, kids) = spots.for_two(herd, id) else fail :no_room_beside(kid)
   herd.move(kid, kids)
   if mine != herd.goats[id].spot { herd.move(id, mine) }

@@ -21,9 +21,16 @@ fn Wagon.tuck_to_suggest(self) -> (GoatId, GoatId)? {
   if spots.can_meet(@herd, id, kid) { (id, kid) } else { none }
 }
 
-fn if_left_out(herd: Herd, id: GoatId?) -> GoatId? {
+// A player who has had company, however briefly, can be told again. So this follows each change
+// that could bring some, and Wagon's claims fail if one forgets it.
+fn forget_stale_advice(herd: Herd, edit told_to_tuck: GoatId?) {
   claim never panics
-  claim result == if id is some(player) and strays.is_left_out(herd, player) { id } else { none }
+  claim told_to_tuck
+    == if old told_to_tuck is some(id) and strays.is_left_out(herd, id) {
+      old told_to_tuck
+    } else {
+      none
+    }
 
-  if strays.left_out(herd) == id { id } else { none }
+  if strays.left_out(herd) != told_to_tuck { told_to_tuck = none }
 }

@@ -52,7 +52,7 @@ pub fn Wagon.pass_minute(edit self, wind: Side, sight: Sight? = none) -> List<Ev
     if seen.is_exciting { events.append(let_kids_look(edit @herd)) }
   } else if @dust.minute % kid_patience == 0 {
     events.append(let_kids_wander(edit @herd, wind))
-    @told_to_tuck = if_left_out(@herd, @told_to_tuck)
+    forget_stale_advice(@herd, edit @told_to_tuck)
     if @tuck_to_suggest() is some((id, kid)) {
       events.push(:cant_get_through(kid, id))
       @told_to_tuck = id
