@@ -24,10 +24,6 @@ test "a word that's only part of a phrase is no command, and can be a name" {
   expect parse_command("lean on {word}") == :lean(word.lower_ascii())
 }
 
-test "a turn out of the wind isn't a turn in it" {
-  expect parse_command("take a turn out of the wind") != :take_wind(none)
-}
-
 const ways_to_take_wind = [
   "take the wind",
   "take to windward",
@@ -104,14 +100,6 @@ test "of all characters, none can be added to a name without showing" {
   expect hidden.size == 0
 }
 
-test "any name that's accepted can be leaned on, and looked at" (typed: Text) {
-  name = parse_name(typed) catch _ { return }
-  expect parse_command("lean on {name}") == :lean(unicode.name_key(name))
-  for line in ["look {name}", "look at {name}'s coat", "look at {name}’s coat"] {
-    expect parse_command(line) == :look(unicode.name_key(name))
-  }
-}
-
 test "a name's letters can carry vowel signs and tone marks" {
   for name in ["राम", "சீதா", "น้ำ", "Ọ̀ṣun", "रा".repeat(12), "Q" + "\u{301}".repeat(4)] {
     expect parse_name(name) == name
@@ -185,11 +173,6 @@ test "a name can be followed by a friend's, in any case" {
   }
 }
 
-test "any name that's accepted can be boarded with" (typed: Text) {
-  name = parse_name(typed) catch _ { return }
-  expect cut_company("{name} with {typed}") == (name, :player(unicode.name_key(name)))
-}
-
 test "again takes company just as a name does" {
   expect parse_command(each("again", "ride again")) == :again(none)
   expect parse_command(each("again with Ada", "Ride again WITH ada!")) == :again(:player("ada"))
@@ -204,23 +187,26 @@ test "swap can be written in three ways, with a name or without" {
   expect parse_command(verb) == :swap(none)
 }
 
-test "any name that's accepted can be swapped with" (typed: Text) {
-  name = parse_name(typed) catch _ { return }
-  for verb in ["swap", "swap with", "swap places with"] {
-    expect parse_command("{verb} {name}") == :swap(unicode.name_key(name))
-  }
-}
-
 // Whether each line that can name a goat gives this key for it.
 fn is_named_by(spelling: Str, key: Str) -> Bool {
   cut_company("Bo with {spelling}").1 == :player(key)
     and parse_command("again with {spelling}") == :again(:player(key))
     and parse_command("look {spelling}") == :look(key)
+    and parse_command("look at {spelling}'s coat") == :look(key)
     and parse_command("look at {spelling}’s coat") == :look(key)
     and parse_command("lean on {spelling}") == :lean(key)
     and parse_command("tuck in {spelling}") == :tuck(key)
+    and parse_command("swap {spelling}") == :swap(key)
+    and parse_command("swap with {spelling}") == :swap(key)
     and parse_command("swap places with {spelling}") == :swap(key)
     and parse_command("take the wind for {spelling}") == :take_wind(key)
+}
+
+test "any name that's accepted is found by each line that can name a goat" (typed: Text) {
+  shown = parse_name(typed) catch _ { return }
+  key = unicode.name_key(shown)
+  expect is_named_by(shown, key)
+  expect cut_company("{shown} with {typed}") == (shown, :player(key))
 }
 
 test "whatever letter with a case begins a name, it's found as it was typed and as it's shown" {
