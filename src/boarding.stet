@@ -43,7 +43,7 @@ fn Train.board(
     identical(self, Train { ..old self, friends_ids_so_far: @friends_ids_so_far })
   }
 
-  key = unicode.name_key(name)
+  key = names.key(name)
   if @names.has(key) { fail :name_taken }
   id = match company {
     none => @car_with_room(usual_run)
@@ -119,7 +119,7 @@ fn Train.issue_tag(edit self, seat: Seat) -> Text {
 fn Train.alight(edit self, seat: Seat, name: Str) -> Text {
   Passenger { tag, source, .. } = copy @passengers.at(seat)
   @passengers.remove(seat)
-  @names.remove(unicode.name_key(name))
+  @names.remove(names.key(name))
   @tags.remove(tag)
   @goats_by_source.at_to_edit(source) -= 1
   if @goats_by_source.at(source) == 0 { @goats_by_source.remove(source) }

@@ -86,8 +86,8 @@ fn Train.hear_boarding(edit self, edit tx: Tx, rider: RiderId, command: Command?
     some(:wake(some(tag))) => @come_back(edit tx, rider, tag)
     else => {
       (typed_name, company) = words.cut_company(line)
-      name = words.parse_name(typed_name) catch problem {
-        return @say(edit tx, rider, "{words.bad_name_text(problem)} {ask_name}")
+      name = names.parse(typed_name) catch problem {
+        return @say(edit tx, rider, "{names.bad_name_text(problem)} {ask_name}")
       }
 
       @climb_aboard(edit tx, rider, name, company, :public)

@@ -5,13 +5,13 @@ part boarding, replies
 import codec
 import random { Rng }
 import shared_state { KeyQueue, SharedState, Table, Tx, Visitor }
-import unicode
 import ./dawn
 import ./desert
 import ./dust { Dust }
 import ./herd { GoatId }
 import ./journey { Journey }
 import ./mornings { Mornings }
+import ./names
 import ./pace { Pace }
 import ./prose { paragraph }
 import ./riders { Morning, RiderId, Riders, Seat }
@@ -35,7 +35,7 @@ pub type Train {
   timetable: KeyQueue<RunId> = KeyQueue(),  // Every run, with moving ones in order of leaving.
   cars: Table<CarId, Car> = Table(),
   passengers: Table<Seat, Passenger> = Table(),
-  names: Table<Text, Seat> = Table(),  // By `unicode.name_key`.
+  names: Table<Text, Seat> = Table(),  // By `names.key`.
   goats_by_source: Table<u64, Int> = Table(),
   tags: Table<Text, Seat> = Table(),
   mornings: Mornings = Mornings(),

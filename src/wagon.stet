@@ -2,11 +2,11 @@
 // have the commands and the passing night.
 part wagon/actions, wagon/advice, wagon/finding, wagon/minute, wagon/terms, wagon/wandering
 
-import unicode
 import ./desert { Sight }
 import ./dust { Dust, records_herd, records_shelter, records_wind }
 import ./floor { Side }
 import ./herd { Goat, GoatId, Herd }
+import ./names
 import ./night { Minute }
 import ./spots
 import ./strays

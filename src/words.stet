@@ -1,10 +1,9 @@
-// Reads what players type: their commands, and their names.
+// Reads the lines that players type.
 import unicode
 import ./floor { Side }
-import ./prose
-import ./strays
+import ./names
 
-// A name in a command is a key from `goat_key`.
+// A name in a command is a key from `names.key`.
 pub type Command =
   | help
   | quit
@@ -57,9 +56,8 @@ table side_named(word: Str) -> Side? {
   else    => none
 }
 
-// Returns the `unicode.name_key` of the name that a player who typed this would be shown by. That
-// isn't always the word's own key, since ı becomes I, whose key is i.
-fn goat_key(word: Str) -> Text { unicode.name_key(prose.capitalized(unicode.trim(word))) }
+// Evens out case and accents, so that words can be compared. Only `names.key` makes a name's key.
+fn folded(text: Str) -> Text { unicode.name_key(text) }
 
 fn owner_named(whose: Str) -> Str? { whose.strip_suffix("'s") else whose.strip_suffix("’s") }
 
@@ -70,8 +68,8 @@ pub fn parse_command(line: Str) -> Command? {
 }
 
 fn parse_phrase(line: Str) -> Command? {
-  key = unicode.name_key(line)
-  typed = key.trim_chars(end_marks).words().list()
+  text = folded(line)
+  typed = text.trim_chars(end_marks).words().list()
 
   // "Go" is a small word, and "let" without it is a name.
   if typed is ["let", "go"] { return :stand }
@@ -85,14 +83,14 @@ fn parse_phrase(line: Str) -> Command? {
     ["wake", tag] => :wake(tag)
     ["look"] | ["look", "around"] | ["l"] => :look(none)
     ["coat"] | ["look", "my", "coat"] => :look("me")
-    ["look" | "l", name] => :look(goat_key(name))
-    ["look" | "l", whose, "coat"] => :look(goat_key(try owner_named(whose)))
+    ["look" | "l", name] => :look(names.key(name))
+    ["look" | "l", whose, "coat"] => :look(names.key(try owner_named(whose)))
     ["lean"] | ["lean", "neighbour" | "neighbor"] => :lean(none)
     ["lean", "my", "neighbour" | "neighbor"] => :lean(none)
-    ["lean", name] => :lean(goat_key(name))
+    ["lean", name] => :lean(names.key(name))
     ["tuck"] => :tuck(none)
     ["tuck", "shivering", "kid"] => :tuck_shivering
-    ["tuck", name] => :tuck(goat_key(name))
+    ["tuck", name] => :tuck(names.key(name))
     ["swap", "places", "with", ..] => parse_swap(phrase[3..])
     ["swap", "with", ..] => parse_swap(phrase[2..])
     ["swap", ..] => parse_swap(phrase[1..])
@@ -100,7 +98,7 @@ fn parse_phrase(line: Str) -> Command? {
     ["windward"] | ["windward", "side"] => :take_wind(none)
     ["take", ..] if is_turn_in_wind(phrase[1..]) => :take_wind(none)
     ["take", .., "for" | "off", name] if is_turn_in_wind(phrase[1..phrase.size - 2]) => {
-      :take_wind(goat_key(name))
+      :take_wind(names.key(name))
     }
     ["shelter"] | ["take", "shelter"] | ["get", "out", "of", "wind"] => :shelter
     ["bleat"] | ["baa"] | ["maa"] => :bleat
@@ -113,7 +111,7 @@ fn parse_phrase(line: Str) -> Command? {
 fn parse_swap(whom: [Str]) -> Command? {
   match whom {
     [] | ["neighbour" | "neighbor"] | ["my", "neighbour" | "neighbor"] => :swap(none)
-    [name] => :swap(goat_key(name))
+    [name] => :swap(names.key(name))
     else => none
   }
 }
@@ -131,72 +129,23 @@ fn is_turn_in_wind(phrase: [Str]) -> Bool {
 pub fn cut_company(line: Str) -> (Text, Company?) {
   typed = line.words().list()
   for at in 1..typed.size - 1 {
-    if unicode.name_key(typed[at]) != "with" { continue }
-    whom = unicode.name_key(typed[at + 1..].join(" ").trim_chars(end_marks))
+    if folded(typed[at]) != "with" { continue }
+    whom = folded(typed[at + 1..].join(" ").trim_chars(end_marks))
     return (
       typed[..at].join(" "),
-      if whom == "friends" { :friends } else { :player(goat_key(whom)) },
+      if whom == "friends" { :friends } else { :player(names.key(whom)) },
     )
   }
 
   (line, none)
 }
 
-const max_name_letters = 12
-const max_marks_per_letter = 4
-
 // The story and the commands use these words, so they'd be confusing as names.
-const reserved_names = [
+const other_words = [
   "around", "friends", "herder", "kid", "me", "myself", "neighbor", "neighbour", "with", "you",
 ]
 
-pub type BadName = not_one_word | reserved | kids_name
-
-pub fn parse_name(line: Str) -> Text fails BadName {
-  // This is checked before it's capitalized, which would turn one mark into a letter.
-  composed = unicode.nfc(unicode.trim(line))
-  if not is_one_word(composed) { fail :not_one_word }
-
-  name = prose.capitalized(composed)
-  key = unicode.name_key(name)
-  if small_words.has(key) or reserved_names.has(key) or parse_command(key) is not none {
-    fail :reserved
-  }
-
-  if strays.names.any(kid => unicode.name_key(kid) == key) { fail :kids_name }
-  name
-}
-
-// Everyone sees a name, so it mustn't be able to hide, or to control a terminal.
-fn is_one_word(text: Str) -> Bool {
-  var letters = 0, marks_left = 0
-  for c in text.chars {
-    if is_visible_letter(c) {
-      letters += 1
-      marks_left = max_marks_per_letter
-    } else if is_visible_mark(c) and marks_left > 0 {
-      marks_left -= 1
-    } else {
-      return false
-    }
-  }
-
-  1 <= letters <= max_name_letters
-}
-
-fn is_visible_letter(c: Char) -> Bool {
-  unicode.is_letter(c) and unicode.char_width(c) > 0 and not unicode.is_default_ignorable(c)
-}
-
-// Most marks are drawn on their letter, so they show though they take no room.
-fn is_visible_mark(c: Char) -> Bool {
-  unicode.category(c) is :nonspacing_mark | :spacing_mark and not unicode.is_default_ignorable(c)
-}
-
-pub fn bad_name_text(problem: BadName) -> Text {
-  match problem {
-    :not_one_word => "A goat's name is one word, of up to {max_name_letters} letters."
-    :reserved => "That word already means something on this train."
-    :kids_name => "One of the stray kids already answers to that."
-  }
+// Whether a word, in lower case, already means something by itself.
+pub fn has_meaning(word: Str) -> Bool {
+  small_words.has(word) or other_words.has(word) or parse_command(word) is not none
 }

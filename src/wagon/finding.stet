@@ -1,7 +1,7 @@
 // Finds a goat for a player, by its name or as the nearest of its kind.
 part of wagon
 
-// Returns the goat that `me` means by this key from `unicode.name_key`.
+// Returns the goat that `me` means by this key from `names.key`.
 pub fn Wagon.named(self, me: GoatId, key: Str) -> GoatId fails Refusal {
   if key is "me" | "myself" { return me }
   if key == "kid" { return @nearest_kid(me) }
@@ -10,7 +10,7 @@ pub fn Wagon.named(self, me: GoatId, key: Str) -> GoatId fails Refusal {
 }
 
 pub fn Wagon.goat_called(self, key: Str) -> GoatId? {
-  @herd.goats.find_where(goat => unicode.name_key(goat.name) == key)
+  @herd.goats.find_where(goat => names.key(goat.name) == key)
 }
 
 // Returns whom `me` leans on if they don't say: the nearest player, or else a kid.
