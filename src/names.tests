@@ -70,7 +70,7 @@ test "of all marks, a letter can carry just those that show and don't enclose, a
     is_allowed = kind != "Me" and not unicode.is_default_ignorable(c)
     if is_name("Q{c}") != is_allowed or is_name("{c}") or is_name("{c}q") { misjudged.push(code) }
     if is_allowed {
-      expect words.parse_command("look at Q{c}'s coat") == :look(unicode.name_key("Q{c}"))
+      expect words.parse_command("look at Q{c}'s coat") == :look(:called(unicode.name_key("Q{c}")))
     }
   }
 

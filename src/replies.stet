@@ -166,24 +166,18 @@ fn Train.obey(edit self, edit tx: Tx, rider: RiderId, seat: Seat, command: Comma
     :depart => @say(edit tx, rider, "The train is already moving.")
     :wake(_) => @say(edit tx, rider, "You are wide awake, and the others may sleep if they like.")
     :look(none) => @show(edit tx, rider, none)
-    :look(some(name)) => @show(edit tx, rider, wagon.named(me, name))
+    :look(some(whom)) => @show(edit tx, rider, whom.find(wagon, me))
     :shuffle(none) => @say(edit tx, rider, "Which way? Type left, right, forward or back.")
     :shuffle(some(side)) => @act(edit tx, seat, :shuffle(side))
-    :lean(none) => @act(edit tx, seat, :lean(wagon.nearest_friend(me)))
-    :lean(some(name)) => @act(edit tx, seat, :lean(wagon.named(me, name)))
-    :tuck(none) => @act(edit tx, seat, :tuck(wagon.nearest_kid(me)))
-    :tuck(some(name)) => @act(edit tx, seat, :tuck(wagon.named(me, name)))
-    :tuck_shivering => {
-      @act(edit tx, seat, :tuck(wagon.nearest_shivering_kid(me) else wagon.nearest_kid(me)))
+    :lean(whom) => @act(edit tx, seat, :lean(whom.find(wagon, me)))
+    :tuck(whom) => @act(edit tx, seat, :tuck(whom.find(wagon, me)))
+    :swap(whom) => {
+      friend = whom.find_to_swap(wagon, me) else return @say(edit tx, rider, "Swap with whom?")
+      @act(edit tx, seat, :swap(friend))
     }
-    // "Swap places" names nobody, unless a goat here is called Places.
-    :swap(some(name)) if name != "places" or wagon.goat_called(name) is not none => {
-      @act(edit tx, seat, :swap(wagon.named(me, name)))
-    }
-    :swap(_) => @say(edit tx, rider, "Swap with whom?")
     :stand => @act(edit tx, seat, :stand)
     :take_wind(none) => @act(edit tx, seat, :take_wind)
-    :take_wind(some(name)) => @act(edit tx, seat, :take_wind_for(wagon.named(me, name)))
+    :take_wind(some(whom)) => @act(edit tx, seat, :take_wind_for(whom.find(wagon, me)))
     :shelter => @act(edit tx, seat, :shelter)
     :bleat => @act(edit tx, seat, :bleat)
   }

@@ -2,26 +2,25 @@
 import unicode
 import ./floor { Side }
 import ./names
+import ./whom { Whom }
 
-// A name in a command is a key from `names.key`.
 pub type Command =
   | help
   | quit
   | again(company: Company?)
   | depart
   | wake(tag: Text?)
-  | look(name: Text?)
+  | look(Whom?)
   | shuffle(side: Side?)
-  | lean(name: Text?)
-  | tuck(name: Text?)
-  | tuck_shivering
-  | swap(name: Text?)
+  | lean(Whom)
+  | tuck(Whom)
+  | swap(Whom)
   | stand
-  | take_wind(name: Text?)
+  | take_wind(Whom?)
   | shelter
   | bleat
 
-// Whom a player asks to ride `with`. A name is a key here too.
+// Whom a player asks to ride `with`. The name is a key from `names.key`.
 pub type Company = friends | player(name: Text)
 
 pub const help = """
@@ -59,8 +58,6 @@ table side_named(word: Str) -> Side? {
 // Evens out case and accents, so that words can be compared. Only `names.key` makes a name's key.
 fn folded(text: Str) -> Text { unicode.name_key(text) }
 
-fn owner_named(whose: Str) -> Str? { whose.strip_suffix("'s") else whose.strip_suffix("’s") }
-
 pub fn parse_command(line: Str) -> Command? {
   (first_part, company) = cut_company(line)
   if company is not none and parse_phrase(first_part) is some(:again(_)) { return :again(company) }
@@ -82,36 +79,24 @@ fn parse_phrase(line: Str) -> Command? {
     ["wake"] => :wake(none)
     ["wake", tag] => :wake(tag)
     ["look"] | ["look", "around"] | ["l"] => :look(none)
-    ["coat"] | ["look", "my", "coat"] => :look("me")
-    ["look" | "l", name] => :look(names.key(name))
-    ["look" | "l", whose, "coat"] => :look(names.key(try owner_named(whose)))
-    ["lean"] | ["lean", "neighbour" | "neighbor"] => :lean(none)
-    ["lean", "my", "neighbour" | "neighbor"] => :lean(none)
-    ["lean", name] => :lean(names.key(name))
-    ["tuck"] => :tuck(none)
-    ["tuck", "shivering", "kid"] => :tuck_shivering
-    ["tuck", name] => :tuck(names.key(name))
-    ["swap", "places", "with", ..] => parse_swap(phrase[3..])
-    ["swap", "with", ..] => parse_swap(phrase[2..])
-    ["swap", ..] => parse_swap(phrase[1..])
+    ["coat"] | ["look", "my", "coat"] => :look(Whom.me)
+    ["look" | "l", word] => :look(whom.of_word(word))
+    ["look" | "l", whose, "coat"] => :look(try whom.of_owner(whose))
+    ["lean", ..] => :lean(try whom.of_neighbour(phrase[1..]))
+    ["tuck", ..] => :tuck(try whom.of_kid(phrase[1..]))
+    ["swap", "places", "with", ..] => :swap(try whom.of_neighbour(phrase[3..]))
+    ["swap", "with", ..] => :swap(try whom.of_neighbour(phrase[2..]))
+    ["swap", ..] => :swap(try whom.of_neighbour(phrase[1..]))
     ["stand"] => :stand
     ["windward"] | ["windward", "side"] => :take_wind(none)
     ["take", ..] if is_turn_in_wind(phrase[1..]) => :take_wind(none)
-    ["take", .., "for" | "off", name] if is_turn_in_wind(phrase[1..phrase.size - 2]) => {
-      :take_wind(names.key(name))
+    ["take", .., "for" | "off", word] if is_turn_in_wind(phrase[1..phrase.size - 2]) => {
+      :take_wind(whom.of_word(word))
     }
     ["shelter"] | ["take", "shelter"] | ["get", "out", "of", "wind"] => :shelter
     ["bleat"] | ["baa"] | ["maa"] => :bleat
     ["shuffle"] | ["shuffle", "about"] => :shuffle(none)
     ["shuffle" | "move" | "step", word] | [word] => :shuffle(try side_named(word))
-    else => none
-  }
-}
-
-fn parse_swap(whom: [Str]) -> Command? {
-  match whom {
-    [] | ["neighbour" | "neighbor"] | ["my", "neighbour" | "neighbor"] => :swap(none)
-    [name] => :swap(names.key(name))
     else => none
   }
 }
@@ -130,22 +115,23 @@ pub fn cut_company(line: Str) -> (Text, Company?) {
   typed = line.words().list()
   for at in 1..typed.size - 1 {
     if folded(typed[at]) != "with" { continue }
-    whom = folded(typed[at + 1..].join(" ").trim_chars(end_marks))
+    rest = folded(typed[at + 1..].join(" ").trim_chars(end_marks))
     return (
       typed[..at].join(" "),
-      if whom == "friends" { :friends } else { :player(names.key(whom)) },
+      if rest == "friends" { :friends } else { :player(names.key(rest)) },
     )
   }
 
   (line, none)
 }
 
-// The story and the commands use these words, so they'd be confusing as names.
-const other_words = [
-  "around", "friends", "herder", "kid", "me", "myself", "neighbor", "neighbour", "with", "you",
-]
+// These could be mistaken for names: the first three in a command, and the last in the story.
+const other_words = ["around", "friends", "with", "you"]
 
 // Whether a word, in lower case, already means something by itself.
 pub fn has_meaning(word: Str) -> Bool {
-  small_words.has(word) or other_words.has(word) or parse_command(word) is not none
+  small_words.has(word)
+    or other_words.has(word)
+    or whom.is_stand_in(word)
+    or parse_command(word) is not none
 }

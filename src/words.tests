@@ -1,27 +1,42 @@
 test "commands can be terse or in plain English" {
-  expect parse_command(each("lean bo", "Lean on Bo.", "  lean against BO ")) == :lean("bo")
+  expect parse_command(each("lean bo", "Lean on Bo.", "  lean against BO ")) == :lean(:called("bo"))
   expect parse_command(each("windward", "take a turn on the windward side")) == :take_wind(none)
   expect parse_command(each("take a turn", "take a turn in the wind", "take the wind"))
     == :take_wind(none)
   expect parse_command(each("left", "shuffle left", "go to the left")) == :shuffle(:left)
-  expect parse_command(each("tuck in Fig", "tuck fig in")) == :tuck("fig")
-  expect parse_command("tuck") == :tuck(none)
-  expect parse_command("tuck in {each("a", "the")} shivering kid") == :tuck_shivering
-  expect parse_command("lean") == :lean(none)
+  expect parse_command(each("tuck in Fig", "tuck fig in")) == :tuck(:called("fig"))
+  expect parse_command("tuck") == :tuck(:kid)
+  expect parse_command("tuck in {each("a", "the")} shivering kid") == :tuck(:shivering_kid)
+  expect parse_command("lean") == :lean(:neighbour)
   expect parse_command(each("", "the", "butt bo", "lean bo cy")) is none
 }
 
 test "the game's own phrases are commands" {
-  expect parse_command("Lean on {each("a", "my")} {each("neighbour", "neighbor")}.") == :lean(none)
+  expect parse_command("Lean on {each("a", "my")} {each("neighbour", "neighbor")}.")
+    == :lean(:neighbour)
   expect parse_command(each("shuffle", "shuffle about")) == :shuffle(none)
   expect parse_command(each("let go", "Let go!")) == :stand
   expect parse_command("get out of the wind") == :shelter
 }
 
+test "a word that stands for a goat means the same in every command, and can't be a name" {
+  (word, meant) =
+    each(("me", Whom.me), ("Myself", Whom.me), ("kid", Whom.kid), ("herder", Whom.herder))
+  expect parse_command("look at {word}") == :look(meant)
+  expect parse_command("look at {word}'s coat") == :look(meant)
+  expect parse_command("lean on {word}") == :lean(meant)
+  expect parse_command("tuck in {word}") == :tuck(meant)
+  expect parse_command("swap with {word}") == :swap(meant)
+  expect parse_command("take the wind for {word}") == :take_wind(meant)
+  expect names.parse(word) fails :reserved
+}
+
+expect names.parse(each("Around", "Friends", "With", "You")) fails :reserved
+
 test "a word that's only part of a phrase is no command, and can be a name" {
   word = each("Let", "Get", "My", "About", "Out", "Of")
   expect parse_command(word) is none and names.parse(word) == word
-  expect parse_command("lean on {word}") == :lean(word.lower_ascii())
+  expect parse_command("lean on {word}") == :lean(:called(word.lower_ascii()))
 }
 
 const ways_to_take_wind = [
@@ -39,7 +54,7 @@ test "each way to take the wind can be for a friend, and has no other ending" {
   expect parse_command(phrase) == :take_wind(none)
   link = each("for", "off")
   for name in ["Bo", "For", "Off", "Side", "Turn", "Wind"] {
-    expect parse_command("{phrase} {link} {name}.") == :take_wind(name.lower_ascii())
+    expect parse_command("{phrase} {link} {name}.") == :take_wind(:called(name.lower_ascii()))
   }
 
   for ending in ["Bo", "for", "off", "from Bo", "for Bo and Cy", "side side", "now for Bo"] {
@@ -86,23 +101,23 @@ test "again takes company just as a name does" {
 test "swap can be written in three ways, with a name or without" {
   verb = each("swap", "Swap with", "swap places WITH")
   name = each("Bo", "Places")
-  expect parse_command("{verb} {name}.") == :swap(name.lower_ascii())
-  expect parse_command(verb) == :swap(none)
+  expect parse_command("{verb} {name}.") == :swap(:called(name.lower_ascii()))
+  expect parse_command(verb) == :swap(:neighbour)
 }
 
 // Whether each line that can name a goat gives this key for it.
 fn is_named_by(spelling: Str, key: Str) -> Bool {
   cut_company("Bo with {spelling}").1 == :player(key)
     and parse_command("again with {spelling}") == :again(:player(key))
-    and parse_command("look {spelling}") == :look(key)
-    and parse_command("look at {spelling}'s coat") == :look(key)
-    and parse_command("look at {spelling}’s coat") == :look(key)
-    and parse_command("lean on {spelling}") == :lean(key)
-    and parse_command("tuck in {spelling}") == :tuck(key)
-    and parse_command("swap {spelling}") == :swap(key)
-    and parse_command("swap with {spelling}") == :swap(key)
-    and parse_command("swap places with {spelling}") == :swap(key)
-    and parse_command("take the wind for {spelling}") == :take_wind(key)
+    and parse_command("look {spelling}") == :look(:called(key))
+    and parse_command("look at {spelling}'s coat") == :look(:called(key))
+    and parse_command("look at {spelling}’s coat") == :look(:called(key))
+    and parse_command("lean on {spelling}") == :lean(:called(key))
+    and parse_command("tuck in {spelling}") == :tuck(:called(key))
+    and parse_command("swap {spelling}") == :swap(:called(key))
+    and parse_command("swap with {spelling}") == :swap(:called(key))
+    and parse_command("swap places with {spelling}") == :swap(:called(key))
+    and parse_command("take the wind for {spelling}") == :take_wind(:called(key))
 }
 
 test "any name that's accepted is found by each line that can name a goat" (typed: Text) {

@@ -1,14 +1,7 @@
 // Finds a goat for a player, by its name or as the nearest of its kind.
 part of wagon
 
-// Returns the goat that `me` means by this key from `names.key`.
-pub fn Wagon.named(self, me: GoatId, key: Str) -> GoatId fails Refusal {
-  if key is "me" | "myself" { return me }
-  if key == "kid" { return @nearest_kid(me) }
-  if key == "herder" { fail :herder_asleep }
-  @goat_called(key) else fail :no_such_goat
-}
-
+// `key` is from `names.key`.
 pub fn Wagon.goat_called(self, key: Str) -> GoatId? {
   @herd.goats.find_where(goat => names.key(goat.name) == key)
 }
