@@ -80,7 +80,7 @@ fn action_text(wagon: Wagon, id: GoatId, action: Action, voice: Voice) -> Text {
     :shuffle(side) => "{voice.does(id, "shuffle")} {heading(side)}."
     :lean(friend) => lean_text(id, friend, voice)
     :tuck(kid) => "{voice.does(id, "tuck")} {voice.name(kid)} in, until only two ears show."
-    :swap(friend) if wagon.herd.goats[id].offer_to == friend => offer_text(id, friend, voice)
+    :swap(friend) if was_only_offer(wagon.herd, id, friend) => offer_text(id, friend, voice)
     :swap(friend) => swap_text(id, friend, voice)
     :stand => "{voice.does(id, "stand")} up straight."
     :take_wind | :take_wind_for(_) => {
@@ -102,6 +102,12 @@ fn lean_text(id: GoatId, friend: GoatId, voice: Voice) -> Text {
   if is_returned { "{rest}, and the two of {two} press close." } else { "{rest}." }
 }
 
+// `swap` either makes an offer or swaps at once. A swap uses up both goats' offers, as `Wagon.act`
+// claims, so if one still stands afterward, it has just been made.
+fn was_only_offer(after: Herd, id: GoatId, friend: GoatId) -> Bool {
+  after.goats[id].offer_to == friend
+}
+
 // It's empty for everyone but those two.
 fn offer_text(id: GoatId, friend: GoatId, voice: Voice) -> Text {
   if voice.listener == id { return "You offer to swap places with {voice.name(friend)}." }
@@ -109,6 +115,8 @@ fn offer_text(id: GoatId, friend: GoatId, voice: Voice) -> Text {
   "{voice.name(id)} offers to swap places with you. Type swap {voice.name(id)} to agree."
 }
 
+// Onlookers hear first of the goat whose idea it was. Between players that's `friend`, whose offer
+// `id` has just agreed to. A kid makes no offers, so with one it's `id`.
 fn swap_text(id: GoatId, friend: GoatId, voice: Voice) -> Text {
   (asker, asked) = if voice.herd.goats[friend].role == :kid { (id, friend) } else { (friend, id) }
   if voice.listener == asker { return "You swap places with {voice.name(asked)}." }
