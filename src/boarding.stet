@@ -18,23 +18,23 @@ type CantBoard =
   | train_full
   | too_many_from_address
 
-// A rider who asks for no company goes on their `usual_run`.
+// A rider who asks to ride with nobody goes on their `usual_run`.
 fn Train.board(
   edit self,
   edit tx: Tx,
   rider: RiderId,
   name: Str,
-  company: Company?,
+  ride_with: RideWith?,
   usual_run: RunId,
 ) -> Seat fails CantBoard {
   // Whoever asks for a friend gets that friend's car, or none.
-  claim if succeeds and company is some(:player(friend)) {
+  claim if succeeds and ride_with is some(:player(friend)) {
     (old self).names.get(friend) is some(theirs) and result.car == theirs.car
   }
 
   // Nobody leaves their usual run without asking to.
-  claim if succeeds and company is none { result.car.run == usual_run }
-  claim if succeeds and company is some(:friends) { result.car.run is :friends(_) }
+  claim if succeeds and ride_with is none { result.car.run == usual_run }
+  claim if succeeds and ride_with is some(:friends) { result.car.run is :friends(_) }
 
   claim if succeeds { @riders.place(rider) is :aboard(own) and own == result }
 
@@ -45,7 +45,7 @@ fn Train.board(
 
   key = names.key(name)
   if @names.has(key) { fail :name_taken }
-  id = match company {
+  id = match ride_with {
     none => @car_with_room(usual_run)
     some(:friends) => CarId { run: @new_friends_id(), number: 0 }
     some(:player(friend)) => @car_of_friend(friend)

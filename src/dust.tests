@@ -23,7 +23,7 @@ test "a patch is as bright as its contact was long, in any wind" {
   var herd = pair(:left), dust = Dust(0)
   herd.lean(bo, ada)
   dust.pass(minutes, herd, each(Side.left, Side.front))
-  herd.stand(bo)
+  herd.stop_leaning(bo)
   dust.pass(night.length - minutes, herd, :back)
 
   [patch] = dust.coat_of(ada).patches() else panic("Ada should have one patch")

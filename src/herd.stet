@@ -199,7 +199,7 @@ pub fn Herd.untuck(edit self, id: GoatId) {
   @goats[id].tucking = none
 }
 
-pub fn Herd.stand(edit self, id: GoatId) {
+pub fn Herd.stop_leaning(edit self, id: GoatId) {
   require id < @goats.size, @goats[id].role != :asleep
 
   @goats[id].leaning_on = none

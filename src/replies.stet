@@ -85,12 +85,12 @@ fn Train.hear_boarding(edit self, edit tx: Tx, rider: RiderId, command: Command?
     some(:wake(none)) => @say(edit tx, rider, "Type wake and your ear tag, on one line.")
     some(:wake(some(tag))) => @come_back(edit tx, rider, tag)
     else => {
-      (typed_name, company) = words.cut_company(line)
+      (typed_name, ride_with) = words.cut_ride_with(line)
       name = names.parse(typed_name) catch problem {
         return @say(edit tx, rider, "{names.bad_name_text(problem)} {ask_name}")
       }
 
-      @climb_aboard(edit tx, rider, name, company, :public)
+      @climb_aboard(edit tx, rider, name, ride_with, :public)
     }
   }
 }
@@ -109,10 +109,10 @@ fn Train.climb_aboard(
   edit tx: Tx,
   rider: RiderId,
   name: Str,
-  company: Company?,
+  ride_with: RideWith?,
   usual_run: RunId,
 ) {
-  seat = @board(edit tx, rider, name, company, usual_run) catch reason {
+  seat = @board(edit tx, rider, name, ride_with, usual_run) catch reason {
     return @refuse_boarding(edit tx, rider, reason)
   }
 
@@ -187,7 +187,8 @@ fn morning_text(morning: Morning) -> Text { "\n{morning.report}\n\n{ask_again}" 
 
 fn Train.hear_arrived(edit self, edit tx: Tx, rider: RiderId, morning: Morning, command: Command?) {
   match command {
-    some(:again(company)) => @climb_aboard(edit tx, rider, morning.name, company, morning.next_run)
+    some(:again(ride_with)) =>
+      @climb_aboard(edit tx, rider, morning.name, ride_with, morning.next_run)
     some(:look(_)) => @riders.tell(edit tx, rider, morning_text(morning))
     some(:quit) => @riders.dismiss(edit tx, rider, "You trot off toward the sea.")
     else => @say(edit tx, rider, "The night is over. {ask_again}")

@@ -19,7 +19,7 @@ import ./run { CarId, Run, RunId, longest_wait }
 import ./story { Voice }
 import ./view
 import ./wagon { Action, Event, Wagon }
-import ./words { Command, Company }
+import ./words { Command, RideWith }
 
 pub shared port Shared = SharedState<Train>
 

@@ -7,7 +7,7 @@ import ./whom { Whom }
 pub type Command =
   | help
   | quit
-  | again(company: Company?)
+  | again(ride_with: RideWith?)
   | depart
   | wake(tag: Text?)
   | look(Whom?)
@@ -21,7 +21,7 @@ pub type Command =
   | bleat
 
 // Whom a player asks to ride `with`. The name is a key from `names.key`.
-pub type Company = friends | player(name: Text)
+pub type RideWith = friends | player(name: Text)
 
 pub const help = """
     look, look NAME              see the wagon, or someone's coat
@@ -59,8 +59,11 @@ table side_named(word: Str) -> Side? {
 fn folded(text: Str) -> Text { unicode.name_key(text) }
 
 pub fn parse_command(line: Str) -> Command? {
-  (first_part, company) = cut_company(line)
-  if company is not none and parse_phrase(first_part) is some(:again(_)) { return :again(company) }
+  (first_part, ride_with) = cut_ride_with(line)
+  if ride_with is not none and parse_phrase(first_part) is some(:again(_)) {
+    return :again(ride_with)
+  }
+
   parse_phrase(line)
 }
 
@@ -110,8 +113,8 @@ fn is_turn_in_wind(phrase: [Str]) -> Bool {
   }
 }
 
-// Splits a line such as "Bo with Ada" into what comes before "with", and the company it asks for.
-pub fn cut_company(line: Str) -> (Text, Company?) {
+// Splits a line such as "Bo with Ada" into what comes before "with", and whom it asks to ride with.
+pub fn cut_ride_with(line: Str) -> (Text, RideWith?) {
   typed = line.words().list()
   for at in 1..typed.size - 1 {
     if folded(typed[at]) != "with" { continue }

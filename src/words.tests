@@ -82,16 +82,16 @@ test "a goat is sent to the place that its player named, or else nowhere" {
 }
 
 test "a name can be followed by a friend's, in any case" {
-  expect cut_company(each("bo with Ada", " bo  WITH ada ", "bo with ADA."))
+  expect cut_ride_with(each("bo with Ada", " bo  WITH ada ", "bo with ADA."))
     == ("bo", :player("ada"))
-  expect cut_company(each("Ada with friends", "Ada With FRIENDS!")) == ("Ada", :friends)
-  expect cut_company("With with Ada") == ("With", :player("ada"))
+  expect cut_ride_with(each("Ada with friends", "Ada With FRIENDS!")) == ("Ada", :friends)
+  expect cut_ride_with("With with Ada") == ("With", :player("ada"))
   for line in ["", "Bo", "with", "Bo with", "with Ada", "Bo without Ada"] {
-    expect cut_company(line) == (line, none)
+    expect cut_ride_with(line) == (line, none)
   }
 }
 
-test "again takes company just as a name does" {
+test "again can be followed by with, just as a name can" {
   expect parse_command(each("again", "ride again")) == :again(none)
   expect parse_command(each("again with Ada", "Ride again WITH ada!")) == :again(:player("ada"))
   expect parse_command("Again with Friends.") == :again(:friends)
@@ -107,7 +107,7 @@ test "swap can be written in three ways, with a name or without" {
 
 // Whether each line that can name a goat gives this key for it.
 fn is_named_by(spelling: Str, key: Str) -> Bool {
-  cut_company("Bo with {spelling}").1 == :player(key)
+  cut_ride_with("Bo with {spelling}").1 == :player(key)
     and parse_command("again with {spelling}") == :again(:player(key))
     and parse_command("look {spelling}") == :look(:called(key))
     and parse_command("look at {spelling}'s coat") == :look(:called(key))
@@ -124,7 +124,7 @@ test "any name that's accepted is found by each line that can name a goat" (type
   shown = names.parse(typed) catch _ { return }
   key = unicode.name_key(shown)
   expect is_named_by(shown, key)
-  expect cut_company("{shown} with {typed}") == (shown, :player(key))
+  expect cut_ride_with("{shown} with {typed}") == (shown, :player(key))
 }
 
 test "whatever letter with a case begins a name, it's found as it was typed and as it's shown" {

@@ -34,8 +34,8 @@ async def connect(number):
     return reader, writer
 
 
-async def board(number, reader, writer, company=""):
-    writer.write(f"{name_of(number)}{company}\r\n".encode())
+async def board(number, reader, writer, ride_with=""):
+    writer.write(f"{name_of(number)}{ride_with}\r\n".encode())
     await read_until(reader, "connect and type: ")
     return await reader.readline()
 
@@ -102,8 +102,8 @@ async def ride_friends_wagons():
     dawns = [asyncio.create_task(seconds_to_dawn(reader, left_at))
              for (reader, _), (_, left_at) in zip(clients, departures)]
 
-    for company in ["", " with friends", f" with {name_of(0)}"]:
-        late_writer.write(f"{name_of(GOATS)}{company}\r\n".encode())
+    for ride_with in ["", " with friends", f" with {name_of(0)}"]:
+        late_writer.write(f"{name_of(GOATS)}{ride_with}\r\n".encode())
         assert "Every wagon is full" in await read_until(late_reader, "you?\n")
 
     await asyncio.wait(dawns, return_when=asyncio.FIRST_COMPLETED)

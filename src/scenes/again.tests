@@ -35,7 +35,7 @@ test "the next night waits for its first goat, who starts clean" {
   })
 }
 
-test "after a public night, again is public unless it asks for company" {
+test "after a public night, again is public unless it says whom to ride with" {
   with_server(night: "60s", () => {
     for name in ["Ada", "Bo", "Cy"] { _ = board(name) }
     wait(60s)

@@ -192,7 +192,7 @@ fn stand(edit herd: Herd, id: GoatId) fails Refusal {
   claim disturbs_no_other(old herd, herd, id)
 
   if herd.goats[id].leaning_on is none and herd.goats[id].tucking is none { fail :already_standing }
-  herd.stand(id)
+  herd.stop_leaning(id)
   herd.untuck(id)
 }
 
