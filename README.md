@@ -61,7 +61,7 @@ wagons. A public tag lasts until the next public train arrives.
 
 ## Limits
 
-- Anyone who knows a rider's name can join them, even in a friends' wagon.
+- Anyone who knows a player's name can join them, even in a friends' wagon.
 - A line of over 512 bytes ends your connection.
 - At most 1,600 players are aboard at once, and 200 from one address.
 - You can still guess at your coat from a friend's. Contact marks both goats, so a pale patch on

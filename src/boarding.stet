@@ -3,7 +3,7 @@ part of train
 
 const max_goats = 1600
 
-// A sleeper keeps its place, so without this one client could fill the train by reconnecting.
+// A sleeper keeps its place, so without this one player could fill the train by reconnecting.
 const max_goats_per_address = 200
 
 // A tag is short enough to type. It only wakes a goat for a night, and each guess costs a
@@ -18,11 +18,11 @@ type CantBoard =
   | train_full
   | too_many_from_address
 
-// A rider who asks to ride with nobody goes on their `usual_run`.
+// A player who asks to ride with nobody goes on their `usual_run`.
 fn Train.board(
   edit self,
   edit tx: Tx,
-  rider: RiderId,
+  client: ClientId,
   name: Str,
   ride_with: RideWith?,
   usual_run: RunId,
@@ -36,7 +36,7 @@ fn Train.board(
   claim if succeeds and ride_with is none { result.car.run == usual_run }
   claim if succeeds and ride_with is some(:friends) { result.car.run is :friends(_) }
 
-  claim if succeeds { @riders.place(rider) is :aboard(own) and own == result }
+  claim if succeeds { @clients.place(client) is :aboard(own) and own == result }
 
   // A refusal boards nothing, starts no wagon and tells nobody.
   claim if fails {
@@ -51,7 +51,7 @@ fn Train.board(
     some(:player(friend)) => @car_of_friend(friend)
   }
 
-  source = @riders.source(rider)
+  source = @clients.source(client)
   boarded = @goats_by_source.get(source) else 0
   if boarded == max_goats_per_address { fail :too_many_from_address }
   if @passengers.size() == max_goats { fail :train_full }
@@ -62,12 +62,12 @@ fn Train.board(
 
   // allow(slow-guard): it counts one wagon's goats, of which there are at most 16.
   seat = Seat { car: id, goat: car.wagon.board(name) }
-  car.listeners[seat.goat] = rider
+  car.listeners[seat.goat] = client
   @names.put(key, seat)
   @goats_by_source.put(source, boarded + 1)
   tag = @issue_tag(seat)
   @passengers.put(seat, Passenger { tag, source })
-  @riders.set_place(rider, :aboard(seat))
+  @clients.set_place(client, :aboard(seat))
   @announce(edit tx, id, before, [:boarded(seat.goat)])
   seat
 }

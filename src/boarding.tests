@@ -22,7 +22,12 @@ type Turns = List<Turn> where it.size <= 30
 data PlainWagon { is_public: Bool, wait_left: Int = 0, minute: Int = 0, follows: Int? = none }
 
 // `wagon` is the last that they boarded. `has_morning` is set if they can type `again`.
-data Guest { rider: RiderId? = none, tag: Text = "", wagon: Int? = none, has_morning: Bool = false }
+data Guest {
+  client: ClientId? = none,
+  tag: Text = "",
+  wagon: Int? = none,
+  has_morning: Bool = false,
+}
 
 type Game {
   rig: Rig,
@@ -75,10 +80,10 @@ fn Game.wagon_for(edit self, who: Int, wish: Wish) -> Int {
 
 // Returns all that a player has been sent since they last typed. A blank line gets no answer.
 fn Game.send(edit self, who: Int, line: Str) -> Text {
-  rider = @guests[who].rider else @rig.connect(who % 3)
-  @guests[who].rider = rider
-  @rig.type_line(rider, line)
-  @rig.receive(rider)
+  client = @guests[who].client else @rig.connect(who % 3)
+  @guests[who].client = client
+  @rig.type_line(client, line)
+  @rig.receive(client)
 }
 
 // A refusal leaves a player where they were, and says what to type there.
@@ -103,18 +108,18 @@ fn Game.ask(edit self, who: Int, wish: Wish) {
     return
   }
 
-  @guests[who] = Guest { rider: @guests[who].rider, tag: tag_in(reply), wagon }
+  @guests[who] = Guest { client: @guests[who].client, tag: tag_in(reply), wagon }
 }
 
 fn Game.depart(edit self, who: Int) {
   n = @wagon_of(who) else return
-  rider = @guests[who].rider else return
-  @rig.type_line(rider, "depart")
+  client = @guests[who].client else return
+  @rig.type_line(client, "depart")
   @wagons[n].wait_left = 0
 }
 
 fn Game.drop(edit self, who: Int) {
-  if @guests[who].rider.take() is some(rider) { @rig.disconnect(rider) }
+  if @guests[who].client.take() is some(client) { @rig.disconnect(client) }
   @guests[who].has_morning = false
 }
 
@@ -147,7 +152,7 @@ fn Game.pass_minute(edit self) {
 
 // Checks a player's news since the wagons were `before`, and then their look.
 fn Game.check(edit self, who: Int, before: [PlainWagon]) {
-  if @guests[who].rider is none { return }
+  if @guests[who].client is none { return }
   news = @send(who, "")
   n = @guests[who].wagon else return
   now = @wagons[n]

@@ -12,7 +12,7 @@ import ./night
 import ./talk
 import ./train { Shared, Train }
 
-// Until the train arrives, no reply or piece of news gets at a coat, except by a rider's own look.
+// Until the train arrives, no reply or piece of news gets at a coat, except by a client's own look.
 claim never uses Dust.seen_by except [Train.show, Train.arrive]
 
 type NightLength = Duration where it >= 1s, "must be at least 1s"

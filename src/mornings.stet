@@ -1,6 +1,6 @@
 // How past nights ended, kept by tag for players who slept through their dawn.
 import shared_state { Queue, Table, Visitor }
-import ./riders { Morning }
+import ./clients { Morning }
 import ./run { RunId }
 
 // A friends' wagon is forgotten once this many players have arrived in later ones.

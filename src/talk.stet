@@ -3,7 +3,7 @@ import net
 import shared_state
 import tasks
 import server/listener
-import ./riders { RiderId }
+import ./clients { ClientId }
 import ./train { Shared }
 
 const max_line_size = 512  // "Bo with Ada" has to hold two of the longest names.
@@ -17,47 +17,47 @@ pub const options: listener.Options = listener.Options {
 }
 
 // However the connection ends, even in a panic, this is dropped, and that runs the cleanup.
-unique type Connected { rider: RiderId } cleanup disconnect(rider)
+unique type Connected { client: ClientId } cleanup disconnect(client)
 
-fn disconnect(rider: RiderId) {
-  shared_state.change(Shared, (state, tx) => state.disconnect(edit tx, rider))
+fn disconnect(client: ClientId) {
+  shared_state.change(Shared, (state, tx) => state.disconnect(edit tx, client))
 }
 
-fn is_boarding(rider: RiderId) -> Bool {
-  shared_state.read(Shared, state => state.riders.place(rider) is :boarding)
+fn is_boarding(client: ClientId) -> Bool {
+  shared_state.read(Shared, state => state.clients.place(client) is :boarding)
 }
 
 pub fn handle_connection(edit connection: listener.Connection) {
   source = connection.source()
   connected = Connected {
-    rider: shared_state.change(Shared, (state, tx) => state.connect(edit tx, source)),
+    client: shared_state.change(Shared, (state, tx) => state.connect(edit tx, source)),
   }
 
   loop {
-    rider = connected.rider
-    output = shared_state.change(Shared, (state, _) => state.riders.take_output(rider))
+    client = connected.client
+    output = shared_state.change(Shared, (state, _) => state.clients.take_output(client))
     connection.send(output.text)
     if output.is_last { return }
 
     connection.mark_idle()
     bytes = connection.read_line_or(
       max_line_size,
-      riders.output_signal(rider),
-      () => shared_state.read(Shared, state => state.riders.has_output(rider)),
+      clients.output_signal(client),
+      () => shared_state.read(Shared, state => state.clients.has_output(client)),
     ) else continue
 
     line = bytes.utf8_lossy()
     now = Clock.monotonic()
-    delay = shared_state.change(Shared, (state, _) => state.book_turn(rider, line, now))
+    delay = shared_state.change(Shared, (state, _) => state.book_turn(client, line, now))
     if delay > 0s {
       connection.flush()
       if tasks.sleep(delay) is not :woke { return }
     }
 
-    shared_state.change(Shared, (state, tx) => state.hear(edit tx, rider, line))
+    shared_state.change(Shared, (state, tx) => state.hear(edit tx, client, line))
 
     // A goat may lean all night without a word. TCP keepalive drops a dead connection.
-    if not is_boarding(rider) { connection.idle_timeout = forever }
+    if not is_boarding(client) { connection.idle_timeout = forever }
   }
 }
 

@@ -14,7 +14,7 @@ import ./mornings { Mornings }
 import ./names
 import ./pace { Pace }
 import ./prose { paragraph }
-import ./riders { Morning, RiderId, Riders, Seat }
+import ./clients { Morning, ClientId, Clients, Seat }
 import ./run { CarId, Run, RunId, longest_wait }
 import ./story { Voice }
 import ./view
@@ -23,14 +23,14 @@ import ./words { Command, RideWith }
 
 pub shared port Shared = SharedState<Train>
 
-// A wagon, and the riders who are connected to its goats. A player with no listener is asleep.
-data Car { wagon: Wagon, listeners: Map<GoatId, RiderId> = Map() }
+// A wagon, and the clients that are connected to its goats. A player with no listener is asleep.
+data Car { wagon: Wagon, listeners: Map<GoatId, ClientId> = Map() }
 
 // What a player's goat holds until its dawn. `source` is the address that it boarded from.
 data Passenger { tag: Text, source: u64, pace: Pace = Pace() }
 
 pub type Train {
-  pub riders: Riders = Riders(),
+  pub clients: Clients = Clients(),
   runs: Table<RunId, Run> = Table(),
   timetable: KeyQueue<RunId> = KeyQueue(),  // Every run, with moving ones in order of leaving.
   cars: Table<CarId, Car> = Table(),
@@ -44,7 +44,7 @@ pub type Train {
 }
 
 fn Train.visit_tables(edit self, edit visitor: Visitor) {
-  @riders.visit(edit visitor)
+  @clients.visit(edit visitor)
   @runs.visit(edit visitor)
   @timetable.visit(edit visitor)
   @cars.visit(edit visitor)
@@ -59,18 +59,18 @@ pub fn new(seed: u64) -> SharedState<Train> {
   shared_state.new(Train { rng: random.new(seed) }, Train.visit_tables)
 }
 
-// Connects a rider to a goat. Its old connection may not have been seen to drop, so that's ended.
-fn Train.wake(edit self, edit tx: Tx, rider: RiderId, seat: Seat) {
+// Connects a client to a goat. Its old connection may not have been seen to drop, so that's ended.
+fn Train.wake(edit self, edit tx: Tx, client: ClientId, seat: Seat) {
   edit car = @cars.at_to_edit(seat.car)
   if car.listeners.get(seat.goat) is some(earlier) {
-    @riders.set_place(earlier, :left)
-    @riders.dismiss(edit tx, earlier, "Your goat has been woken from another connection.")
+    @clients.set_place(earlier, :left)
+    @clients.dismiss(edit tx, earlier, "Your goat has been woken from another connection.")
   }
 
   before = copy car.wagon
   car.wagon.wake(seat.goat)
-  car.listeners[seat.goat] = rider
-  @riders.set_place(rider, :aboard(seat))
+  car.listeners[seat.goat] = client
+  @clients.set_place(client, :aboard(seat))
   @announce(edit tx, seat.car, before, [:woke(seat.goat)])
 }
 
@@ -143,9 +143,9 @@ fn Train.arrive(edit self, edit tx: Tx, id: RunId) {
     for goat in wagon.herd.ids().filter(each => wagon.herd.goats[each].role != :kid) {
       name = wagon.herd.goats[goat].name
       morning = Morning { name, report: dawn.report(wagon, goat), next_run }
-      if listeners.get(goat) is some(rider) {
-        @riders.set_place(rider, :arrived(morning))
-        @riders.tell(edit tx, rider, morning_text(morning))
+      if listeners.get(goat) is some(client) {
+        @clients.set_place(client, :arrived(morning))
+        @clients.tell(edit tx, client, morning_text(morning))
       }
 
       tag = @alight(Seat { car, goat }, name)
@@ -162,23 +162,24 @@ fn Train.arrive(edit self, edit tx: Tx, id: RunId) {
 
 // Tells everyone in a car what has happened since its wagon was `before`.
 fn Train.announce(edit self, edit tx: Tx, id: CarId, before: Wagon, events: [Event]) {
-  claim every rider: RiderId {
-    if (old self).riders.has(rider) {
-      @riders.has(rider) and @riders.place(rider) == (old self).riders.place(rider)
+  claim every client: ClientId {
+    if (old self).clients.has(client) {
+      @clients.has(client) and @clients.place(client) == (old self).clients.place(client)
     }
   }
 
   car = @cars.at(id)
   gap = if events.any(event => event is :departed | :passed(_) | :wind_shifted) { "\n" } else { "" }
-  for goat, rider in car.listeners {
+  for goat, client in car.listeners {
     news = story.tell(before, car.wagon, events, goat)
-    if not news.is_empty() { @riders.tell(edit tx, rider, "{gap}{paragraph(news)}") }
+    if not news.is_empty() { @clients.tell(edit tx, client, "{gap}{paragraph(news)}") }
   }
 }
 
-pub fn Train.disconnect(edit self, edit tx: Tx, rider: RiderId) {
-  if not @riders.has(rider) { return }  // This is a cleanup, which runs again if it's interrupted.
-  if @riders.place(rider) is :aboard(seat) {
+pub fn Train.disconnect(edit self, edit tx: Tx, client: ClientId) {
+  // This is a cleanup, which runs again if it's interrupted.
+  if not @clients.has(client) { return }
+  if @clients.place(client) is :aboard(seat) {
     edit car = @cars.at_to_edit(seat.car)
     before = copy car.wagon
     car.wagon.fall_asleep(seat.goat)
@@ -186,5 +187,5 @@ pub fn Train.disconnect(edit self, edit tx: Tx, rider: RiderId) {
     @announce(edit tx, seat.car, before, [:fell_asleep(seat.goat)])
   }
 
-  @riders.remove(rider)
+  @clients.remove(client)
 }

@@ -9,30 +9,32 @@ type Rig { train: Train, tx: Tx = Tx.for_test() }
 
 fn Rig.new(seed: u64) -> Rig { Rig { train: Train { rng: random.new(seed) } } }
 
-fn Rig.connect(edit self, source: Int) -> RiderId { @train.connect(edit @tx, u64(source)) }
+fn Rig.connect(edit self, source: Int) -> ClientId { @train.connect(edit @tx, u64(source)) }
 
-fn Rig.disconnect(edit self, rider: RiderId) { @train.disconnect(edit @tx, rider) }
+fn Rig.disconnect(edit self, client: ClientId) { @train.disconnect(edit @tx, client) }
 
 fn Rig.pass_minute(edit self) { @train.pass_minute(edit @tx) }
 
-fn Rig.type_line(edit self, rider: RiderId, line: Str) { @train.hear(edit @tx, rider, line) }
+fn Rig.type_line(edit self, client: ClientId, line: Str) { @train.hear(edit @tx, client, line) }
 
-fn Rig.connect_and_type(edit self, source: Int, line: Str) -> RiderId {
-  rider = @connect(source)
-  @type_line(rider, line)
-  rider
+fn Rig.connect_and_type(edit self, source: Int, line: Str) -> ClientId {
+  client = @connect(source)
+  @type_line(client, line)
+  client
 }
 
-// Returns all that a rider has yet to read.
-fn Rig.receive_wrapped(edit self, rider: RiderId) -> Text { @train.riders.take_output(rider).text }
+// Returns all that a client has yet to read.
+fn Rig.receive_wrapped(edit self, client: ClientId) -> Text {
+  @train.clients.take_output(client).text
+}
 
-fn Rig.receive(edit self, rider: RiderId) -> Text { unwrapped(@receive_wrapped(rider)) }
+fn Rig.receive(edit self, client: ClientId) -> Text { unwrapped(@receive_wrapped(client)) }
 
 // Returns the reply to a line, and none of the news before it.
-fn Rig.reply_to(edit self, rider: RiderId, line: Str) -> Text {
-  _ = @receive_wrapped(rider)
-  @type_line(rider, line)
-  @receive(rider)
+fn Rig.reply_to(edit self, client: ClientId, line: Str) -> Text {
+  _ = @receive_wrapped(client)
+  @type_line(client, line)
+  @receive(client)
 }
 
 // They board in the cast's order, so the last three ride in a second wagon.
@@ -63,8 +65,8 @@ type Step =
   | impersonate(Pick)
   | wait(Pause)
 
-// `rider` is none while the player is disconnected.
-data Player { name: Text, car: Int, tag: Text, rider: RiderId? }
+// `client` is none while the player is disconnected.
+data Player { name: Text, car: Int, tag: Text, client: ClientId? }
 
 // There's a diary for each wagon, and `goats` has its goats as they were last seen.
 type Ride {
@@ -76,8 +78,8 @@ type Ride {
 }
 
 // Returns what a player has been sent, which mustn't describe their own coat or have another's tag.
-fn Ride.receive_in_the_dark(edit self, rider: RiderId, name: Str) -> Text {
-  text = @rig.receive(rider)
+fn Ride.receive_in_the_dark(edit self, client: ClientId, name: Str) -> Text {
+  text = @rig.receive(client)
   for giveaway in ["Your coat", "{name}'s coat", "- {name} is", "- you is"] {
     expect not text.contains(giveaway)
   }
@@ -88,33 +90,33 @@ fn Ride.receive_in_the_dark(edit self, rider: RiderId, name: Str) -> Text {
 
 fn Ride.board(edit self) {
   name = cast.get(@players.size) else return
-  rider = @rig.connect_and_type(0, name)
-  tag = tag_in(@receive_in_the_dark(rider, name))
-  @players.push(Player { name, car: @players.size / 8, tag, rider })
+  client = @rig.connect_and_type(0, name)
+  tag = tag_in(@receive_in_the_dark(client, name))
+  @players.push(Player { name, car: @players.size / 8, tag, client })
 }
 
 fn Ride.drop(edit self, number: Int) {
-  if @players[number].rider.take() is some(rider) { @rig.disconnect(rider) }
+  if @players[number].client.take() is some(client) { @rig.disconnect(client) }
 }
 
 // As on the server, a connection that this replaces ends only afterward.
 fn Ride.wake(edit self, number: Int) {
-  rider = @rig.connect_and_type(0, "wake {@players[number].tag}")
+  client = @rig.connect_and_type(0, "wake {@players[number].tag}")
   @drop(number)
-  @players[number].rider = rider
+  @players[number].client = client
 }
 
 // A stranger tries a player's name, and then a guess at their tag.
 fn Ride.impersonate(edit self, number: Int) {
-  rider = @rig.connect_and_type(0, @players[number].name)
-  for line in ["help", "look", "wake {@players[number].tag[..11]}"] { @rig.type_line(rider, line) }
+  client = @rig.connect_and_type(0, @players[number].name)
+  for line in ["help", "look", "wake {@players[number].tag[..11]}"] { @rig.type_line(client, line) }
 
-  expect @receive_in_the_dark(rider, "Stranger").ends_with("no goat with that tag.")
-  @rig.disconnect(rider)
+  expect @receive_in_the_dark(client, "Stranger").ends_with("no goat with that tag.")
+  @rig.disconnect(client)
 }
 
 fn Ride.say(edit self, number: Int, line: Str) {
-  if @players[number].rider is some(rider) { @rig.type_line(rider, line) }
+  if @players[number].client is some(client) { @rig.type_line(client, line) }
 }
 
 fn Ride.pass_minute(edit self) {
@@ -142,8 +144,8 @@ fn Ride.take_step(edit self, step: Step) {
   for player in copy @players {
     goats = @rig.train.cars.at(CarId { run: :public, number: player.car }).wagon.herd.goats
     is_asleep = goats[id_of(player, goats)].role == :asleep
-    expect is_asleep == (player.rider is none)
-    if player.rider is some(rider) { _ = @receive_in_the_dark(rider, player.name) }
+    expect is_asleep == (player.client is none)
+    if player.client is some(client) { _ = @receive_in_the_dark(client, player.name) }
   }
 }
 
@@ -169,8 +171,8 @@ test "each player is told their own night at dawn, and not before, however they 
   ride.pass_minute()
 
   for player in copy ride.players {
-    rider = player.rider else ride.rig.connect_and_type(0, "wake {player.tag}")
-    report = ride.rig.receive_wrapped(rider)
+    client = player.client else ride.rig.connect_and_type(0, "wake {player.tag}")
+    report = ride.rig.receive_wrapped(client)
     expect ride.players.all(other => not report.contains(other.tag))
     goats = ride.goats[player.car]
     ride.diaries[player.car].check_report(report, goats, id_of(player, goats))
@@ -197,11 +199,11 @@ test "whoever takes the wind for a goat stands just ahead of its line, or is tol
   var ride = ride_after(seed, crowd, steps)
   for (who, whom) in turns {
     player = copy ride.players[who % min(ride.players.size, 8)]
-    rider = player.rider else continue
+    client = player.client else continue
     before = ride.first_wagon()
     goats = before.herd.goats
     (me, friend) = (id_of(player, goats), goats[whom % goats.size])
-    reply = ride.rig.reply_to(rider, "take the wind for {friend.name}")
+    reply = ride.rig.reply_to(client, "take the wind for {friend.name}")
 
     var places = goats.map(goat => goat.spot)
     foremost =
@@ -230,18 +232,18 @@ test "tuck in a shivering kid takes the nearest that look calls shivering, or el
   set_time_limit(120s)
   var ride = ride_after(seed, crowd, steps)
   for player in ride.players.filter(each => each.car == 0) {
-    rider = player.rider else continue
+    client = player.client else continue
     before = ride.first_wagon()
     goats = before.herd.goats
     me = id_of(player, goats)
-    seen = ride.rig.reply_to(rider, "look")
+    seen = ride.rig.reply_to(client, "look")
     shivering =
       before.herd.ids().filter(id => seen.contains("{goats[id].name}, a kid, is shivering"))
     distances = shivering.map(id => goats[id].spot.steps_to(goats[me].spot))
     var choices = shivering.filter(id => goats[id].spot.steps_to(goats[me].spot) == distances.min())
     if choices.is_empty() { choices.push(before.nearest_kid(me)) }
 
-    reply = ride.rig.reply_to(rider, "tuck in a shivering kid")
+    reply = ride.rig.reply_to(client, "tuck in a shivering kid")
     expect choices.any(kid => {
       var expected = copy before
       expected.act(me, :tuck(kid)) catch _ {}
