@@ -23,12 +23,9 @@ expect join_and(["Ada"]) == "Ada"
 expect join_and(["Ada", "Bo", "Cy"]) == "Ada, Bo and Cy"
 
 pub fn capitalized(text: Str) -> Text {
-  var result = ""
-  for c in text.chars {
-    result.push_char(if result.is_empty() { unicode.title_char(c) } else { c })
-  }
-
-  result
+  (first, size) = text.bytes.decode_char(0) else return ""
+  "{unicode.title_char(first)}{text[size..]}"
 }
 
 expect capitalized("émile") == "Émile"
+expect capitalized("") == ""
