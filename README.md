@@ -1,20 +1,59 @@
 # Where You Leaned
 
+This is a quiet game for one player or a few friends, played by typing short lines to a server.
+Nobody wins, and nobody is harmed. The point is to keep each other warm, and to see in the morning
+who did.
+
 You are a goat, riding an open wagon of iron ore across Mauritania by night. Lean on a neighbour,
 tuck in a shivering kid, take a turn in the wind. Dust settles on every part of you that nobody is
-covering, and you can see every coat but your own. At dawn, in Nouadhibou, you find out:
-
-    Your coat is grey-red all over, except for a white patch on the left shoulder,
-    where Bo's chin rested for most of the night.
+covering, and you can see every coat but your own. At dawn, in Nouadhibou, you're shown yours, with
+a clean patch wherever a friend rested.
 
 ## Running it
 
-    stet build
-    tmp/main --listen 127.0.0.1:7000
+You need the Stet compiler. Build the server and start it:
 
-Players connect with any line-by-line client, such as `nc 127.0.0.1 7000`, and type a name to
-board the public train. Its night begins when its first goat boards. A night lasts ten minutes, or
-as long as you say with `--night 3m`. Nothing is saved to disk.
+    stet build
+    tmp/main --listen 127.0.0.1:7000 --night 3m
+
+Players connect with any line-by-line client, such as `nc 127.0.0.1 7000`. Without `--night`, a
+night lasts ten minutes. The server runs until you stop it, and saves nothing to disk.
+
+## A night
+
+Start the server as above, and connect from two terminals, one for Ada and one for Bo. This is what
+Ada sees. Each player types what follows their name and `>`, and `…` stands for lines left out.
+
+    What does the herder call you?
+    Ada> Ada with friends
+    You scramble up onto the ore. A stray kid called Fig comes tumbling in from
+    the dark.
+
+    The wagon is waiting at Zouerat, and the wind comes from behind.
+    …
+    Your ear tag reads 3f9a61c07be2. If you leave, you sleep where you are.
+    To come back, connect and type: wake 3f9a61c07be2
+    Bo> Bo with Ada
+    Bo scrambles up onto the ore. Bo is shivering.
+    Bo> lean on Ada
+    Bo rests a chin on your left shoulder. You are chilly.
+    Ada> depart
+    The wagon jolts, and your night begins.
+    …
+    Dawn. The couplings slam shut one after another, and the train stands still at
+    Nouadhibou. There are gulls, and beyond the ore quay the whole grey Atlantic.
+    …
+    Your coat is grey-red all over, except for a white patch on the left shoulder,
+    where Bo's chin rested all night.
+
+Type the four lines within 90 seconds, or the wagon will leave by itself. Dawn comes three minutes
+after it leaves. Your tag will differ, and so may the sights and the wind. The wind decides who is
+sheltered, who is shivering or chilly, and whom Fig goes to lean on.
+
+## What to type
+
+When the herder asks your name, a name alone puts you on the public train, whose night begins when
+its first goat boards. These are the commands:
 
 | Type | To |
 |-|-|
@@ -61,7 +100,13 @@ wagons. A public tag lasts until the next public train arrives.
 
 ## Limits
 
-- Anyone who knows a player's name can join them, even in a friends' wagon.
+- Anyone who knows a player's name can join them, even in a friends' wagon. Whoever joins a friends'
+  wagon can send it off, or fill it with sleepers.
+- Plain `again` may not reunite friends once one of them has sat out a night.
+- If your line drops just after `again`, before you've read the new tag, you can't get that goat
+  back.
+- "The kid" is the nearest loose kid, even if you have another tucked in.
+- A swap can take a kid from under a sleeper's chin.
 - A line of over 512 bytes ends your connection.
 - At most 1,600 players are aboard at once, and 200 from one address.
 - You can still guess at your coat from a friend's. Contact marks both goats, so a pale patch on
@@ -75,103 +120,71 @@ wagons. A public tag lasts until the next public train arrives.
 
 ## What's proved
 
-The proofs are about the game's rules. That your line becomes the right command for the right goat,
-the wording of replies and news, and that they reach you, are only tested. Minutes here are the
-train's, 600 to a night.
+The compiler proves that these rules hold in every wagon, whatever its goats do. The proofs begin
+once a line has become a command with its goat found, and end before the result is put into words,
+except where they say otherwise. Minutes here are the train's, 600 to a night.
 
-- **Patches come from real contact.** A part is covered only by a neighbour, where one of the two is
-  leaning on the other or tucking it in. As each minute ends, every lean and tuck counts, for both
-  goats. A bare part gains dust, and a covered one gains a minute for just the friend who covers it.
-  Nothing else in a wagon changes a coat. Which part a contact lands on is only tested.
-- **A command does what it says.** A lean, tuck, stand or shuffle that isn't refused has happened,
-  `windward` leaves you in the wind, and `shelter` out of it. If `take the wind for Bo` isn't
-  refused, you're the one keeping the wind off Bo. You can always begin to lean on another goat,
-  asleep or awake, that's next to you or has a free spot beside it. When the other six are refused
-  is only tested, but for a lone player's tuck. So is whom plain `windward` shelters, and which kid
-  `tuck in a shivering kid` picks.
-- **A lean lasts.** No other goat's command, boarding, sleeping or waking ends your lean or tuck,
-  unless it moves your friend, or moves you by a swap that you offered. Nor does time end your lean,
-  unless it's on a kid that walks off. When a kid wriggles out of a tuck is only tested.
-- **A swap moves just two goats, each to the other's spot.** It happens just when you ask a
-  neighbour who is awake and has offered to swap with you, or a kid next to you that nobody else has
-  tucked in. Leans and tucks between the two go on. Asking a player next to you who hasn't offered
-  makes an offer. Neither that nor a refusal changes any place, lean or tuck. Which refusal you get,
-  and who hears what, are only tested.
-- **An offer is good for one swap at most.** Only your own `swap` makes one. It lasts until either
-  of you moves or you make another, and no longer. Time, sleep and boarding don't end it.
-- **Brightness comes from time.** A part has a patch just when it was covered, its brightness
-  depends only on the minutes, and longer is never dimmer. The minutes that each brightness takes
-  are only tested.
-- **Each friend gets their due.** A patch lists every friend who touched it, just once, with all
-  their minutes on it and each part of them that lay there. None comes after a friend who touched it
-  for less. Putting that list into words is only tested, with the order of one friend's parts and
-  who is just "a little of" the patch.
-- **Your coat is hidden until morning.** Before dawn, coats appear only in your own view of the
-  wagon or of a goat, and never in other replies or news. That view is the same whatever is on your
-  own coat. That it does show the others' coats is only tested.
-- **A friend's patch doesn't name your part or your time.** It shows its place and brightness, from
-  which you can guess both. The rest of its wording is the same whichever part of you lay there, and
-  for however long. That `look Bo` uses that wording, and shows every patch, is only tested.
-- **Dawn's picture and description are made from your own coat.** What they say of it is only
-  tested.
-- **Sleepers stay, and go on sheltering.** Falling asleep moves nobody, ends no lean or tuck, and
-  costs nobody their shelter. Nothing moves a sleeper or takes the kid that it has tucked in. Its
-  lean ends only if the goat that it leans on moves. The first goat that the wind reaches, asleep or
-  awake, takes it for those behind. It alone is credited with the minute, and they get no extra dust.
+- **Patches come from real contact.** A part is covered only by a neighbour, where one of the two
+  leans on the other or tucks it in. As each minute of the night ends, a bare part gains dust, and a
+  covered one gains a minute for the friend who covers it. Nothing else in a wagon changes a coat.
+- **Brightness comes from time,** and longer is never dimmer. A patch records each friend who
+  touched it once, with all their minutes, longest first.
+- **Your coat is hidden until morning.** Before dawn, coats show only in your view of the wagon or
+  of a goat, which reads the same whatever is on yours. A friend's patch shows its place and
+  brightness, but its words don't otherwise depend on your part or your time. Dawn's picture and
+  description are made from your own coat.
+- **A move that isn't refused has happened,** whether it's a lean, tuck, stand or shuffle, taking
+  the wind for a friend, or getting into the wind or out of it.
 - **No goat is harmed.** No two share a spot, and none is put off the wagon. Only your own command
-  has you lean or tuck. Nothing else moves you, but for a swap that you offered.
-- **A lone player has a kid, if there's room.** While anyone in a wagon is awake, it has a kid that
-  no sleeper has tucked in. Kids look for company on every 20th minute before dawn, unless a sight
-  is passing. If you're the only one awake, and no kid is leaning on you or tucked in with you:
-  - One comes to lean on you at such a minute, provided that a spot beside you is free.
-  - `tuck` works even if you're boxed in, provided that the other goats leave two spots side by
-    side. They always do in a wagon of up to 11 goats, counting kids. In a fuller one they may not.
-  - If no kid comes at such a minute, and there are two such spots, you're told to tuck, and which
-    kid you'd get. You're never told that at any other time, nor told again while you stay alone,
-    awake and without a kid.
-- **You board what you asked for, or nothing.** Boarding with a friend seats you in the wagon that's
-  recorded for their name, and a plain name seats you on the public train. A boarding that's refused
-  changes no wagon, name or count, and sends no news. Keeping the record of names, and when you're
-  refused, are only tested. So is that `with friends` gets a new wagon, and which one `again` picks.
-- **Waiting leaves no mark, and nights keep apart.** A minute of waiting changes no wagon. A minute
-  of one night, even its last, leaves every other night's clock and wagons as they were, and lets
-  none of their goats off. A night's clock stays at 0 while it waits, and then goes up by one at a
-  time. Dawn comes only when it reads 600. That its wagons get each of those minutes, and when a
-  wait ends, is only tested.
-
-A wagon's rules for boarding, falling asleep, waking and the passing of a minute are proved not to
-crash, provided that the checks below pass. That isn't proved of commands, or of the rest of the
-server.
-
-## What's checked as it runs
-
-That a sleeper never acts, that nobody boards a full wagon, that a night's minutes don't begin while
-it waits, and that a wagon's minutes stop at dawn and its reports wait for it. If a check like these
-failed during a command, that would be undone and its connection ended. In the train's clock, which
-also words the news and the dawn reports, it would end the server.
+  or offer moves you. Another player can't end your lean or tuck unless you or your friend moves.
+- **A swap moves just two goats,** each to the other's spot. Between players it takes an offer,
+  which is good for one swap at most.
+- **Sleepers stay, and go on sheltering.** Falling asleep ends no lean or tuck. Nothing moves a
+  sleeper, or takes the kid that it has tucked in.
+- **A lone player has a kid, if there's room.** On every 20th minute before dawn that has no sight,
+  a kid comes to a player who has none and is the only one awake, if a spot beside them is free. If
+  none comes, they're told once to `tuck`, provided that the other goats leave two spots side by
+  side, and then it works.
+- **You board what you asked for, or nothing.** That's the wagon recorded for your friend's name,
+  or the public train for a plain name.
+- **Nights keep apart.** A minute of waiting changes no wagon, and a minute of one night changes no
+  other night's clock or wagons.
 
 ## What's only tested
 
-- All that dawn tells: each patch's place, brightness, friends and lengths of time, the reflection,
-  who kept the wind off whom, and the others' coats. Whole nights are played at random, in one wagon
-  and by typed lines on the train, and compared with a plain diary. So is each player's look at each
-  other goat, in one wagon.
-- Who rides with whom over several nights. Players board, depart, sleep and ride again at random,
-  and what they're told is compared with a plain list of wagons.
-- Where `take the wind for Bo` puts you, and which kid `tuck in a shivering kid` takes, by typed
-  lines in random wagons. That a name is found as typed and as shown, for each first letter that has
-  a case.
-- The rest of the wording, the wind's shifts, warmth, the choice of spots, and that the sights hold
-  up a lone player's kid for no more than 40 minutes.
-- The rest of the server: that a typed line becomes the right action, that a dropped line puts the
-  goat to sleep, that nobody is sent another's tag, how long tags last, and names and limits. These
-  run on a simulated network or on the train's state. test/full_train.py takes 1,600 real
-  connections with the longest names through a public night, and through 1,600 friends' wagons.
+- **Reading lines.** Tests check that a line becomes the right command for the right goat, and
+  which names are allowed.
+- **Wording.** Tests check what replies, news, looks and dawn say, and that they reach the right
+  player. Whole nights are played at random, and what's told of each coat is compared with a plain
+  diary.
+- **The details of a wagon.** These are which part a contact lands on, the minutes that each
+  brightness takes, which spot or kid is picked, most refusals, the wind's shifts, warmth, and when
+  a kid wriggles out or is held up by a sight.
+- **Who rides with whom, and when.** This covers the record of names, `with friends`, `again`, tags,
+  when a wait ends, and that each wagon gets every minute. Random players are compared with a plain
+  list of wagons.
+- **The server.** Tests check that a dropped line puts its goat to sleep, that nobody is sent
+  another's tag, and the limits. test/full_train.py takes 1,600 real connections through a night.
+- **This page.** Tests play the night above, and type each phrase in the tables.
+
+## What's checked as it runs
+
+The server checks that a sleeper never acts, that nobody boards a full wagon, that a night's minutes
+come only between its departure and its dawn, and that its reports wait for dawn. If a check failed
+during a command, that would be undone and its connection ended. In the train's clock, it would end
+the server. Given those checks, a wagon's rules for boarding, sleeping, waking and the passing
+minute are proved not to crash. The rest of the server isn't.
 
 ## The code
 
-In src/, `herd`, `contact`, `coat` and `dust` hold the rules about touch and dust, and `wagon` and
-`strays` say what goats do. `story`, `view`, `portrait`, `reflection`, `dawn` and `desert` are the
-words. A `run` is the wagons that share a night, and its `journey` is their clock and wind. `train`
-is the shared state, `boarding` picks a wagon, `mornings` keeps coats for their tags, `replies`
-answers a line, `pace` says when, and `talk` runs a connection.
+Everything is in src/. `stet prove` proves the claims, and `stet test --scripts` runs the tests.
+
+- `herd`, `contact`, `coat` and `dust` hold the rules about touch and dust.
+- `wagon`, its parts in wagon/, and `strays` say what goats do.
+- `words` reads a line, `whom` says which goat it means, and `names` says what a goat may be called.
+- `story`, `view`, `portrait`, `reflection`, `dawn` and `desert` write what players read.
+- A `run` is the wagons that share a night, and its `journey` is their clock and wind.
+- `train` is the shared state. `boarding` picks a wagon, `mornings` keeps coats for their tags, and
+  `replies` answers a line.
+- `clients` are the open connections. `talk` runs one, and `pace` says when its lines are heard.
+- The tests in scenes/ play the whole server on a simulated network, with a file for each subject.

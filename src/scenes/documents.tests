@@ -1,10 +1,11 @@
 // The game does what the brief, README.md and its own help say that it does.
-import server/scenarios { wait }
+import server/scenarios { close, wait }
 import ../helpers { unwrapped }
 import ../main { with_server }
 import ../words
 import ./stage {
-  board, board_for_tag, goats_seen_by, longest_names, send, too_long, waiting, with_trio_waiting,
+  board, board_for_tag, goats_seen_by, longest_names, receive, send, too_long, waiting,
+  with_trio_waiting,
 }
 
 with scenarios
@@ -22,7 +23,7 @@ fn between(text: Str, start: Str, end: Str) -> Str {
   (text.cut_text(start).1 else panic("README.md no longer has {start}")).cut_text(end).0
 }
 
-// What README.md's second sentence invites a player to do, and all that it tells them to type.
+// What README.md's opening invites a player to do, and all that it tells them to type.
 fn phrases_in_readme() -> List<Text> {
   text = unwrapped(readme.utf8_lossy())
   var phrases = between(text, "by night. ", ".").split(',').map(phrase => "{phrase}")
@@ -86,6 +87,49 @@ test "the answers that README.md gives for the name prompt bring two friends tog
   with_server(() => {
     for n in 1..answers.size by 2 { expect board(answers[n]).contains(waiting) }
     expect goats_seen_by("Ada") == ["Fig", "Bo"]
+  })
+}
+
+// Plays a night's typed lines, such as "Bo> lean on Ada", and returns all that Ada is told.
+fn adas_night(typed: [Str]) -> Text {
+  var told: List<Text> = [receive("Ada")]
+  for line in typed {
+    (name, words_typed) = line.cut_text("> ")
+    reply = send(name, words_typed else panic("{line}"))
+    told.push(if name == "Ada" { reply } else { receive("Ada") })
+  }
+
+  wait(3m)
+  told.push(receive("Ada"))
+  for name in ["Ada", "Bo"] { close(name) }
+  told.join(" ")
+}
+
+fn is_typed(line: Str) -> Bool { line.contains("> ") }
+
+test "README.md's night runs as shown, once it has the same wind and tag" {
+  text = readme.utf8_lossy()
+  shown = between(text, "## A night", "##").lines().filter_map(line => line.strip_prefix("    "))
+  passages = shown
+    .map(line => if is_typed(line) { "…" } else { "{line}" })
+    .join(" ")
+    .split_text("…")
+    .map(passage => unwrapped(passage))
+  coat = passages[passages.size - 1]
+  expect coat.starts_with("Your coat is")
+
+  with_server(night: between(text, " --night ", "\n"), () => {
+    wind = between(text, "waiting at Zouerat, and the wind comes ", ".")
+    var told = ""
+    while not told.contains("{waiting}, and the wind comes {wind}.") {
+      told = adas_night(shown.filter(line => is_typed(line)))
+      expect told.contains(coat)  // The wind makes no difference to this.
+    }
+
+    told = told.replace(between(told, "ear tag reads ", "."), between(text, "ear tag reads ", "."))
+    for passage in passages {
+      told = told.cut_text(passage).1 else panic("Ada isn't told: {passage}")
+    }
   })
 }
 
